@@ -1,0 +1,15 @@
+# Notes
+
+## Open questions
+- **What does the caller's threshold measure?** SPEC.md doesn't say. It's the Mahalanobis distance, in standard deviations, and not its square. A chi-square gate of 11.34 is a threshold of 3.37.
+- **Which frame are a move's errors in?** SPEC.md doesn't say. They're along and about the axes of its starting frame, like its position. They aren't a twist in its ending frame.
+- **What path does interpolation follow?** SPEC.md doesn't say. It's a straight line with a steady turn, and not an arc.
+
+## Rules that must always hold
+1. Two moves compose only when the first ends in the frame where the second starts.
+2. Every covariance that I'm given is exactly symmetric, with no NaN, infinity or negative variance.
+3. Estimates that disagree by more than my threshold are never fused, and those within it aren't refused for disagreeing.
+4. Headings are compared the short way around: 179° and -179° are 2° apart.
+5. The uncertainty that I'm told is what my errors really cause, to first order.
+6. Fusing never leaves me less sure than either estimate, and their order doesn't matter.
+7. An error ellipse holds the true point as often as it says.
