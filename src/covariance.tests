@@ -1,0 +1,51 @@
+import random
+import ./helpers { product, random_table, tables_match, transposed }
+
+test "a table reads back as it was given" {
+  rows = [[0.04, 0.01], [0.01, 0.09]]
+  expect Covariance(rows).rows == rows
+  expect Covariance(rows).deviations() == [0.2, 0.3]
+  expect Covariance.from_deviations([2.0, 0.0]).rows == [[4.0, 0.0], [0.0, 0.0]]
+  expect Covariance<2>.exact().rows == [[0.0, 0.0], [0.0, 0.0]]
+}
+
+test "a table that is lopsided by rounding becomes exactly symmetric" {
+  expect Covariance([[1.0, 0.1 + 0.2], [0.3, 1.0]]).rows == [[1.0, 0.3], [0.3, 1.0]]
+}
+
+test "a table that no errors could have is refused" {
+  bad = each(F64.nan(), F64.infinity())
+  expect Covariance([[1.0, bad], [0.0, 1.0]]) fails :not_finite
+  expect Covariance([[1.0, 0.0], [0.0, -1e-30]]) fails :negative_spread(1)
+  expect Covariance([[1.0, 0.5], [0.0, 1.0]]) fails :not_symmetric(1, 0)
+  expect Covariance([[1.0, 1.001], [1.001, 1.0]]) fails :impossible_correlation
+  expect Covariance([[0.0, 1e-9], [1e-9, 1.0]]) fails :impossible_correlation
+
+  // Each pair of these is possible, but not all three at once.
+  expect Covariance([
+    [1.0, 0.9, 0.9],
+    [0.9, 1.0, -0.9],
+    [0.9, -0.9, 1.0],
+  ]) fails :impossible_correlation
+}
+
+test "bad standard deviations are refused" {
+  expect Covariance.from_deviations([1.0, F64.nan()]) fails :not_finite
+  expect Covariance.from_deviations([1.0, -1.0]) fails :negative_spread(1)
+  expect Covariance.from_deviations([1.0, 1e200]) fails :overflow
+}
+
+test "whether a table is valid doesn't depend on its units" {
+  scale = each(1e-200, 1e-12, 1e12, 1e200)
+  _ = Covariance([[scale, 0.999], [0.999, 1.0 / scale]])
+  expect Covariance([[scale, 1.001], [1.001, 1.0 / scale]]) fails :impossible_correlation
+}
+
+test "the sources of a table of any rank add up to it" (seed: Int) {
+  var rng = random.new(seed)
+  rank = rng.below(7)
+  rows = random_table<6>(edit rng, 0.1, rank)
+  sources = Covariance(rows).sources
+  expect tables_match(product(transposed(sources), sources), rows, 1e-13)
+  expect sources.count(source => source != [0.0; 6]) == rank
+}

@@ -1,0 +1,47 @@
+// What the tests share. The matrix arithmetic here is the textbook's, and uses none of the
+// package's.
+import random { Rng }
+
+pub fn product<a, b, c>(left: [[F64; b]; a], right: [[F64; c]; b]) -> [[F64; c]; a] {
+  var out = [[0.0; c]; a]
+  for i in 0..a {
+    for j in 0..c {
+      for k in 0..b { out[i][j] += left[i][k] * right[k][j] }
+    }
+  }
+
+  out
+}
+
+pub fn transposed<a, b>(rows: [[F64; b]; a]) -> [[F64; a]; b] {
+  var out = [[0.0; a]; b]
+  for i in 0..a {
+    for j in 0..b { out[j][i] = rows[i][j] }
+  }
+
+  out
+}
+
+// Whether two covariance tables match, to within a share of the standard deviations of each entry.
+pub fn tables_match<n>(found: [[F64; n]; n], expected: [[F64; n]; n], tolerance: F64) -> Bool {
+  for i in 0..n {
+    for j in 0..n {
+      allowed = tolerance * (expected[i][i] * expected[j][j]).sqrt()
+      if not found[i][j].is_near(expected[i][j], allowed) { return false }
+    }
+  }
+
+  true
+}
+
+// The covariance table of `rank` independent causes of error, each of about the given size.
+pub fn random_table<n>(edit rng: Rng, size: F64, rank: Int) -> [[F64; n]; n] {
+  var causes = [[0.0; n]; n]
+  for k in 0..rank {
+    for i in 0..n {
+      causes[k][i] = size * (0.3 * rng.normal() + if i == k { 2.0 } else { 0.0 })
+    }
+  }
+
+  product(transposed(causes), causes)
+}

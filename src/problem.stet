@@ -1,0 +1,21 @@
+// Every reason for which the package refuses a call.
+
+pub type Problem =
+  | not_finite                 // A number that was given is NaN or infinite.
+  | negative_spread(row: Int)  // A variance or a standard deviation is below zero.
+  | not_symmetric(row: Int, column: Int)
+  | impossible_correlation  // The table isn't positive semidefinite.
+  | overflow                // The inputs are valid, but the answer is too large for an F64.
+
+pub Problem is Shown {
+  fn text(self) -> Text {
+    match self {
+      :not_finite => "a number is NaN or infinite"
+      :negative_spread(row) => "the variance or standard deviation in row {row} is negative"
+      :not_symmetric(row, column) =>
+        "the covariance differs at [{row}][{column}] and [{column}][{row}]"
+      :impossible_correlation => "no errors could vary together as the covariance says"
+      :overflow => "the answer is too large for a float"
+    }
+  }
+}
