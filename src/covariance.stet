@@ -1,6 +1,7 @@
 // A table of how n errors vary together.
 
 import ./problem { Problem }
+import ./sources { condensed }
 
 // How far a caller's table may be from a valid one, as a correlation. It's enough for the rounding
 // in a filter that works in F32, and far too little for a mistyped entry.
@@ -59,6 +60,22 @@ pub fn Covariance.new<n>(rows: [[F64; n]; n]) -> Covariance<n> fails Problem {
 
   symmetric = mirrored(rows)
   Covariance { rows: symmetric, sources: square_root(symmetric) else fail :impossible_correlation }
+}
+
+// The covariance of any number of independent sources, added together.
+internal fn Covariance.from_sources<n>(take all: List<[F64; n]>) -> Covariance<n> fails Problem {
+  claim if fails { fails :overflow }
+
+  sources = condensed(all)
+  var rows = [[0.0; n]; n]
+  for source in sources {
+    for i in 0..n {
+      for j in 0..=i { rows[i][j] += source[i] * source[j] }
+    }
+  }
+
+  if not all_finite(rows) { fail :overflow }
+  Covariance { rows: mirrored(rows), sources }
 }
 
 // The standard deviation of each quantity.

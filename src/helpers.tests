@@ -45,3 +45,33 @@ pub fn random_table<n>(edit rng: Rng, size: F64, rank: Int) -> [[F64; n]; n] {
 
   product(transposed(causes), causes)
 }
+
+pub fn sum<n>(a: [[F64; n]; n], b: [[F64; n]; n]) -> [[F64; n]; n] {
+  var out = a
+  for i in 0..n {
+    for j in 0..n { out[i][j] += b[i][j] }
+  }
+
+  out
+}
+
+pub fn all_near<n>(found: [F64; n], expected: [F64; n], tolerance: F64) -> Bool {
+  every i in 0..n { found[i].is_near(expected[i], tolerance) }
+}
+
+// The first-order covariance of f's result, when its argument is an error with the given table.
+// The derivatives are measured by nudging the argument, so they owe nothing to anyone's algebra.
+pub fn propagated<a, b>(rows: [[F64; a]; a], f: fn([F64; a]) -> [F64; b]) -> [[F64; b]; b] {
+  step = 1e-5
+  var slopes = [[0.0; b]; a]
+  for i in 0..a {
+    var nudge = [0.0; a]
+    nudge[i] = step
+    above = f(nudge)
+    nudge[i] = -step
+    below = f(nudge)
+    for j in 0..b { slopes[i][j] = (above[j] - below[j]) / (2.0 * step) }
+  }
+
+  product(product(transposed(slopes), rows), slopes)
+}

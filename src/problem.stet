@@ -5,7 +5,8 @@ pub type Problem =
   | negative_spread(row: Int)  // A variance or a standard deviation is below zero.
   | not_symmetric(row: Int, column: Int)
   | impossible_correlation  // The table isn't positive semidefinite.
-  | overflow                // The inputs are valid, but the answer is too large for an F64.
+  | wrong_frame(expected: Text, found: Text)
+  | overflow  // The inputs are valid, but the answer is too large for an F64.
 
 pub Problem is Shown {
   fn text(self) -> Text {
@@ -15,6 +16,7 @@ pub Problem is Shown {
       :not_symmetric(row, column) =>
         "the covariance differs at [{row}][{column}] and [{column}][{row}]"
       :impossible_correlation => "no errors could vary together as the covariance says"
+      :wrong_frame(expected, found) => "expected the frame \"{expected}\", but found \"{found}\""
       :overflow => "the answer is too large for a float"
     }
   }

@@ -1,0 +1,26 @@
+// Angles in the plane, in radians, counterclockwise.
+
+import math { pi, tau }
+
+// A half turn is always pi, and never -pi.
+pub type Heading = F64 where -pi < it <= pi
+
+// Takes whole turns off an angle, which adds no rounding error. It's none for a NaN or an infinity.
+internal fn to_heading(angle: F64) -> Heading? {
+  tested claim (result is none) == not angle.is_finite()
+
+  Heading.of(wrapped(angle % tau))
+}
+
+// The heading that's reached by turning through `turn`.
+internal fn turned(heading: Heading, turn: F64) -> Heading {
+  proved require -pi <= turn <= pi
+
+  wrapped(heading + turn)
+}
+
+fn wrapped(angle: F64) -> F64 {
+  claim if -7.0 <= angle <= 7.0 { -pi < result <= pi }
+
+  if angle > pi { angle - tau } else if angle <= -pi { angle + tau } else { angle }
+}

@@ -1,0 +1,99 @@
+// Moves in the plane.
+
+import vectors { Vec2, vec2 }
+import ./covariance { Covariance }
+import ./frames { check_frame }
+import ./headings { Heading, to_heading, turned }
+import ./problem { Problem }
+
+// Where the frame `to` is and which way it faces, as seen from the frame `from`. The heading is in
+// radians, counterclockwise from the x axis. The covariance is of (x, y, heading), with x and y
+// along the axes of `from`.
+pub type Move2 {
+  pub readonly from: Text,
+  pub readonly to: Text,
+  pub readonly position: Vec2<F64>,
+  pub readonly heading: Heading,
+  pub readonly covariance: Covariance<3>,
+}
+  claim @position.is_finite()
+
+// The heading may be any finite angle, and whole turns are taken off it.
+pub fn Move2.new(
+  from: Str,
+  to: Str,
+  position: Vec2<F64>,
+  heading: F64,
+  covariance: Covariance<3>,
+) -> Move2 fails Problem {
+  if not position.is_finite() { fail :not_finite }
+  Move2 { from, to, position, heading: to_heading(heading) else fail :not_finite, covariance }
+}
+
+// Stays exactly where it is, as the start of a chain does.
+pub fn Move2.identity(frame: Str) -> Move2 {
+  Move2 {
+    from: frame,
+    to: frame,
+    position: Vec2.zero(),
+    heading: 0.0,
+    covariance: Covariance.exact(),
+  }
+}
+
+// Makes this move, and then `next`. The errors of the two have to be independent.
+pub fn Move2.then(self, next: Move2) -> Move2 fails Problem {
+  claim (fails :wrong_frame(..)) == (@to != next.from)
+  claim if fails { fails :wrong_frame(..) or fails :overflow }
+  claim if succeeds { result.from == @from and result.to == next.to }
+
+  check_frame(@to, next.from)
+  facing = direction(@heading)
+  lever = next.position.rotate(facing)
+  own = @covariance.sources.map(source => {
+    (shift, turn) = split(source)
+    joined(shift + lever.perpendicular() * turn, turn)
+  })
+
+  added = next.covariance.sources.map(source => {
+    (shift, turn) = split(source)
+    joined(shift.rotate(facing), turn)
+  })
+
+  computed(@from, next.to, @position + lever, turned(@heading, next.heading), own + added)
+}
+
+// The move back, from `to` to `from`.
+pub fn Move2.inverse(self) -> Move2 fails Problem {
+  claim if succeeds { result.from == @to and result.to == @from } else { fails :overflow }
+
+  heading = turned(0.0, -@heading)
+  facing = direction(heading)
+  sources = @covariance.sources.map(source => {
+    (shift, turn) = split(source)
+    joined((@position.perpendicular() * turn - shift).rotate(facing), -turn)
+  })
+
+  computed(@to, @from, -@position.rotate(facing), heading, sources)
+}
+
+// Builds the answer to a calculation, unless that overflowed.
+fn computed(
+  from: Str,
+  to: Str,
+  position: Vec2<F64>,
+  heading: Heading,
+  take sources: List<[F64; 3]>,
+) -> Move2 fails Problem {
+  claim if succeeds { result.from == from and result.to == to } else { fails :overflow }
+
+  if not position.is_finite() { fail :overflow }
+  Move2 { from, to, position, heading, covariance: Covariance.from_sources(sources) }
+}
+
+fn direction(heading: F64) -> Vec2<F64> { vec2(heading.cos(), heading.sin()) }
+
+// A move's error is a shift of its position and a turn of its heading.
+fn split(error: [F64; 3]) -> (Vec2<F64>, F64) { (vec2(error[0], error[1]), error[2]) }
+
+fn joined(shift: Vec2<F64>, turn: F64) -> [F64; 3] { [shift.x, shift.y, turn] }

@@ -1,0 +1,62 @@
+import math { pi }
+import random
+import ./helpers { all_near, propagated, sum, tables_match }
+import ./model2 { composed, error, inverted, nudged, pose, random_move }
+
+fn move(from: Str, to: Str, at: [F64; 3], deviations: [F64; 3]) -> Move2 {
+  Move2(from, to, vec2(at[0], at[1]), at[2], Covariance.from_deviations(deviations))
+}
+
+test "a small heading error becomes a large sideways one" {
+  turn = move("dock", "door", [0.0, 0.0, pi / 2.0], [0.0, 0.0, 0.01])
+  drive = move("door", "shelf", [100.0, 0.0, 0.0], [0.1, 0.0, 0.0])
+  trip = turn.then(drive)
+  expect trip.from == "dock" and trip.to == "shelf"
+  expect all_near(pose(trip), [0.0, 100.0, pi / 2.0], 1e-12)
+  expect all_near(trip.covariance.deviations(), [1.0, 0.1, 0.01], 1e-12)
+  expect trip.covariance.rows[0][2].is_near(-0.01, 1e-12)
+}
+
+test "moves whose frames don't meet are refused" {
+  out = move("dock", "door", [1.0, 0.0, 0.0], [0.1; 3])
+  expect out.then(out) fails :wrong_frame("door", "dock")
+  expect out.then(Move2.identity("Door")) fails :wrong_frame("door", "Door")
+  expect pose(Move2.identity("dock").then(out)) == pose(out)
+}
+
+test "a number that isn't finite is refused, and never returned" {
+  expect move("a", "b", [F64.nan(), 0.0, 0.0], [0.0; 3]) fails :not_finite
+  expect move("a", "b", [0.0, 0.0, F64.infinity()], [0.0; 3]) fails :not_finite
+  far = move("a", "a", [1e308, 0.0, 0.0], [0.0; 3])
+  expect far.then(far) fails :overflow
+  expect move("a", "b", [1e200, 0.0, 0.0], [1.0; 3]).inverse() fails :overflow
+}
+
+test "composition agrees with the model" (seed: Int) {
+  var rng = random.new(seed)
+  a = random_move(edit rng, "a", "b")
+  b = random_move(edit rng, "b", "c")
+  found = a.then(b)
+  expect all_near(error(pose(found), composed(pose(a), pose(b))), [0.0; 3], 1e-12)
+  from_a = propagated(a.covariance.rows, e => error(composed(nudged(a, e), pose(b)), pose(found)))
+  from_b = propagated(b.covariance.rows, e => error(composed(pose(a), nudged(b, e)), pose(found)))
+  expect tables_match(found.covariance.rows, sum(from_a, from_b), 1e-7)
+}
+
+test "inversion agrees with the model, and undoes itself" (seed: Int) {
+  var rng = random.new(seed)
+  out = random_move(edit rng, "a", "b")
+  back = out.inverse()
+  expect back.from == "b" and back.to == "a"
+  expect all_near(pose(out.then(back)), [0.0; 3], 1e-12)
+  expected = propagated(out.covariance.rows, e => error(inverted(nudged(out, e)), pose(back)))
+  expect tables_match(back.covariance.rows, expected, 1e-7)
+  expect tables_match(back.inverse().covariance.rows, out.covariance.rows, 1e-12)
+}
+
+test "errors that cancel leave a table that's still valid" (seed: Int) {
+  var rng = random.new(seed)
+  turn = move("a", "b", [0.0, 0.0, rng.normal()], [0.0, 0.0, 0.1])
+  back = turn.then(move("b", "c", [rng.normal(), rng.normal(), 0.0], [0.0; 3])).inverse()
+  expect all_near(Covariance(back.covariance.rows).deviations(), [0.0, 0.0, 0.1], 1e-14)
+}

@@ -1,0 +1,32 @@
+// Arithmetic on sources of error. A source is what one independent cause adds to n quantities, at
+// one standard deviation, so a list of them is a square root of a covariance table.
+
+// Removes and returns one source that accounts for all of the error in quantity `index`, leaving
+// the others with none in it. Together they have the same covariance as before, since they're only
+// mixed by Givens rotations. Those stay accurate when one source is far larger than another.
+internal fn extract<n>(edit sources: [[F64; n]], index: Int) -> [F64; n] {
+  require 0 <= index < n
+
+  var gathered = [0.0; n]
+  for edit source in sources {
+    if source[index] == 0.0 { continue }
+    length = gathered[index].hypot(source[index])
+    rotate(edit gathered, edit source, gathered[index] / length, source[index] / length)
+    source[index] = 0.0
+  }
+
+  gathered
+}
+
+// Returns n sources that have the same covariance as all of the given ones.
+internal fn condensed<n>(take sources: List<[F64; n]>) -> [[F64; n]; n] {
+  var left = take sources, kept = [[0.0; n]; n]
+  for index in 0..n { kept[index] = extract(edit left, index) }
+  kept
+}
+
+fn rotate<n>(edit a: [F64; n], edit b: [F64; n], cos: F64, sin: F64) {
+  for i in 0..n {
+    (a[i], b[i]) = (cos * a[i] + sin * b[i], cos * b[i] - sin * a[i])
+  }
+}
