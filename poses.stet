@@ -5,12 +5,13 @@ pub module
 must not panic
 
 import ./src/covariance
+import ./src/headings
 import ./src/move2
 import ./src/problem
-import ./src/headings
-
-pub type Heading = headings.Heading
+import ./src/rotation
 
 pub type Covariance<n> = covariance.Covariance<n>
+pub type Heading = headings.Heading
 pub type Move2 = move2.Move2
 pub type Problem = problem.Problem
+pub type Rotation = rotation.Rotation

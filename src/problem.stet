@@ -5,6 +5,7 @@ pub type Problem =
   | negative_spread(row: Int)  // A variance or a standard deviation is below zero.
   | not_symmetric(row: Int, column: Int)
   | impossible_correlation  // The table isn't positive semidefinite.
+  | zero_length             // An axis or a quaternion is all zeros.
   | wrong_frame(expected: Text, found: Text)
   | overflow  // The inputs are valid, but the answer is too large for an F64.
 
@@ -16,6 +17,7 @@ pub Problem is Shown {
       :not_symmetric(row, column) =>
         "the covariance differs at [{row}][{column}] and [{column}][{row}]"
       :impossible_correlation => "no errors could vary together as the covariance says"
+      :zero_length => "a rotation's axis or quaternion has no length"
       :wrong_frame(expected, found) => "expected the frame \"{expected}\", but found \"{found}\""
       :overflow => "the answer is too large for a float"
     }
