@@ -7,11 +7,13 @@ must not panic
 import ./src/covariance
 import ./src/headings
 import ./src/move2
+import ./src/move3
 import ./src/problem
 import ./src/rotation
 
 pub type Covariance<n> = covariance.Covariance<n>
 pub type Heading = headings.Heading
 pub type Move2 = move2.Move2
+pub type Move3 = move3.Move3
 pub type Problem = problem.Problem
 pub type Rotation = rotation.Rotation

@@ -1,7 +1,9 @@
 // A plain model of space, which uses matrices where the package uses quaternions.
 import random { Rng }
 import vectors { Vec3, vec3 }
-import ./helpers { product, sum }
+import ./covariance { Covariance }
+import ./helpers { product, random_table, sum, transposed }
+import ./move3 { Move3 }
 import ./rotation { Rotation }
 
 pub type Matrix = [[F64; 3]; 3]
@@ -34,8 +36,55 @@ pub fn matrix_about(turn: [F64; 3]) -> Matrix {
   total
 }
 
+// The axis times the angle of a rotation that's less than a half turn.
+pub fn turn_of(rows: Matrix) -> [F64; 3] {
+  axis = vec3(rows[2][1] - rows[1][2], rows[0][2] - rows[2][0], rows[1][0] - rows[0][1]) / 2.0
+  cosine = (rows[0][0] + rows[1][1] + rows[2][2] - 1.0) / 2.0
+  parts(axis.normalize_or_zero() * axis.length().atan2(cosine))
+}
+
+// A move with no uncertainty.
+pub data Pose { position: Vec3<F64>, rotation: Matrix }
+
+pub fn pose(move: Move3) -> Pose {
+  Pose { position: move.position, rotation: matrix(move.rotation) }
+}
+
+pub fn nudged(move: Move3, error: [F64; 6]) -> Pose {
+  Pose {
+    position: move.position + vec3(error[0], error[1], error[2]),
+    rotation: product(matrix_about([error[3], error[4], error[5]]), matrix(move.rotation)),
+  }
+}
+
+// How far `found` is from `expected`.
+pub fn error(found: Pose, expected: Pose) -> [F64; 6] {
+  shift = found.position - expected.position
+  turn = turn_of(product(found.rotation, transposed(expected.rotation)))
+  [shift.x, shift.y, shift.z, turn[0], turn[1], turn[2]]
+}
+
+pub fn composed(a: Pose, b: Pose) -> Pose {
+  offset = times(a.rotation, parts(b.position))
+  Pose {
+    position: a.position + vec3(offset[0], offset[1], offset[2]),
+    rotation: product(a.rotation, b.rotation),
+  }
+}
+
+pub fn inverted(a: Pose) -> Pose {
+  back = times(transposed(a.rotation), parts(-a.position))
+  Pose { position: vec3(back[0], back[1], back[2]), rotation: transposed(a.rotation) }
+}
+
 pub fn random_vector(edit rng: Rng) -> Vec3<F64> { vec3(rng.normal(), rng.normal(), rng.normal()) }
 
 pub fn random_rotation(edit rng: Rng) -> Rotation {
   Rotation.from_quaternion(rng.normal(), rng.normal(), rng.normal(), rng.normal())
+}
+
+pub fn random_move(edit rng: Rng, from: Str, to: Str) -> Move3 {
+  position = random_vector(edit rng) * 5.0
+  rotation = random_rotation(edit rng)
+  Move3(from, to, position, rotation, Covariance(random_table<6>(edit rng, 0.05, 6)))
 }

@@ -1,0 +1,97 @@
+// Moves in space.
+
+import vectors { Vec3, vec3 }
+import ./covariance { Covariance }
+import ./frames { check_frame }
+import ./problem { Problem }
+import ./rotation { Rotation }
+
+// Where the frame `to` is and how it's turned, as seen from the frame `from`. The covariance is of
+// errors along the x, y and z axes of `from`, and then of small turns about those same axes.
+pub type Move3 {
+  pub readonly from: Text,
+  pub readonly to: Text,
+  pub readonly position: Vec3<F64>,
+  pub readonly rotation: Rotation,
+  pub readonly covariance: Covariance<6>,
+}
+  claim @position.is_finite()
+
+pub fn Move3.new(
+  from: Str,
+  to: Str,
+  position: Vec3<F64>,
+  rotation: Rotation,
+  covariance: Covariance<6>,
+) -> Move3 fails Problem {
+  if not position.is_finite() { fail :not_finite }
+  Move3 { from, to, position, rotation, covariance }
+}
+
+// Stays exactly where it is, as the start of a chain does.
+pub fn Move3.identity(frame: Str) -> Move3 {
+  Move3 {
+    from: frame,
+    to: frame,
+    position: Vec3.zero(),
+    rotation: Rotation.identity(),
+    covariance: Covariance.exact(),
+  }
+}
+
+// Makes this move, and then `next`. The errors of the two have to be independent.
+pub fn Move3.then(self, next: Move3) -> Move3 fails Problem {
+  claim (fails :wrong_frame(..)) == (@to != next.from)
+  claim if fails { fails :wrong_frame(..) or fails :overflow }
+  claim if succeeds { result.from == @from and result.to == next.to }
+
+  check_frame(@to, next.from)
+  lever = @rotation.apply(next.position)
+  own = @covariance.sources.map(source => {
+    (shift, turn) = split(source)
+    joined(shift + turn.cross(lever), turn)
+  })
+
+  added = next.covariance.sources.map(source => {
+    (shift, turn) = split(source)
+    joined(@rotation.apply(shift), @rotation.apply(turn))
+  })
+
+  computed(@from, next.to, @position + lever, @rotation.then(next.rotation), own + added)
+}
+
+// The move back, from `to` to `from`.
+pub fn Move3.inverse(self) -> Move3 fails Problem {
+  claim if succeeds { result.from == @to and result.to == @from } else { fails :overflow }
+
+  rotation = @rotation.inverse()
+  sources = @covariance.sources.map(source => {
+    (shift, turn) = split(source)
+    joined(rotation.apply(turn.cross(@position) - shift), -rotation.apply(turn))
+  })
+
+  computed(@to, @from, -rotation.apply(@position), rotation, sources)
+}
+
+// Builds the answer to a calculation, unless that overflowed.
+fn computed(
+  from: Str,
+  to: Str,
+  position: Vec3<F64>,
+  rotation: Rotation,
+  take sources: List<[F64; 6]>,
+) -> Move3 fails Problem {
+  claim if succeeds { result.from == from and result.to == to } else { fails :overflow }
+
+  if not position.is_finite() { fail :overflow }
+  Move3 { from, to, position, rotation, covariance: Covariance.from_sources(sources) }
+}
+
+// A move's error is a shift of its position and a small turn, as an axis times an angle.
+fn split(error: [F64; 6]) -> (Vec3<F64>, Vec3<F64>) {
+  (vec3(error[0], error[1], error[2]), vec3(error[3], error[4], error[5]))
+}
+
+fn joined(shift: Vec3<F64>, turn: Vec3<F64>) -> [F64; 6] {
+  [shift.x, shift.y, shift.z, turn.x, turn.y, turn.z]
+}
