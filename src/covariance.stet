@@ -68,10 +68,8 @@ internal fn Covariance.from_sources<n>(take all: List<[F64; n]>) -> Covariance<n
 
   sources = condensed(all)
   var rows = [[0.0; n]; n]
-  for source in sources {
-    for i in 0..n {
-      for j in 0..=i { rows[i][j] += source[i] * source[j] }
-    }
+  for i in 0..n {
+    for j in 0..=i { rows[i][j] = entry(sources, i, j) }
   }
 
   if not all_finite(rows) { fail :overflow }
@@ -85,12 +83,23 @@ pub fn Covariance.deviations<n>(self) -> [F64; n] {
   deviations
 }
 
+// How quantities i and j vary together.
+fn entry<n>(sources: [[F64; n]; n], i: Int, j: Int) -> F64 {
+  require 0 <= i < n, 0 <= j < n
+
+  claim if i == j { not (result < 0.0) }
+
+  var total = 0.0
+  for source in sources { total += source[i] * source[j] }
+  total
+}
+
 fn all_finite<n>(rows: [[F64; n]; n]) -> Bool {
   claim result == every i in 0..n {
     every j in 0..n { rows[i][j].is_finite() }
   }
 
-  rows.all(row => row.all(entry => entry.is_finite()))
+  rows.all(row => row.all(value => value.is_finite()))
 }
 
 // Copies the entries below the diagonal to their places above it.
@@ -128,7 +137,7 @@ fn square_root<n>(rows: [[F64; n]; n]) -> [[F64; n]; n]? {
     for i in 0..n { source[i] *= rows[i][i].sqrt() }
   }
 
-  if unexplained.all(row => row.all(entry => entry.abs() <= input_tolerance)) {
+  if unexplained.all(row => row.all(value => value.abs() <= input_tolerance)) {
     sources
   } else {
     none
