@@ -13,3 +13,6 @@
 5. The uncertainty that I'm told is what my errors really cause, to first order.
 6. Fusing never leaves me less sure than either estimate, and their order doesn't matter.
 7. An error ellipse holds the true point as often as it says.
+
+## Other rules
+- A heading is reported in (-π, π]. Between opposite headings, the turn from the first to the second is counterclockwise. In space, either way may be taken.

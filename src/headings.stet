@@ -12,9 +12,18 @@ internal fn to_heading(angle: F64) -> Heading? {
   Heading.of(wrapped(angle % tau))
 }
 
-// The heading that's reached by turning through `turn`.
+// The turn from one heading to another, the short way around. If they're opposite, it's pi.
+internal fn turn_between(from: Heading, to: Heading) -> F64 {
+  claim -pi < result <= pi
+  claim result == to - from or result == to - from - tau or result == to - from + tau
+
+  wrapped(to - from)
+}
+
+// The heading that's reached by turning through `turn`, which is up to a half turn and its
+// rounding.
 internal fn turned(heading: Heading, turn: F64) -> Heading {
-  proved require -pi <= turn <= pi
+  proved require -3.5 <= turn <= 3.5
 
   wrapped(heading + turn)
 }

@@ -26,6 +26,11 @@ pub fn composed(a: Pose, b: Pose) -> Pose {
 
 pub fn inverted(a: Pose) -> Pose { composed([0.0, 0.0, -a[2]], [-a[0], -a[1], 0.0]) }
 
+pub fn interpolated(a: Pose, b: Pose, fraction: F64) -> Pose {
+  gap = error(b, a)
+  [a[0] + gap[0] * fraction, a[1] + gap[1] * fraction, a[2] + gap[2] * fraction]
+}
+
 pub fn random_move(edit rng: Rng, from: Str, to: Str) -> Move2 {
   position = vec2(rng.normal(), rng.normal()) * 5.0
   heading = rng.normal() * 5.0

@@ -77,6 +77,12 @@ pub fn inverted(a: Pose) -> Pose {
   Pose { position: vec3(back[0], back[1], back[2]), rotation: transposed(a.rotation) }
 }
 
+pub fn interpolated(a: Pose, b: Pose, fraction: F64) -> Pose {
+  turn = turn_of(product(transposed(a.rotation), b.rotation))
+  part = matrix_about([turn[0] * fraction, turn[1] * fraction, turn[2] * fraction])
+  Pose { position: a.position.mix(b.position, fraction), rotation: product(a.rotation, part) }
+}
+
 pub fn random_vector(edit rng: Rng) -> Vec3<F64> { vec3(rng.normal(), rng.normal(), rng.normal()) }
 
 pub fn random_rotation(edit rng: Rng) -> Rotation {

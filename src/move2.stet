@@ -3,8 +3,9 @@
 import vectors { Vec2, vec2 }
 import ./covariance { Covariance }
 import ./frames { check_frame }
-import ./headings { Heading, to_heading, turned }
+import ./headings { Heading, to_heading, turn_between, turned }
 import ./problem { Problem }
+import ./sources { scaled }
 
 // Where the frame `to` is and which way it faces, as seen from the frame `from`. The heading is in
 // radians, counterclockwise from the x axis. The covariance is of (x, y, heading), with x and y
@@ -75,6 +76,31 @@ pub fn Move2.inverse(self) -> Move2 fails Problem {
   })
 
   computed(@to, @from, -@position.rotate(facing), heading, sources)
+}
+
+// The move that ends a `fraction` of the way from this one's end to `other`'s, in a straight line
+// and turning the short way. Its ending frame is named `to`. The two moves have to start in the
+// same frame, and have independent errors. Two stops on one chain don't, so use `partway` for
+// those.
+pub fn Move2.interpolate(self, other: Move2, fraction: F64, to: Str) -> Move2 fails Problem {
+  claim if succeeds {
+    other.from == @from and result.from == @from and result.to == to
+  }
+
+  claim if @from == other.from and 0.0 <= fraction <= 1.0 { succeeds or fails :overflow }
+
+  check_frame(@from, other.from)
+  if not (0.0 <= fraction <= 1.0) { fail :bad_fraction }
+  heading = turned(@heading, turn_between(@heading, other.heading) * fraction)
+  own = @covariance.sources.map(source => scaled(source, 1.0 - fraction))
+  others = other.covariance.sources.map(source => scaled(source, fraction))
+  position = @position * (1.0 - fraction) + other.position * fraction
+  computed(@from, to, position, heading, own + others)
+}
+
+// The first `fraction` of this move, with that fraction of its error, ending in a frame named `to`.
+pub fn Move2.partway(self, fraction: F64, to: Str) -> Move2 fails Problem {
+  Move2.identity(@from).interpolate(self, fraction, to)
 }
 
 // Builds the answer to a calculation, unless that overflowed.

@@ -1,7 +1,7 @@
 import math { pi }
 import random
 import ./helpers { all_near, propagated, sum, tables_match }
-import ./model2 { composed, error, inverted, nudged, pose, random_move }
+import ./model2 { composed, error, interpolated, inverted, nudged, pose, random_move }
 
 fn move(from: Str, to: Str, at: [F64; 3], deviations: [F64; 3]) -> Move2 {
   Move2(from, to, vec2(at[0], at[1]), at[2], Covariance.from_deviations(deviations))
@@ -59,4 +59,47 @@ test "errors that cancel leave a table that's still valid" (seed: Int) {
   turn = move("a", "b", [0.0, 0.0, rng.normal()], [0.0, 0.0, 0.1])
   back = turn.then(move("b", "c", [rng.normal(), rng.normal(), 0.0], [0.0; 3])).inverse()
   expect all_near(Covariance(back.covariance.rows).deviations(), [0.0, 0.0, 0.1], 1e-14)
+}
+
+test "interpolation turns the short way" {
+  a = move("map", "a", [0.0, 0.0, (170.0).to_radians()], [0.4; 3])
+  b = move("map", "b", [8.0, 4.0, (-170.0).to_radians()], [0.0; 3])
+  between = a.interpolate(b, 0.75, "between")
+  expect between.from == "map" and between.to == "between"
+  expect all_near(pose(between), [6.0, 3.0, (-175.0).to_radians()], 1e-12)
+  expect all_near(between.covariance.deviations(), [0.1; 3], 1e-12)
+}
+
+test "part of a move has that part of its error" {
+  part = move("a", "b", [8.0, 4.0, 2.0], [0.4; 3]).partway(0.25, "soon")
+  expect pose(part) == [2.0, 1.0, 0.5]
+  expect all_near(part.covariance.deviations(), [0.1; 3], 1e-12)
+}
+
+test "interpolation needs one starting frame, and a fraction from 0 to 1" {
+  here = Move2.identity("map")
+  expect here.interpolate(Move2.identity("dock"), 0.5, "x") fails :wrong_frame("map", "dock")
+  expect here.partway(each(-0.01, 1.01, F64.nan()), "x") fails :bad_fraction
+}
+
+test "interpolation agrees with the model" (seed: Int) {
+  var rng = random.new(seed)
+  a = random_move(edit rng, "map", "a")
+  b = random_move(edit rng, "map", "b")
+  fraction = each(0.0, rng.float(), 1.0)
+
+  // Next to a half turn, a nudge could change which way is shorter, so the model has no slope.
+  if error(pose(a), pose(b))[2].abs() > pi - 0.01 { return }
+  found = a.interpolate(b, fraction, "between")
+  miss = error(pose(found), interpolated(pose(a), pose(b), fraction))
+  expect all_near(miss, [0.0; 3], 1e-12)
+  from_a = propagated(
+    a.covariance.rows,
+    e => error(interpolated(nudged(a, e), pose(b), fraction), pose(found)),
+  )
+  from_b = propagated(
+    b.covariance.rows,
+    e => error(interpolated(pose(a), nudged(b, e), fraction), pose(found)),
+  )
+  expect tables_match(found.covariance.rows, sum(from_a, from_b), 1e-7)
 }

@@ -4,7 +4,7 @@ import vectors { Vec3, vec3 }
 import ./covariance { Covariance }
 import ./frames { check_frame }
 import ./problem { Problem }
-import ./rotation { Rotation }
+import ./rotation { Rotation, change_to_error, error_to_change }
 
 // Where the frame `to` is and how it's turned, as seen from the frame `from`. The covariance is of
 // errors along the x, y and z axes of `from`, and then of small turns about those same axes.
@@ -71,6 +71,39 @@ pub fn Move3.inverse(self) -> Move3 fails Problem {
   })
 
   computed(@to, @from, -rotation.apply(@position), rotation, sources)
+}
+
+// The move that ends a `fraction` of the way from this one's end to `other`'s, in a straight line
+// and turning the short way. Its ending frame is named `to`. The two moves have to start in the
+// same frame, and have independent errors. Two stops on one chain don't, so use `partway` for
+// those.
+pub fn Move3.interpolate(self, other: Move3, fraction: F64, to: Str) -> Move3 fails Problem {
+  claim if succeeds {
+    other.from == @from and result.from == @from and result.to == to
+  }
+
+  claim if @from == other.from and 0.0 <= fraction <= 1.0 { succeeds or fails :overflow }
+
+  check_frame(@from, other.from)
+  if not (0.0 <= fraction <= 1.0) { fail :bad_fraction }
+  turn = @rotation.turn_to(other.rotation)
+  own = @covariance.sources.map(source => felt_partway(source, -turn, 1.0 - fraction))
+  others = other.covariance.sources.map(source => felt_partway(source, turn, fraction))
+  position = @position * (1.0 - fraction) + other.position * fraction
+  computed(@from, to, position, @rotation.turned(turn * fraction), own + others)
+}
+
+// The first `fraction` of this move, with that fraction of its error, ending in a frame named `to`.
+pub fn Move3.partway(self, fraction: F64, to: Str) -> Move3 fails Problem {
+  Move3.identity(@from).interpolate(self, fraction, to)
+}
+
+// What an error at the far end of a path does a `fraction` of the way along it. The whole path
+// turns through `path_turn`.
+fn felt_partway(error: [F64; 6], path_turn: Vec3<F64>, fraction: F64) -> [F64; 6] {
+  (shift, turn) = split(error)
+  change = error_to_change(path_turn, turn) * fraction
+  joined(shift * fraction, change_to_error(path_turn * fraction, change))
 }
 
 // Builds the answer to a calculation, unless that overflowed.

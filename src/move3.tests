@@ -1,7 +1,7 @@
 import math { pi }
 import random
 import ./helpers { all_near, propagated, sum, tables_match }
-import ./model3 { composed, error, inverted, nudged, parts, pose, random_move }
+import ./model3 { composed, error, interpolated, inverted, nudged, parts, pose, random_move }
 
 fn move(from: Str, to: Str, at: [F64; 3], yaw: F64, deviations: [F64; 6]) -> Move3 {
   rotation = Rotation.from_yaw_pitch_roll(yaw, 0.0, 0.0)
@@ -59,4 +59,55 @@ test "it doesn't matter how a chain is grouped" (seed: Int) {
   b = random_move(edit rng, "b", "c")
   c = random_move(edit rng, "c", "d")
   expect tables_match(a.then(b).then(c).covariance.rows, a.then(b.then(c)).covariance.rows, 1e-12)
+}
+
+test "interpolation turns the short way" {
+  a = move("map", "a", [0.0; 3], (170.0).to_radians(), [0.0; 6])
+  b = move("map", "b", [8.0, 4.0, 0.0], (-170.0).to_radians(), [0.0; 6])
+  between = a.interpolate(b, 0.75, "between")
+  expect between.from == "map" and between.to == "between"
+  expect all_near(parts(between.position), [6.0, 3.0, 0.0], 1e-12)
+  expect all_near(parts(between.rotation.vector()), [0.0, 0.0, (-175.0).to_radians()], 1e-12)
+}
+
+test "part of a move that barely turns has that part of its error" {
+  yaw = each(0.0, 5e-324, 1e-160, 1e-9)
+  part = move("a", "b", [8.0, 4.0, 0.0], yaw, [0.4; 6]).partway(0.25, "soon")
+  expect parts(part.position) == [2.0, 1.0, 0.0]
+  expect all_near(part.covariance.deviations(), [0.1; 6], 1e-12)
+}
+
+test "a half turn can be interpolated" {
+  part = move("a", "b", [0.0; 3], pi, [0.4; 6]).partway(0.5, "soon")
+  expect all_near(parts(part.rotation.vector()), [0.0, 0.0, pi / 2.0], 1e-12)
+  across = 0.4 / (2.0).sqrt()
+  expect all_near(part.covariance.deviations(), [0.2, 0.2, 0.2, across, across, 0.2], 1e-12)
+}
+
+test "interpolation needs one starting frame, and a fraction from 0 to 1" {
+  here = Move3.identity("map")
+  expect here.interpolate(Move3.identity("dock"), 0.5, "x") fails :wrong_frame("map", "dock")
+  expect here.partway(each(-0.01, 1.01, F64.nan()), "x") fails :bad_fraction
+}
+
+test "interpolation agrees with the model" (seed: Int) {
+  var rng = random.new(seed)
+  a = random_move(edit rng, "map", "a")
+  b = random_move(edit rng, "map", "b")
+  fraction = each(0.0, rng.float(), 1.0)
+
+  // Next to a half turn, a nudge could change which way is shorter, so the model has no slope.
+  if a.rotation.turn_to(b.rotation).length() > pi - 0.01 { return }
+  found = a.interpolate(b, fraction, "between")
+  miss = error(pose(found), interpolated(pose(a), pose(b), fraction))
+  expect all_near(miss, [0.0; 6], 1e-12)
+  from_a = propagated(
+    a.covariance.rows,
+    e => error(interpolated(nudged(a, e), pose(b), fraction), pose(found)),
+  )
+  from_b = propagated(
+    b.covariance.rows,
+    e => error(interpolated(pose(a), nudged(b, e), fraction), pose(found)),
+  )
+  expect tables_match(found.covariance.rows, sum(from_a, from_b), 1e-7)
 }

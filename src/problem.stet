@@ -7,7 +7,8 @@ pub type Problem =
   | impossible_correlation  // The table isn't positive semidefinite.
   | zero_length             // An axis or a quaternion is all zeros.
   | wrong_frame(expected: Text, found: Text)
-  | overflow  // The inputs are valid, but the answer is too large for an F64.
+  | bad_fraction  // It isn't from 0 to 1.
+  | overflow      // The inputs are valid, but the answer is too large for an F64.
 
 pub Problem is Shown {
   fn text(self) -> Text {
@@ -19,6 +20,7 @@ pub Problem is Shown {
       :impossible_correlation => "no errors could vary together as the covariance says"
       :zero_length => "a rotation's axis or quaternion has no length"
       :wrong_frame(expected, found) => "expected the frame \"{expected}\", but found \"{found}\""
+      :bad_fraction => "a fraction of the way has to be from 0 to 1"
       :overflow => "the answer is too large for a float"
     }
   }

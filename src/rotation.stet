@@ -57,6 +57,34 @@ pub fn Rotation.vector(self) -> Vec3<F64> {
   @imaginary() * (angle.copysign(@w) / sine)
 }
 
+// The shortest turn about fixed axes that takes this rotation to `other`, as an axis times an
+// angle.
+internal fn Rotation.turn_to(self, other: Rotation) -> Vec3<F64> { other.then(@inverse()).vector() }
+
+// This rotation after a further turn about fixed axes.
+internal fn Rotation.turned(self, turn: Vec3<F64>) -> Rotation {
+  axis = turn.normalize() else return self
+  about_unit(axis, turn.length()).then(self)
+}
+
+// The small extra turn that a rotation gets when a small `change` is added to its vector, `turn`.
+// The two differ because turns don't commute. This is known as the left Jacobian.
+internal fn change_to_error(turn: Vec3<F64>, change: Vec3<F64>) -> Vec3<F64> {
+  axis = turn.normalize() else return change
+  half = turn.length() / 2.0
+  sinc = half.sin() / half
+  across = axis.cross(change)
+  change + across * (sinc * half.sin()) + axis.cross(across) * (1.0 - sinc * half.cos())
+}
+
+// The inverse of `change_to_error`, for a turn that's well short of a whole one.
+internal fn error_to_change(turn: Vec3<F64>, error: Vec3<F64>) -> Vec3<F64> {
+  axis = turn.normalize() else return error
+  half = turn.length() / 2.0
+  across = axis.cross(error)
+  error - across * half + axis.cross(across) * (1.0 - half / half.tan())
+}
+
 fn Rotation.imaginary(self) -> Vec3<F64> { vec3(@x, @y, @z) }
 
 fn from_parts(w: F64, imaginary: Vec3<F64>) -> Rotation {

@@ -25,6 +25,12 @@ internal fn condensed<n>(take sources: List<[F64; n]>) -> [[F64; n]; n] {
   kept
 }
 
+internal fn scaled<n>(source: [F64; n], factor: F64) -> [F64; n] {
+  var out = source
+  for edit value in out { value *= factor }
+  out
+}
+
 fn rotate<n>(edit a: [F64; n], edit b: [F64; n], cos: F64, sin: F64) {
   for i in 0..n {
     (a[i], b[i]) = (cos * a[i] + sin * b[i], cos * b[i] - sin * a[i])
