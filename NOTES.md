@@ -16,3 +16,5 @@
 
 ## Other rules
 - A heading is reported in (-π, π]. Between opposite headings, the turn from the first to the second is counterclockwise. In space, either way may be taken.
+- In fusion, an error of less than 1e-13 of the largest coordinate, or of a radian, counts as none. Where both estimates are exact they may differ by ten times that, and beyond it their disagreement is infinite.
+- A threshold has to be finite, so estimates that contradict each other exactly are never fused.

@@ -75,3 +75,24 @@ pub fn propagated<a, b>(rows: [[F64; a]; a], f: fn([F64; a]) -> [F64; b]) -> [[F
 
   product(product(transposed(slopes), rows), slopes)
 }
+
+// The inverse of a positive definite table, by Gauss-Jordan elimination.
+pub fn inverse<n>(rows: [[F64; n]; n]) -> [[F64; n]; n] {
+  var out = rows
+  for k in 0..n {
+    pivot = replace(edit out[k][k], 1.0)
+    for j in 0..n { out[k][j] /= pivot }
+    for i in 0..n {
+      if i == k { continue }
+      factor = replace(edit out[i][k], 0.0)
+      for j in 0..n { out[i][j] -= factor * out[k][j] }
+    }
+  }
+
+  out
+}
+
+// The variance of a combination of quantities.
+pub fn variance_along<n>(rows: [[F64; n]; n], weights: [F64; n]) -> F64 {
+  product(product([weights], rows), transposed([weights]))[0][0]
+}

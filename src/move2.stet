@@ -3,6 +3,7 @@
 import vectors { Vec2, vec2 }
 import ./covariance { Covariance }
 import ./frames { check_frame }
+import ./fusion { Fusion, check_agreement, is_within }
 import ./headings { Heading, to_heading, turn_between, turned }
 import ./problem { Problem }
 import ./sources { scaled }
@@ -101,6 +102,50 @@ pub fn Move2.interpolate(self, other: Move2, fraction: F64, to: Str) -> Move2 fa
 // The first `fraction` of this move, with that fraction of its error, ending in a frame named `to`.
 pub fn Move2.partway(self, fraction: F64, to: Str) -> Move2 fails Problem {
   Move2.identity(@from).interpolate(self, fraction, to)
+}
+
+// How many standard deviations apart two independent estimates of one move are, which is their
+// Mahalanobis distance. It's infinite if they differ in a way in which both are exact.
+pub fn Move2.disagreement(self, other: Move2) -> F64 fails Problem {
+  @fusion(other).weigh(@gaps(other)).sigmas
+}
+
+// Whether two independent estimates can describe the same move.
+pub fn Move2.agrees_with(self, other: Move2, max_sigmas: F64) -> Bool fails Problem {
+  claim if succeeds { result == (@disagreement(other) <= max_sigmas) }
+
+  is_within(@disagreement(other), max_sigmas)
+}
+
+// Combines two independent estimates of one move, unless they disagree by more than `max_sigmas`.
+pub fn Move2.fuse(self, other: Move2, max_sigmas: F64) -> Move2 fails Problem {
+  claim if succeeds { @disagreement(other) <= max_sigmas }
+  claim if fails :disagreement(..) { not (@disagreement(other) <= max_sigmas) }
+  claim if succeeds {
+    other.from == @from and other.to == @to and result.from == @from and result.to == @to
+  }
+
+  claim if other.from == @from and other.to == @to and 0.0 <= max_sigmas <= F64.max_value() {
+    succeeds or fails :disagreement(..) or fails :overflow
+  }
+
+  fusion = @fusion(other)
+  weighing = fusion.weigh(@gaps(other))
+  check_agreement(weighing.sigmas, max_sigmas)
+  (shift, turn) = split(weighing.correction)
+  heading = to_heading(@heading + turn) else fail :overflow
+  computed(@from, @to, @position + shift, heading, fusion.sources())
+}
+
+fn Move2.fusion(self, other: Move2) -> Fusion<3> fails Problem {
+  check_frame(@from, other.from)
+  check_frame(@to, other.to)
+  reach = max(@position.max_abs_component(), other.position.max_abs_component())
+  Fusion(@covariance, other.covariance, [reach, reach, 1.0])
+}
+
+fn Move2.gaps(self, other: Move2) -> [F64; 3] {
+  joined(other.position - @position, turn_between(@heading, other.heading))
 }
 
 // Builds the answer to a calculation, unless that overflowed.

@@ -1,6 +1,6 @@
 import math { pi }
 import random
-import ./helpers { all_near, propagated, sum, tables_match }
+import ./helpers { all_near, inverse, product, propagated, sum, tables_match, variance_along }
 import ./model2 { composed, error, interpolated, inverted, nudged, pose, random_move }
 
 fn move(from: Str, to: Str, at: [F64; 3], deviations: [F64; 3]) -> Move2 {
@@ -102,4 +102,53 @@ test "interpolation agrees with the model" (seed: Int) {
     e => error(interpolated(pose(a), nudged(b, e), fraction), pose(found)),
   )
   expect tables_match(found.covariance.rows, sum(from_a, from_b), 1e-7)
+}
+
+test "fusion is refused just beyond the threshold, and not at it" {
+  a = move("map", "robot", [0.0, 0.0, 0.0], [3.0, 1.0, 0.1])
+  b = move("map", "robot", [10.0, 0.0, 0.0], [4.0, 1.0, 0.1])
+  expect a.disagreement(b) == 2.0
+  expect a.agrees_with(b, 2.0) and not a.agrees_with(b, 1.999)
+  expect a.fuse(b, 1.999) fails :disagreement(..)
+  fused = a.fuse(b, 2.0)
+  expect all_near(pose(fused), [3.6, 0.0, 0.0], 1e-12)
+  expect fused.covariance.deviations()[0].is_near(2.4, 1e-12)
+}
+
+test "headings are fused the short way around" {
+  a = move("map", "robot", [0.0, 0.0, (179.0).to_radians()], [1.0, 1.0, (3.0).to_radians()])
+  b = move("map", "robot", [0.0, 0.0, (-179.0).to_radians()], [1.0, 1.0, (1.0).to_radians()])
+  expect a.disagreement(b).is_near(2.0 / (10.0).sqrt(), 1e-12)
+  expect a.fuse(b, 1.0).heading.to_degrees().is_near(-179.2, 1e-10)
+}
+
+test "fusion needs estimates of the same move, and a real threshold" {
+  a = move("map", "robot", [0.0; 3], [1.0; 3])
+  expect a.fuse(a.inverse(), 3.0) fails :wrong_frame("map", "robot")
+  expect a.disagreement(Move2.identity("map")) fails :wrong_frame("robot", "map")
+  expect a.fuse(a, each(-1.0, F64.nan(), F64.infinity())) fails :bad_sigmas
+  far = move("map", "robot", [1e308, 0.0, 0.0], [1.0; 3])
+  expect far.fuse(move("map", "robot", [-1e308, 0.0, 0.0], [1.0; 3]), 3.0) fails :overflow
+}
+
+test "millimeters still count at a survey's coordinates" {
+  a = move("grid", "peg", [500_000.0, 9_000_000.0, 0.0], [0.0003, 0.0003, 0.001])
+  b = move("grid", "peg", [500_000.0, 9_000_000.001, 0.0], [0.0004, 0.0004, 0.001])
+  expect a.disagreement(b).is_near(2.0, 1e-5)
+}
+
+test "fusion agrees with the textbook's formulas, in either order" (seed: Int) {
+  var rng = random.new(seed)
+  a = random_move(edit rng, "map", "robot")
+  b = random_move(edit rng, "map", "robot")
+  gap = error(pose(b), pose(a))
+  gap_weights = inverse(sum(a.covariance.rows, b.covariance.rows))
+  correction = product(product([gap], gap_weights), a.covariance.rows)[0]
+  rows = inverse(sum(inverse(a.covariance.rows), inverse(b.covariance.rows)))
+
+  (first, second) = each((a, b), (b, a))
+  expect first.disagreement(second).is_near(variance_along(gap_weights, gap).sqrt(), 1e-8)
+  fused = first.fuse(second, 1e6)
+  expect all_near(error(pose(fused), nudged(a, correction)), [0.0; 3], 1e-10)
+  expect tables_match(fused.covariance.rows, rows, 1e-10)
 }

@@ -8,7 +8,9 @@ pub type Problem =
   | zero_length             // An axis or a quaternion is all zeros.
   | wrong_frame(expected: Text, found: Text)
   | bad_fraction  // It isn't from 0 to 1.
-  | overflow      // The inputs are valid, but the answer is too large for an F64.
+  | bad_sigmas    // A number of standard deviations is negative, NaN or infinite.
+  | disagreement(sigmas: F64, max_sigmas: F64)
+  | overflow  // The inputs are valid, but the answer is too large for an F64.
 
 pub Problem is Shown {
   fn text(self) -> Text {
@@ -21,6 +23,9 @@ pub Problem is Shown {
       :zero_length => "a rotation's axis or quaternion has no length"
       :wrong_frame(expected, found) => "expected the frame \"{expected}\", but found \"{found}\""
       :bad_fraction => "a fraction of the way has to be from 0 to 1"
+      :bad_sigmas => "a number of standard deviations has to be finite, and at least 0"
+      :disagreement(sigmas, max_sigmas) =>
+        "the estimates are {sigmas} standard deviations apart, and the limit is {max_sigmas}"
       :overflow => "the answer is too large for a float"
     }
   }

@@ -1,0 +1,132 @@
+// Weighs two independent estimates of the same n quantities against each other.
+//
+// This is a Kalman update in square-root form. Each quantity's gap, which is the second estimate
+// less the first, reveals one combination of the sources of error. That combination is taken out,
+// and the sources that are left are the error of the fused estimate. No table is inverted, so
+// either estimate may be exact, or nearly useless, in any direction.
+
+import ./covariance { Covariance }
+import ./problem { Problem }
+import ./sources { extract }
+
+// An error that's less than this share of the numbers around it can't be told from their rounding.
+// It's about 450 units in the last place, which leaves room for a long chain.
+const rounding_share = 1e-13
+
+// One source of error, as its effect on the n gaps and then on the first estimate's n quantities.
+type Joint<n> = [F64; 2 * n]
+
+// What the gap in one quantity reveals, once the clues before it have been used.
+type Clue<n> { index: Int, finding: Finding<n> } where 0 <= index < n
+type Finding<n> = source(Joint<n>) | both_exact(allowed_gap: F64)
+
+internal type Fusion<n> { clues: List<Clue<n>>, unrevealed: List<Joint<n>> }
+
+internal data Weighing<n> {
+  sigmas: F64,           // The Mahalanobis distance between the estimates.
+  correction: [F64; n],  // What to add to the first estimate.
+}
+
+// `magnitudes` has the size of the numbers that each gap is worked out from.
+internal fn Fusion.new<n>(
+  first: Covariance<n>,
+  second: Covariance<n>,
+  magnitudes: [F64; n],
+) -> Fusion<n> {
+  var clues = List<Clue<n>>(), unrevealed = joint_sources(first, second), is_used = [false; n]
+  for _ in 0..n {
+    for edit source in unrevealed { drop_rounding<n>(edit source) }
+    (index, spread) = widest_gap(unrevealed, is_used)
+    is_used[index] = true
+    resolution = magnitudes[index] * rounding_share
+    finding: Finding<n> = if spread > resolution {
+      :source(extract(edit unrevealed, index))
+    } else {
+      :both_exact(10.0 * resolution)
+    }
+
+    clues.push(Clue { index, finding })
+  }
+
+  Fusion { clues, unrevealed }
+}
+
+internal fn Fusion.weigh<n>(self, gaps: [F64; n]) -> Weighing<n> fails Problem {
+  claim if fails { fails :overflow }
+
+  var unexplained = gaps, sigmas = 0.0, correction = [0.0; n]
+  for Clue { index, finding } in @clues {
+    match finding {
+      :source(effect) => {
+        amount = unexplained[index] / effect[index]
+        sigmas = sigmas.hypot(amount)
+        for i in 0..n {
+          unexplained[i] -= effect[i] * amount
+          correction[i] -= effect[n + i] * amount
+        }
+      }
+      :both_exact(allowed_gap) => {
+        if unexplained[index].abs() > allowed_gap { sigmas = F64.infinity() }
+        correction[index] += unexplained[index] / 2.0
+      }
+    }
+  }
+
+  if not correction.all(value => value.is_finite()) { fail :overflow }
+  Weighing { sigmas, correction }
+}
+
+// The sources of error in the fused estimate.
+internal fn Fusion.sources<n>(self) -> List<[F64; n]> {
+  @unrevealed.map(source => {
+    var effect = [0.0; n]
+    for i in 0..n { effect[i] = source[n + i] }
+    effect
+  })
+}
+
+internal fn is_within(sigmas: F64, max_sigmas: F64) -> Bool fails Problem {
+  if not (max_sigmas.is_finite() and max_sigmas >= 0.0) { fail :bad_sigmas }
+  sigmas <= max_sigmas
+}
+
+internal fn check_agreement(sigmas: F64, max_sigmas: F64) fails Problem {
+  if not is_within(sigmas, max_sigmas) { fail :disagreement(sigmas, max_sigmas) }
+}
+
+fn joint_sources<n>(first: Covariance<n>, second: Covariance<n>) -> List<Joint<n>> {
+  var joint = List.filled(2 * n, [0.0; 2 * n])
+  for k in 0..n {
+    for i in 0..n {
+      joint[k][i] = -first.sources[k][i]
+      joint[k][n + i] = first.sources[k][i]
+      joint[n + k][i] = second.sources[k][i]
+    }
+  }
+
+  joint
+}
+
+// Rounding leaves a trace of a source in gaps that it has no effect on. Reading that as a clue
+// would reveal the source, and make the answer look more certain than it is.
+fn drop_rounding<n>(edit source: Joint<n>) {
+  var largest = 0.0
+  for value in source { largest = max(largest, value.abs()) }
+  for i in 0..n {
+    if source[i].abs() <= largest * rounding_share { source[i] = 0.0 }
+  }
+}
+
+// Finds the unused gap that a source has the largest effect on, and that effect. Taking them in
+// this order keeps the rounding in a narrow gap from being magnified into a wide one.
+fn widest_gap<n>(sources: [Joint<n>], is_used: [Bool; n]) -> (Int, F64) {
+  var index = 0, spread = 0.0
+  for i in 0..n {
+    if is_used[i] { continue }
+    for source in sources {
+      if source[i].abs() >= spread { (index, spread) = (i, source[i].abs()) }
+    }
+  }
+
+  (index, spread)
+}
