@@ -3,8 +3,12 @@
 import vectors { Vec3, vec3 }
 import ./covariance { Covariance }
 import ./frames { check_frame }
+import ./fusion { Fusion, check_agreement, is_within }
 import ./problem { Problem }
 import ./rotation { Rotation, change_to_error, error_to_change }
+
+// Each round of fusion about squares the angle that's left, so even a half turn needs only a few.
+const max_fusion_rounds = 16
 
 // Where the frame `to` is and how it's turned, as seen from the frame `from`. The covariance is of
 // errors along the x, y and z axes of `from`, and then of small turns about those same axes.
@@ -96,6 +100,70 @@ pub fn Move3.interpolate(self, other: Move3, fraction: F64, to: Str) -> Move3 fa
 // The first `fraction` of this move, with that fraction of its error, ending in a frame named `to`.
 pub fn Move3.partway(self, fraction: F64, to: Str) -> Move3 fails Problem {
   Move3.identity(@from).interpolate(self, fraction, to)
+}
+
+// How many standard deviations apart two independent estimates of one move are, which is their
+// Mahalanobis distance. It's infinite if they differ in a way in which both are exact.
+pub fn Move3.disagreement(self, other: Move3) -> F64 fails Problem {
+  @fusion(other).weigh(@gaps(other)).sigmas
+}
+
+// Whether two independent estimates can describe the same move.
+pub fn Move3.agrees_with(self, other: Move3, max_sigmas: F64) -> Bool fails Problem {
+  claim if succeeds { result == (@disagreement(other) <= max_sigmas) }
+
+  is_within(@disagreement(other), max_sigmas)
+}
+
+// Combines two independent estimates of one move, unless they disagree by more than `max_sigmas`.
+pub fn Move3.fuse(self, other: Move3, max_sigmas: F64) -> Move3 fails Problem {
+  claim if succeeds { @disagreement(other) <= max_sigmas }
+  claim if fails :disagreement(..) { not (@disagreement(other) <= max_sigmas) }
+  claim if succeeds {
+    other.from == @from and other.to == @to and result.from == @from and result.to == @to
+  }
+
+  claim if other.from == @from and other.to == @to and 0.0 <= max_sigmas <= F64.max_value() {
+    succeeds or fails :disagreement(..) or fails :overflow
+  }
+
+  fusion = @fusion(other)
+  check_agreement(fusion.weigh(@gaps(other)).sigmas, max_sigmas)
+  (position, rotation) = @meet(other, fusion)
+  computed(@from, @to, position, rotation, fusion.sources())
+}
+
+fn Move3.fusion(self, other: Move3) -> Fusion<6> fails Problem {
+  check_frame(@from, other.from)
+  check_frame(@to, other.to)
+  reach = max(@position.max_abs_component(), other.position.max_abs_component())
+  Fusion(@covariance, other.covariance, [reach, reach, reach, 1.0, 1.0, 1.0])
+}
+
+fn Move3.gaps(self, other: Move3) -> [F64; 6] {
+  joined(other.position - @position, @rotation.turn_to(other.rotation))
+}
+
+// Moves each estimate toward the other by its share of the gap. Turns don't commute, so the
+// rotations miss each other slightly, and what's left is shared out in the same way until it stops
+// shrinking. So each only ever turns as its own covariance allows: a good tilt survives a useless
+// heading.
+fn Move3.meet(self, other: Move3, fusion: Fusion<6>) -> (Vec3<F64>, Rotation) fails Problem {
+  claim if fails { fails :overflow }
+
+  var position = @position, first = @rotation, second = other.rotation
+  var (shift_left, turn_left) = split(@gaps(other))
+  for _ in 0..max_fusion_rounds {
+    (shift, turn) = split(fusion.weigh(joined(shift_left, turn_left)).correction)
+    position += shift
+    first = first.turned(turn)
+    second = second.turned(turn - turn_left)
+    angle_before = turn_left.length()
+    (shift_left, turn_left) = (Vec3.zero(), first.turn_to(second))
+    if turn_left.length() >= angle_before { break }
+  }
+
+  (position, first.turned(turn_left / 2.0))
 }
 
 // What an error at the far end of a path does a `fraction` of the way along it. The whole path

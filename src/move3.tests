@@ -1,7 +1,11 @@
 import math { pi }
 import random
-import ./helpers { all_near, propagated, sum, tables_match }
-import ./model3 { composed, error, interpolated, inverted, nudged, parts, pose, random_move }
+import ./helpers {
+  all_near, inverse, product, propagated, random_table, sum, tables_match, variance_along,
+}
+import ./model3 {
+  composed, error, interpolated, inverted, nudged, parts, pose, random_move, random_vector,
+}
 
 fn move(from: Str, to: Str, at: [F64; 3], yaw: F64, deviations: [F64; 6]) -> Move3 {
   rotation = Rotation.from_yaw_pitch_roll(yaw, 0.0, 0.0)
@@ -110,4 +114,104 @@ test "interpolation agrees with the model" (seed: Int) {
     e => error(interpolated(pose(a), nudged(b, e), fraction), pose(found)),
   )
   expect tables_match(found.covariance.rows, sum(from_a, from_b), 1e-7)
+}
+
+fn is_at(found: Move3, expected: Move3, tolerance: F64) -> Bool {
+  all_near(error(pose(found), pose(expected)), [0.0; 6], tolerance)
+}
+
+test "a robot on a flat floor is fused as it would be in the plane, the short way around" {
+  a = move("map", "robot", [0.0; 3], (179.0).to_radians(), [
+    3.0,
+    1.0,
+    0.0,
+    0.0,
+    0.0,
+    (3.0).to_radians(),
+  ])
+  b = move("map", "robot", [10.0, 0.0, 0.0], (-179.0).to_radians(), [
+    4.0,
+    1.0,
+    0.0,
+    0.0,
+    0.0,
+    (1.0).to_radians(),
+  ])
+  expect a.disagreement(b).is_near((4.4).sqrt(), 1e-12)
+  expect a.agrees_with(b, 2.1) and not a.agrees_with(b, 2.09)
+  expect a.fuse(b, 2.09) fails :disagreement(..)
+  fused = a.fuse(b, 2.1)
+  expect is_at(fused, move("map", "robot", [3.6, 0.0, 0.0], (-179.2).to_radians(), [0.0; 6]), 1e-12)
+  expect fused.covariance.deviations()[2..5] == [0.0; 3]
+}
+
+test "fusion needs estimates of the same move, and a real threshold" {
+  a = move("map", "robot", [0.0; 3], 0.0, [1.0; 6])
+  expect a.fuse(a.inverse(), 3.0) fails :wrong_frame("map", "robot")
+  expect a.disagreement(Move3.identity("map")) fails :wrong_frame("robot", "map")
+  expect a.fuse(a, each(-1.0, F64.nan(), F64.infinity())) fails :bad_sigmas
+}
+
+test "a quaternion and its negative don't disagree" {
+  a = Move3("a", "b", Vec3.zero(), Rotation.from_quaternion(1.0, 2.0, 3.0, 4.0), Covariance.exact())
+  b = Move3(
+    "a",
+    "b",
+    Vec3.zero(),
+    Rotation.from_quaternion(-1.0, -2.0, -3.0, -4.0),
+    Covariance.exact(),
+  )
+  expect a.disagreement(b) == 0.0 and is_at(a.fuse(b, 0.0), a, 1e-15)
+}
+
+fn facing(yaw: F64, pitch: F64, roll: F64, tilt_error: F64, yaw_error: F64) -> Move3 {
+  covariance = Covariance.from_deviations([1.0, 1.0, 1.0, tilt_error, tilt_error, yaw_error])
+  Move3("map", "scanner", Vec3.zero(), Rotation.from_yaw_pitch_roll(yaw, pitch, roll), covariance)
+}
+
+test "a good tilt with a useless heading corrects only the tilt" {
+  tilt = each(0.05, 0.005, 0.0005)
+  level = facing(each(0.0, 1.5, -3.0, 0.4 + pi), 0.8 * tilt, -0.6 * tilt, 1e-6, 1e6)
+  compass = facing(0.4, 0.0, 0.0, 0.05, 1e-6)
+  (first, second) = each((level, compass), (compass, level))
+  miss = error(pose(first.fuse(second, 3.0)), pose(facing(0.4, 0.8 * tilt, -0.6 * tilt, 0.0, 0.0)))
+
+  // Tilting about two axes in turn changes a heading, but only to second order.
+  expect miss[5].abs() < 2.0 * tilt * tilt
+  expect miss[3].hypot(miss[4]) < 1e-9
+}
+
+test "readings of tilt alone never add up to a heading" {
+  var rng = random.new(1), fused = facing(0.0, 0.0, 0.0, 0.01, 1e3)
+  for _ in 1..100 {
+    fused = fused.fuse(facing(0.0, 0.01 * rng.normal(), 0.01 * rng.normal(), 0.01, 1e3), 6.0)
+  }
+
+  expect all_near(fused.covariance.deviations(), [0.1, 0.1, 0.1, 0.001, 0.001, 100.0], 1e-9)
+}
+
+test "fusion agrees with the textbook's formulas to first order" (seed: Int) {
+  var rng = random.new(seed)
+  a = random_move(edit rng, "map", "robot")
+  position = a.position + random_vector(edit rng) * 1e-5
+  rotation = a.rotation.turned(random_vector(edit rng) * 1e-5)
+  b = Move3("map", "robot", position, rotation, Covariance(random_table<6>(edit rng, 0.05, 6)))
+  gap = error(pose(b), pose(a))
+  gap_weights = inverse(sum(a.covariance.rows, b.covariance.rows))
+  correction = product(product([gap], gap_weights), a.covariance.rows)[0]
+  rows = inverse(sum(inverse(a.covariance.rows), inverse(b.covariance.rows)))
+
+  expect a.disagreement(b).is_near(variance_along(gap_weights, gap).sqrt(), 1e-12)
+  fused = a.fuse(b, 3.0)
+  expect all_near(error(pose(fused), nudged(a, correction)), [0.0; 6], 1e-9)
+  expect tables_match(fused.covariance.rows, rows, 1e-10)
+}
+
+test "the order of two estimates doesn't matter, however far apart they are" (seed: Int) {
+  var rng = random.new(seed)
+  a = random_move(edit rng, "map", "robot")
+  b = random_move(edit rng, "map", "robot")
+  expect a.disagreement(b).is_near(b.disagreement(a), 1e-9)
+  expect is_at(a.fuse(b, 1e6), b.fuse(a, 1e6), 1e-9)
+  expect tables_match(a.fuse(b, 1e6).covariance.rows, b.fuse(a, 1e6).covariance.rows, 1e-12)
 }

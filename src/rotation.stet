@@ -63,8 +63,8 @@ internal fn Rotation.turn_to(self, other: Rotation) -> Vec3<F64> { other.then(@i
 
 // This rotation after a further turn about fixed axes.
 internal fn Rotation.turned(self, turn: Vec3<F64>) -> Rotation {
-  axis = turn.normalize() else return self
-  about_unit(axis, turn.length()).then(self)
+  angle = turn.x.hypot(turn.y).hypot(turn.z)
+  if angle == 0.0 { self } else { about_unit(turn / angle, angle).then(self) }
 }
 
 // The small extra turn that a rotation gets when a small `change` is added to its vector, `turn`.
