@@ -5,6 +5,7 @@ import ./covariance { Covariance }
 import ./frames { check_frame }
 import ./fusion { Fusion, check_agreement, is_within }
 import ./headings { Heading, to_heading, turn_between, turned }
+import ./points { Point2, from_vec2, to_vec2 }
 import ./problem { Problem }
 import ./sources { scaled }
 
@@ -77,6 +78,29 @@ pub fn Move2.inverse(self) -> Move2 fails Problem {
   })
 
   computed(@to, @from, -@position.rotate(facing), heading, sources)
+}
+
+// Takes a point that's given in the frame `to`, and returns it in the frame `from`. The errors of
+// the move and the point have to be independent.
+pub fn Move2.transform(self, point: Point2) -> Point2 fails Problem {
+  claim (fails :wrong_frame(..)) == (@to != point.frame)
+  claim if succeeds { result.frame == @from } else { fails :wrong_frame(..) or fails :overflow }
+
+  check_frame(@to, point.frame)
+  facing = direction(@heading)
+  lever = point.position.rotate(facing)
+  own = @covariance.sources.map(source => {
+    (shift, turn) = split(source)
+    from_vec2(shift + lever.perpendicular() * turn)
+  })
+
+  added = point.covariance.sources.map(source => from_vec2(to_vec2(source).rotate(facing)))
+  Point2.computed(@from, @position + lever, own + added)
+}
+
+// Where this move ends, as a point in the frame `from`.
+pub fn Move2.end_point(self) -> Point2 fails Problem {
+  @transform(Point2(@to, Vec2.zero(), Covariance.exact()))
 }
 
 // The move that ends a `fraction` of the way from this one's end to `other`'s, in a straight line

@@ -4,6 +4,7 @@ import vectors { Vec3, vec3 }
 import ./covariance { Covariance }
 import ./frames { check_frame }
 import ./fusion { Fusion, check_agreement, is_within }
+import ./points { Point3, from_vec3, to_vec3 }
 import ./problem { Problem }
 import ./rotation { Rotation, change_to_error, error_to_change }
 
@@ -75,6 +76,28 @@ pub fn Move3.inverse(self) -> Move3 fails Problem {
   })
 
   computed(@to, @from, -rotation.apply(@position), rotation, sources)
+}
+
+// Takes a point that's given in the frame `to`, and returns it in the frame `from`. The errors of
+// the move and the point have to be independent.
+pub fn Move3.transform(self, point: Point3) -> Point3 fails Problem {
+  claim (fails :wrong_frame(..)) == (@to != point.frame)
+  claim if succeeds { result.frame == @from } else { fails :wrong_frame(..) or fails :overflow }
+
+  check_frame(@to, point.frame)
+  lever = @rotation.apply(point.position)
+  own = @covariance.sources.map(source => {
+    (shift, turn) = split(source)
+    from_vec3(shift + turn.cross(lever))
+  })
+
+  added = point.covariance.sources.map(source => from_vec3(@rotation.apply(to_vec3(source))))
+  Point3.computed(@from, @position + lever, own + added)
+}
+
+// Where this move ends, as a point in the frame `from`.
+pub fn Move3.end_point(self) -> Point3 fails Problem {
+  @transform(Point3(@to, Vec3.zero(), Covariance.exact()))
 }
 
 // The move that ends a `fraction` of the way from this one's end to `other`'s, in a straight line
