@@ -2,6 +2,8 @@
 
 import vectors { Vec2, Vec3, vec2, vec3 }
 import ./covariance { Covariance }
+import ./frames { check_frame }
+import ./fusion { Fusion, Weighing, check_agreement, is_within }
 import ./problem { Problem }
 
 // The position and its errors are along the axes of `frame`.
@@ -36,6 +38,78 @@ pub fn Point3.new(frame: Str, position: Vec3<F64>, covariance: Covariance<3>) ->
 pub fn Point3.top_view(self) -> Point2 fails Problem {
   Point2.computed(@frame, @position.xy(), @covariance.sources.map(source => [source[0], source[1]]))
 }
+
+// How many standard deviations apart two independent estimates of one point are, which is their
+// Mahalanobis distance. It's infinite if they differ in a direction in which both are exact.
+pub fn Point2.disagreement(self, other: Point2) -> F64 fails Problem {
+  @fusion(other).weigh(@gaps(other)).sigmas
+}
+
+// Whether two independent estimates can describe the same point.
+pub fn Point2.agrees_with(self, other: Point2, max_sigmas: F64) -> Bool fails Problem {
+  claim if succeeds { result == (@disagreement(other) <= max_sigmas) }
+
+  is_within(@disagreement(other), max_sigmas)
+}
+
+// Combines two independent estimates of one point, unless they disagree by more than `max_sigmas`.
+pub fn Point2.fuse(self, other: Point2, max_sigmas: F64) -> Point2 fails Problem {
+  claim if succeeds { @disagreement(other) <= max_sigmas }
+  claim if fails :disagreement(..) { not (@disagreement(other) <= max_sigmas) }
+  claim if succeeds { other.frame == @frame and result.frame == @frame }
+  claim if other.frame == @frame and 0.0 <= max_sigmas <= F64.max_value() {
+    succeeds or fails :disagreement(..) or fails :overflow
+  }
+
+  fusion = @fusion(other)
+  Weighing { sigmas, correction } = fusion.weigh(@gaps(other))
+  check_agreement(sigmas, max_sigmas)
+  Point2.computed(@frame, @position + to_vec2(correction), fusion.sources())
+}
+
+fn Point2.fusion(self, other: Point2) -> Fusion<2> fails Problem {
+  check_frame(@frame, other.frame)
+  reach = max(@position.max_abs_component(), other.position.max_abs_component())
+  Fusion(@covariance, other.covariance, [reach; 2])
+}
+
+fn Point2.gaps(self, other: Point2) -> [F64; 2] { from_vec2(other.position - @position) }
+
+// How many standard deviations apart two independent estimates of one point are, which is their
+// Mahalanobis distance. It's infinite if they differ in a direction in which both are exact.
+pub fn Point3.disagreement(self, other: Point3) -> F64 fails Problem {
+  @fusion(other).weigh(@gaps(other)).sigmas
+}
+
+// Whether two independent estimates can describe the same point.
+pub fn Point3.agrees_with(self, other: Point3, max_sigmas: F64) -> Bool fails Problem {
+  claim if succeeds { result == (@disagreement(other) <= max_sigmas) }
+
+  is_within(@disagreement(other), max_sigmas)
+}
+
+// Combines two independent estimates of one point, unless they disagree by more than `max_sigmas`.
+pub fn Point3.fuse(self, other: Point3, max_sigmas: F64) -> Point3 fails Problem {
+  claim if succeeds { @disagreement(other) <= max_sigmas }
+  claim if fails :disagreement(..) { not (@disagreement(other) <= max_sigmas) }
+  claim if succeeds { other.frame == @frame and result.frame == @frame }
+  claim if other.frame == @frame and 0.0 <= max_sigmas <= F64.max_value() {
+    succeeds or fails :disagreement(..) or fails :overflow
+  }
+
+  fusion = @fusion(other)
+  Weighing { sigmas, correction } = fusion.weigh(@gaps(other))
+  check_agreement(sigmas, max_sigmas)
+  Point3.computed(@frame, @position + to_vec3(correction), fusion.sources())
+}
+
+fn Point3.fusion(self, other: Point3) -> Fusion<3> fails Problem {
+  check_frame(@frame, other.frame)
+  reach = max(@position.max_abs_component(), other.position.max_abs_component())
+  Fusion(@covariance, other.covariance, [reach; 3])
+}
+
+fn Point3.gaps(self, other: Point3) -> [F64; 3] { from_vec3(other.position - @position) }
 
 // Builds the answer to a calculation, unless that overflowed.
 internal fn Point2.computed(frame: Str, position: Vec2<F64>, take sources: List<[F64; 2]>) -> Point2

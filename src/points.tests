@@ -65,3 +65,25 @@ test "transforming in space agrees with the model" (seed: Int) {
   from_point = propagated(rows, e => carried3(model3.pose(move), at + vec3(e[0], e[1], e[2])))
   expect tables_match(found.covariance.rows, sum(from_move, from_point), 1e-7)
 }
+
+test "two sightings of a point in the plane are fused, up to the threshold" {
+  a = Point2("map", vec2(1.0, 0.0), Covariance.from_deviations([1.0, 3.0]))
+  b = Point2("map", vec2(1.0, 10.0), Covariance.from_deviations([0.0, 4.0]))
+  expect a.disagreement(b) == 2.0 and a.agrees_with(b, 2.0) and not a.agrees_with(b, 1.999)
+  expect a.fuse(b, 1.999) fails :disagreement(..)
+  expect a.fuse(Point2("dock", a.position, a.covariance), 2.0) fails :wrong_frame("map", "dock")
+  fused = a.fuse(b, 2.0)
+  expect all_near(from_vec2(fused.position), [1.0, 3.6], 1e-12)
+  expect all_near(fused.covariance.deviations(), [0.0, 2.4], 1e-12)
+}
+
+test "two sightings of a point in space are fused, up to the threshold" {
+  a = Point3("map", vec3(1.0, 2.0, 0.0), Covariance.from_deviations([1.0, 0.0, 3.0]))
+  b = Point3("map", vec3(1.0, 2.0, 10.0), Covariance.from_deviations([0.0, 1.0, 4.0]))
+  expect a.disagreement(b) == 2.0 and a.agrees_with(b, 2.0) and not a.agrees_with(b, 1.999)
+  expect a.fuse(b, 1.999) fails :disagreement(..)
+  expect a.fuse(Point3("dock", a.position, a.covariance), 2.0) fails :wrong_frame("map", "dock")
+  fused = a.fuse(b, 2.0)
+  expect all_near(from_vec3(fused.position), [1.0, 2.0, 3.6], 1e-12)
+  expect all_near(fused.covariance.deviations(), [0.0, 0.0, 2.4], 1e-12)
+}
