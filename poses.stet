@@ -11,8 +11,10 @@ import ./src/move3
 import ./src/points
 import ./src/problem
 import ./src/rotation
+import ./src/sigmas
 
 pub type Covariance<n> = covariance.Covariance<n>
+pub type Dimensions = sigmas.Dimensions
 pub type Heading = headings.Heading
 pub type Move2 = move2.Move2
 pub type Move3 = move3.Move3
@@ -20,3 +22,9 @@ pub type Point2 = points.Point2
 pub type Point3 = points.Point3
 pub type Problem = problem.Problem
 pub type Rotation = rotation.Rotation
+
+// Turns a probability into a threshold for fusion, or a size for an ellipse. The familiar figures
+// are for one dimension: 3 sigmas holds 99.7% of errors on a line, but only 83% of a Move3's.
+pub fn sigmas_for(probability: F64, dimensions: Dimensions) -> F64 fails Problem {
+  sigmas.quantile(probability, dimensions)
+}

@@ -7,6 +7,7 @@
 
 import ./covariance { Covariance }
 import ./problem { Problem }
+import ./sigmas { check_sigmas }
 import ./sources { extract }
 
 // An error that's less than this share of the numbers around it can't be told from their rounding.
@@ -86,7 +87,7 @@ internal fn Fusion.sources<n>(self) -> List<[F64; n]> {
 }
 
 internal fn is_within(sigmas: F64, max_sigmas: F64) -> Bool fails Problem {
-  if not (max_sigmas.is_finite() and max_sigmas >= 0.0) { fail :bad_sigmas }
+  check_sigmas(max_sigmas)
   sigmas <= max_sigmas
 }
 

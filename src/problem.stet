@@ -7,8 +7,9 @@ pub type Problem =
   | impossible_correlation  // The table isn't positive semidefinite.
   | zero_length             // An axis or a quaternion is all zeros.
   | wrong_frame(expected: Text, found: Text)
-  | bad_fraction  // It isn't from 0 to 1.
-  | bad_sigmas    // A number of standard deviations is negative, NaN or infinite.
+  | bad_fraction     // It isn't from 0 to 1.
+  | bad_sigmas       // A number of standard deviations is negative, NaN or infinite.
+  | bad_probability  // It isn't above 0 and below 1.
   | disagreement(sigmas: F64, max_sigmas: F64)
   | overflow  // The inputs are valid, but the answer is too large for an F64.
 
@@ -24,6 +25,7 @@ pub Problem is Shown {
       :wrong_frame(expected, found) => "expected the frame \"{expected}\", but found \"{found}\""
       :bad_fraction => "a fraction of the way has to be from 0 to 1"
       :bad_sigmas => "a number of standard deviations has to be finite, and at least 0"
+      :bad_probability => "a probability has to be above 0 and below 1"
       :disagreement(sigmas, max_sigmas) =>
         "the estimates are {sigmas} standard deviations apart, and the limit is {max_sigmas}"
       :overflow => "the answer is too large for a float"
