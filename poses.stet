@@ -5,6 +5,7 @@ pub module
 must not panic
 
 import ./src/covariance
+import ./src/ellipses
 import ./src/headings
 import ./src/move2
 import ./src/move3
@@ -15,6 +16,8 @@ import ./src/sigmas
 
 pub type Covariance<n> = covariance.Covariance<n>
 pub type Dimensions = sigmas.Dimensions
+pub type Ellipse = ellipses.Ellipse
+pub type Ellipsoid = ellipses.Ellipsoid
 pub type Heading = headings.Heading
 pub type Move2 = move2.Move2
 pub type Move3 = move3.Move3

@@ -5,7 +5,8 @@ import ./covariance { Covariance }
 import ./frames { check_frame }
 import ./fusion { Fusion, check_agreement, is_within }
 import ./headings { Heading, to_heading, turn_between, turned }
-import ./points { Point2, from_vec2, to_vec2 }
+import ./parts { from_vec2, to_vec2 }
+import ./points { Point2 }
 import ./problem { Problem }
 import ./sources { scaled }
 

@@ -4,7 +4,8 @@ import vectors { Vec3, vec3 }
 import ./covariance { Covariance }
 import ./frames { check_frame }
 import ./fusion { Fusion, check_agreement, is_within }
-import ./points { Point3, from_vec3, to_vec3 }
+import ./parts { from_vec3, to_vec3 }
+import ./points { Point3 }
 import ./problem { Problem }
 import ./rotation { Rotation, change_to_error, error_to_change }
 

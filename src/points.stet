@@ -1,9 +1,11 @@
 // Positions that have a covariance, but no heading.
 
-import vectors { Vec2, Vec3, vec2, vec3 }
+import vectors { Vec2, Vec3 }
 import ./covariance { Covariance }
+import ./ellipses { Ellipse, Ellipsoid }
 import ./frames { check_frame }
 import ./fusion { Fusion, Weighing, check_agreement, is_within }
+import ./parts { from_vec2, from_vec3, to_vec2, to_vec3 }
 import ./problem { Problem }
 
 // The position and its errors are along the axes of `frame`.
@@ -32,6 +34,17 @@ pub fn Point3.new(frame: Str, position: Vec3<F64>, covariance: Covariance<3>) ->
     fails Problem {
   if not position.is_finite() { fail :not_finite }
   Point3 { frame, position, covariance }
+}
+
+// The error ellipse, in the point's frame. One of 2.45 sigmas holds the true point 95% of the time.
+pub fn Point2.ellipse(self, sigmas: F64) -> Ellipse fails Problem {
+  Ellipse.around(@position, @covariance, sigmas)
+}
+
+// The error ellipsoid, in the point's frame. One of 2.8 sigmas holds the true point 95% of the
+// time.
+pub fn Point3.ellipsoid(self, sigmas: F64) -> Ellipsoid fails Problem {
+  Ellipsoid.around(@position, @covariance, sigmas)
 }
 
 // The point as it's seen on a map, with its z left out.
@@ -128,8 +141,3 @@ internal fn Point3.computed(frame: Str, position: Vec3<F64>, take sources: List<
   if not position.is_finite() { fail :overflow }
   Point3 { frame, position, covariance: Covariance.from_sources(sources) }
 }
-
-internal fn to_vec2(parts: [F64; 2]) -> Vec2<F64> { vec2(parts[0], parts[1]) }
-internal fn to_vec3(parts: [F64; 3]) -> Vec3<F64> { vec3(parts[0], parts[1], parts[2]) }
-internal fn from_vec2(vector: Vec2<F64>) -> [F64; 2] { [vector.x, vector.y] }
-internal fn from_vec3(vector: Vec3<F64>) -> [F64; 3] { [vector.x, vector.y, vector.z] }

@@ -1,5 +1,6 @@
 import math { pi }
 import random
+import vectors { vec2, vec3 }
 import ./helpers { all_near, propagated, random_table, sum, tables_match }
 import ./model2
 import ./model3

@@ -31,7 +31,8 @@ internal fn scaled<n>(source: [F64; n], factor: F64) -> [F64; n] {
   out
 }
 
-fn rotate<n>(edit a: [F64; n], edit b: [F64; n], cos: F64, sin: F64) {
+// Turns each pair (a[i], b[i]) back through the angle that has this cosine and sine.
+internal fn rotate<n>(edit a: [F64; n], edit b: [F64; n], cos: F64, sin: F64) {
   for i in 0..n {
     (a[i], b[i]) = (cos * a[i] + sin * b[i], cos * b[i] - sin * a[i])
   }
