@@ -134,7 +134,7 @@ fn square_root<n>(rows: [[F64; n]; n]) -> [[F64; n]; n]? {
       for j in 0..n { unexplained[i][j] -= source[i] * source[j] }
     }
 
-    for i in 0..n { source[i] *= rows[i][i].sqrt() }
+    for i in 0..n { source[i] *= unit(rows[i][i]) }
   }
 
   if unexplained.all(row => row.all(value => value.abs() <= input_tolerance)) {
@@ -144,16 +144,17 @@ fn square_root<n>(rows: [[F64; n]; n]) -> [[F64; n]; n]? {
   }
 }
 
-// An entry is infinite if the table says that a quantity with no variance varies with another.
 fn correlations<n>(rows: [[F64; n]; n]) -> [[F64; n]; n] {
   var scaled = rows
   for i in 0..n {
     for j in 0..n {
-      if rows[i][j] != 0.0 {
-        scaled[i][j] = rows[i][j] / rows[i][i].sqrt() / rows[j][j].sqrt()
-      }
+      scaled[i][j] = rows[i][j] / unit(rows[i][i]) / unit(rows[j][j])
     }
   }
 
   scaled
 }
+
+// What a quantity's errors are measured against. A tiny variance can underflow to zero while the
+// rest of its row doesn't, so it's taken as the least that a float holds in full.
+fn unit(variance: F64) -> F64 { max(variance, F64.smallest_normal()).sqrt() }

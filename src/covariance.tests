@@ -49,3 +49,8 @@ test "the sources of a table of any rank add up to it" (seed: Int) {
   expect tables_match(product(transposed(sources), sources), rows, 1e-13)
   expect sources.count(source => source != [0.0; 6]) == rank
 }
+
+test "a table whose variance has underflowed is still accepted" {
+  rows = Covariance.from_sources([[1e-170, 1.0]]).rows
+  expect rows == [[0.0, 1e-170], [1e-170, 1.0]] and Covariance(rows).rows == rows
+}

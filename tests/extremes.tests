@@ -1,0 +1,72 @@
+// Long chains, and numbers from the far ends of a float's range.
+import poses { Covariance, Move2, Move3, Rotation }
+import random { Rng }
+import vectors { vec2, vec3, vec4 }
+
+test "a long straight drive drifts sideways as the cube of its length" {
+  steps = 10_000
+  flat_step =
+    Move2("road", "road", vec2(1.0, 0.0), 0.0, Covariance.from_deviations([0.0, 0.0, 1e-4]))
+  wobble = Covariance.from_deviations([0.0, 0.0, 0.0, 0.0, 0.0, 1e-4])
+  step = Move3("road", "road", vec3(1.0, 0.0, 0.0), Rotation.identity(), wobble)
+  var flat = Move2.identity("road"), solid = Move3.identity("road")
+  for _ in 0..steps { (flat, solid) = (flat.then(flat_step), solid.then(step)) }
+
+  // Each step's heading error swings all the steps after it, so this is a sum of squares.
+  expected = 1e-8 * F64((steps - 1) * steps * (2 * steps - 1) / 6)
+  expect flat.covariance.rows[1][1].is_near(expected, 1e-11 * expected)
+  expect solid.covariance.rows[1][1].is_near(expected, 1e-11 * expected)
+}
+
+fn odd_size(edit rng: Rng) -> F64 {
+  sizes = [0.0, 0.0, 5e-324, 1e-160, 1e-14, 0.01, 1.0, 1.0, 3.0, 1e14, 1e100, 1e153]
+  sizes[rng.below(sizes.size)]
+}
+
+fn odd_number(edit rng: Rng) -> F64 {
+  (if rng.chance(0.02) { 1e308 } else { odd_size(edit rng) }) * (2.0 * rng.float() - 1.0)
+}
+
+fn odd_move(edit rng: Rng) -> Move3 {
+  var deviations = [0.0; 6]
+  for edit deviation in deviations { deviation = odd_size(edit rng) }
+  position = vec3(odd_number(edit rng), odd_number(edit rng), odd_number(edit rng))
+  rotation =
+    Rotation.from_yaw_pitch_roll(odd_number(edit rng), odd_number(edit rng), odd_number(edit rng))
+  Move3("a", "a", position, rotation, Covariance.from_deviations(deviations))
+}
+
+fn expect_sound(move: Move3) {
+  turn = move.rotation
+  expect vec4(turn.x, turn.y, turn.z, turn.w).length().is_near(1.0, 1e-14)
+  for i in 0..6 {
+    for j in 0..6 {
+      expect move.covariance.rows[i][j].bits() == move.covariance.rows[j][i].bits()
+    }
+  }
+
+  // Whatever the package returns, it accepts.
+  _ = Covariance(move.covariance.rows)
+}
+
+test "extreme moves give a sound answer, or else are refused" (seed: Int) {
+  var rng = random.new(seed), move = odd_move(edit rng)
+  for _ in 0..10 {
+    other = odd_move(edit rng)
+    {
+      expect move.disagreement(other) >= 0.0
+      move = match rng.below(4) {
+        0 => move.then(other)
+        1 => move.inverse()
+        2 => move.interpolate(other, rng.float(), "a")
+        else => move.fuse(other, F64.max_value())
+      }
+
+      expect move.end_point().ellipsoid(1.0).axes.all(axis => axis.length().is_near(1.0, 1e-14))
+    } catch :overflow | :disagreement(..) {
+      move = other
+    }
+
+    expect_sound(move)
+  }
+}
