@@ -15,6 +15,10 @@
 7. An error ellipse holds the true point as often as it says.
 
 ## Other rules
-- A heading is reported in (-π, π]. Between opposite headings, the turn from the first to the second is counterclockwise. In space, either way may be taken.
+- A heading is reported in (-π, π]. Between opposite headings, the turn from the first to the second is counterclockwise. In space, either way may be taken. So for that tie, the order of two estimates does change their fusion.
 - In fusion, an error of less than 1e-13 of the largest coordinate, or of a radian, counts as none. Where both estimates are exact they may differ by ten times that, and beyond it their disagreement is infinite.
 - A threshold has to be finite, so estimates that contradict each other exactly are never fused.
+- Frame names match only if they're exactly equal, including case.
+- A table is accepted if it's within 1e-6 of a valid one, measured as a correlation. Where mirrored entries differ by less, the one below the diagonal is kept.
+- Interpolation refuses a fraction outside 0 to 1, so it never extrapolates.
+- An axis or a quaternion of any length but zero is accepted, and normalized.
