@@ -30,12 +30,16 @@ pub fn Move2.new(
   heading: F64,
   covariance: Covariance<3>,
 ) -> Move2 fails Problem {
+  claim if succeeds { result.from == from and result.to == to } else { fails :not_finite }
+
   if not position.is_finite() { fail :not_finite }
   Move2 { from, to, position, heading: to_heading(heading) else fail :not_finite, covariance }
 }
 
 // Stays exactly where it is, as the start of a chain does.
 pub fn Move2.identity(frame: Str) -> Move2 {
+  claim result.from == frame and result.to == frame
+
   Move2 {
     from: frame,
     to: frame,
@@ -101,6 +105,8 @@ pub fn Move2.transform(self, point: Point2) -> Point2 fails Problem {
 
 // Where this move ends, as a point in the frame `from`.
 pub fn Move2.end_point(self) -> Point2 fails Problem {
+  claim if succeeds { result.frame == @from } else { fails :overflow }
+
   @transform(Point2(@to, Vec2.zero(), Covariance.exact()))
 }
 
@@ -113,6 +119,7 @@ pub fn Move2.interpolate(self, other: Move2, fraction: F64, to: Str) -> Move2 fa
     other.from == @from and result.from == @from and result.to == to
   }
 
+  claim if succeeds { 0.0 <= fraction <= 1.0 }
   claim if @from == other.from and 0.0 <= fraction <= 1.0 { succeeds or fails :overflow }
 
   check_frame(@from, other.from)
@@ -126,18 +133,31 @@ pub fn Move2.interpolate(self, other: Move2, fraction: F64, to: Str) -> Move2 fa
 
 // The first `fraction` of this move, with that fraction of its error, ending in a frame named `to`.
 pub fn Move2.partway(self, fraction: F64, to: Str) -> Move2 fails Problem {
+  claim if succeeds {
+    result.from == @from and result.to == to and 0.0 <= fraction <= 1.0
+  }
+
+  claim if 0.0 <= fraction <= 1.0 { succeeds or fails :overflow }
+
   Move2.identity(@from).interpolate(self, fraction, to)
 }
 
 // How many standard deviations apart two independent estimates of one move are, which is their
 // Mahalanobis distance. It's infinite if they differ in a way in which both are exact.
 pub fn Move2.disagreement(self, other: Move2) -> F64 fails Problem {
+  claim (fails :wrong_frame(..)) == (other.from != @from or other.to != @to)
+  claim if fails { fails :wrong_frame(..) or fails :overflow }
+
   @fusion(other).weigh(@gaps(other)).sigmas
 }
 
 // Whether two independent estimates can describe the same move.
 pub fn Move2.agrees_with(self, other: Move2, max_sigmas: F64) -> Bool fails Problem {
   claim if succeeds { result == (@disagreement(other) <= max_sigmas) }
+  claim if succeeds { other.from == @from and other.to == @to }
+  claim if other.from == @from and other.to == @to and 0.0 <= max_sigmas <= F64.max_value() {
+    succeeds or fails :overflow
+  }
 
   is_within(@disagreement(other), max_sigmas)
 }

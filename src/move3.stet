@@ -30,12 +30,16 @@ pub fn Move3.new(
   rotation: Rotation,
   covariance: Covariance<6>,
 ) -> Move3 fails Problem {
+  claim if succeeds { result.from == from and result.to == to } else { fails :not_finite }
+
   if not position.is_finite() { fail :not_finite }
   Move3 { from, to, position, rotation, covariance }
 }
 
 // Stays exactly where it is, as the start of a chain does.
 pub fn Move3.identity(frame: Str) -> Move3 {
+  claim result.from == frame and result.to == frame
+
   Move3 {
     from: frame,
     to: frame,
@@ -98,6 +102,8 @@ pub fn Move3.transform(self, point: Point3) -> Point3 fails Problem {
 
 // Where this move ends, as a point in the frame `from`.
 pub fn Move3.end_point(self) -> Point3 fails Problem {
+  claim if succeeds { result.frame == @from } else { fails :overflow }
+
   @transform(Point3(@to, Vec3.zero(), Covariance.exact()))
 }
 
@@ -110,6 +116,7 @@ pub fn Move3.interpolate(self, other: Move3, fraction: F64, to: Str) -> Move3 fa
     other.from == @from and result.from == @from and result.to == to
   }
 
+  claim if succeeds { 0.0 <= fraction <= 1.0 }
   claim if @from == other.from and 0.0 <= fraction <= 1.0 { succeeds or fails :overflow }
 
   check_frame(@from, other.from)
@@ -123,18 +130,31 @@ pub fn Move3.interpolate(self, other: Move3, fraction: F64, to: Str) -> Move3 fa
 
 // The first `fraction` of this move, with that fraction of its error, ending in a frame named `to`.
 pub fn Move3.partway(self, fraction: F64, to: Str) -> Move3 fails Problem {
+  claim if succeeds {
+    result.from == @from and result.to == to and 0.0 <= fraction <= 1.0
+  }
+
+  claim if 0.0 <= fraction <= 1.0 { succeeds or fails :overflow }
+
   Move3.identity(@from).interpolate(self, fraction, to)
 }
 
 // How many standard deviations apart two independent estimates of one move are, which is their
 // Mahalanobis distance. It's infinite if they differ in a way in which both are exact.
 pub fn Move3.disagreement(self, other: Move3) -> F64 fails Problem {
+  claim (fails :wrong_frame(..)) == (other.from != @from or other.to != @to)
+  claim if fails { fails :wrong_frame(..) or fails :overflow }
+
   @fusion(other).weigh(@gaps(other)).sigmas
 }
 
 // Whether two independent estimates can describe the same move.
 pub fn Move3.agrees_with(self, other: Move3, max_sigmas: F64) -> Bool fails Problem {
   claim if succeeds { result == (@disagreement(other) <= max_sigmas) }
+  claim if succeeds { other.from == @from and other.to == @to }
+  claim if other.from == @from and other.to == @to and 0.0 <= max_sigmas <= F64.max_value() {
+    succeeds or fails :overflow
+  }
 
   is_within(@disagreement(other), max_sigmas)
 }

@@ -26,12 +26,16 @@ pub type Point3 {
 
 pub fn Point2.new(frame: Str, position: Vec2<F64>, covariance: Covariance<2>) -> Point2
     fails Problem {
+  claim if succeeds { result.frame == frame } else { fails :not_finite }
+
   if not position.is_finite() { fail :not_finite }
   Point2 { frame, position, covariance }
 }
 
 pub fn Point3.new(frame: Str, position: Vec3<F64>, covariance: Covariance<3>) -> Point3
     fails Problem {
+  claim if succeeds { result.frame == frame } else { fails :not_finite }
+
   if not position.is_finite() { fail :not_finite }
   Point3 { frame, position, covariance }
 }
@@ -49,18 +53,27 @@ pub fn Point3.ellipsoid(self, sigmas: F64) -> Ellipsoid fails Problem {
 
 // The point as it's seen on a map, with its z left out.
 pub fn Point3.top_view(self) -> Point2 fails Problem {
+  claim if succeeds { result.frame == @frame } else { fails :overflow }
+
   Point2.computed(@frame, @position.xy(), @covariance.sources.map(source => [source[0], source[1]]))
 }
 
 // How many standard deviations apart two independent estimates of one point are, which is their
 // Mahalanobis distance. It's infinite if they differ in a direction in which both are exact.
 pub fn Point2.disagreement(self, other: Point2) -> F64 fails Problem {
+  claim (fails :wrong_frame(..)) == (other.frame != @frame)
+  claim if fails { fails :wrong_frame(..) or fails :overflow }
+
   @fusion(other).weigh(@gaps(other)).sigmas
 }
 
 // Whether two independent estimates can describe the same point.
 pub fn Point2.agrees_with(self, other: Point2, max_sigmas: F64) -> Bool fails Problem {
   claim if succeeds { result == (@disagreement(other) <= max_sigmas) }
+  claim if succeeds { other.frame == @frame }
+  claim if other.frame == @frame and 0.0 <= max_sigmas <= F64.max_value() {
+    succeeds or fails :overflow
+  }
 
   is_within(@disagreement(other), max_sigmas)
 }
@@ -91,12 +104,19 @@ fn Point2.gaps(self, other: Point2) -> [F64; 2] { from_vec2(other.position - @po
 // How many standard deviations apart two independent estimates of one point are, which is their
 // Mahalanobis distance. It's infinite if they differ in a direction in which both are exact.
 pub fn Point3.disagreement(self, other: Point3) -> F64 fails Problem {
+  claim (fails :wrong_frame(..)) == (other.frame != @frame)
+  claim if fails { fails :wrong_frame(..) or fails :overflow }
+
   @fusion(other).weigh(@gaps(other)).sigmas
 }
 
 // Whether two independent estimates can describe the same point.
 pub fn Point3.agrees_with(self, other: Point3, max_sigmas: F64) -> Bool fails Problem {
   claim if succeeds { result == (@disagreement(other) <= max_sigmas) }
+  claim if succeeds { other.frame == @frame }
+  claim if other.frame == @frame and 0.0 <= max_sigmas <= F64.max_value() {
+    succeeds or fails :overflow
+  }
 
   is_within(@disagreement(other), max_sigmas)
 }

@@ -26,10 +26,11 @@ test "a point in another frame, or that isn't finite, is refused" {
   expect Point3("map", vec3(0.0, 0.0, F64.infinity()), Covariance.exact()) fails :not_finite
 }
 
-test "a top view keeps the errors in x and y" {
+test "a top view keeps the frame, and the errors in x and y" {
   rows = [[4.0, 1.0, 0.5], [1.0, 2.0, -0.5], [0.5, -0.5, 9.0]]
-  flat = Point3("map", vec3(1.0, 2.0, 3.0), Covariance(rows)).top_view()
-  expect flat.frame == "map" and flat.position == vec2(1.0, 2.0)
+  frame = each("map", "scanner")
+  flat = Point3(frame, vec3(1.0, 2.0, 3.0), Covariance(rows)).top_view()
+  expect flat.frame == frame and flat.position == vec2(1.0, 2.0)
   expect tables_match(flat.covariance.rows, [[4.0, 1.0], [1.0, 2.0]], 1e-14)
 }
 
