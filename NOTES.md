@@ -19,6 +19,6 @@
 - In fusion, an error of less than 1e-13 of the largest coordinate, or of a radian, counts as none. Where both estimates are exact they may differ by ten times that, and beyond it their disagreement is infinite.
 - A threshold has to be finite, so estimates that contradict each other exactly are never fused.
 - Frame names match only if they're exactly equal, including case.
-- A table is accepted if it's within 1e-6 of a valid one, measured as a correlation. Where mirrored entries differ by less, the one below the diagonal is kept.
+- A table is accepted if it's within 1e-6 of a valid one, measured as a correlation. To make one of n rows valid, calculations may take its variances as larger by up to n parts in a million, and it's refused if that isn't enough. Where mirrored entries differ by less than 1e-6, the one below the diagonal is kept, and where they differ by more it's refused.
 - Interpolation refuses a fraction outside 0 to 1, so it never extrapolates.
 - An axis or a quaternion of any length but zero is accepted, and normalized.

@@ -59,7 +59,12 @@ pub fn Covariance.new<n>(rows: [[F64; n]; n]) -> Covariance<n> fails Problem {
   }
 
   symmetric = mirrored(rows)
-  Covariance { rows: symmetric, sources: square_root(symmetric) else fail :impossible_correlation }
+
+  // Rounding can push a singular table just past what's possible. If each of a row's correlations
+  // is within the tolerance, widening its variance by all of them together brings it back.
+  widening = F64(n - 1) * input_tolerance
+  sources = square_root(symmetric, 0.0) else square_root(symmetric, widening)
+  Covariance { rows: symmetric, sources: sources else fail :impossible_correlation }
 }
 
 // The covariance of any number of independent sources, added together.
@@ -118,9 +123,10 @@ fn mirrored<n>(rows: [[F64; n]; n]) -> [[F64; n]; n] {
 
 // Finds sources for a symmetric table by Cholesky's method, or none if there aren't any. It works
 // on correlations, so that units don't matter, and takes the largest pivot first, so that a
-// singular table is safe.
-fn square_root<n>(rows: [[F64; n]; n]) -> [[F64; n]; n]? {
+// singular table is safe. Each variance first grows by the share `widening`.
+fn square_root<n>(rows: [[F64; n]; n], widening: F64) -> [[F64; n]; n]? {
   var unexplained = correlations(rows), sources = [[0.0; n]; n]
+  for i in 0..n { unexplained[i][i] *= 1.0 + widening }
   for edit source in sources {
     var pivot = 0
     for i in 0..n {
