@@ -4,6 +4,7 @@
 - **What does the caller's threshold measure?** SPEC.md doesn't say. It's the Mahalanobis distance, in standard deviations, and not its square. A chi-square gate of 11.34 is a threshold of 3.37.
 - **Which frame are a move's errors in?** SPEC.md doesn't say. They're along and about the axes of its starting frame, like its position. They aren't a twist in its ending frame.
 - **What path does interpolation follow?** SPEC.md doesn't say. It's a straight line with a steady turn, and not an arc.
+- **Do an estimate's tilt errors turn with its unknown heading?** SPEC.md doesn't say, and a covariance can't. They stay about the axes of the starting frame when fusion finds the heading. That only matters if they differ from one axis to the other: a sensor that's better at roll than at pitch, and has no heading, should give the larger deviation for both.
 
 ## Rules that must always hold
 1. Two moves compose only when the first ends in the frame where the second starts.
@@ -17,6 +18,7 @@
 ## Other rules
 - A heading is reported in (-π, π]. Between opposite headings, the turn from the first to the second is counterclockwise. In space, either way may be taken. So for that tie, the order of two estimates does change their fusion.
 - In fusion, an error of less than 1e-13 of the largest coordinate, or of a radian, counts as none. Where both estimates are exact they may differ by ten times that, and beyond it their disagreement is infinite.
+- Two Move3s are compared after each has twisted about the axis that it's unsure of, so an unknown heading doesn't distort their tilts. If no twists are found that bring them together, or their rotations are over 40 times their combined deviation apart, they're compared by the direct turn between them.
 - A threshold has to be finite, so estimates that contradict each other exactly are never fused.
 - Frame names match only if they're exactly equal, including case.
 - A table is accepted if it's within 1e-6 of a valid one, measured as a correlation. To make one of n rows valid, calculations may take its variances as larger by up to n parts in a million, and it's refused if that isn't enough. Where mirrored entries differ by less than 1e-6, the one below the diagonal is kept, and where they differ by more it's refused.

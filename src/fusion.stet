@@ -41,7 +41,7 @@ internal fn Fusion.new<n>(
     is_used[index] = true
     resolution = magnitudes[index] * rounding_share
     finding: Finding<n> = if spread > resolution {
-      :source(extract(edit unrevealed, index))
+      :source(reveal_gap<n>(edit unrevealed, index))
     } else {
       :both_exact(10.0 * resolution)
     }
@@ -106,6 +106,20 @@ fn joint_sources<n>(first: Covariance<n>, second: Covariance<n>) -> List<Joint<n
   }
 
   joint
+}
+
+// Takes out the one source that the gap `index` reveals. The second estimate's sources are gathered
+// by themselves first, as the first's are by coming first. Otherwise, if both had a huge error
+// along one slanted line, a part of one would be set against all of the other, and they wouldn't
+// cancel.
+fn reveal_gap<n>(edit sources: [Joint<n>], index: Int) -> Joint<n> {
+  require 0 <= index < n, sources.size == 2 * n
+
+  if sources[n..].find_where(source => source[index] != 0.0) is some(emptied) {
+    sources[n + emptied] = extract(edit sources[n..], index)
+  }
+
+  extract(edit sources, index)
 }
 
 // Rounding leaves a trace of a source in gaps that it has no effect on. Reading that as a clue

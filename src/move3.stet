@@ -12,6 +12,16 @@ import ./rotation { Rotation, change_to_error, error_to_change }
 // Each round of fusion about squares the angle that's left, so even a half turn needs only a few.
 const max_fusion_rounds = 16
 
+// A gap is settled once another round would change it by less than this many standard deviations.
+const settled_sigmas = 1e-4
+
+// Rotations that are this many times their combined deviation apart disagree by at least half as
+// many sigmas however they twist, so no time is spent on settling their gap.
+const hopeless_deviations = 40.0
+
+// The angle that rounding alone leaves between two rotations.
+const rounding_angle = 1e-15
+
 // Where the frame `to` is and how it's turned, as seen from the frame `from`. The covariance is of
 // errors along the x, y and z axes of `from`, and then of small turns about those same axes.
 pub type Move3 {
@@ -145,7 +155,8 @@ pub fn Move3.disagreement(self, other: Move3) -> F64 fails Problem {
   claim (fails :wrong_frame(..)) == (other.from != @from or other.to != @to)
   claim if fails { fails :wrong_frame(..) or fails :overflow }
 
-  @fusion(other).weigh(@gaps(other)).sigmas
+  fusion = @fusion(other)
+  fusion.weigh(@gaps(other, fusion)).sigmas
 }
 
 // Whether two independent estimates can describe the same move.
@@ -172,8 +183,9 @@ pub fn Move3.fuse(self, other: Move3, max_sigmas: F64) -> Move3 fails Problem {
   }
 
   fusion = @fusion(other)
-  check_agreement(fusion.weigh(@gaps(other)).sigmas, max_sigmas)
-  (position, rotation) = @meet(other, fusion)
+  gaps = @gaps(other, fusion)
+  check_agreement(fusion.weigh(gaps).sigmas, max_sigmas)
+  (position, rotation) = @meet(other, fusion, gaps)
   computed(@from, @to, position, rotation, fusion.sources())
 }
 
@@ -184,30 +196,89 @@ fn Move3.fusion(self, other: Move3) -> Fusion<6> fails Problem {
   Fusion(@covariance, other.covariance, [reach, reach, reach, 1.0, 1.0, 1.0])
 }
 
-fn Move3.gaps(self, other: Move3) -> [F64; 6] {
-  joined(other.position - @position, @rotation.turn_to(other.rotation))
+// The difference between the two estimates' errors. The direct turn from one to the other is only
+// that to first order: across a half turn of heading, it swings their tilts around and stretches
+// them by half. So each estimate makes the twist that its share of the gap calls for, and the rest
+// is measured from there. That changes the shares, so it's repeated until they settle.
+fn Move3.gaps(self, other: Move3, fusion: Fusion<6>) -> [F64; 6] fails Problem {
+  claim if fails { fails :overflow }
+
+  shift = other.position - @position
+  direct = @rotation.turn_to(other.rotation)
+  deviation = (@turn_variance() + other.turn_variance()).sqrt()
+  if direct.length() > hopeless_deviations * deviation { return joined(shift, direct) }
+
+  var gap = direct
+  for _ in 0..max_fusion_rounds {
+    (_, turn) = split(fusion.weigh(joined(shift, gap)).correction)
+    (first, second) = (@twist(turn), other.twist(turn - gap))
+    next = first - second + @rotation.turned(first).turn_to(other.rotation.turned(second))
+    if fusion.weigh(joined(Vec3.zero(), next - gap)).sigmas <= settled_sigmas {
+      return joined(shift, gap)
+    }
+
+    gap = next
+  }
+
+  // No twists were found that bring the two together, so none may excuse their gap.
+  joined(shift, direct)
+}
+
+fn Move3.turn_variance(self) -> F64 {
+  @covariance.rows[3][3] + @covariance.rows[4][4] + @covariance.rows[5][5]
+}
+
+// The part of a turn that's about the axis this estimate is unsure of, such as an unknown heading.
+// That axis is the turn times the covariance, so if all axes are alike, it's the whole turn.
+fn Move3.twist(self, turn: Vec3<F64>) -> Vec3<F64> {
+  along = direction(turn)
+  var pull = Vec3<F64>.zero()
+  for source in @covariance.sources {
+    (_, error) = split(source)
+    pull += error * error.dot(along)
+  }
+
+  axis = direction(pull)
+  axis * axis.dot(turn)
+}
+
+// This estimate's rotation with an error taken out: the twist first, and then the rest.
+fn Move3.corrected(self, turn: Vec3<F64>) -> Rotation {
+  twist = @twist(turn)
+  @rotation.turned(twist).turned(turn - twist)
 }
 
 // Moves each estimate toward the other by its share of the gap. Turns don't commute, so the
 // rotations miss each other slightly, and what's left is shared out in the same way until it stops
 // shrinking. So each only ever turns as its own covariance allows: a good tilt survives a useless
 // heading.
-fn Move3.meet(self, other: Move3, fusion: Fusion<6>) -> (Vec3<F64>, Rotation) fails Problem {
+fn Move3.meet(self, other: Move3, fusion: Fusion<6>, gaps: [F64; 6]) -> (Vec3<F64>, Rotation)
+    fails Problem {
   claim if fails { fails :overflow }
 
-  var position = @position, first = @rotation, second = other.rotation
-  var (shift_left, turn_left) = split(@gaps(other))
+  (_, gap) = split(gaps)
+  (own_shift, own_turn) = split(fusion.weigh(gaps).correction)
+  var position = @position + own_shift
+  var first = @corrected(own_turn), second = other.corrected(own_turn - gap)
+  var turn_left = first.turn_to(second)
   for _ in 0..max_fusion_rounds {
-    (shift, turn) = split(fusion.weigh(joined(shift_left, turn_left)).correction)
+    if turn_left.length() <= rounding_angle { break }
+    (shift, turn) = split(fusion.weigh(joined(Vec3.zero(), turn_left)).correction)
     position += shift
     first = first.turned(turn)
     second = second.turned(turn - turn_left)
     angle_before = turn_left.length()
-    (shift_left, turn_left) = (Vec3.zero(), first.turn_to(second))
+    turn_left = first.turn_to(second)
     if turn_left.length() >= angle_before { break }
   }
 
   (position, first.turned(turn_left / 2.0))
+}
+
+// A unit vector, or zero if there's none. Scaling first keeps a huge variance from overflowing.
+fn direction(vector: Vec3<F64>) -> Vec3<F64> {
+  largest = vector.max_abs_component()
+  if largest == 0.0 { Vec3.zero() } else { (vector / largest).normalize_or_zero() }
 }
 
 // What an error at the far end of a path does a `fraction` of the way along it. The whole path

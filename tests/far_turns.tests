@@ -1,0 +1,149 @@
+// Estimates in space that are turned far apart, as they are when one has an unknown heading.
+import math { tau }
+import poses { Covariance, Move3, Rotation }
+import random { Rng }
+import vectors { Vec3, vec3 }
+
+const unknown = 1e6
+const half_degree = (0.5).to_radians()
+
+fn turn(x: F64, y: F64, z: F64) -> Rotation {
+  axis = vec3(x, y, z)
+  if axis.length() == 0.0 { Rotation.identity() } else { Rotation.about(axis, axis.length()) }
+}
+
+fn yaw(degrees: F64) -> Rotation { turn(0.0, 0.0, degrees.to_radians()) }
+
+fn angle_between(a: Rotation, b: Rotation) -> F64 { a.then(b.inverse()).vector().length() }
+
+// `turns` has its deviations about x, y and z, and `shift` is that of its position.
+fn estimate(rotation: Rotation, turns: [F64; 3], shift: F64 = 1.0) -> Move3 {
+  covariance = Covariance.from_deviations([shift, shift, shift, turns[0], turns[1], turns[2]])
+  Move3("site", "scanner", Vec3.zero(), rotation, covariance)
+}
+
+// The same estimate, from a frame in which the site's axes are turned by `axes`.
+fn seen_askew(move: Move3, axes: Rotation) -> Move3 {
+  Move3("map", "site", Vec3.zero(), axes, Covariance.exact()).then(move)
+}
+
+fn random_rotation(edit rng: Rng) -> Rotation {
+  Rotation.from_quaternion(rng.normal(), rng.normal(), rng.normal(), rng.normal())
+}
+
+// An honest reading of `truth`, with errors of these sizes. Its unknown angle may be anything.
+fn reading(edit rng: Rng, truth: Rotation, turns: [F64; 3]) -> Rotation {
+  var small = [0.0; 3], large = [0.0; 3]
+  for i, size in turns {
+    if size == unknown { large[i] = tau * rng.float() } else { small[i] = size * rng.normal() }
+  }
+
+  turn(large[0], large[1], large[2]).then(turn(small[0], small[1], small[2])).then(truth)
+}
+
+// Checks that a 90% threshold passes 90% of 1,000 honest pairs, and that their fusion is as near
+// the truth as it says. `compared` is how many angles both know, and `known` how many either does.
+fn expect_honest(compared: Int, known: Int, pair: fn(edit Rng) -> (Move3, Move3, Rotation)) {
+  var rng = random.new(1), agreed = 0, hits = 0
+  (to_agree, to_hit) = (poses.sigmas_for(0.9, compared), poses.sigmas_for(0.9, known))
+  for _ in 0..1000 {
+    (a, b, rotation) = pair(edit rng)
+    truth = Move3(a.from, a.to, Vec3.zero(), rotation, Covariance.exact())
+    if a.agrees_with(b, to_agree) { agreed += 1 }
+    if a.fuse(b, 10.0).agrees_with(truth, to_hit) { hits += 1 }
+  }
+
+  // Each count has a standard deviation of 9.5, and this allows three of those.
+  expect 871 <= agreed <= 929
+  expect 871 <= hits <= 929
+}
+
+test "a 99% threshold refuses 1% of honest tilt readings, at any true heading" {
+  var rng = random.new(1), refused = 0
+  truth = yaw(each(0.0, 90.0, 175.0, 180.0))
+  turns = [half_degree, half_degree, 4.0 * half_degree]
+  threshold = poses.sigmas_for(0.99, 2)
+  for _ in 0..2000 {
+    tracked = estimate(reading(edit rng, truth, turns), turns)
+    tilt = reading(edit rng, Rotation.identity(), [half_degree, half_degree, 0.0])
+    level = estimate(tilt, [half_degree, half_degree, unknown], unknown)
+    if not tracked.agrees_with(level, threshold) { refused += 1 }
+  }
+
+  // This count has a standard deviation of 4.4.
+  expect 7 <= refused <= 33
+}
+
+test "a gap in tilt counts the same at any heading, and is shared out the same" {
+  facing = yaw(each(0.0, 10.0, -90.0, 175.0, 180.0))
+  axes = each(Rotation.identity(), turn(0.3, -1.0, 2.0))
+  no_heading = each(1e4, unknown, 1e12)
+
+  // This one is good about x alone, so it matters which way the gap is taken to point.
+  tracked = estimate(turn(0.01, 0.0, 0.0).then(facing), [0.003, 0.05, 0.02])
+  level = estimate(Rotation.identity(), [0.004, 0.004, no_heading])
+  (a, b) = (seen_askew(tracked, axes), seen_askew(level, axes))
+  (first, second) = each((a, b), (b, a))
+  expect first.disagreement(second).is_near(2.0, 2e-4)
+  expect first.fuse(second, 1.999) fails :disagreement(..)
+  expected = axes.then(turn(0.0064, 0.0, 0.0)).then(facing)
+  expect angle_between(first.fuse(second, 2.001).rotation, expected) < 1e-6
+}
+
+test "an unknown heading never excuses a wrong tilt" (seed: Int) {
+  var rng = random.new(seed)
+  (wrong_by, toward) = (each(0.05, 3.1 * rng.float() + 0.04), tau * rng.float())
+  tilted = turn(wrong_by * toward.cos(), wrong_by * toward.sin(), 0.0)
+  tracked = estimate(tilted.then(yaw(360.0 * rng.float())), [0.003, 0.003, each(0.02, unknown)])
+  level = estimate(yaw(360.0 * rng.float()), [0.004, 0.004, each(unknown, 1e150)])
+  expect tracked.disagreement(level) >= 0.999 * wrong_by / 0.005
+}
+
+test "a tilt reading is fused honestly with an estimate that's better about one axis" {
+  (turns, tilt) = ([0.002, 0.02, 0.01], [half_degree, half_degree, unknown])
+  expect_honest(2, 3, (edit rng) => {
+    truth = random_rotation(edit rng)
+    tracked = estimate(reading(edit rng, truth, turns), turns)
+    (tracked, estimate(reading(edit rng, truth, tilt), tilt), truth)
+  })
+}
+
+test "two tilt readings are fused honestly, even in a frame that isn't quite level" {
+  tilt = [half_degree, half_degree, unknown]
+  axes = each(Rotation.identity(), turn(0.01, 0.015, 0.0))
+  expect_honest(2, 2, (edit rng) => {
+    truth = random_rotation(edit rng)
+    a = seen_askew(estimate(reading(edit rng, truth, tilt), tilt), axes)
+    b = seen_askew(estimate(reading(edit rng, truth, tilt), tilt), axes)
+    expect a.disagreement(b).is_near(b.disagreement(a), 1e-4)
+    expect angle_between(a.fuse(b, 10.0).rotation, b.fuse(a, 10.0).rotation) < 1e-6
+    (a, b, axes.then(truth))
+  })
+}
+
+test "readings of two directions, such as down and north, are fused honestly" {
+  (down, north) = ([half_degree, half_degree, unknown], [unknown, half_degree, half_degree])
+  expect_honest(1, 3, (edit rng) => {
+    truth = random_rotation(edit rng)
+    a = estimate(reading(edit rng, truth, down), down)
+    (a, estimate(reading(edit rng, truth, north), north), truth)
+  })
+}
+
+test "estimates that are each unsure about just one axis don't contradict each other" {
+  size = each(1e-5, 0.01, 0.5)
+  truth = turn(0.3, -1.0, 2.0)
+  rolled = estimate(turn(3.0 * size, 0.0, 0.0).then(truth), [size, 0.0, 0.0])
+  yawed = estimate(turn(0.0, 0.0, -4.0 * size).then(truth), [0.0, 0.0, size])
+  expect rolled.disagreement(yawed).is_near(5.0, 2e-4)
+  expect angle_between(rolled.fuse(yawed, 6.0).rotation, truth) < 1e-12
+}
+
+test "if all axes are alike, the gap is the angle between the estimates" {
+  angle = each(0.1, 1.0, 3.1)
+  deviation = each(0.001, 0.5)
+  a = estimate(Rotation.identity(), [0.6 * deviation; 3])
+  b = estimate(Rotation.about(vec3(1.0, -2.0, 3.0), angle), [0.8 * deviation; 3])
+  expect a.disagreement(b).is_near(angle / deviation, 1e-9)
+  expect angle_between(a.fuse(b, 1e4).rotation, a.rotation).is_near(0.36 * angle, 1e-12)
+}
