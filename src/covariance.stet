@@ -46,6 +46,13 @@ pub fn Covariance.from_deviations<n>(deviations: [F64; n]) -> Covariance<n> fail
 // Takes a whole table. If two mirrored entries differ only by rounding, the one below the diagonal
 // is used for both. A variance may be zero, and errors may be perfectly correlated.
 pub fn Covariance.new<n>(rows: [[F64; n]; n]) -> Covariance<n> fails Problem {
+  claim (fails :not_finite) == not all_finite(rows)
+  claim if succeeds {
+    every i in 0..n {
+      every j in 0..=i { identical(result.rows[i][j], rows[i][j]) }
+    }
+  }
+
   if not all_finite(rows) { fail :not_finite }
   for i in 0..n {
     if rows[i][i] < 0.0 { fail :negative_spread(i) }

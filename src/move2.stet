@@ -4,7 +4,7 @@ import vectors { Vec2, vec2 }
 import ./covariance { Covariance }
 import ./frames { check_frame }
 import ./fusion { Fusion, check_agreement, is_within }
-import ./headings { Heading, to_heading, turn_between, turned }
+import ./headings { Heading, apart, heading_between, to_heading, turn_between, turned }
 import ./parts { from_vec2, to_vec2 }
 import ./points { Point2 }
 import ./problem { Problem }
@@ -122,9 +122,19 @@ pub fn Move2.interpolate(self, other: Move2, fraction: F64, to: Str) -> Move2 fa
   claim if succeeds { 0.0 <= fraction <= 1.0 }
   claim if @from == other.from and 0.0 <= fraction <= 1.0 { succeeds or fails :overflow }
 
+  // The heading is that fraction of the way along the shorter arc.
+  spec arc = apart(@heading, other.heading)
+  claim if succeeds {
+    (apart(@heading, result.heading) - arc * fraction).abs() <= 1e-13
+  }
+
+  claim if succeeds {
+    (apart(result.heading, other.heading) - arc * (1.0 - fraction)).abs() <= 1e-13
+  }
+
   check_frame(@from, other.from)
   if not (0.0 <= fraction <= 1.0) { fail :bad_fraction }
-  heading = turned(@heading, turn_between(@heading, other.heading) * fraction)
+  heading = heading_between(@heading, other.heading, fraction)
   own = @covariance.sources.map(source => scaled(source, 1.0 - fraction))
   others = other.covariance.sources.map(source => scaled(source, fraction))
   position = @position * (1.0 - fraction) + other.position * fraction
@@ -190,6 +200,8 @@ fn Move2.fusion(self, other: Move2) -> Fusion<3> fails Problem {
 }
 
 fn Move2.gaps(self, other: Move2) -> [F64; 3] {
+  claim (result[2].abs() - apart(@heading, other.heading)).abs() <= 1e-14
+
   joined(other.position - @position, turn_between(@heading, other.heading))
 }
 
@@ -202,6 +214,7 @@ fn computed(
   take sources: List<[F64; 3]>,
 ) -> Move2 fails Problem {
   claim if succeeds { result.from == from and result.to == to } else { fails :overflow }
+  claim if succeeds { identical(result.heading, heading) }
 
   if not position.is_finite() { fail :overflow }
   Move2 { from, to, position, heading, covariance: Covariance.from_sources(sources) }

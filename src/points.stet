@@ -42,12 +42,26 @@ pub fn Point3.new(frame: Str, position: Vec3<F64>, covariance: Covariance<3>) ->
 
 // The error ellipse, in the point's frame. One of 2.45 sigmas holds the true point 95% of the time.
 pub fn Point2.ellipse(self, sigmas: F64) -> Ellipse fails Problem {
+  claim (fails :bad_sigmas) == not (0.0 <= sigmas <= F64.max_value())
+  claim if fails { fails :bad_sigmas or fails :overflow }
+  claim if succeeds { identical(result.center, @position) }
+  claim if succeeds {
+    result.minor_radius <= result.major_radius <= F64.max_value()
+  }
+
   Ellipse.around(@position, @covariance, sigmas)
 }
 
 // The error ellipsoid, in the point's frame. One of 2.8 sigmas holds the true point 95% of the
 // time.
 pub fn Point3.ellipsoid(self, sigmas: F64) -> Ellipsoid fails Problem {
+  claim (fails :bad_sigmas) == not (0.0 <= sigmas <= F64.max_value())
+  claim if fails { fails :bad_sigmas or fails :overflow }
+  claim if succeeds { identical(result.center, @position) }
+  claim if succeeds {
+    result.radii[2] <= result.radii[1] <= result.radii[0] <= F64.max_value()
+  }
+
   Ellipsoid.around(@position, @covariance, sigmas)
 }
 

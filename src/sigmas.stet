@@ -13,11 +13,19 @@ internal fn check_sigmas(sigmas: F64) fails Problem {
 
 // The sigmas that a normally distributed error stays within, with the given probability.
 pub fn quantile(probability: F64, dimensions: Dimensions) -> F64 fails Problem {
+  claim if 0.0 < probability < 1.0 {
+    succeeds and 0.0 <= result <= 16.0
+  } else {
+    fails :bad_probability
+  }
+
   if not (0.0 < probability < 1.0) { fail :bad_probability }
 
   // The chance of being beyond 16 is less than the gap between 1 and any float below it.
   var low = 0.0, high = 16.0
   for _ in 0..64 {
+    invariant 0.0 <= low <= 16.0 and 0.0 <= high <= 16.0
+
     middle = (low + high) / 2.0
     if chance_beyond(middle, dimensions) > 1.0 - probability { low = middle } else { high = middle }
   }
