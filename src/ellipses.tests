@@ -65,3 +65,14 @@ test "an ellipsoid of any rank gives back its covariance" (seed: Int) {
   for i in 0..3 { spokes[i] = parts(axes[i] * radii[i] / 2.0) }
   expect adds_up_to(spokes, rows)
 }
+
+test "an upright ellipse is at a quarter turn counterclockwise, whichever way it leans" {
+  lean = each(1e-20, -1e-20)
+  expect ellipse_of([[1.0, lean], [lean, 9.0]], 1.0) == [3.0, 1.0, pi / 2.0]
+}
+
+test "a table that's nearly singular keeps its width" {
+  correlation = 1.0 - 1e-13
+  [_, minor, _] = ellipse_of([[1.0, correlation], [correlation, 1.0]], 1.0)
+  expect (minor * minor).is_near(1e-13, 1e-15)
+}

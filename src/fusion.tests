@@ -98,3 +98,17 @@ test "at any rank and scale, fusing loses no certainty and order doesn't matter"
   least = min(variance_along(first.rows, weights), variance_along(second.rows, weights))
   expect variance_along(forward.rows, weights) <= least * (1.0 + 1e-6) + 1e-24 * size * size
 }
+
+test "exact estimates that differ by rounding meet halfway" {
+  fusion = Fusion(Covariance<2>.exact(), Covariance.exact(), [1.0; 2])
+  expect fusion.weigh([8e-13, -4e-13]).correction == [4e-13, -2e-13]
+}
+
+test "a huge error along one slanted line stays huge, and spoils nothing across it" {
+  angle = each(0.01, 0.3, 1.0, 2.5, 3.5, 4.5, 5.5)
+  (cos, sin) = (angle.cos(), angle.sin())
+  both = Covariance.from_sources([[1e8 * cos, 1e8 * sin], [-1e-3 * sin, 1e-3 * cos]])
+  found = fused(both, both, [-1e-3 * sin, 1e-3 * cos])
+  expect all_near(found.correction, [-0.5e-3 * sin, 0.5e-3 * cos], 1e-6)
+  expect (found.rows[0][0] + found.rows[1][1]).is_near(0.5e16, 1e4)
+}

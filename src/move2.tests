@@ -152,3 +152,11 @@ test "fusion agrees with the textbook's formulas, in either order" (seed: Int) {
   expect all_near(error(pose(fused), nudged(a, correction)), [0.0; 3], 1e-10)
   expect tables_match(fused.covariance.rows, rows, 1e-10)
 }
+
+test "between opposite headings, the turn is counterclockwise from the first" {
+  east = move("map", "robot", [0.0; 3], [1.0; 3])
+  west = move("map", "robot", [0.0, 0.0, pi], [1.0; 3])
+  (first, second, halfway) = each((east, west, pi / 2.0), (west, east, -pi / 2.0))
+  expect first.interpolate(second, 0.5, "robot").heading.is_near(halfway, 1e-14)
+  expect first.fuse(second, 3.0).heading.is_near(halfway, 1e-14)
+}

@@ -12,6 +12,10 @@ import ./rotation { Rotation, change_to_error, error_to_change }
 // Each round of fusion about squares the angle that's left, so even a half turn needs only a few.
 const max_fusion_rounds = 16
 
+// Most gaps settle in two or three rounds, but one can take dozens if both headings are loose and
+// their errors vary with the tilts'.
+const max_settling_rounds = 64
+
 // A gap is settled once another round would change it by less than this many standard deviations.
 const settled_sigmas = 1e-4
 
@@ -209,7 +213,7 @@ fn Move3.gaps(self, other: Move3, fusion: Fusion<6>) -> [F64; 6] fails Problem {
   if direct.length() > hopeless_deviations * deviation { return joined(shift, direct) }
 
   var gap = direct
-  for _ in 0..max_fusion_rounds {
+  for _ in 0..max_settling_rounds {
     (_, turn) = split(fusion.weigh(joined(shift, gap)).correction)
     (first, second) = (@twist(turn), other.twist(turn - gap))
     next = first - second + @rotation.turned(first).turn_to(other.rotation.turned(second))

@@ -1,10 +1,12 @@
+import arrays
 import math { pi }
-import random
+import random { Rng }
 import ./helpers {
   all_near, inverse, product, propagated, random_table, sum, tables_match, variance_along,
 }
 import ./model3 {
-  composed, error, interpolated, inverted, nudged, parts, pose, random_move, random_vector,
+  composed, error, interpolated, inverted, nudged, parts, pose, random_move, random_rotation,
+  random_vector,
 }
 
 fn move(from: Str, to: Str, at: [F64; 3], yaw: F64, deviations: [F64; 6]) -> Move3 {
@@ -214,4 +216,112 @@ test "the order of two estimates doesn't matter, however far apart they are" (se
   expect a.disagreement(b).is_near(b.disagreement(a), 1e-9)
   expect is_at(a.fuse(b, 1e6), b.fuse(a, 1e6), 1e-9)
   expect tables_match(a.fuse(b, 1e6).covariance.rows, b.fuse(a, 1e6).covariance.rows, 1e-12)
+}
+
+// Errors of about half a radian in heading and a thousandth in tilt. The heading's shifts the
+// position by about as much as its own error, and the tilt's by `tilt_shift` times that.
+fn loose_heading(edit rng: Rng, tilt_shift: F64) -> Covariance<6> {
+  var sources: List<[F64; 6]> = [
+    joined(random_vector(edit rng) * tilt_shift, vec3(0.001, 0.0, 0.0)),
+    joined(random_vector(edit rng) * tilt_shift, vec3(0.001, 0.003, 0.0)),
+    joined(random_vector(edit rng), vec3(0.0, 0.0, 0.5)),
+  ]
+
+  for shift in [vec3(1.0, 0.0, 0.0), vec3(0.0, 1.0, 0.0), vec3(0.0, 0.0, 1.0)] {
+    sources.push(joined(shift, Vec3.zero()))
+  }
+
+  Covariance.from_sources(sources)
+}
+
+// The estimate that becomes `truth` when it's corrected, in its heading first.
+fn short_of(truth: Move3, correction: [F64; 6], covariance: Covariance<6>) -> Move3 {
+  (shift, turn) = split(correction)
+  rotation = truth.rotation.turned(vec3(-turn.x, -turn.y, 0.0)).turned(vec3(0.0, 0.0, -turn.z))
+  Move3(truth.from, truth.to, truth.position - shift, rotation, covariance)
+}
+
+// Builds two estimates around a true move, with the errors that the textbook's formulas would find
+// in them, and checks that fusion finds the same.
+fn matches_textbook_across_headings(seed: Int, tilt_shift: F64) -> Bool {
+  var rng = random.new(seed)
+  truth = random_move(edit rng, "map", "robot")
+  (first, second) = (loose_heading(edit rng, tilt_shift), loose_heading(edit rng, tilt_shift))
+  turn = vec3(0.002 * rng.normal(), 0.002 * rng.normal(), 1.0 + 1.5 * rng.float())
+  gap = joined(random_vector(edit rng), turn)
+  gap_weights = inverse(sum(first.rows, second.rows))
+  weighted = product([gap], gap_weights)
+  a = short_of(truth, product(weighted, first.rows)[0], first)
+  b = short_of(truth, arrays.map(product(weighted, second.rows)[0], value => -value), second)
+
+  miss = error(pose(a.fuse(b, 100.0)), pose(truth))
+  a.disagreement(b).is_near(variance_along(gap_weights, gap).sqrt(), 0.01)
+    and all_near(miss, [0.0; 6], 0.02)
+    and miss[3].hypot(miss[4]) < 2e-5
+}
+
+test "fusion agrees with the textbook's formulas across a wide gap in heading" (seed: Int) {
+  expect matches_textbook_across_headings(seed, 0.1)
+}
+
+// Here a gap in tilt can swing both headings by a radian, which is far beyond first order. About
+// one such pair in 600 has no settled gap, or more than one.
+test "gaps that are slow to settle nearly always do" {
+  expect matches_textbook_across_headings(516, 1.0)
+  var misses = 0
+  for seed in 0..1000 {
+    if not matches_textbook_across_headings(seed, 1.0) { misses += 1 }
+  }
+
+  expect misses <= 3
+}
+
+test "a position that's tied to a heading stays tied, however far fusion turns it" (seed: Int) {
+  var rng = random.new(seed)
+  tied = Covariance.from_sources([[0.02, 0.0, 0.0, 0.0, 0.0, 0.01]])
+  a = Move3("map", "robot", Vec3.zero(), Rotation.identity(), tied)
+  rotation = Rotation.about(random_vector(edit rng), 1.5)
+  b = Move3("map", "robot", Vec3.zero(), rotation, Covariance(random_table<6>(edit rng, 0.005, 6)))
+  (first, second) = each((a, b), (b, a))
+  fused = first.fuse(second, 1e6)
+  heading = fused.rotation.vector().z
+  expect is_at(fused, move("map", "robot", [2.0 * heading, 0.0, 0.0], heading, [0.0; 6]), 1e-9)
+}
+
+// A move at the origin, whose turns about nearly one axis are far less sure than the others.
+fn thin_move(edit rng: Rng) -> Move3 {
+  axis = vec3(0.0, 0.0, 1.0) + random_vector(edit rng) * 0.1
+  var sources: List<[F64; 6]> = [joined(Vec3.zero(), axis * 0.1)]
+  for _ in 0..3 {
+    sources.push(joined(Vec3.zero(), random_vector(edit rng) * 0.002))
+  }
+
+  Move3("map", "robot", Vec3.zero(), random_rotation(edit rng), Covariance.from_sources(sources))
+}
+
+test "a gap is the direct turn, unless the errors that it stands for bring the two together" {
+  var rng = random.new(1), unsettled = 0
+  for _ in 0..200 {
+    (a, b) = (thin_move(edit rng), thin_move(edit rng))
+    fusion = a.fusion(b)
+    (_, gap) = split(a.gaps(b, fusion))
+    (_, turn) = split(fusion.weigh(joined(Vec3.zero(), gap)).correction)
+    (first, second) = (a.twist(turn), b.twist(turn - gap))
+    rest = a.rotation.turned(first).turn_to(b.rotation.turned(second))
+    if (first - second + rest - gap).length() > 1e-4 {
+      expect gap == a.rotation.turn_to(b.rotation)
+      unsettled += 1
+    }
+  }
+
+  expect 0 < unsettled < 200
+}
+
+test "no twist lets estimates agree that are further apart than their errors reach" (seed: Int) {
+  var rng = random.new(seed)
+  (a, b) = (thin_move(edit rng), thin_move(edit rng))
+  rows = sum(a.covariance.rows, b.covariance.rows)
+  reach = (2.0 * (rows[3][3] + rows[4][4] + rows[5][5])).sqrt() * a.disagreement(b)
+  [_, _, _, x, y, z] = error(pose(a), pose(b))
+  expect vec3(x, y, z).length() <= reach
 }

@@ -147,3 +147,22 @@ test "if all axes are alike, the gap is the angle between the estimates" {
   expect a.disagreement(b).is_near(angle / deviation, 1e-9)
   expect angle_between(a.fuse(b, 1e4).rotation, a.rotation).is_near(0.36 * angle, 1e-12)
 }
+
+test "the unknown angle may be about any axis, with a variance of any size" {
+  axis = each(0..3)
+  var far = [0.0; 3], near = [0.0; 3], turns = [0.004; 3]
+  (far[axis], near[(axis + 1) % 3], turns[axis]) = (3.0, 0.01, each(unknown, 1e150))
+  tilted = turn(near[0], near[1], near[2]).then(turn(far[0], far[1], far[2]))
+  (a, b) = (estimate(tilted, [0.003; 3]), estimate(Rotation.identity(), turns))
+  expect a.disagreement(b).is_near(2.0, 2e-4) and b.disagreement(a).is_near(2.0, 2e-4)
+}
+
+test "estimates are twisted together up to 40 times their combined deviation apart" {
+  rolled = estimate(turn(0.006, 0.0, 0.0), [0.006, 0.0, 0.0])
+  near = estimate(turn(0.0, 0.0, 0.392), [0.0, 0.0, 0.008])
+  expect rolled.disagreement(near).is_near((49.0).hypot(1.0), 2e-4)
+
+  // The direct turn has a part about y, where both are exact.
+  far = estimate(turn(0.0, 0.0, 0.408), [0.0, 0.0, 0.008])
+  expect rolled.disagreement(far) == F64.infinity()
+}
