@@ -65,7 +65,7 @@ fn main() {
 - Two moves compose only if the first ends in the frame where the second starts, and they're refused for their frames only if it doesn't. The same goes for transforming a point. Interpolation needs one starting frame, and `disagreement`, `agrees_with` and `fuse` need all frames to match. Every call that returns a move or a point names the right frames.
 - Every covariance of a move or a point is exactly symmetric, bit for bit, and has no negative variance. A table that's accepted reads back as it was given, on and below its diagonal.
 - Two estimates are fused only if their `disagreement` is within the threshold, and are refused for disagreeing only if it isn't. `agrees_with` draws the same line. With matching frames and a valid threshold, nothing else but `:overflow` stops either. That `disagreement` is the right distance is only tested.
-- In the plane, an interpolated heading is its fraction of the way along the shorter arc, to within 1e-13 radians, and the gap that fusion weighs between two headings is the size of that arc. Where the fused heading ends up is only tested, and so is the short way in space.
+- In the plane, an interpolated heading is its fraction of the way along the shorter arc, to within 1e-13 radians, and the gap that's measured for fusion is the size of that arc. What fusion does with that gap is only tested, and so is the short way in space.
 - An ellipse or an ellipsoid is centered on its point, and has its longest radius first. Its size and direction are only tested.
 - `sigmas_for` gives a valid threshold for every probability above 0 and below 1, and refuses all others. That it's the right one is only tested.
 - No call panics, as long as the `dimensions` that `sigmas_for` is given are from 1 to 6, as their type requires.

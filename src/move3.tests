@@ -1,4 +1,3 @@
-import arrays
 import math { pi }
 import random { Rng }
 import ./helpers {
@@ -252,7 +251,7 @@ fn matches_textbook_across_headings(seed: Int, tilt_shift: F64) -> Bool {
   gap_weights = inverse(sum(first.rows, second.rows))
   weighted = product([gap], gap_weights)
   a = short_of(truth, product(weighted, first.rows)[0], first)
-  b = short_of(truth, arrays.map(product(weighted, second.rows)[0], value => -value), second)
+  b = short_of(truth, product(product([[-1.0]], weighted), second.rows)[0], second)
 
   miss = error(pose(a.fuse(b, 100.0)), pose(truth))
   a.disagreement(b).is_near(variance_along(gap_weights, gap).sqrt(), 0.01)
