@@ -126,7 +126,10 @@ fn reveal_gap<n>(edit sources: [Joint<n>], index: Int) -> Joint<n> {
 // would reveal the source, and make the answer look more certain than it is.
 fn drop_rounding<n>(edit source: Joint<n>) {
   var largest = 0.0
-  for value in source { largest = max(largest, value.abs()) }
+  for value in source {
+    if value.abs() > largest { largest = value.abs() }
+  }
+
   for i in 0..n {
     if source[i].abs() <= largest * rounding_share { source[i] = 0.0 }
   }

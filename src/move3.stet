@@ -188,8 +188,9 @@ pub fn Move3.fuse(self, other: Move3, max_sigmas: F64) -> Move3 fails Problem {
 
   fusion = @fusion(other)
   gaps = @gaps(other, fusion)
-  check_agreement(fusion.weigh(gaps).sigmas, max_sigmas)
-  (position, rotation) = @meet(other, fusion, gaps)
+  weighing = fusion.weigh(gaps)
+  check_agreement(weighing.sigmas, max_sigmas)
+  (position, rotation) = @meet(other, fusion, gaps, weighing.correction)
   computed(@from, @to, position, rotation, fusion.sources())
 }
 
@@ -256,12 +257,17 @@ fn Move3.corrected(self, turn: Vec3<F64>) -> Rotation {
 // rotations miss each other slightly, and what's left is shared out in the same way until it stops
 // shrinking. So each only ever turns as its own covariance allows: a good tilt survives a useless
 // heading.
-fn Move3.meet(self, other: Move3, fusion: Fusion<6>, gaps: [F64; 6]) -> (Vec3<F64>, Rotation)
-    fails Problem {
+fn Move3.meet(
+  self,
+  other: Move3,
+  fusion: Fusion<6>,
+  gaps: [F64; 6],
+  correction: [F64; 6],
+) -> (Vec3<F64>, Rotation) fails Problem {
   claim if fails { fails :overflow }
 
   (_, gap) = split(gaps)
-  (own_shift, own_turn) = split(fusion.weigh(gaps).correction)
+  (own_shift, own_turn) = split(correction)
   var position = @position + own_shift
   var first = @corrected(own_turn), second = other.corrected(own_turn - gap)
   var turn_left = first.turn_to(second)
