@@ -166,3 +166,10 @@ test "estimates are twisted together up to 40 times their combined deviation apa
   far = estimate(turn(0.0, 0.0, 0.408), [0.0, 0.0, 0.008])
   expect rolled.disagreement(far) == F64.infinity()
 }
+
+test "a compass and a level together give the whole rotation" {
+  (tilt, facing) = (turn(0.2, 0.0, 0.0), yaw(120.0))
+  compass = estimate(facing, [unknown, unknown, 0.001])
+  level = estimate(facing.inverse().then(tilt).then(facing), [0.001, 0.001, unknown])
+  expect angle_between(compass.fuse(level, 3.0).rotation, tilt.then(facing)) < 1e-6
+}
