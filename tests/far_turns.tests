@@ -173,3 +173,25 @@ test "a compass and a level together give the whole rotation" {
   level = estimate(facing.inverse().then(tilt).then(facing), [0.001, 0.001, unknown])
   expect angle_between(compass.fuse(level, 3.0).rotation, tilt.then(facing)) < 1e-6
 }
+
+test "readings that are right in all that they know are fused into the truth" (seed: Int) {
+  var rng = random.new(seed)
+  (truth, axes) = (random_rotation(edit rng), random_rotation(edit rng))
+  huge = each(1e3, unknown, 1e12)
+
+  // Each angle is unknown to the first reading, to the second, or to neither.
+  var turns = [[0.001; 3]; 2], wrong = [[0.0; 3]; 2]
+  for axis in 0..3 {
+    side = rng.below(3)
+    if side < 2 {
+      (turns[side][axis], wrong[side][axis]) = (huge, 2.0 * rng.float() - 1.0)
+    }
+  }
+
+  readings = [0, 1].map(side => {
+    [x, y, z] = wrong[side]
+    seen_askew(estimate(turn(x, y, z).then(truth), turns[side]), axes)
+  })
+
+  expect angle_between(readings[0].fuse(readings[1], 0.01).rotation, axes.then(truth)) < 1e-6
+}
