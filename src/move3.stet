@@ -19,6 +19,10 @@ const max_settling_rounds = 64
 // A gap is settled once another round would change it by less than this many standard deviations.
 const settled_sigmas = 1e-4
 
+// The rounds still go on until it would change by less than this angle too. If each estimate knows
+// what the other doesn't, no change is many deviations wide, and yet their fusion is precise.
+const settled_angle = 1e-7
+
 // Rotations that are this many times their combined deviation apart disagree by at least half as
 // many sigmas however they twist, so no time is spent on settling their gap.
 const hopeless_deviations = 40.0
@@ -213,20 +217,21 @@ fn Move3.gaps(self, other: Move3, fusion: Fusion<6>) -> [F64; 6] fails Problem {
   deviation = (@turn_variance() + other.turn_variance()).sqrt()
   if direct.length() > hopeless_deviations * deviation { return joined(shift, direct) }
 
-  var gap = direct
+  var gap = direct, settled: Vec3<F64>? = none
   for _ in 0..max_settling_rounds {
     (_, turn) = split(fusion.weigh(joined(shift, gap)).correction)
     (first, second) = (@twist(turn), other.twist(turn - gap))
     next = first - second + @rotation.turned(first).turn_to(other.rotation.turned(second))
     if fusion.weigh(joined(Vec3.zero(), next - gap)).sigmas <= settled_sigmas {
-      return joined(shift, gap)
+      settled = gap
+      if (next - gap).length() <= settled_angle { break }
     }
 
     gap = next
   }
 
-  // No twists were found that bring the two together, so none may excuse their gap.
-  joined(shift, direct)
+  // If no twists were found that bring the two together, none may excuse their gap.
+  joined(shift, settled else direct)
 }
 
 fn Move3.turn_variance(self) -> F64 {

@@ -188,10 +188,10 @@ test "readings that are right in all that they know are fused into the truth" (s
     }
   }
 
-  readings = [0, 1].map(side => {
-    [x, y, z] = wrong[side]
-    seen_askew(estimate(turn(x, y, z).then(truth), turns[side]), axes)
-  })
+  var readings = List<Move3>()
+  for side, [x, y, z] in wrong {
+    readings.push(seen_askew(estimate(turn(x, y, z).then(truth), turns[side]), axes))
+  }
 
   expect angle_between(readings[0].fuse(readings[1], 0.01).rotation, axes.then(truth)) < 1e-6
 }
