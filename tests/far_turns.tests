@@ -195,3 +195,21 @@ test "readings that are right in all that they know are fused into the truth" (s
 
   expect angle_between(readings[0].fuse(readings[1], 0.01).rotation, axes.then(truth)) < 1e-6
 }
+
+// An estimate of `rotation` whose unknown angle is about the z axis as it's turned by `axes`.
+fn unsure_about(axes: Rotation, rotation: Rotation, turns: [F64; 3]) -> Move3 {
+  seen_askew(estimate(axes.inverse().then(rotation), turns), axes)
+}
+
+test "two levels whose verticals differ by a hair can't agree on tilts 30 degrees apart" {
+  turns = [0.004, 0.004, unknown]
+  flat = unsure_about(Rotation.identity(), Rotation.identity(), turns)
+  tipped = unsure_about(turn(0.0, 1e-4, 0.0), turn((30.0).to_radians(), 0.0, 0.0), turns)
+  expect flat.fuse(tipped, 3.0) fails :disagreement(..)
+}
+
+test "readings of down and north agree when each one's unknown angle is a half turn off" {
+  down = estimate(yaw(180.0), [0.004, 0.004, unknown])
+  north = estimate(turn(tau / 2.0, 0.0, 0.0), [unknown, 0.004, 0.004])
+  expect angle_between(down.fuse(north, 3.0).rotation, Rotation.identity()) < 1e-6
+}
