@@ -213,3 +213,33 @@ test "readings of down and north agree when each one's unknown angle is a half t
   north = estimate(turn(tau / 2.0, 0.0, 0.0), [unknown, 0.004, 0.004])
   expect angle_between(down.fuse(north, 3.0).rotation, Rotation.identity()) < 1e-6
 }
+
+// Each reading says where one of the map's directions is, as the scanner sees it. No rotation
+// changes the angle between two directions, so that's all that the two can disagree about.
+test "readings of any two directions disagree by the error in the angle between them" (seed: Int) {
+  var rng = random.new(seed)
+  apart = each(1e-6, 1e-3, 0.02, tau / 4.0, 0.1 + 3.0 * rng.float())
+  wrong_by = each(0.0, 0.01, 3.0 * rng.float())
+  huge = each(1e3, 1e12)
+
+  // Whole quarter turns are where a search can balance on the worst answer.
+  is_square = each(true, false)
+  var angles = [0.0; 3]
+  for edit angle in angles {
+    angle = tau * if is_square { F64(rng.below(4)) / 4.0 } else { rng.float() }
+  }
+
+  (truth, axes) = (random_rotation(edit rng), random_rotation(edit rng))
+  other_axes = axes.then(turn(0.0, apart, 0.0))
+  (up, other_up) = (axes.apply(vec3(0.0, 0.0, 1.0)), other_axes.apply(vec3(0.0, 0.0, 1.0)))
+  slip = Rotation.about(axes.apply(vec3(angles[2].cos(), angles[2].sin(), 0.0)), wrong_by)
+  first = Rotation.about(up, angles[0]).then(slip).then(truth)
+  second = Rotation.about(other_up, angles[1]).then(truth)
+  a = unsure_about(axes, first, [0.003, 0.003, huge])
+  b = unsure_about(other_axes, second, [0.004, 0.004, huge])
+
+  (seen, other_seen) = (first.inverse().apply(up), second.inverse().apply(other_up))
+  seen_apart = seen.cross(other_seen).length().atan2(seen.dot(other_seen))
+  expected = (seen_apart - apart).abs() / 0.005
+  expect a.disagreement(b).is_near(expected, 0.01) and b.disagreement(a).is_near(expected, 0.01)
+}
