@@ -16,16 +16,18 @@ const max_fusion_rounds = 16
 // their errors vary with the tilts'.
 const max_settling_rounds = 64
 
-// A gap is settled once another round would change it by less than this many standard deviations.
+// A gap is settled once another round would change it by less than this many standard deviations,
+// and less than this angle. If each estimate knows what the other doesn't, no change is many
+// deviations wide, and yet their fusion is precise.
 const settled_sigmas = 1e-4
-
-// The rounds still go on until it would change by less than this angle too. If each estimate knows
-// what the other doesn't, no change is many deviations wide, and yet their fusion is precise.
 const settled_angle = 1e-7
 
 // Rotations that are this many times their combined deviation apart disagree by at least half as
 // many sigmas however they twist, so no time is spent on settling their gap.
 const hopeless_deviations = 40.0
+
+// Each round shrinks the error in an unknown axis by the ratio of the other variances to its own.
+const axis_rounds = 3
 
 // The angle that rounding alone leaves between two rotations.
 const rounding_angle = 1e-15
@@ -217,21 +219,43 @@ fn Move3.gaps(self, other: Move3, fusion: Fusion<6>) -> [F64; 6] fails Problem {
   deviation = (@turn_variance() + other.turn_variance()).sqrt()
   if direct.length() > hopeless_deviations * deviation { return joined(shift, direct) }
 
-  var gap = direct, settled: Vec3<F64>? = none
+  start = @closest_gap(other) else direct
+  var gap = start
   for _ in 0..max_settling_rounds {
     (_, turn) = split(fusion.weigh(joined(shift, gap)).correction)
-    (first, second) = (@twist(turn), other.twist(turn - gap))
-    next = first - second + @rotation.turned(first).turn_to(other.rotation.turned(second))
-    if fusion.weigh(joined(Vec3.zero(), next - gap)).sigmas <= settled_sigmas {
-      settled = gap
-      if (next - gap).length() <= settled_angle { break }
-    }
-
+    next = @gap_by_twists(other, @twist(turn), other.twist(turn - gap))
+    is_settled = (next - gap).length() <= settled_angle
+      and fusion.weigh(joined(Vec3.zero(), next - gap)).sigmas <= settled_sigmas
+    if is_settled { return joined(shift, gap) }
     gap = next
   }
 
-  // If no twists were found that bring the two together, none may excuse their gap.
-  joined(shift, settled else direct)
+  // Twists that never settled don't bring the two together, so they may not excuse their gap.
+  joined(shift, start)
+}
+
+// If each estimate has one unknown angle, this is their gap by way of the twists that bring them
+// closest. The direct turn won't do for those: to first order, opposite twists about two nearly
+// equal axes add up to a tilt of any size, but real ones come back around.
+fn Move3.closest_gap(self, other: Move3) -> Vec3<F64>? {
+  (own_axis, other_axis) = (try @unknown_axis(), try other.unknown_axis())
+  (first, second) = @rotation.closest_twists(own_axis, other.rotation, other_axis)
+  @gap_by_twists(other, first, second)
+}
+
+// The gap that's made of a twist of each estimate, and the direct turn that's left between them.
+fn Move3.gap_by_twists(self, other: Move3, first: Vec3<F64>, second: Vec3<F64>) -> Vec3<F64> {
+  first - second + @rotation.turned(first).turn_to(other.rotation.turned(second))
+}
+
+// The axis that has nearly all of this estimate's error in rotation, if that's over a radian.
+fn Move3.unknown_axis(self) -> Vec3<F64>? {
+  variance = @turn_variance()
+  if variance <= 1.0 { return none }
+  errors = @covariance.sources.map(source => split(source).1)
+  var axis = direction(try errors.max_by(error => error.max_abs_component()))
+  for _ in 0..axis_rounds { axis = direction(@twist(axis)) }
+  if errors.sum(error => error.dot(axis).powi(2)) > 0.9 * variance { axis } else { none }
 }
 
 fn Move3.turn_variance(self) -> F64 {

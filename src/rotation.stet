@@ -3,6 +3,9 @@
 import vectors { Vec3, Vec4, vec3, vec4 }
 import ./problem { Problem }
 
+// A wave in a quaternion's part that's no higher than this is only rounding, and has no real peak.
+const flat_wave = 1e-13
+
 // A unit quaternion, in Hamilton's convention. Negating all four parts gives the same rotation.
 pub type Rotation {
   pub readonly w: F64,
@@ -65,6 +68,33 @@ internal fn Rotation.turn_to(self, other: Rotation) -> Vec3<F64> { other.then(@i
 internal fn Rotation.turned(self, turn: Vec3<F64>) -> Rotation {
   angle = turn.x.hypot(turn.y).hypot(turn.z)
   if angle == 0.0 { self } else { about_unit(turn / angle, angle).then(self) }
+}
+
+// The turns, of this rotation about one unit axis and of `other` about another, that leave the
+// least angle between the two.
+internal fn Rotation.closest_twists(
+  self,
+  axis: Vec3<F64>,
+  other: Rotation,
+  other_axis: Vec3<F64>,
+) -> (Vec3<F64>, Vec3<F64>) {
+  (u, v) = (axis, if axis.dot(other_axis) < 0.0 { -other_axis } else { other_axis })
+  between = other.then(@inverse())
+  (w, p) = (between.w, between.imaginary())
+
+  // After turns of mean + half about u and mean - half about v, the real part of `between` is a
+  // sine wave in half plus another in mean. The angle is least where both peak, or both dip, and
+  // `side` picks the one at which the two turns differ by no more than a half turn.
+  both = w * u.dot(v) + v.cross(p).dot(u)
+  side = (1.0).copysign(w + both)
+  half = (side * p.dot(u + v)).atan2(side * (w + both))
+  (sine, cosine) = (side * p.dot(u - v), side * (w - both))
+  mean = if sine.hypot(cosine) <= flat_wave { 0.0 } else { sine.atan2(cosine) }
+  (first, second) = (u * (mean + half), v * (mean - half))
+
+  // Either turn may be over a half turn. It goes the other way if that makes the two more alike.
+  short = (about_unit(u, mean + half).vector(), about_unit(v, mean - half).vector())
+  if (short.0 - short.1).length() < (first - second).length() { short } else { (first, second) }
 }
 
 // The small extra turn that a rotation gets when a small `change` is added to its vector, `turn`.

@@ -243,3 +243,13 @@ test "readings of any two directions disagree by the error in the angle between 
   expected = (seen_apart - apart).abs() / 0.005
   expect a.disagreement(b).is_near(expected, 0.01) and b.disagreement(a).is_near(expected, 0.01)
 }
+
+test "two tilt readings compare the same from the scanner's side, in either order" (seed: Int) {
+  var rng = random.new(seed)
+  (truth, tilt) = (random_rotation(edit rng), [half_degree, half_degree, unknown])
+  a = estimate(reading(edit rng, truth, tilt), tilt)
+  b = estimate(reading(edit rng, truth, tilt), tilt)
+  (first, second) = (a.inverse(), b.inverse())
+  expect first.disagreement(second).is_near(a.disagreement(b), 0.01)
+  expect angle_between(first.fuse(second, 10.0).rotation, second.fuse(first, 10.0).rotation) < 1e-6
+}
