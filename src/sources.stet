@@ -18,11 +18,34 @@ internal fn extract<n>(edit sources: [[F64; n]], index: Int) -> [F64; n] {
   gathered
 }
 
-// Returns n sources that have the same covariance as all of the given ones.
+// Returns n sources that have the same covariance as all of the given ones. Each is gathered around
+// the largest effect that's left. Otherwise the trace that rounding leaves of a huge error could
+// mix it with a small one, which would then be lost.
 internal fn condensed<n>(take sources: List<[F64; n]>) -> [[F64; n]; n] {
   var left = take sources, kept = [[0.0; n]; n]
-  for index in 0..n { kept[index] = extract(edit left, index) }
+  for edit source in kept {
+    (at, index) = largest_effect(left) else break
+    left.swap(0, at)
+    source = extract(edit left, index)
+  }
+
   kept
+}
+
+// Which source has the largest effect, and on which quantity, unless they're all zero.
+fn largest_effect<n>(sources: [[F64; n]]) -> (Int, Int)? {
+  claim if result is some((at, index)) { 0 <= at < sources.size and 0 <= index < n }
+
+  var best_at = 0, best_index = 0, largest = 0.0
+  for at, source in sources {
+    for index, value in source {
+      // A NaN comes from an overflow, and has to be kept so that the caller sees it.
+      if value.is_nan() { return (at, index) }
+      if value.abs() > largest { (best_at, best_index, largest) = (at, index, value.abs()) }
+    }
+  }
+
+  if largest == 0.0 { none } else { (best_at, best_index) }
 }
 
 internal fn scaled<n>(source: [F64; n], factor: F64) -> [F64; n] {
