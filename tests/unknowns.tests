@@ -48,3 +48,9 @@ test "partly known points are compared and fused the same in every frame" (seed:
   expected = a.fuse(b, 100.0).disagreement(probe)
   expect first.fuse(second, 100.0).disagreement(turn.transform(probe)).is_near(expected, 1e-6)
 }
+
+test "the ellipse of a distance from a wall is as thin as that distance is good" {
+  robot = Move2("map", "robot", Vec2.zero(), 1.2, Covariance.exact())
+  wall = Point2("robot", vec2(0.0, 2.0), Covariance([[1e300, 0.0], [0.0, 0.004 * 0.004]]))
+  expect robot.transform(wall).ellipse(1.0).minor_radius.is_near(0.004, 1e-12)
+}
