@@ -54,3 +54,12 @@ test "the ellipse of a distance from a wall is as thin as that distance is good"
   wall = Point2("robot", vec2(0.0, 2.0), Covariance([[1e300, 0.0], [0.0, 0.004 * 0.004]]))
   expect robot.transform(wall).ellipse(1.0).minor_radius.is_near(0.004, 1e-12)
 }
+
+test "a partly known point's ellipsoid has its deviations as radii, in every frame" (seed: Int) {
+  var rng = random.new(seed)
+  point = partly_known(edit rng, each(1e3, 1e19, 1e80, 1e150))
+  radii = some_turn(edit rng).transform(point).ellipsoid(1.0).radii
+  for i, deviation in point.covariance.deviations().sorted().reversed() {
+    expect (radii[i] / deviation).is_near(1.0, 1e-12)
+  }
+}
