@@ -8,8 +8,12 @@ import ./problem { Problem }
 import ./sigmas { check_sigmas }
 import ./sources { rotate }
 
-// Jacobi's method at least doubles its correct digits in each sweep, so this leaves some to spare.
-const sweeps = 8
+// Most ellipses need only a few sweeps. But each takes no more than about 16 digits of a long axis
+// out of a short one, and two deviations can differ by over 300.
+const max_sweeps = 40
+
+// Errors whose correlation is less than this are independent, but for rounding.
+const rounding_correlation = 1e-15
 
 pub data Ellipse {
   center: Vec2<F64>,
@@ -61,10 +65,13 @@ fn principal_axes<n>(covariance: Covariance<n>, sigmas: F64) -> [Axis<n>; n] fai
     for k in 0..n { effects[i][k] = covariance.sources[k][i] }
   }
 
-  for _ in 0..sweeps {
+  for _ in 0..max_sweeps {
+    var has_turned = false
     for j in 0..n {
       for i in 0..j {
         angle = decorrelating_angle(effects[i], effects[j])
+        if angle == 0.0 { continue }
+        has_turned = true
         (cos, sin) = (angle.cos(), angle.sin())
         effects.edit_two(i, j, (edit a, edit b) => rotate(edit a, edit b, cos, sin))
         axes.edit_two(
@@ -74,6 +81,8 @@ fn principal_axes<n>(covariance: Covariance<n>, sigmas: F64) -> [Axis<n>; n] fai
         )
       }
     }
+
+    if not has_turned { break }
   }
 
   for i in 0..n {
@@ -88,16 +97,15 @@ fn principal_axes<n>(covariance: Covariance<n>, sigmas: F64) -> [Axis<n>; n] fai
 // The smallest angle to turn two axes by, so that the errors along them are independent.
 fn decorrelating_angle<n>(a: [F64; n], b: [F64; n]) -> F64 {
   // Scaling keeps the products from overflowing or vanishing.
-  scale = max(length(a), length(b))
-  if scale == 0.0 { return 0.0 }
-  var shared = 0.0, excess = 0.0
-  for k in 0..n {
-    (x, y) = (a[k] / scale, b[k] / scale)
-    shared += x * y
-    excess += x * x - y * y
-  }
+  (a_length, b_length) = (length(a), length(b))
+  if a_length == 0.0 or b_length == 0.0 { return 0.0 }
+  var correlation = 0.0
+  for k in 0..n { correlation += (a[k] / a_length) * (b[k] / b_length) }
+  if correlation.abs() < rounding_correlation { return 0.0 }
 
-  if shared == 0.0 { 0.0 } else { (2.0 * shared / excess).atan() / 2.0 }
+  scale = max(a_length, b_length)
+  (x, y) = (a_length / scale, b_length / scale)
+  (2.0 * correlation * x * y / (x * x - y * y)).atan() / 2.0
 }
 
 fn length<n>(values: [F64; n]) -> F64 {
