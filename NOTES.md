@@ -17,7 +17,7 @@
 
 ## Other rules
 - A heading is reported in (-π, π]. Between opposite headings, the turn from the first to the second is counterclockwise. In space, either way may be taken. So for that tie, the order of two estimates does change their fusion.
-- In fusion, an error of less than 1e-13 of the largest coordinate, or of a radian, counts as none. Where both estimates are exact they may differ by ten times that, and beyond it their disagreement is infinite.
+- In fusion, an error of less than 1e-13 of the largest coordinate, or of a radian, counts as none. That's the largest that either estimate was worked out from, so a closed loop keeps the rounding of its furthest stop. Where both estimates are exact they may differ by ten times that, and beyond it their disagreement is infinite.
 - Two Move3s are compared after each has twisted about the axis that it's unsure of, so an unknown heading doesn't distort their tilts. If no twists are found that bring them together, or their rotations are over 40 times their combined deviation apart, they're compared by the direct turn between them.
 - A threshold has to be finite, so estimates that contradict each other exactly are never fused.
 - Frame names match only if they're exactly equal, including case.

@@ -19,6 +19,7 @@ pub type Move2 {
   pub readonly position: Vec2<F64>,
   pub readonly heading: Heading,
   pub readonly covariance: Covariance<3>,
+  reach: F64,  // The largest coordinate that the position was worked out from.
 }
   claim @position.is_finite()
 
@@ -33,7 +34,8 @@ pub fn Move2.new(
   claim if succeeds { result.from == from and result.to == to } else { fails :not_finite }
 
   if not position.is_finite() { fail :not_finite }
-  Move2 { from, to, position, heading: to_heading(heading) else fail :not_finite, covariance }
+  wrapped = to_heading(heading) else fail :not_finite
+  Move2 { from, to, position, heading: wrapped, covariance, reach: position.max_abs_component() }
 }
 
 // Stays exactly where it is, as the start of a chain does.
@@ -46,6 +48,7 @@ pub fn Move2.identity(frame: Str) -> Move2 {
     position: Vec2.zero(),
     heading: 0.0,
     covariance: Covariance.exact(),
+    reach: 0.0,
   }
 }
 
@@ -68,7 +71,8 @@ pub fn Move2.then(self, next: Move2) -> Move2 fails Problem {
     joined(shift.rotate(facing), turn)
   })
 
-  computed(@from, next.to, @position + lever, turned(@heading, next.heading), own + added)
+  reach = max(@reach, next.reach)
+  computed(@from, next.to, @position + lever, reach, turned(@heading, next.heading), own + added)
 }
 
 // The move back, from `to` to `from`.
@@ -82,7 +86,7 @@ pub fn Move2.inverse(self) -> Move2 fails Problem {
     joined((@position.perpendicular() * turn - shift).rotate(facing), -turn)
   })
 
-  computed(@to, @from, -@position.rotate(facing), heading, sources)
+  computed(@to, @from, -@position.rotate(facing), @reach, heading, sources)
 }
 
 // Takes a point that's given in the frame `to`, and returns it in the frame `from`. The errors of
@@ -100,7 +104,7 @@ pub fn Move2.transform(self, point: Point2) -> Point2 fails Problem {
   })
 
   added = point.covariance.sources.map(source => from_vec2(to_vec2(source).rotate(facing)))
-  Point2.computed(@from, @position + lever, own + added)
+  Point2.computed(@from, @position + lever, max(@reach, point.reach), own + added)
 }
 
 // Where this move ends, as a point in the frame `from`.
@@ -138,7 +142,8 @@ pub fn Move2.interpolate(self, other: Move2, fraction: F64, to: Str) -> Move2 fa
   own = @covariance.sources.map(source => scaled(source, 1.0 - fraction))
   others = other.covariance.sources.map(source => scaled(source, fraction))
   position = @position * (1.0 - fraction) + other.position * fraction
-  computed(@from, to, position, heading, own + others)
+  reach = max(@reach, other.reach)
+  computed(@from, to, position, reach, heading, own + others)
 }
 
 // The first `fraction` of this move, with that fraction of its error, ending in a frame named `to`.
@@ -189,13 +194,13 @@ pub fn Move2.fuse(self, other: Move2, max_sigmas: F64) -> Move2 fails Problem {
   check_agreement(weighing.sigmas, max_sigmas)
   (shift, turn) = split(weighing.correction)
   heading = to_heading(@heading + turn) else fail :overflow
-  computed(@from, @to, @position + shift, heading, fusion.sources())
+  computed(@from, @to, @position + shift, max(@reach, other.reach), heading, fusion.sources())
 }
 
 fn Move2.fusion(self, other: Move2) -> Fusion<3> fails Problem {
   check_frame(@from, other.from)
   check_frame(@to, other.to)
-  reach = max(@position.max_abs_component(), other.position.max_abs_component())
+  reach = max(@reach, other.reach)
   Fusion(@covariance, other.covariance, [reach, reach, 1.0])
 }
 
@@ -210,6 +215,7 @@ fn computed(
   from: Str,
   to: Str,
   position: Vec2<F64>,
+  input_reach: F64,
   heading: Heading,
   take sources: List<[F64; 3]>,
 ) -> Move2 fails Problem {
@@ -217,7 +223,8 @@ fn computed(
   claim if succeeds { identical(result.heading, heading) }
 
   if not position.is_finite() { fail :overflow }
-  Move2 { from, to, position, heading, covariance: Covariance.from_sources(sources) }
+  reach = max(input_reach, position.max_abs_component())
+  Move2 { from, to, position, heading, covariance: Covariance.from_sources(sources), reach }
 }
 
 fn direction(heading: F64) -> Vec2<F64> { vec2(heading.cos(), heading.sin()) }

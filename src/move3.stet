@@ -40,6 +40,7 @@ pub type Move3 {
   pub readonly position: Vec3<F64>,
   pub readonly rotation: Rotation,
   pub readonly covariance: Covariance<6>,
+  reach: F64,  // The largest coordinate that the position was worked out from.
 }
   claim @position.is_finite()
 
@@ -53,7 +54,7 @@ pub fn Move3.new(
   claim if succeeds { result.from == from and result.to == to } else { fails :not_finite }
 
   if not position.is_finite() { fail :not_finite }
-  Move3 { from, to, position, rotation, covariance }
+  Move3 { from, to, position, rotation, covariance, reach: position.max_abs_component() }
 }
 
 // Stays exactly where it is, as the start of a chain does.
@@ -66,6 +67,7 @@ pub fn Move3.identity(frame: Str) -> Move3 {
     position: Vec3.zero(),
     rotation: Rotation.identity(),
     covariance: Covariance.exact(),
+    reach: 0.0,
   }
 }
 
@@ -87,7 +89,8 @@ pub fn Move3.then(self, next: Move3) -> Move3 fails Problem {
     joined(@rotation.apply(shift), @rotation.apply(turn))
   })
 
-  computed(@from, next.to, @position + lever, @rotation.then(next.rotation), own + added)
+  reach = max(@reach, next.reach)
+  computed(@from, next.to, @position + lever, reach, @rotation.then(next.rotation), own + added)
 }
 
 // The move back, from `to` to `from`.
@@ -100,7 +103,7 @@ pub fn Move3.inverse(self) -> Move3 fails Problem {
     joined(rotation.apply(turn.cross(@position) - shift), -rotation.apply(turn))
   })
 
-  computed(@to, @from, -rotation.apply(@position), rotation, sources)
+  computed(@to, @from, -rotation.apply(@position), @reach, rotation, sources)
 }
 
 // Takes a point that's given in the frame `to`, and returns it in the frame `from`. The errors of
@@ -117,7 +120,7 @@ pub fn Move3.transform(self, point: Point3) -> Point3 fails Problem {
   })
 
   added = point.covariance.sources.map(source => from_vec3(@rotation.apply(to_vec3(source))))
-  Point3.computed(@from, @position + lever, own + added)
+  Point3.computed(@from, @position + lever, max(@reach, point.reach), own + added)
 }
 
 // Where this move ends, as a point in the frame `from`.
@@ -145,7 +148,8 @@ pub fn Move3.interpolate(self, other: Move3, fraction: F64, to: Str) -> Move3 fa
   own = @covariance.sources.map(source => felt_partway(source, -turn, 1.0 - fraction))
   others = other.covariance.sources.map(source => felt_partway(source, turn, fraction))
   position = @position * (1.0 - fraction) + other.position * fraction
-  computed(@from, to, position, @rotation.turned(turn * fraction), own + others)
+  reach = max(@reach, other.reach)
+  computed(@from, to, position, reach, @rotation.turned(turn * fraction), own + others)
 }
 
 // The first `fraction` of this move, with that fraction of its error, ending in a frame named `to`.
@@ -197,13 +201,13 @@ pub fn Move3.fuse(self, other: Move3, max_sigmas: F64) -> Move3 fails Problem {
   weighing = fusion.weigh(gaps)
   check_agreement(weighing.sigmas, max_sigmas)
   (position, rotation) = @meet(other, fusion, gaps, weighing.correction)
-  computed(@from, @to, position, rotation, fusion.sources())
+  computed(@from, @to, position, max(@reach, other.reach), rotation, fusion.sources())
 }
 
 fn Move3.fusion(self, other: Move3) -> Fusion<6> fails Problem {
   check_frame(@from, other.from)
   check_frame(@to, other.to)
-  reach = max(@position.max_abs_component(), other.position.max_abs_component())
+  reach = max(@reach, other.reach)
   Fusion(@covariance, other.covariance, [reach, reach, reach, 1.0, 1.0, 1.0])
 }
 
@@ -333,13 +337,15 @@ fn computed(
   from: Str,
   to: Str,
   position: Vec3<F64>,
+  input_reach: F64,
   rotation: Rotation,
   take sources: List<[F64; 6]>,
 ) -> Move3 fails Problem {
   claim if succeeds { result.from == from and result.to == to } else { fails :overflow }
 
   if not position.is_finite() { fail :overflow }
-  Move3 { from, to, position, rotation, covariance: Covariance.from_sources(sources) }
+  reach = max(input_reach, position.max_abs_component())
+  Move3 { from, to, position, rotation, covariance: Covariance.from_sources(sources), reach }
 }
 
 // A move's error is a shift of its position and a small turn, as an axis times an angle.

@@ -13,6 +13,7 @@ pub type Point2 {
   pub readonly frame: Text,
   pub readonly position: Vec2<F64>,
   pub readonly covariance: Covariance<2>,
+  internal readonly reach: F64,  // The largest coordinate that the position was worked out from.
 }
   claim @position.is_finite()
 
@@ -21,6 +22,7 @@ pub type Point3 {
   pub readonly frame: Text,
   pub readonly position: Vec3<F64>,
   pub readonly covariance: Covariance<3>,
+  internal readonly reach: F64,  // The largest coordinate that the position was worked out from.
 }
   claim @position.is_finite()
 
@@ -29,7 +31,7 @@ pub fn Point2.new(frame: Str, position: Vec2<F64>, covariance: Covariance<2>) ->
   claim if succeeds { result.frame == frame } else { fails :not_finite }
 
   if not position.is_finite() { fail :not_finite }
-  Point2 { frame, position, covariance }
+  Point2 { frame, position, covariance, reach: position.max_abs_component() }
 }
 
 pub fn Point3.new(frame: Str, position: Vec3<F64>, covariance: Covariance<3>) -> Point3
@@ -37,7 +39,7 @@ pub fn Point3.new(frame: Str, position: Vec3<F64>, covariance: Covariance<3>) ->
   claim if succeeds { result.frame == frame } else { fails :not_finite }
 
   if not position.is_finite() { fail :not_finite }
-  Point3 { frame, position, covariance }
+  Point3 { frame, position, covariance, reach: position.max_abs_component() }
 }
 
 // The error ellipse, in the point's frame. One of 2.45 sigmas holds the true point 95% of the time.
@@ -69,7 +71,8 @@ pub fn Point3.ellipsoid(self, sigmas: F64) -> Ellipsoid fails Problem {
 pub fn Point3.top_view(self) -> Point2 fails Problem {
   claim if succeeds { result.frame == @frame } else { fails :overflow }
 
-  Point2.computed(@frame, @position.xy(), @covariance.sources.map(source => [source[0], source[1]]))
+  sources = @covariance.sources.map(source => [source[0], source[1]])
+  Point2.computed(@frame, @position.xy(), @reach, sources)
 }
 
 // How many standard deviations apart two independent estimates of one point are, which is their
@@ -104,12 +107,13 @@ pub fn Point2.fuse(self, other: Point2, max_sigmas: F64) -> Point2 fails Problem
   fusion = @fusion(other)
   Weighing { sigmas, correction } = fusion.weigh(@gaps(other))
   check_agreement(sigmas, max_sigmas)
-  Point2.computed(@frame, @position + to_vec2(correction), fusion.sources())
+  reach = max(@reach, other.reach)
+  Point2.computed(@frame, @position + to_vec2(correction), reach, fusion.sources())
 }
 
 fn Point2.fusion(self, other: Point2) -> Fusion<2> fails Problem {
   check_frame(@frame, other.frame)
-  reach = max(@position.max_abs_component(), other.position.max_abs_component())
+  reach = max(@reach, other.reach)
   Fusion(@covariance, other.covariance, [reach; 2])
 }
 
@@ -147,31 +151,42 @@ pub fn Point3.fuse(self, other: Point3, max_sigmas: F64) -> Point3 fails Problem
   fusion = @fusion(other)
   Weighing { sigmas, correction } = fusion.weigh(@gaps(other))
   check_agreement(sigmas, max_sigmas)
-  Point3.computed(@frame, @position + to_vec3(correction), fusion.sources())
+  reach = max(@reach, other.reach)
+  Point3.computed(@frame, @position + to_vec3(correction), reach, fusion.sources())
 }
 
 fn Point3.fusion(self, other: Point3) -> Fusion<3> fails Problem {
   check_frame(@frame, other.frame)
-  reach = max(@position.max_abs_component(), other.position.max_abs_component())
+  reach = max(@reach, other.reach)
   Fusion(@covariance, other.covariance, [reach; 3])
 }
 
 fn Point3.gaps(self, other: Point3) -> [F64; 3] { from_vec3(other.position - @position) }
 
 // Builds the answer to a calculation, unless that overflowed.
-internal fn Point2.computed(frame: Str, position: Vec2<F64>, take sources: List<[F64; 2]>) -> Point2
-    fails Problem {
+internal fn Point2.computed(
+  frame: Str,
+  position: Vec2<F64>,
+  input_reach: F64,
+  take sources: List<[F64; 2]>,
+) -> Point2 fails Problem {
   claim if succeeds { result.frame == frame } else { fails :overflow }
 
   if not position.is_finite() { fail :overflow }
-  Point2 { frame, position, covariance: Covariance.from_sources(sources) }
+  reach = max(input_reach, position.max_abs_component())
+  Point2 { frame, position, covariance: Covariance.from_sources(sources), reach }
 }
 
 // Builds the answer to a calculation, unless that overflowed.
-internal fn Point3.computed(frame: Str, position: Vec3<F64>, take sources: List<[F64; 3]>) -> Point3
-    fails Problem {
+internal fn Point3.computed(
+  frame: Str,
+  position: Vec3<F64>,
+  input_reach: F64,
+  take sources: List<[F64; 3]>,
+) -> Point3 fails Problem {
   claim if succeeds { result.frame == frame } else { fails :overflow }
 
   if not position.is_finite() { fail :overflow }
-  Point3 { frame, position, covariance: Covariance.from_sources(sources) }
+  reach = max(input_reach, position.max_abs_component())
+  Point3 { frame, position, covariance: Covariance.from_sources(sources), reach }
 }
