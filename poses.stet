@@ -29,5 +29,11 @@ pub type Rotation = rotation.Rotation
 // Turns a probability into a threshold for fusion, or a size for an ellipse. The familiar figures
 // are for one dimension: 3 sigmas holds 99.7% of errors on a line, but only 83% of a Move3's.
 pub fn sigmas_for(probability: F64, dimensions: Dimensions) -> F64 fails Problem {
+  claim if 0.0 < probability < 1.0 {
+    succeeds and 0.0 <= result <= F64.max_value()
+  } else {
+    fails :bad_probability
+  }
+
   sigmas.quantile(probability, dimensions)
 }

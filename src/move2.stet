@@ -32,6 +32,9 @@ pub fn Move2.new(
   covariance: Covariance<3>,
 ) -> Move2 fails Problem {
   claim if succeeds { result.from == from and result.to == to } else { fails :not_finite }
+  claim if succeeds {
+    identical(result.position, position) and identical(result.covariance, covariance)
+  }
 
   if not position.is_finite() { fail :not_finite }
   wrapped = to_heading(heading) else fail :not_finite
@@ -179,7 +182,7 @@ pub fn Move2.agrees_with(self, other: Move2, max_sigmas: F64) -> Bool fails Prob
 
 // Combines two independent estimates of one move, unless they disagree by more than `max_sigmas`.
 pub fn Move2.fuse(self, other: Move2, max_sigmas: F64) -> Move2 fails Problem {
-  claim if succeeds { @disagreement(other) <= max_sigmas }
+  claim if succeeds { @disagreement(other) <= max_sigmas <= F64.max_value() }
   claim if fails :disagreement(..) { not (@disagreement(other) <= max_sigmas) }
   claim if succeeds {
     other.from == @from and other.to == @to and result.from == @from and result.to == @to

@@ -52,6 +52,12 @@ pub fn Move3.new(
   covariance: Covariance<6>,
 ) -> Move3 fails Problem {
   claim if succeeds { result.from == from and result.to == to } else { fails :not_finite }
+  claim succeeds == position.is_finite()
+  claim if succeeds {
+    identical(result.position, position) and identical(result.covariance, covariance)
+  }
+
+  claim if succeeds { identical(result.rotation, rotation) }
 
   if not position.is_finite() { fail :not_finite }
   Move3 { from, to, position, rotation, covariance, reach: position.max_abs_component() }
@@ -186,7 +192,7 @@ pub fn Move3.agrees_with(self, other: Move3, max_sigmas: F64) -> Bool fails Prob
 
 // Combines two independent estimates of one move, unless they disagree by more than `max_sigmas`.
 pub fn Move3.fuse(self, other: Move3, max_sigmas: F64) -> Move3 fails Problem {
-  claim if succeeds { @disagreement(other) <= max_sigmas }
+  claim if succeeds { @disagreement(other) <= max_sigmas <= F64.max_value() }
   claim if fails :disagreement(..) { not (@disagreement(other) <= max_sigmas) }
   claim if succeeds {
     other.from == @from and other.to == @to and result.from == @from and result.to == @to

@@ -29,6 +29,10 @@ pub type Point3 {
 pub fn Point2.new(frame: Str, position: Vec2<F64>, covariance: Covariance<2>) -> Point2
     fails Problem {
   claim if succeeds { result.frame == frame } else { fails :not_finite }
+  claim succeeds == position.is_finite()
+  claim if succeeds {
+    identical(result.position, position) and identical(result.covariance, covariance)
+  }
 
   if not position.is_finite() { fail :not_finite }
   Point2 { frame, position, covariance, reach: position.max_abs_component() }
@@ -37,6 +41,10 @@ pub fn Point2.new(frame: Str, position: Vec2<F64>, covariance: Covariance<2>) ->
 pub fn Point3.new(frame: Str, position: Vec3<F64>, covariance: Covariance<3>) -> Point3
     fails Problem {
   claim if succeeds { result.frame == frame } else { fails :not_finite }
+  claim succeeds == position.is_finite()
+  claim if succeeds {
+    identical(result.position, position) and identical(result.covariance, covariance)
+  }
 
   if not position.is_finite() { fail :not_finite }
   Point3 { frame, position, covariance, reach: position.max_abs_component() }
@@ -97,7 +105,7 @@ pub fn Point2.agrees_with(self, other: Point2, max_sigmas: F64) -> Bool fails Pr
 
 // Combines two independent estimates of one point, unless they disagree by more than `max_sigmas`.
 pub fn Point2.fuse(self, other: Point2, max_sigmas: F64) -> Point2 fails Problem {
-  claim if succeeds { @disagreement(other) <= max_sigmas }
+  claim if succeeds { @disagreement(other) <= max_sigmas <= F64.max_value() }
   claim if fails :disagreement(..) { not (@disagreement(other) <= max_sigmas) }
   claim if succeeds { other.frame == @frame and result.frame == @frame }
   claim if other.frame == @frame and 0.0 <= max_sigmas <= F64.max_value() {
@@ -141,7 +149,7 @@ pub fn Point3.agrees_with(self, other: Point3, max_sigmas: F64) -> Bool fails Pr
 
 // Combines two independent estimates of one point, unless they disagree by more than `max_sigmas`.
 pub fn Point3.fuse(self, other: Point3, max_sigmas: F64) -> Point3 fails Problem {
-  claim if succeeds { @disagreement(other) <= max_sigmas }
+  claim if succeeds { @disagreement(other) <= max_sigmas <= F64.max_value() }
   claim if fails :disagreement(..) { not (@disagreement(other) <= max_sigmas) }
   claim if succeeds { other.frame == @frame and result.frame == @frame }
   claim if other.frame == @frame and 0.0 <= max_sigmas <= F64.max_value() {
