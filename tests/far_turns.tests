@@ -218,9 +218,9 @@ test "readings of down and north agree when each one's unknown angle is a half t
 // changes the angle between two directions, so that's all that the two can disagree about.
 test "readings of any two directions disagree by the error in the angle between them" (seed: Int) {
   var rng = random.new(seed)
-  apart = each(1e-6, 1e-3, 0.02, tau / 4.0, 0.1 + 3.0 * rng.float())
+  apart = each(1e-11, 1e-6, 1e-3, 0.02, tau / 4.0, 0.1 + 3.0 * rng.float())
   wrong_by = each(0.0, 0.01, 3.0 * rng.float())
-  huge = each(1e3, 1e12)
+  huge = each(1e3, 1e12, 1e19)
 
   // Whole quarter turns are where a search can balance on the worst answer.
   is_square = each(true, false)
