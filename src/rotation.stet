@@ -3,8 +3,8 @@
 import vectors { Vec3, Vec4, vec3, vec4 }
 import ./problem { Problem }
 
-// A wave in a quaternion's part that's no higher than this is only rounding, and has no real peak.
-const flat_wave = 1e-13
+// Unit vectors that are no further apart than this differ only by rounding.
+const rounding_distance = 1e-13
 
 // A unit quaternion, in Hamilton's convention. Negating all four parts gives the same rotation.
 pub type Rotation {
@@ -88,8 +88,10 @@ internal fn Rotation.closest_twists(
   both = w * u.dot(v) + v.cross(p).dot(u)
   side = (1.0).copysign(w + both)
   half = (side * p.dot(u + v)).atan2(side * (w + both))
-  (sine, cosine) = (side * p.dot(u - v), side * (w - both))
-  mean = if sine.hypot(cosine) <= flat_wave { 0.0 } else { sine.atan2(cosine) }
+
+  // If both are the same axis of the thing that's turned, the wave in mean is flat, with no peak.
+  is_flat = (@inverse().apply(u) - other.inverse().apply(v)).length() <= rounding_distance
+  mean = if is_flat { 0.0 } else { (side * p.dot(u - v)).atan2(side * (w - both)) }
   (first, second) = (u * (mean + half), v * (mean - half))
 
   // Either turn may be over a half turn. It goes the other way if that makes the two more alike.
