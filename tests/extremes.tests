@@ -49,12 +49,17 @@ fn expect_sound(move: Move3) {
   _ = Covariance(move.covariance.rows)
 }
 
-test "extreme moves give a sound answer, or else are refused" (seed: Int) {
+fn expect_sound_chain(seed: Int) {
   var rng = random.new(seed), move = odd_move(edit rng)
   for _ in 0..10 {
     other = odd_move(edit rng)
-    {
+    if (other.position - move.position).is_finite() {
       expect move.disagreement(other) >= 0.0
+    } else {
+      expect move.disagreement(other) fails :overflow
+    }
+
+    {
       move = match rng.below(4) {
         0 => move.then(other)
         1 => move.inverse()
@@ -70,3 +75,11 @@ test "extreme moves give a sound answer, or else are refused" (seed: Int) {
     expect_sound(move)
   }
 }
+
+test "extreme moves give a sound answer, or else are refused" (seed: Int) {
+  expect_sound_chain(seed)
+}
+
+test "a gap that's too wide for a float is an overflow" { expect_sound_chain(-7172526) }
+
+test "twists that grow without limit aren't an overflow" { expect_sound_chain(-7166669) }
