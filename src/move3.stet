@@ -222,7 +222,7 @@ fn Move3.fusion(self, other: Move3) -> Fusion<6> fails Problem {
 // them by half. So each estimate makes the twist that its share of the gap calls for, and the rest
 // is measured from there. That changes the shares, so it's repeated until they settle.
 fn Move3.gaps(self, other: Move3, fusion: Fusion<6>) -> [F64; 6] fails Problem {
-  claim if fails { fails :overflow }
+  claim succeeds
 
   shift = other.position - @position
   direct = @rotation.turn_to(other.rotation)
