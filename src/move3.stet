@@ -221,7 +221,7 @@ fn Move3.fusion(self, other: Move3) -> Fusion<6> fails Problem {
 // that to first order: across a half turn of heading, it swings their tilts around and stretches
 // them by half. So each estimate makes the twist that its share of the gap calls for, and the rest
 // is measured from there. That changes the shares, so it's repeated until they settle.
-fn Move3.gaps(self, other: Move3, fusion: Fusion<6>) -> [F64; 6] fails Problem {
+fn Move3.gaps(self, other: Move3, fusion: Fusion<6>) -> [F64; 6] {
   claim succeeds
 
   shift = other.position - @position
@@ -230,18 +230,28 @@ fn Move3.gaps(self, other: Move3, fusion: Fusion<6>) -> [F64; 6] fails Problem {
   if direct.length() > hopeless_deviations * deviation { return joined(shift, direct) }
 
   start = @closest_gap(other) else direct
+
+  // Twists that never settle don't bring the two together, so they may not excuse their gap. Some
+  // even grow until they overflow.
+  settled = @settle(other, fusion, start) catch :overflow { none }
+  joined(shift, settled else start)
+}
+
+fn Move3.settle(self, other: Move3, fusion: Fusion<6>, start: Vec3<F64>) -> Vec3<F64>?
+    fails Problem {
+  claim if fails { fails :overflow }
+
   var gap = start
   for _ in 0..max_settling_rounds {
-    (_, turn) = split(fusion.weigh(joined(shift, gap)).correction)
+    (_, turn) = split(fusion.weigh(joined(other.position - @position, gap)).correction)
     next = @gap_by_twists(other, @twist(turn), other.twist(turn - gap))
     is_settled = (next - gap).length() <= settled_angle
       and fusion.weigh(joined(Vec3.zero(), next - gap)).sigmas <= settled_sigmas
-    if is_settled { return joined(shift, gap) }
+    if is_settled { return gap }
     gap = next
   }
 
-  // Twists that never settled don't bring the two together, so they may not excuse their gap.
-  joined(shift, start)
+  none
 }
 
 // If each estimate has one unknown angle, this is their gap by way of the twists that bring them
