@@ -107,3 +107,7 @@ test "singular tables are accepted from a filter that works in F32" {
     expect Covariance(rows) succeeds
   }
 }
+
+test "a source that has overflowed into a NaN is never dropped" {
+  expect Covariance.from_sources([[1.0, 0.0], [0.0, F64.nan()]]) fails :overflow
+}

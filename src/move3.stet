@@ -26,6 +26,11 @@ const settled_angle = 1e-7
 // many sigmas however they twist, so no time is spent on settling their gap.
 const hopeless_deviations = 40.0
 
+// An estimate has one unknown angle if its rotation's variance is over a square radian, and this
+// share of it is about one axis.
+const unknown_variance = 1.0
+const unknown_share = 0.9
+
 // Each round shrinks the error in an unknown axis by the ratio of the other variances to its own.
 const axis_rounds = 3
 
@@ -268,14 +273,14 @@ fn Move3.gap_by_twists(self, other: Move3, first: Vec3<F64>, second: Vec3<F64>) 
   first - second + @rotation.turned(first).turn_to(other.rotation.turned(second))
 }
 
-// The axis that has nearly all of this estimate's error in rotation, if that's over a radian.
+// The axis of this estimate's unknown angle, if it has just one.
 fn Move3.unknown_axis(self) -> Vec3<F64>? {
   variance = @turn_variance()
-  if variance <= 1.0 { return none }
+  if variance <= unknown_variance { return none }
   errors = @covariance.sources.map(source => split(source).1)
   var axis = direction(try errors.max_by(error => error.max_abs_component()))
   for _ in 0..axis_rounds { axis = direction(@twist(axis)) }
-  if errors.sum(error => error.dot(axis).powi(2)) > 0.9 * variance { axis } else { none }
+  if errors.sum(error => error.dot(axis).powi(2)) > unknown_share * variance { axis } else { none }
 }
 
 fn Move3.turn_variance(self) -> F64 {

@@ -253,3 +253,14 @@ test "two tilt readings compare the same from the scanner's side, in either orde
   expect first.disagreement(second).is_near(a.disagreement(b), 0.01)
   expect angle_between(first.fuse(second, 10.0).rotation, second.fuse(first, 10.0).rotation) < 1e-6
 }
+
+test "angles that are very loose, but not unknown, are compared the short way around" (seed: Int) {
+  var rng = random.new(seed)
+  (first, second) = (tau * (rng.float() - 0.5), tau * (rng.float() - 0.5))
+  yawed = estimate(turn(0.0, 0.0, first), [0.001, 0.001, 2.0])
+  apart = min((first - second).abs(), tau - (first - second).abs())
+  also_yawed = estimate(turn(0.0, 0.0, second), [0.001, 0.001, 1.5])
+  expect yawed.disagreement(also_yawed).is_near(apart / 2.5, 1e-4)
+  rolled = estimate(turn(second, 0.0, 0.0), [2.0, 0.001, 0.001])
+  expect yawed.disagreement(rolled).is_near(first.hypot(second) / 2.0, 1e-4)
+}
