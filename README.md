@@ -54,21 +54,23 @@ fn main() {
 
 ## What the numbers mean
 - **Angles are in radians,** counterclockwise. Lengths are in any one unit.
-- **A move's errors are in its starting frame.** A Move2's covariance is of (x, y, heading). A Move3's is of (x, y, z) and then small turns about those three fixed axes. A variance may be zero, for what's exact, or huge, for what's unknown.
+- **A move's errors are in its starting frame.** A Move2's covariance is of (x, y, heading). A Move3's is of (x, y, z) and then small turns about those three fixed axes. A variance may be zero, for what's exact, or huge, for what's unknown. Keep a huge deviation within 1e12 times the smallest one that matters, since a chain that adds or cancels two huge errors leaves their rounding in the rest.
 - **Sigmas are a Mahalanobis distance,** and not its square. An ellipse of 2 sigmas holds only 86% of errors, so use `sigmas_for`.
 - **The two sides of a call have to have independent errors,** and the package can't tell if they don't. Fusing an estimate with one that it helped to make gives false confidence. To find a place between two stops of one chain, write `stop.then(step.partway(0.5, "halfway"))`, and don't `interpolate` between the stops.
-- **Uncertainty is carried to first order.** As a heading's error grows to several degrees, the true region bends into a banana, and the ellipse holds less of it than it says. An estimate that's exact in some direction can be contradicted by such a bend, so give it a small error there.
+- **Uncertainty is carried to first order.** As a heading's error grows to several degrees, the true region bends into a banana, and the ellipse holds less of it than it says. An estimate that's exact in some direction can be contradicted by such a bend, so give it a small error there. If a heading is unknown, fuse it with a known one before you add a step to it, or the circle where the step could end is taken for a straight line.
 - **A Move3 may have an unknown heading,** or an unknown angle about any other one axis. Give that a huge variance, and its tilt is compared and fused correctly however far off its heading is. Its tilt errors stay about the starting frame's axes, so give both the same deviation.
-- **Two Move3s that are both unsure by tens of degrees are harder.** `disagreement` can be too high or too low if a gap in tilt could swing both of their headings, because their errors vary together or their unsure axes differ by only a degree or so. If those axes are well apart, as for readings of down and of north, about one honest pair in 10,000 is refused as wildly different.
+- **A compass may have an unknown roll and pitch,** as long as the tilt that it gives is within about 90° of the truth. Far beyond that, its comparison and fusion can be wrong.
+- **Two Move3s that are both unsure by tens of degrees are harder.** If their unsure axes are within a degree or so, but not the same, don't trust the fused angle about that axis: it can claim more than is known, and depend on order. That includes the inverses of two tilt readings, so fuse those before you invert them. And `disagreement` can be too high or too low if a gap in tilt could swing both headings, as for about one pair in 700 whose tilt and heading errors are strongly tied.
 
 ## What's proved
 - Two moves compose only if the first ends in the frame where the second starts, and they're refused for their frames only if it doesn't. The same goes for transforming a point. Interpolation needs one starting frame, and `disagreement`, `agrees_with` and `fuse` need all frames to match. Every call that returns a move or a point names the right frames.
-- Every covariance of a move or a point is exactly symmetric, bit for bit, and has no negative variance. A table that's accepted reads back as it was given, on and below its diagonal.
+- A new move or point keeps the position and covariance that it's given, and a Move3 its rotation. That a Move2 keeps its heading is only tested.
+- Every covariance of a move or a point is exactly symmetric, bit for bit, and has no negative variance. A table of 2, 3 or 6 rows that's accepted reads back as it was given, on and below its diagonal. That valid tables are accepted is only tested.
 - Two estimates are fused only if their `disagreement` is within the threshold, and are refused for disagreeing only if it isn't. `agrees_with` draws the same line. With matching frames and a valid threshold, nothing else but `:overflow` stops either. That `disagreement` is the right distance is only tested.
 - In the plane, an interpolated heading is its fraction of the way along the shorter arc, to within 1e-13 radians, and the gap that's measured for fusion is the size of that arc. What fusion does with that gap is only tested, and so is the short way in space.
 - An ellipse or an ellipsoid is centered on its point, and has its longest radius first. Its size and direction are only tested.
 - `sigmas_for` gives a valid threshold for every probability above 0 and below 1, and refuses all others. That it's the right one is only tested.
-- No call panics, as long as the `dimensions` that `sigmas_for` is given are from 1 to 6, as their type requires.
+- No call panics, as long as covariances have 2, 3 or 6 rows, and the `dimensions` that `sigmas_for` is given are from 1 to 6, as their type requires.
 
 ## What's checked on every call
 No position or covariance holds a NaN or an infinity. One that's passed in is refused, and an answer that's too large fails with `:overflow`. The proofs allow that failure on any calculation, so it's only tested that ordinary numbers don't meet it. A table that isn't symmetric and positive semidefinite, to within the tolerance in NOTES.md, is refused.
@@ -78,6 +80,9 @@ The rest of the arithmetic is only tested:
 - Composition, inversion, interpolation and transformed points are compared with plain models, whose derivatives are measured numerically.
 - Fusion is compared with the textbook's formulas. It loses no certainty and doesn't depend on order, even with exact or unknown directions.
 - Over thousands of noisy trips, 90% ellipses and thresholds are right about 90% of the time. So are thresholds and fusion for Move3s that are turned far apart, with one or both headings unknown, and an unknown heading never excuses a wrong tilt.
+- Readings of any two directions disagree by the error in the angle between them, and faultless readings are fused into the truth, whichever angles each one lacks.
+- Partly known points are compared, fused and drawn the same in every frame.
+- A closed loop agrees with staying put, even where it's exact.
 - At a survey's coordinates, millimeters count for every kind of move and point, and fractions of an arcsecond for moves.
 - The figures in NOTES.md, for a table's tolerance and for what fusion takes as rounding, are tried from both sides.
 - Any finite heading is accepted, and has its whole turns taken off.
