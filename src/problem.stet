@@ -11,7 +11,8 @@ pub type Problem =
   | bad_sigmas       // A number of standard deviations is negative, NaN or infinite.
   | bad_probability  // It isn't above 0 and below 1.
   | disagreement(sigmas: F64, max_sigmas: F64)
-  | overflow  // The inputs are valid, but the answer is too large for an F64.
+  | unknown_angle  // It would swing the answer's position further than that position's error.
+  | overflow       // The inputs are valid, but the answer is too large for an F64.
 
 pub Problem is Shown {
   fn text(self) -> Text {
@@ -28,6 +29,9 @@ pub Problem is Shown {
       :bad_probability => "a probability has to be above 0 and below 1"
       :disagreement(sigmas, max_sigmas) =>
         "the estimates are {sigmas} standard deviations apart, and the limit is {max_sigmas}"
+      :unknown_angle =>
+        "an unknown angle would swing the position further than its error, so find the angle "
+          + "first, by fusing with an estimate that knows it"
       :overflow => "the answer is too large for a float"
     }
   }
