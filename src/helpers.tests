@@ -1,5 +1,6 @@
 // What the tests share. The matrix arithmetic here is the textbook's, and uses none of the
 // package's.
+import arrays
 import random { Rng }
 
 pub fn product<a, b, c>(left: [[F64; b]; a], right: [[F64; c]; b]) -> [[F64; c]; a] {
@@ -95,4 +96,34 @@ pub fn inverse<n>(rows: [[F64; n]; n]) -> [[F64; n]; n] {
 // The variance of a combination of quantities.
 pub fn variance_along<n>(rows: [[F64; n]; n], weights: [F64; n]) -> F64 {
   product(product([weights], rows), transposed([weights]))[0][0]
+}
+
+// The largest variance in any direction. Each squaring leaves more of that direction alone.
+pub fn largest_variance<n>(rows: [[F64; n]; n]) -> F64 {
+  if trace_of(rows) == 0.0 { return 0.0 }
+  var weights = rows
+  for _ in 0..40 {
+    weights = product(weights, weights)
+    total = trace_of(weights)
+    for edit row in weights { row = arrays.map(row, value => value / total) }
+  }
+
+  trace_of(product(rows, weights))
+}
+
+fn trace_of<n>(rows: [[F64; n]; n]) -> F64 {
+  var total = 0.0
+  for i in 0..n { total += rows[i][i] }
+  total
+}
+
+// Whether an error with the table `swing` goes further than the smallest deviation in `told`.
+pub fn swings_too_far<n>(swing: [[F64; n]; n], told: [[F64; n]; n]) -> Bool {
+  largest_variance(swing) * largest_variance(inverse(told)) > 1.0
+}
+
+// The covariance table of one cause of error, which has these effects times `size`.
+pub fn table_of<n>(effects: [F64; n], size: F64) -> [[F64; n]; n] {
+  cause = [arrays.map(effects, effect => effect * size)]
+  product(transposed(cause), cause)
 }

@@ -1,7 +1,10 @@
 import math { pi }
 import random
-import ./helpers { all_near, inverse, product, propagated, sum, tables_match, variance_along }
-import ./model2 { composed, error, interpolated, inverted, nudged, pose, random_move }
+import ./helpers {
+  all_near, inverse, product, propagated, random_table, sum, swings_too_far, table_of, tables_match,
+  variance_along,
+}
+import ./model2 { Pose, composed, error, interpolated, inverted, nudged, pose, random_move }
 
 fn move(from: Str, to: Str, at: [F64; 3], deviations: [F64; 3]) -> Move2 {
   Move2(from, to, vec2(at[0], at[1]), at[2], Covariance.from_deviations(deviations))
@@ -159,4 +162,46 @@ test "between opposite headings, the turn is counterclockwise from the first" {
   (first, second, halfway) = each((east, west, pi / 2.0), (west, east, -pi / 2.0))
   expect first.interpolate(second, 0.5, "robot").heading.is_near(halfway, 1e-14)
   expect first.fuse(second, 3.0).heading.is_near(halfway, 1e-14)
+}
+
+// The covariance of the position that f gives, when `move` has errors with the table `rows`.
+fn spread(move: Move2, rows: [[F64; 3]; 3], f: fn(Pose) -> Pose) -> [[F64; 2]; 2] {
+  propagated(rows, e => {
+    [x, y, _] = f(nudged(move, e))
+    [x, y]
+  })
+}
+
+test "a call is refused just when the model's swing is over its smallest deviation" (seed: Int) {
+  var rng = random.new(seed)
+  deviation = each(0.99, 1.01, 30.0)
+
+  // The position already turns with the heading, as it would after earlier steps.
+  radian = [rng.normal(), rng.normal(), 1.0]
+  unknown = table_of(radian, if deviation > 1.0 { 1.0 } else { 0.0 })
+  var rows = table_of(radian, deviation)
+  for _ in 0..4 {
+    rows = sum(rows, table_of([rng.normal(), rng.normal(), 0.0], 1.0))
+  }
+
+  a = Move2("a", "b", vec2(rng.normal(), rng.normal()), rng.normal(), Covariance(rows))
+  next_rows = sum(random_table<3>(edit rng, 0.3, 3), table_of([0.0, 0.0, 1.0], each(0.0, 1e3)))
+  b = Move2("b", "c", vec2(rng.normal(), rng.normal()), rng.normal(), Covariance(next_rows))
+
+  told = sum(
+    spread(a, rows, at => composed(at, pose(b))),
+    spread(b, next_rows, at => composed(pose(a), at)),
+  )
+  if swings_too_far(spread(a, unknown, at => composed(at, pose(b))), told) {
+    expect a.then(b) fails :unknown_angle
+    expect a.transform(b.end_point()) fails :unknown_angle
+  } else {
+    expect a.then(b).position == a.transform(b.end_point()).position
+  }
+
+  if swings_too_far(spread(a, unknown, inverted), spread(a, rows, inverted)) {
+    expect a.inverse() fails :unknown_angle
+  } else {
+    expect all_near(error(pose(a.inverse()), inverted(pose(a))), [0.0; 3], 1e-12)
+  }
 }

@@ -1,10 +1,11 @@
 import math { pi }
 import random { Rng }
 import ./helpers {
-  all_near, inverse, product, propagated, random_table, sum, tables_match, variance_along,
+  all_near, inverse, product, propagated, random_table, sum, swings_too_far, table_of, tables_match,
+  variance_along,
 }
 import ./model3 {
-  composed, error, interpolated, inverted, nudged, parts, pose, random_move, random_rotation,
+  Pose, composed, error, interpolated, inverted, nudged, parts, pose, random_move, random_rotation,
   random_vector,
 }
 
@@ -323,4 +324,47 @@ test "no twist lets estimates agree that are further apart than their errors rea
   reach = (2.0 * (rows[3][3] + rows[4][4] + rows[5][5])).sqrt() * a.disagreement(b)
   [_, _, _, x, y, z] = error(pose(a), pose(b))
   expect vec3(x, y, z).length() <= reach
+}
+
+// The covariance of the position that f gives, when `move` has errors with the table `rows`.
+fn spread(move: Move3, rows: [[F64; 6]; 6], f: fn(Pose) -> Pose) -> [[F64; 3]; 3] {
+  propagated(rows, e => parts(f(nudged(move, e)).position))
+}
+
+test "a call is refused just when the model's swing is over its smallest deviation" (seed: Int) {
+  var rng = random.new(seed), rows = [[0.0; 6]; 6], unknown = [[0.0; 6]; 6]
+  (axes, deviations) = (random_rotation(edit rng), [0.01, 0.7, 0.99, 1.01, 2.0, 30.0])
+  for axis in [vec3(1.0, 0.0, 0.0), vec3(0.0, 1.0, 0.0), vec3(0.0, 0.0, 1.0)] {
+    // The position already turns with each angle, as it would after earlier steps.
+    radian = joined(random_vector(edit rng), axes.apply(axis))
+    deviation = deviations[rng.below(deviations.size)]
+    rows = sum(rows, table_of(radian, deviation))
+    if deviation > 1.0 { unknown = sum(unknown, table_of(radian, 1.0)) }
+  }
+
+  for _ in 0..8 {
+    rows = sum(rows, table_of(joined(random_vector(edit rng), Vec3.zero()), 1.0))
+  }
+
+  a = Move3("a", "b", random_vector(edit rng), random_rotation(edit rng), Covariance(rows))
+  next_turn = table_of(joined(Vec3.zero(), random_vector(edit rng)), each(0.0, 1e3))
+  next_rows = sum(random_table<6>(edit rng, 0.3, 6), next_turn)
+  b = Move3("b", "c", random_vector(edit rng), random_rotation(edit rng), Covariance(next_rows))
+
+  told = sum(
+    spread(a, rows, at => composed(at, pose(b))),
+    spread(b, next_rows, at => composed(pose(a), at)),
+  )
+  if swings_too_far(spread(a, unknown, at => composed(at, pose(b))), told) {
+    expect a.then(b) fails :unknown_angle
+    expect a.transform(b.end_point()) fails :unknown_angle
+  } else {
+    expect a.then(b).position == a.transform(b.end_point()).position
+  }
+
+  if swings_too_far(spread(a, unknown, inverted), spread(a, rows, inverted)) {
+    expect a.inverse() fails :unknown_angle
+  } else {
+    expect all_near(error(pose(a.inverse()), inverted(pose(a))), [0.0; 6], 1e-12)
+  }
 }
