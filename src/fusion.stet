@@ -12,7 +12,7 @@ import ./sources { extract }
 
 // An error that's less than this share of the numbers around it can't be told from their rounding.
 // It's about 450 units in the last place, which leaves room for a long chain.
-const rounding_share = 1e-13
+internal const rounding_share = 1e-13
 
 // One source of error, as its effect on the n gaps and then on the first estimate's n quantities.
 type Joint<n> = [F64; 2 * n]

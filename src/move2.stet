@@ -8,7 +8,8 @@ import ./headings { Heading, apart, heading_between, to_heading, turn_between, t
 import ./parts { from_vec2, to_vec2 }
 import ./points { Point2 }
 import ./problem { Problem }
-import ./sources { scaled }
+import ./sources { extract, scaled }
+import ./swings { check_swing, max_known_variance }
 
 // Where the frame `to` is and which way it faces, as seen from the frame `from`. The heading is in
 // radians, counterclockwise from the x axis. The covariance is of (x, y, heading), with x and y
@@ -55,10 +56,18 @@ pub fn Move2.identity(frame: Str) -> Move2 {
   }
 }
 
-// Makes this move, and then `next`. The errors of the two have to be independent.
+// Makes this move, and then `next`. The errors of the two have to be independent. It's refused if
+// this move's heading is unknown, and would swing the answer further than its smallest deviation.
 pub fn Move2.then(self, next: Move2) -> Move2 fails Problem {
   claim (fails :wrong_frame(..)) == (@to != next.from)
-  claim if fails { fails :wrong_frame(..) or fails :overflow }
+  claim if fails {
+    fails :wrong_frame(..) or fails :unknown_angle or fails :overflow
+  }
+
+  claim if fails :unknown_angle {
+    @covariance.rows[2][2] > 1.0 and next.position != Vec2.zero()
+  }
+
   claim if succeeds { result.from == @from and result.to == next.to }
 
   check_frame(@to, next.from)
@@ -75,12 +84,20 @@ pub fn Move2.then(self, next: Move2) -> Move2 fails Problem {
   })
 
   reach = max(@reach, next.reach)
-  computed(@from, next.to, @position + lever, reach, turned(@heading, next.heading), own + added)
+  heading = turned(@heading, next.heading)
+  answer = computed(@from, next.to, @position + lever, reach, heading, own + added)
+  if @has_unknown_angle() and next.position != Vec2.zero() {
+    @check_lever(lever, answer.end_point())
+  }
+
+  answer
 }
 
-// The move back, from `to` to `from`.
+// The move back, from `to` to `from`. It's refused for an unknown heading as `then` is.
 pub fn Move2.inverse(self) -> Move2 fails Problem {
-  claim if succeeds { result.from == @to and result.to == @from } else { fails :overflow }
+  claim if succeeds { result.from == @to and result.to == @from }
+  claim if fails { fails :unknown_angle or fails :overflow }
+  claim if fails :unknown_angle { @covariance.rows[2][2] > 1.0 }
 
   heading = turned(0.0, -@heading)
   facing = direction(heading)
@@ -89,14 +106,23 @@ pub fn Move2.inverse(self) -> Move2 fails Problem {
     joined((@position.perpendicular() * turn - shift).rotate(facing), -turn)
   })
 
-  computed(@to, @from, -@position.rotate(facing), @reach, heading, sources)
+  answer = computed(@to, @from, -@position.rotate(facing), @reach, heading, sources)
+  if @has_unknown_angle() { @check_lever(-@position, answer.end_point()) }
+  answer
 }
 
 // Takes a point that's given in the frame `to`, and returns it in the frame `from`. The errors of
-// the move and the point have to be independent.
+// the move and the point have to be independent. It's refused for an unknown heading as `then` is.
 pub fn Move2.transform(self, point: Point2) -> Point2 fails Problem {
   claim (fails :wrong_frame(..)) == (@to != point.frame)
-  claim if succeeds { result.frame == @from } else { fails :wrong_frame(..) or fails :overflow }
+  claim if succeeds { result.frame == @from }
+  claim if fails {
+    fails :wrong_frame(..) or fails :unknown_angle or fails :overflow
+  }
+
+  claim if fails :unknown_angle {
+    @covariance.rows[2][2] > 1.0 and point.position != Vec2.zero()
+  }
 
   check_frame(@to, point.frame)
   facing = direction(@heading)
@@ -107,7 +133,9 @@ pub fn Move2.transform(self, point: Point2) -> Point2 fails Problem {
   })
 
   added = point.covariance.sources.map(source => from_vec2(to_vec2(source).rotate(facing)))
-  Point2.computed(@from, @position + lever, max(@reach, point.reach), own + added)
+  answer = Point2.computed(@from, @position + lever, max(@reach, point.reach), own + added)
+  if @has_unknown_angle() and point.position != Vec2.zero() { @check_lever(lever, answer) }
+  answer
 }
 
 // Where this move ends, as a point in the frame `from`.
@@ -211,6 +239,20 @@ fn Move2.gaps(self, other: Move2) -> [F64; 3] {
   claim (result[2].abs() - apart(@heading, other.heading)).abs() <= 1e-14
 
   joined(other.position - @position, turn_between(@heading, other.heading))
+}
+
+fn Move2.has_unknown_angle(self) -> Bool { @covariance.rows[2][2] > max_known_variance }
+
+// Refuses `answer` if this move's unknown heading swings the far end of `lever` too far for it. The
+// lever starts where this move ends, and is along the axes of `from`.
+fn Move2.check_lever(self, lever: Vec2<F64>, answer: Point2) fails Problem {
+  claim if fails { fails :unknown_angle or fails :overflow }
+
+  // The shift that comes with a turn is how the earlier steps swing.
+  var sources = @covariance.sources
+  (shift, turn) = split(extract(edit sources, 2))
+  swing = shift / turn + lever.perpendicular()
+  check_swing(swing.x.hypot(swing.y), answer.ellipse(1.0).minor_radius, answer.reach)
 }
 
 // Builds the answer to a calculation, unless that overflowed.

@@ -1,5 +1,6 @@
 // An unknown angle swings a step around a circle, which no covariance describes.
-import poses { Covariance, Move2, Move3, Point2, Rotation }
+import math { pi }
+import poses { Covariance, Move2, Move3, Point2, Problem, Rotation }
 import random { Rng }
 import vectors { Vec3, vec2, vec3 }
 
@@ -17,6 +18,99 @@ test "a fix with no heading can't be carried from the antenna to the robot" {
   expect fix().inverse() fails :unknown_angle
   expect fix()
     .transform(Point2("antenna", vec2(-1.0, 0.0), Covariance.exact())) fails :unknown_angle
+}
+
+fn expect_move(move: Move2, at: [F64; 3], deviations: [F64; 3]) {
+  for i, value in [move.position.x, move.position.y, move.heading] {
+    expect value.is_near(at[i], 5e-5)
+    expect move.covariance.deviations()[i].is_near(deviations[i], 5e-5)
+  }
+}
+
+test "a wrong frame comes before an unknown angle" {
+  expect fix().then(step(-1.0, "mast")) fails :wrong_frame("antenna", "mast")
+  point = Point2("mast", vec2(-1.0, 0.0), Covariance.exact())
+  expect fix().transform(point) fails :wrong_frame("antenna", "mast")
+}
+
+test "the refusal says what's wrong, and what to do" {
+  text = "{Problem.unknown_angle}"
+  expect text.contains("unknown angle would swing") and text.contains("first, by fusing")
+}
+
+test "an off-center antenna is used by fusing at the antenna" {
+  covariance = Covariance.from_deviations([1.0, 1.0, 0.01])
+  (robot, back) = (Move2("map", "robot", vec2(0.0, 0.0), pi / 2.0, covariance), step(-1.0))
+  found = robot.then(back.inverse()).fuse(fix(), 3.37).then(back)
+  expect_move(found, [0.0, 0.0, pi / 2.0], [0.0224, 0.02, 0.01])
+}
+
+test "an unknown heading swings nothing at its own origin, or before it" {
+  end = fix().end_point()
+  expect end.position == vec2(0.0, 1.0) and end.covariance.deviations() == [0.02, 0.02]
+  spin = Move2("antenna", "robot", vec2(0.0, 0.0), pi / 2.0, Covariance.exact())
+  expect_move(fix().then(spin), [0.0, 1.0, pi / 2.0], [0.02, 0.02, 1e6])
+  expect_move(step(5.0, "site", "map").then(fix()), [5.0, 1.0, 0.0], [0.02, 0.02, 1e6])
+}
+
+test "a move that's already swung too far can still turn on the spot, and has an end point" {
+  lost = Move2("robot", "robot", vec2(0.0, 0.0), 0.0, Covariance.from_deviations([0.0, 0.0, 0.1]))
+  swung = fix([0.02, 0.02, 1.0]).then(step(-1.0)).then(lost)
+  expect swung.then(lost).position == vec2(-1.0, 1.0)
+  expect swung.end_point().position == vec2(-1.0, 1.0)
+  expect swung.transform(lost.end_point()).position == vec2(-1.0, 1.0)
+  expect swung.then(step(1e-200, "robot")) fails :unknown_angle
+
+  // A step back to where it turned undoes the swing.
+  expect swung.then(step(1.0, "robot")).position == vec2(0.0, 1.0)
+}
+
+test "a heading is unknown if its deviation is over a radian" {
+  expect_move(fix([0.02, 0.02, 1.0]).then(step(-1.0)), [-1.0, 1.0, 0.0], [0.02, 1.0002, 1.0])
+  expect fix([0.02, 0.02, each(1.0 + 1e-10, 1.01, 1e150)]).then(step(-1.0)) fails :unknown_angle
+}
+
+test "a step may be as long as the position's error, however it's cut up" {
+  loose = fix([3.0, 3.0, each(1e6, 1e12)])
+  expect loose.then(step(-2.9)).position == vec2(-2.9, 1.0)
+  expect loose.then(step(-3.0)).position == vec2(-3.0, 1.0)
+  expect loose.then(step(-3.1)) fails :unknown_angle
+
+  var walk = loose
+  for _ in 0..7 { walk = walk.then(step(-0.4, walk.to)) }
+  expect walk.then(step(-0.4, walk.to)) fails :unknown_angle
+}
+
+test "a sensor that knows no position isn't refused" {
+  expect fix([1e6; 3]).then(step(-1.0)).position == vec2(-1.0, 1.0)
+  expect fix([1e6; 3]).inverse().position == vec2(0.0, -1.0)
+}
+
+test "a heading that grew along a chain is as unknown as one that was given" {
+  covariance = Covariance.from_deviations([0.01, 0.01, 0.3])
+  leg = Move2("robot", "robot", vec2(1.0, 0.0), 0.0, covariance)
+
+  // After 11 legs its variance is 0.99, and after 12 it's 1.08.
+  var drive = Move2.identity("robot")
+  for _ in 0..12 { drive = drive.then(leg) }
+  expect drive.then(leg) fails :unknown_angle
+}
+
+test "in the plane, rounding doesn't make a deviation of one radian unknown" {
+  var rng = random.new(each(1..=3)), walk = fix([0.02, 0.02, 1.0])
+  for _ in 0..10_000 {
+    ahead = vec2(rng.normal(), rng.normal())
+    walk = walk.then(Move2(walk.to, "robot", ahead, rng.normal(), Covariance.exact()))
+  }
+
+  expect walk.covariance.rows[2][2].is_near(1.0, 1e-12)
+}
+
+test "a swing's rounding is 1e-13 of the largest coordinate" {
+  reach = each(1e-200, 1e-3, 9e6)
+  peg = Move2("map", "antenna", vec2(reach, 0.0), 0.3, Covariance.from_deviations([0.0, 0.0, 1e6]))
+  expect peg.then(step(0.95e-13 * reach)).to == "robot"
+  expect peg.then(step(1.05e-13 * reach)) fails :unknown_angle
 }
 
 // These walks are each followed twice: as they're told, and as they'd really go if the unknown
