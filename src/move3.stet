@@ -2,12 +2,15 @@
 
 import vectors { Vec3, vec3 }
 import ./covariance { Covariance }
+import ./ellipses { Ellipsoid }
 import ./frames { check_frame }
 import ./fusion { Fusion, check_agreement, is_within }
 import ./parts { from_vec3, to_vec3 }
 import ./points { Point3 }
 import ./problem { Problem }
 import ./rotation { Rotation, change_to_error, error_to_change }
+import ./sources { extract }
+import ./swings { check_swing, max_known_variance }
 
 // Each round of fusion about squares the angle that's left, so even a half turn needs only a few.
 const max_fusion_rounds = 16
@@ -26,8 +29,8 @@ const settled_angle = 1e-7
 // many sigmas however they twist, so no time is spent on settling their gap.
 const hopeless_deviations = 40.0
 
-// An estimate has one unknown angle if its rotation's variance is over a square radian, and this
-// share of it is about one axis.
+// An estimate is compared as having just one unknown angle if its rotation's variance is over a
+// square radian, and this share of it is about one axis.
 const unknown_variance = 1.0
 const unknown_share = 0.9
 
@@ -82,10 +85,18 @@ pub fn Move3.identity(frame: Str) -> Move3 {
   }
 }
 
-// Makes this move, and then `next`. The errors of the two have to be independent.
+// Makes this move, and then `next`. The errors of the two have to be independent. It's refused if
+// an unknown angle in this move would swing the answer further than its smallest deviation.
 pub fn Move3.then(self, next: Move3) -> Move3 fails Problem {
   claim (fails :wrong_frame(..)) == (@to != next.from)
-  claim if fails { fails :wrong_frame(..) or fails :overflow }
+  claim if fails {
+    fails :wrong_frame(..) or fails :unknown_angle or fails :overflow
+  }
+
+  claim if fails :unknown_angle {
+    turn_variances(@covariance) > 1.0 and next.position != Vec3.zero()
+  }
+
   claim if succeeds { result.from == @from and result.to == next.to }
 
   check_frame(@to, next.from)
@@ -101,12 +112,20 @@ pub fn Move3.then(self, next: Move3) -> Move3 fails Problem {
   })
 
   reach = max(@reach, next.reach)
-  computed(@from, next.to, @position + lever, reach, @rotation.then(next.rotation), own + added)
+  rotation = @rotation.then(next.rotation)
+  answer = computed(@from, next.to, @position + lever, reach, rotation, own + added)
+  if @has_unknown_angle() and next.position != Vec3.zero() {
+    @check_lever(lever, answer.end_point())
+  }
+
+  answer
 }
 
-// The move back, from `to` to `from`.
+// The move back, from `to` to `from`. It's refused for an unknown angle as `then` is.
 pub fn Move3.inverse(self) -> Move3 fails Problem {
-  claim if succeeds { result.from == @to and result.to == @from } else { fails :overflow }
+  claim if succeeds { result.from == @to and result.to == @from }
+  claim if fails { fails :unknown_angle or fails :overflow }
+  claim if fails :unknown_angle { turn_variances(@covariance) > 1.0 }
 
   rotation = @rotation.inverse()
   sources = @covariance.sources.map(source => {
@@ -114,14 +133,23 @@ pub fn Move3.inverse(self) -> Move3 fails Problem {
     joined(rotation.apply(turn.cross(@position) - shift), -rotation.apply(turn))
   })
 
-  computed(@to, @from, -rotation.apply(@position), @reach, rotation, sources)
+  answer = computed(@to, @from, -rotation.apply(@position), @reach, rotation, sources)
+  if @has_unknown_angle() { @check_lever(-@position, answer.end_point()) }
+  answer
 }
 
 // Takes a point that's given in the frame `to`, and returns it in the frame `from`. The errors of
-// the move and the point have to be independent.
+// the move and the point have to be independent. It's refused for an unknown angle as `then` is.
 pub fn Move3.transform(self, point: Point3) -> Point3 fails Problem {
   claim (fails :wrong_frame(..)) == (@to != point.frame)
-  claim if succeeds { result.frame == @from } else { fails :wrong_frame(..) or fails :overflow }
+  claim if succeeds { result.frame == @from }
+  claim if fails {
+    fails :wrong_frame(..) or fails :unknown_angle or fails :overflow
+  }
+
+  claim if fails :unknown_angle {
+    turn_variances(@covariance) > 1.0 and point.position != Vec3.zero()
+  }
 
   check_frame(@to, point.frame)
   lever = @rotation.apply(point.position)
@@ -131,7 +159,9 @@ pub fn Move3.transform(self, point: Point3) -> Point3 fails Problem {
   })
 
   added = point.covariance.sources.map(source => from_vec3(@rotation.apply(to_vec3(source))))
-  Point3.computed(@from, @position + lever, max(@reach, point.reach), own + added)
+  answer = Point3.computed(@from, @position + lever, max(@reach, point.reach), own + added)
+  if @has_unknown_angle() and point.position != Vec3.zero() { @check_lever(lever, answer) }
+  answer
 }
 
 // Where this move ends, as a point in the frame `from`.
@@ -337,6 +367,64 @@ fn Move3.meet(
   }
 
   (position, first.turned(turn_left / 2.0))
+}
+
+// What a rotation's variances add up to. The claims use this, so that they owe nothing to the code.
+spec fn turn_variances(covariance: Covariance<6>) -> F64 {
+  covariance.rows[3][3] + covariance.rows[4][4] + covariance.rows[5][5]
+}
+
+// Whether the rotation's variance about any axis is over the limit. It isn't if the limit less the
+// rotation's table is positive definite, which is far quicker to test than the axes are to find.
+fn Move3.has_unknown_angle(self) -> Bool {
+  claim if result { turn_variances(@covariance) > 1.0 }
+
+  if @turn_variance() <= max_known_variance { return false }
+  var room = [[0.0; 3]; 3]
+  for i in 0..3 {
+    room[i][i] = max_known_variance
+    for j in 0..3 { room[i][j] -= @covariance.rows[3 + i][3 + j] }
+  }
+
+  for k in 0..3 {
+    if room[k][k] <= 0.0 { return true }
+    for i in k + 1..3 {
+      for j in k + 1..3 { room[i][j] -= room[i][k] * room[k][j] / room[k][k] }
+    }
+  }
+
+  false
+}
+
+// Refuses `answer` if this move's unknown angles swing the far end of `lever` too far for it. The
+// lever starts where this move ends, and is along the axes of `from`.
+fn Move3.check_lever(self, lever: Vec3<F64>, answer: Point3) fails Problem {
+  claim if fails { fails :unknown_angle or fails :overflow }
+
+  axes = spread_of(@covariance.sources.map(source => from_vec3(split(source).1))).axes
+  var sources = @covariance.sources.map(source => {
+    (shift, turn) = split(source)
+    joined(shift, vec3(turn.dot(axes[0]), turn.dot(axes[1]), turn.dot(axes[2])))
+  })
+
+  // The shift that comes with a turn is how the earlier steps swing. The widest angle is taken out
+  // first, so the trace that its rounding leaves about the other axes goes with it.
+  var swings = List<[F64; 3]>()
+  for i, axis in axes {
+    source = extract(edit sources, 3 + i)
+    deviation = source[3 + i]
+    if deviation * deviation <= max_known_variance { break }
+    swings.push(from_vec3(split(source).0 / deviation + axis.cross(lever)))
+  }
+
+  check_swing(spread_of(swings).radii[0], answer.ellipsoid(1.0).radii[2], answer.reach)
+}
+
+// The principal axes of these sources together, and the deviation along each.
+fn spread_of(take sources: List<[F64; 3]>) -> Ellipsoid fails Problem {
+  claim if fails { fails :overflow }
+
+  Ellipsoid.around(Vec3.zero(), Covariance.from_sources(sources), 1.0)
 }
 
 // A unit vector, or zero if there's none. Scaling first keeps a huge variance from overflowing.

@@ -1,6 +1,6 @@
 // An unknown angle swings a step around a circle, which no covariance describes.
 import math { pi }
-import poses { Covariance, Move2, Move3, Point2, Problem, Rotation }
+import poses { Covariance, Move2, Move3, Point2, Point3, Problem, Rotation }
 import random { Rng }
 import vectors { Vec3, vec2, vec3 }
 
@@ -160,4 +160,83 @@ test "in space, no walk is swung further than the error that it's told" (seed: I
     truth = truth.then(next)
     expect (truth.position - told.position).length() <= told.end_point().ellipsoid(1.0).radii[2]
   }
+}
+
+fn offset(position: Vec3<F64>) -> Move3 {
+  Move3("a", "a", position, Rotation.identity(), Covariance.exact())
+}
+
+// A fix that's good to 2 cm, with these deviations about x, y and z.
+fn masthead(turns: [F64; 3]) -> Move3 {
+  deviations = [0.02, 0.02, 0.02, turns[0], turns[1], turns[2]]
+  offset(vec3(0.0, 1.0, 2.0)).then(turn(Rotation.identity(), deviations))
+}
+
+test "an unknown heading doesn't swing a step down the mast" {
+  top = masthead([0.01, 0.01, each(1e6, F64.max_value().sqrt())])
+  foot = top.then(offset(vec3(0.0, 0.0, -2.0)))
+  expect foot.position == vec3(0.0, 1.0, 0.0)
+  for i, deviation in [0.0283, 0.0283, 0.02] {
+    expect foot.covariance.deviations()[i].is_near(deviation, 5e-5)
+  }
+
+  expect top.then(offset(vec3(-1.0, 0.0, 0.0))) fails :unknown_angle
+}
+
+test "three unknown angles swing every step" {
+  ahead = each(vec3(0.0, 0.0, -2.0), vec3(-1.0, 0.0, 0.0))
+  expect masthead([1e6; 3]).then(offset(ahead)) fails :unknown_angle
+  expect masthead([1e6; 3]).then(Move3.identity("b")) fails :wrong_frame("a", "b")
+  point = Point3("b", ahead, Covariance.exact())
+  expect masthead([1e6; 3]).transform(point) fails :wrong_frame("a", "b")
+}
+
+test "a step along a slanted unknown axis has no swing but its rounding" {
+  slanted = turn(Rotation.from_yaw_pitch_roll(0.3, 0.4, 0.5))
+  top = slanted.then(turn(Rotation.identity(), [0.0, 0.0, 0.0, 0.0, 0.0, 1e6]))
+  down = vec3(0.0, 0.0, -2.0)
+  expect top.then(offset(down)).position == slanted.rotation.apply(down)
+  expect top.then(offset(vec3(0.001, 0.0, -2.0))) fails :unknown_angle
+}
+
+test "steps along an unknown axis are never refused, whatever else is unsure" (seed: Int) {
+  var rng = random.new(seed), deviations = [0.0; 6]
+  for i in 0..3 { deviations[i] = [0.0, 0.02, 1e6][rng.below(3)] }
+  for i in 3..5 { deviations[i] = [0.0, 0.01, 0.9][rng.below(3)] }
+  deviations[5] = each(1.01, 1e6, 1e9)
+  var walk = turn(random_rotation(edit rng)).then(turn(Rotation.identity(), deviations))
+  for _ in 0..10 { walk = walk.then(offset(vec3(0.0, 0.0, rng.normal()))) }
+  expect (walk.inverse().position.xy()).length() < 1e-12
+}
+
+test "an unknown angle is found beside one that's far wider, in any frame" (seed: Int) {
+  var rng = random.new(seed)
+  deviations = [3.0, 3.0, 3.0, each(1.01, 1e3), 0.01, each(1e6, 1e12)]
+  top = turn(random_rotation(edit rng)).then(turn(Rotation.identity(), deviations))
+
+  // The first step is swung by the wider angle, and the second, which is longer, by the other.
+  bent = top.then(offset(vec3(0.1, 0.0, 0.0)))
+  expect bent.then(offset(vec3(0.0, 0.0, 2.99))).to == "a"
+  expect bent.then(offset(vec3(0.0, 0.0, 3.01))) fails :unknown_angle
+}
+
+test "in space, a move that's swung too far can still turn on the spot, and has an end point" {
+  lost = turn(Rotation.identity(), [0.0, 0.0, 0.0, 0.0, 0.0, 0.1])
+  swung = masthead([0.0, 0.0, 1.0]).then(offset(vec3(-1.0, 0.0, 0.0))).then(lost)
+  expect swung.then(lost.inverse()).position == swung.position
+  expect swung.end_point().position == swung.position
+  expect swung.then(offset(vec3(0.0, 0.0, 1e-200))) fails :unknown_angle
+}
+
+test "angles of up to a radian are never refused, whatever they add up to" {
+  var rng = random.new(1)
+  [x, y, z] = each([1.0, 0.0, 0.0], [1.0, 1.0, 0.01], [1.0; 3], [0.9; 3])
+  var walk = turn(Rotation.identity(), [0.0, 0.0, 0.0, x, y, z])
+  for _ in 0..2000 {
+    next = Move3("a", "a", random_vector(edit rng), random_rotation(edit rng), Covariance.exact())
+    walk = walk.then(next).inverse()
+  }
+
+  rows = walk.covariance.rows
+  expect (rows[3][3] + rows[4][4] + rows[5][5]).is_near(x * x + y * y + z * z, 1e-11)
 }
