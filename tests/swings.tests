@@ -65,6 +65,13 @@ test "a move that's already swung too far can still turn on the spot, and has an
   expect swung.then(step(1.0, "robot")).position == vec2(0.0, 1.0)
 }
 
+test "the inverse of a move at its origin is refused if earlier steps swing it" {
+  swung = step(1.0, "site", "map").then(fix([0.02, 0.02, 1.0])).then(step(-1.0))
+  lost = Move2("robot", "robot", vec2(0.0, -1.0), 0.0, Covariance.from_deviations([0.0, 0.0, 0.1]))
+  expect swung.then(lost).position == vec2(0.0, 0.0)
+  expect swung.then(lost).inverse() fails :unknown_angle
+}
+
 test "a heading is unknown if its deviation is over a radian" {
   expect_move(fix([0.02, 0.02, 1.0]).then(step(-1.0)), [-1.0, 1.0, 0.0], [0.02, 1.0002, 1.0])
   expect fix([0.02, 0.02, each(1.0 + 1e-10, 1.01, 1e150)]).then(step(-1.0)) fails :unknown_angle
@@ -94,6 +101,14 @@ test "a heading that grew along a chain is as unknown as one that was given" {
   var drive = Move2.identity("robot")
   for _ in 0..12 { drive = drive.then(leg) }
   expect drive.then(leg) fails :unknown_angle
+}
+
+// NOTES.md asks about this.
+test "a heading that's made of two unknown turns swings the steps between them by its share" {
+  lost = Move2("robot", "robot", vec2(0.0, 0.0), 0.0, Covariance.from_deviations([0.0, 0.0, 1e6]))
+  turret = fix([3.0, 3.0, 1e6]).then(step(-2.9)).then(lost)
+  expect turret.then(step(-1.5, "robot")).position == vec2(-4.4, 1.0)
+  expect turret.then(step(-1.6, "robot")) fails :unknown_angle
 }
 
 test "in the plane, rounding doesn't make a deviation of one radian unknown" {
