@@ -1,11 +1,7 @@
 # Notes
 
 ## Open questions
-- **What does the caller's threshold measure?** SPEC.md doesn't say. It's the Mahalanobis distance, in standard deviations, and not its square. A chi-square gate of 11.34 is a threshold of 3.37.
-- **Which frame are a move's errors in?** SPEC.md doesn't say. They're along and about the axes of its starting frame, like its position. They aren't a twist in its ending frame.
-- **What path does interpolation follow?** SPEC.md doesn't say. It's a straight line with a steady turn, and not an arc.
-- **Do an estimate's tilt errors turn with its unknown heading?** SPEC.md doesn't say, and a covariance can't. They stay about the axes of the starting frame when fusion finds the heading. That only matters if they differ from one axis to the other: a sensor that's better at roll than at pitch, and has no heading, should give the larger deviation for both.
-- **Should a call be refused when an unknown angle takes it far beyond first order?** SPEC.md only asks for first order, so today it's answered, and README.md warns. A 1 m step after an unknown heading can put an honest fix 40 sigmas away. Fusing the inverses of two tilt readings can report a heading that's good to a radian, though neither had one. The alternative is a new refusal, which would also stop callers who never use that part of the answer.
+- **Should the swing count each of several unknown turns by itself?** Rule 8 could mean that. But a move has just one heading, and its covariance doesn't say which turns that was made of. So the swing is how far the position moves with the whole heading, and a step between two turns about one axis counts by the first turn's share of the variance. Take a fix with [3, 3, 1e6], a step of 2.9, another turn with 1e6, and a step of 1.5. Its swing is 2.95, so it's answered, though the fix's own heading swings it by 4.4. A far wider second turn hides nearly all of the steps before it. To refuse those, a move would have to keep its history, and would no longer act like one that's given the same covariance.
 
 ## Rules that must always hold
 1. Two moves compose only when the first ends in the frame where the second starts.
@@ -15,12 +11,21 @@
 5. The uncertainty that I'm told is what my errors really cause, to first order.
 6. Fusing never leaves me less sure than either estimate, and their order doesn't matter.
 7. An error ellipse holds the true point as often as it says.
+8. No step lets an unknown angle swing my position further than the error that I'm told, however I cut up the steps.
+9. A call is never refused for an unknown angle if its move has none.
 
 ## Other rules
+- A threshold is a Mahalanobis distance, in standard deviations, and not its square. A chi-square gate of 11.34 is a threshold of 3.37.
+- A move's errors are along and about the axes of its starting frame, like its position. They aren't a twist in its ending frame.
+- Interpolation follows a straight line with a steady turn, and not an arc.
+- An estimate's tilt errors don't turn with its unknown heading. They stay about the axes of the starting frame when fusion finds the heading. So a sensor that's better at roll than at pitch, and has no heading, should give the larger deviation for both.
+- `then`, `transform` and `inverse` fail with `:unknown_angle` if an unknown angle would swing the answer's position further than its smallest deviation. README.md has the whole rule. An answer that's too large for a float fails with `:overflow` instead.
+- That rule allows for rounding twice. A variance has to be over 1 by more than 1e-11 to be unknown. A swing has to be over the smallest deviation by more than 1e-13 of the largest coordinate that the answer was worked out from.
+- Only a step or a point that's exactly at its origin is let off that rule. The inverse of a move at its origin isn't, though it only has a swing if its position varies with the unknown angle.
 - A heading is reported in (-π, π]. Between opposite headings, the turn from the first to the second is counterclockwise. In space, either way may be taken. So for that tie, the order of two estimates does change their fusion.
 - In fusion, an error of less than 1e-13 of the largest coordinate, or of a radian, counts as none. That's the largest that either estimate was worked out from, so a closed loop keeps the rounding of its furthest stop. Where both estimates are exact they may differ by ten times that, and beyond it their disagreement is infinite.
 - In fusion, the part of an error that varies with another that's over 1e13 times as large counts as that one's rounding, and is left out of the comparison.
-- Two Move3s are compared after each has twisted about the axis that it's unsure of, so an unknown heading doesn't distort their tilts. If no twists are found that bring them together, or their rotations are over 40 times their combined deviation apart, they're compared by the direct turn between them. But if each has one unknown angle, they're compared by the twists that bring them closest. An angle is unknown if its rotation's deviation is over a radian, with 90% of that variance about one axis.
+- Two Move3s are compared after each has twisted about the axis that it's unsure of, so an unknown heading doesn't distort their tilts. If no twists are found that bring them together, or their rotations are over 40 times their combined deviation apart, they're compared by the direct turn between them. But if each has one unknown angle, they're compared by the twists that bring them closest. For this, an estimate has one unknown angle if its rotation's deviation is over a radian, with 90% of that variance about one axis.
 - A threshold has to be finite, so estimates that contradict each other exactly are never fused.
 - `sigmas_for` meets its probability to within about 1e-16, so a smaller one gives a threshold of nearly zero.
 - Frame names match only if they're exactly equal, including case.
