@@ -1,6 +1,5 @@
 // What the tests share. The matrix arithmetic here is the textbook's, and uses none of the
 // package's.
-import arrays
 import random { Rng }
 
 pub fn product<a, b, c>(left: [[F64; b]; a], right: [[F64; c]; b]) -> [[F64; c]; a] {
@@ -105,7 +104,9 @@ pub fn largest_variance<n>(rows: [[F64; n]; n]) -> F64 {
   for _ in 0..40 {
     weights = product(weights, weights)
     total = trace_of(weights)
-    for edit row in weights { row = arrays.map(row, value => value / total) }
+    for edit row in weights {
+      for edit value in row { value /= total }
+    }
   }
 
   trace_of(product(rows, weights))
@@ -124,6 +125,7 @@ pub fn swings_too_far<n>(swing: [[F64; n]; n], told: [[F64; n]; n]) -> Bool {
 
 // The covariance table of one cause of error, which has these effects times `size`.
 pub fn table_of<n>(effects: [F64; n], size: F64) -> [[F64; n]; n] {
-  cause = [arrays.map(effects, effect => effect * size)]
-  product(transposed(cause), cause)
+  var cause = effects
+  for edit effect in cause { effect *= size }
+  product(transposed([cause]), [cause])
 }
