@@ -1,7 +1,7 @@
 # Notes
 
 ## Open questions
-- **Should the swing count each of several unknown turns by itself?** Rule 8 could mean that. But a move has just one heading, and its covariance doesn't say which turns that was made of. So the swing is how far the position moves with the whole heading, and a step between two turns about one axis counts by the first turn's share of the variance. Take a fix with [3, 3, 1e6], a step of 2.9, another turn with 1e6, and a step of 1.5. Its swing is 2.95, so it's answered, though the fix's own heading swings it by 4.4. A far wider second turn hides nearly all of the steps before it. To refuse those, a move would have to keep its history, and would no longer act like one that's given the same covariance.
+None.
 
 ## Rules that must always hold
 1. Two moves compose only when the first ends in the frame where the second starts.
@@ -11,8 +11,11 @@
 5. The uncertainty that I'm told is what my errors really cause, to first order.
 6. Fusing never leaves me less sure than either estimate, and their order doesn't matter.
 7. An error ellipse holds the true point as often as it says.
-8. No step lets an unknown angle swing my position further than the error that I'm told, however I cut up the steps.
+8. No step lets an unknown angle swing my position further than the error that I'm told, however I cut up the steps. A move keeps no history, so several unknown turns about one axis are one angle, and the swing is how far the position moves with the whole of it.
 9. A call is never refused for an unknown angle if its move has none.
+10. Adjusted moves close every loop: A to B and then B to C ends where A to C does, to within rounding.
+11. The uncertainty that I'm told between any two frames of a network is what my errors really cause, to first order.
+12. The order of a network's moves changes nothing beyond rounding, unless two fits tie.
 
 ## Other rules
 - A threshold is a Mahalanobis distance, in standard deviations, and not its square. A chi-square gate of 11.34 is a threshold of 3.37.
@@ -32,3 +35,7 @@
 - A table is accepted if it's within 1e-6 of a valid one, measured as a correlation. To make one of n rows valid, calculations may take its variances as larger by up to n parts in a million, and it's refused if that isn't enough. Where mirrored entries differ by less than 1e-6, the one below the diagonal is kept, and where they differ by more it's refused.
 - Interpolation refuses a fraction outside 0 to 1, so it never extrapolates.
 - An axis or a quaternion of any length but zero is accepted, and normalized.
+- A network's frames are placed where the squares of its moves' disagreements add up to least, and exact directions are kept. In space, that's to within second order in the corrections.
+- A move's check is how many sigmas it lies from what all the other moves say of it, to first order. A move on no loop has none, and one from a frame to itself is checked against staying put. The threshold applies to the checks, and not to pairs of moves.
+- Adjusting is refused for the first of these: a bad threshold, frames that aren't joined, frames that are only joined through an unknown angle, no best fit, and checks over the threshold. Exact moves that contradict each other get infinite checks.
+- Reading a move from a network fails with `:unknown_angle` if it has an unknown angle, and the swing already in its position is over its smallest deviation.
