@@ -86,6 +86,38 @@ internal fn Fusion.sources<n>(self) -> List<[F64; n]> {
   })
 }
 
+// One of the n independent parts of an error. Its amount is the error's quantities times `weights`,
+// and each unit of it adds `effect` to them. An exact direction has a deviation of zero.
+internal data Component<n> { weights: [F64; n], effect: [F64; n], deviation: F64 }
+
+// Takes an estimate's error apart, as comparing it with an exact estimate would.
+internal fn independent_components<n>(covariance: Covariance<n>) -> List<Component<n>> {
+  claim result.size == n
+
+  // The weights that give what's left of each quantity, once the components so far are taken out.
+  var unexplained = [[0.0; n]; n]
+  for i in 0..n { unexplained[i][i] = 1.0 }
+  var components = List<Component<n>>()
+  for Clue { index, finding } in Fusion(Covariance.exact(), covariance, [0.0; n]).clues {
+    var component = Component { weights: unexplained[index], effect: [0.0; n], deviation: 0.0 }
+    component.effect[index] = 1.0
+    if finding is :source(source) {
+      component.deviation = source[index].abs()
+      for i in 0..n { component.effect[i] = source[i] / source[index] }
+    }
+
+    for i in 0..n {
+      for j in 0..n {
+        unexplained[i][j] -= component.effect[i] * component.weights[j]
+      }
+    }
+
+    components.push(component)
+  }
+
+  components
+}
+
 internal fn is_within(sigmas: F64, max_sigmas: F64) -> Bool fails Problem {
   check_sigmas(max_sigmas)
   sigmas <= max_sigmas

@@ -1,13 +1,15 @@
 // Moves in the plane.
 
-import vectors { Vec2, vec2 }
+import vectors { Vec2, Vec3, vec2, vec3 }
 import ./covariance { Covariance }
 import ./frames { check_frame }
-import ./fusion { Fusion, check_agreement, is_within }
+import ./fusion { Component, Fusion, check_agreement, independent_components, is_within }
 import ./headings { Heading, apart, heading_between, to_heading, turn_between, turned }
+import ./measurements { Measurement, Placement }
 import ./parts { from_vec2, to_vec2 }
 import ./points { Point2 }
 import ./problem { Problem }
+import ./rotation { Rotation }
 import ./sources { extract, scaled }
 import ./swings { check_swing, max_known_variance }
 
@@ -228,6 +230,27 @@ pub fn Move2.fuse(self, other: Move2, max_sigmas: F64) -> Move2 fails Problem {
   computed(@from, @to, @position + shift, max(@reach, other.reach), heading, fusion.sources())
 }
 
+internal fn Move2.measurement(self) -> Measurement {
+  claim result.from == @from and result.to == @to
+
+  rotation = Rotation.identity().turned(vec3(0.0, 0.0, @heading))
+  components = independent_components(@covariance).map(component => Component {
+    weights: in_space(component.weights),
+    effect: in_space(component.effect),
+    deviation: component.deviation,
+  })
+
+  Measurement {
+    from: @from,
+    to: @to,
+    placement: Placement { position: Vec3.of(@position, 0.0), rotation },
+    reach: @reach,
+    components,
+    has_unknown_angle: @has_unknown_angle(),
+    loose_axes: [Vec3.zero(); 3],  // Turns about one axis commute, so a twist changes nothing.
+  }
+}
+
 fn Move2.fusion(self, other: Move2) -> Fusion<3> fails Problem {
   check_frame(@from, other.from)
   check_frame(@to, other.to)
@@ -278,3 +301,5 @@ fn direction(heading: F64) -> Vec2<F64> { vec2(heading.cos(), heading.sin()) }
 fn split(error: [F64; 3]) -> (Vec2<F64>, F64) { (vec2(error[0], error[1]), error[2]) }
 
 fn joined(shift: Vec2<F64>, turn: F64) -> [F64; 3] { [shift.x, shift.y, turn] }
+
+fn in_space(error: [F64; 3]) -> [F64; 6] { [error[0], error[1], 0.0, 0.0, 0.0, error[2]] }

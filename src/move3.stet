@@ -4,8 +4,9 @@ import vectors { Vec3, vec3 }
 import ./covariance { Covariance }
 import ./ellipses { Ellipsoid }
 import ./frames { check_frame }
-import ./fusion { Fusion, check_agreement, is_within }
-import ./parts { from_vec3, to_vec3 }
+import ./fusion { Fusion, check_agreement, independent_components, is_within }
+import ./measurements { Measurement, Placement }
+import ./parts { from_vec3, joined, split, to_vec3 }
 import ./points { Point3 }
 import ./problem { Problem }
 import ./rotation { Rotation, change_to_error, error_to_change }
@@ -245,6 +246,26 @@ pub fn Move3.fuse(self, other: Move3, max_sigmas: F64) -> Move3 fails Problem {
   computed(@from, @to, position, max(@reach, other.reach), rotation, fusion.sources())
 }
 
+internal fn Move3.measurement(self) -> Measurement fails Problem {
+  claim if succeeds { result.from == @from and result.to == @to } else { fails :overflow }
+
+  spread = spread_of(@covariance.sources.map(source => from_vec3(split(source).1)))
+  var loose_axes = [Vec3<F64>.zero(); 3]
+  for i, radius in spread.radii {
+    if radius > 0.0 { loose_axes[i] = spread.axes[i] * (radius / spread.radii[0]) }
+  }
+
+  Measurement {
+    from: @from,
+    to: @to,
+    placement: Placement { position: @position, rotation: @rotation },
+    reach: @reach,
+    components: independent_components(@covariance),
+    has_unknown_angle: @has_unknown_angle(),
+    loose_axes,
+  }
+}
+
 fn Move3.fusion(self, other: Move3) -> Fusion<6> fails Problem {
   check_frame(@from, other.from)
   check_frame(@to, other.to)
@@ -455,13 +476,4 @@ fn computed(
   if not position.is_finite() { fail :overflow }
   reach = max(input_reach, position.max_abs_component())
   Move3 { from, to, position, rotation, covariance: Covariance.from_sources(sources), reach }
-}
-
-// A move's error is a shift of its position and a small turn, as an axis times an angle.
-fn split(error: [F64; 6]) -> (Vec3<F64>, Vec3<F64>) {
-  (vec3(error[0], error[1], error[2]), vec3(error[3], error[4], error[5]))
-}
-
-fn joined(shift: Vec3<F64>, turn: Vec3<F64>) -> [F64; 6] {
-  [shift.x, shift.y, shift.z, turn.x, turn.y, turn.z]
 }
