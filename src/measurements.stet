@@ -88,6 +88,18 @@ internal fn Measurement.amounts(self, error: [F64; 6]) -> Amounts {
   amounts
 }
 
+// What the variances of the position add up to, and those of the rotation.
+internal fn Measurement.variances(self) -> (F64, F64) {
+  var of_shift = 0.0, of_turn = 0.0
+  for component in @components {
+    (shift, turn) = split(component.effect)
+    of_shift += (shift * component.deviation).length_squared()
+    of_turn += (turn * component.deviation).length_squared()
+  }
+
+  (of_shift, of_turn)
+}
+
 // The turn that's made of a twist and then the rest. If no twist fits, it's the direct turn.
 fn Measurement.turn_to(self, rotation: Rotation) -> Vec3<F64> {
   direct = @placement.rotation.turn_to(rotation)

@@ -12,7 +12,8 @@ pub type Problem =
   | bad_probability  // It isn't above 0 and below 1.
   | disagreement(sigmas: F64, max_sigmas: F64)
   | unknown_angle  // It would swing the answer's position further than that position's error.
-  | overflow       // The inputs are valid, but the answer is too large for an F64.
+  | overflow  // The inputs are valid, but the answer is too large for an F64.
+  | not_joined(first: Text, second: Text)  // No path of a network's moves joins these frames.
 
 pub Problem is Shown {
   fn text(self) -> Text {
@@ -33,6 +34,7 @@ pub Problem is Shown {
         "an unknown angle would swing the position further than its error, so find the angle "
           + "first, by fusing with an estimate that knows it"
       :overflow => "the answer is too large for a float"
+      :not_joined(first, second) => "no moves join the frames \"{first}\" and \"{second}\""
     }
   }
 }

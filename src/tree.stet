@@ -1,0 +1,117 @@
+// A spanning tree of a network. Its moves place the frames, and each other move closes one loop.
+// Frames are numbered in the order that the tree reaches them, and moves by their place in the
+// list.
+
+import ./measurements { Measurement, Placement }
+import ./problem { Problem }
+
+// The frames that a move joins.
+internal data Link { from: Size, to: Size }
+
+// A move that's followed forward, or from its end back to its start.
+internal data Leg { move: Size, is_reversed: Bool }
+
+// How the tree reaches a frame.
+type Branch { parent: Size, leg: Leg }
+
+internal type Tree {
+  internal readonly frames: Set<Text>,
+  internal readonly links: List<Link>,
+  branches: List<Branch>,  // The first reaches frame 1.
+}
+
+// A way to reach a frame. The one with the lowest rank is taken first.
+type Candidate { rank: (Bool, F64, F64, Size), frame: Text, branch: Branch }
+
+// Takes the moves that are surest of their angles, since those give the best start for a fit. So it
+// only takes one with an unknown angle if it has to.
+internal fn Tree.new(moves: [Measurement]) -> Tree fails Problem {
+  first = moves.first() else return Tree { frames: Set(), links: [], branches: [] }
+  var leaving = Map<Text, List<Leg>>()
+  for index, move in moves {
+    leaving.get_or_insert(move.from, []).push(Leg { move: index, is_reversed: false })
+    leaving.get_or_insert(move.to, []).push(Leg { move: index, is_reversed: true })
+  }
+
+  var frames = Set<Text>(), branches = List<Branch>(), candidates = Heap<Candidate>()
+  var newest = copy first.from
+  loop {
+    parent = frames.size
+    frames.add(newest)
+    for leg in leaving.get(newest) else [] {
+      move = moves[leg.move]
+      (shift, turn) = move.variances()
+      frame = if leg.is_reversed { move.from } else { move.to }
+      rank = (move.has_unknown_angle, turn, shift, parent)
+      candidates.push(Candidate { rank, frame, branch: Branch { parent, leg } }, comes_first)
+    }
+
+    while candidates.peek() is some(best) and frames.has(best.frame) { candidates.pop(comes_first) }
+    best = candidates.pop(comes_first) else break
+    branches.push(best.branch)
+    newest = best.frame
+  }
+
+  var links = List<Link>()
+  for move in moves {
+    from = frames.position(move.from) else fail :not_joined(first.from, move.from)
+    to = frames.position(move.to) else fail :not_joined(first.from, move.to)
+    links.push(Link { from, to })
+  }
+
+  if branches.any(branch => moves[branch.leg.move].has_unknown_angle) { fail :unknown_angle }
+  Tree { frames, links, branches }
+}
+
+// The tree's moves that lead from one frame to another.
+internal fn Tree.path(self, from: Size, to: Size) -> List<Leg> {
+  var up = List<Leg>(), down = List<Leg>(), start = from, end = to
+  while start != end {
+    if start > end {
+      branch = @branches[start - 1]
+      up.push(Leg { move: branch.leg.move, is_reversed: not branch.leg.is_reversed })
+      start = branch.parent
+    } else {
+      branch = @branches[end - 1]
+      down.push(branch.leg)
+      end = branch.parent
+    }
+  }
+
+  up + down.reversed()
+}
+
+// Whether each move is one of the tree's.
+internal fn Tree.members(self) -> List<Bool> {
+  var is_member = List.filled(@links.size, false)
+  for branch in @branches { is_member[branch.leg.move] = true }
+  is_member
+}
+
+// The loops that each move lies on, each named by the move that closes it.
+internal fn Tree.loops(self) -> List<List<Size>> {
+  var loops = List.filled(@links.size, List<Size>())
+  for index, is_member in @members() {
+    if is_member { continue }
+    loops[index].push(index)
+    for leg in @path(@links[index].from, @links[index].to) { loops[leg.move].push(index) }
+  }
+
+  loops
+}
+
+// Where each frame is, as seen from frame 0, if the tree's moves are as given.
+internal fn Tree.place(self, moves: [Placement]) -> List<Placement> {
+  var frames: List<Placement> = [Placement.identity()]
+  for branch in @branches {
+    frames.push(frames[branch.parent].then(branch.leg.along(moves)))
+  }
+
+  frames
+}
+
+internal fn Leg.along(self, moves: [Placement]) -> Placement {
+  if @is_reversed { moves[@move].inverse() } else { moves[@move] }
+}
+
+fn comes_first(a: Candidate, b: Candidate) -> Bool { a.rank < b.rank }
