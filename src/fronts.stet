@@ -1,0 +1,181 @@
+// A few linear equations that have independent errors, and the way to take an unknown out of them.
+//
+// Two equations are mixed by a Givens rotation that's written in terms of their deviations, and not
+// their weights. So one may be all but exact and the other all but useless, as in fusion.
+
+// A coefficient that's less than this share of those that it was worked out from is only rounding.
+// Left in an exact equation, it would overrule a real measurement.
+const noise_share = 1e-12
+
+// A pivot of this quality is taken at once. One that's below the least waits for a later front.
+const good_quality = 0.5
+const least_quality = 0.01
+
+// An unknown, numbered 6 * place + quantity. Each frame has three shifts and then three turns.
+internal type Column = Int
+
+// A figure for the coefficients of shifts, and one for those of turns.
+internal data Sizes { shift: F64, turn: F64 }
+
+// The shortest and the longest lever by which a network's turns move its frames.
+internal data Levers { shortest: F64, longest: F64 }
+
+// One equation's coefficients. Its gap is kept elsewhere, at `id`. `sizes` has the largest numbers
+// that the coefficients were worked out from, and that of the turns serves for the gap too.
+internal data Row { id: Size, values: List<F64>, deviation: F64, sizes: Sizes }
+
+// A `multiple` of the pivot's equation was taken from the other, and then a `share` of what was
+// left was added to the pivot's, which made their errors independent again.
+internal data Mix { pivot: Size, other: Size, multiple: F64, share: F64 }
+
+// Equations that have a value for each of the same columns.
+internal data Front { columns: List<Column>, rows: List<Row> }
+
+internal fn Sizes.is_noise(self, value: F64, column: Column) -> Bool {
+  value.abs() <= noise_share * if is_turn(column) { @turn } else { @shift }
+}
+
+// Allows for the rounding that comes with adding a multiple of another equation.
+internal fn Sizes.include(edit self, other: Sizes, multiple: F64) {
+  @shift = max(@shift, other.shift * multiple.abs())
+  @turn = max(@turn, other.turn * multiple.abs())
+}
+
+internal fn Front.merged(take parts: List<Front>) -> Front {
+  var columns = parts.flat_map(part => copy part.columns).sorted(), rows = List<Row>()
+  columns.dedup()
+  for part in take parts { rows.append(part.rows_with(columns)) }
+  Front { columns, rows }
+}
+
+// Drops the columns that no row has a use for, and returns the rows that have no unknown left.
+internal fn Front.trim(edit self) -> List<Row> {
+  var is_used = List.filled(@columns.size, false), kept = List<Row>(), emptied = List<Row>()
+  for row in @rows.take() {
+    var is_empty = true
+    for at, column in @columns {
+      if not row.sizes.is_noise(row.values[at], column) { (is_used[at], is_empty) = (true, false) }
+    }
+
+    if is_empty { emptied.push(Row { ..row, values: [] }) } else { kept.push(row) }
+  }
+
+  var columns = List<Column>()
+  for at, column in @columns {
+    if is_used[at] { columns.push(column) }
+  }
+
+  rows = Front { columns: @columns.take(), rows: kept }.rows_with(columns)
+  self = Front { columns, rows }
+  emptied
+}
+
+// Leaves just one equation with an unknown that's below `limit`, and removes it. It comes with that
+// unknown's place among the columns. It's none if there's no unknown that can safely be taken out.
+internal fn Front.take_pivot(
+  edit self,
+  limit: Column,
+  levers: Levers,
+  edit mixes: List<Mix>,
+) -> (Row, Size)? {
+  (chosen, at) = try @choose_pivot(limit, levers)
+  var pivot = @rows.swap_remove(chosen)
+  for edit row in @rows {
+    if not row.sizes.is_noise(row.values[at], @columns[at]) {
+      mixes.push(mix(edit pivot, edit row, at))
+    }
+
+    row.values[at] = 0.0
+  }
+
+  (pivot, at)
+}
+
+// A pivot has to be the surest equation for its unknown, or it would spoil a surer one.
+fn Front.choose_pivot(self, limit: Column, levers: Levers) -> (Size, Size)? {
+  var best: (Size, Size)? = none, best_quality = least_quality
+  for at, column in @columns {
+    if column >= limit { continue }
+    surest = @surest_row(at) else continue
+    quality = @quality(surest, at, levers)
+    if quality >= good_quality { return (surest, at) }
+    if quality >= best_quality { (best, best_quality) = ((surest, at), quality) }
+  }
+
+  best
+}
+
+fn Front.surest_row(self, at: Size) -> Size? {
+  var surest: Size? = none, most = 0.0
+  for index, row in @rows {
+    if row.sizes.is_noise(row.values[at], @columns[at]) { continue }
+    weight = row.values[at].abs() / row.deviation
+    if weight > most { (surest, most) = (index, weight) }
+  }
+
+  surest
+}
+
+// How large a coefficient is beside the rest of its row. Dividing by a small one would swamp the
+// other equations with this one, as it can where two exact directions are nearly the same. Shifts
+// and turns are compared by whichever lever favors the pivot, since waiting makes the work slower.
+fn Front.quality(self, index: Size, at: Size, levers: Levers) -> F64 {
+  values = @rows[index].values
+  var shift = 0.0, turn = 0.0
+  for i, column in @columns {
+    size = values[i].abs()
+    if is_turn(column) { turn = max(turn, size) } else { shift = max(shift, size) }
+  }
+
+  // No lever accounts for turns that large, so the row is about angles.
+  is_angle = turn > 8.0 * shift * levers.longest
+  rest = if not is_turn(@columns[at]) {
+    max(shift, turn / levers.longest)
+  } else if is_angle {
+    turn
+  } else {
+    shift * levers.shortest
+  }
+
+  values[at].abs() / rest
+}
+
+// This front's rows, with a value for each of `columns`.
+fn Front.rows_with(take self, columns: [Column]) -> List<Row> {
+  if @columns == columns { return @rows }
+  positions = columns.map(column => @columns.find(column))
+  var rows = take @rows
+  for edit row in rows {
+    row.values = positions.map(position => if position is some(at) { row.values[at] } else { 0.0 })
+  }
+
+  rows
+}
+
+// Takes the unknown at `at` out of `other`, and leaves the pivot with all that both knew of it.
+fn mix(edit pivot: Row, edit other: Row, at: Size) -> Mix {
+  multiple = other.values[at] / pivot.values[at]
+  ratio = pivot.deviation / other.deviation
+  tangent = multiple * ratio
+  secant = (1.0 + tangent * tangent).sqrt()
+  share = tangent * ratio / (secant * secant)
+  add_multiples(edit pivot.values, edit other.values, multiple, share)
+  other.deviation *= secant
+  pivot.deviation /= secant
+  other_sizes = other.sizes
+  other.sizes.include(pivot.sizes, multiple)
+  pivot.sizes.include(other_sizes, share)
+  Mix { pivot: pivot.id, other: other.id, multiple, share }
+}
+
+// Nearly all of a large network's time is spent here.
+internal fn add_multiples(edit pivot: [F64], edit other: [F64], multiple: F64, share: F64) {
+  require pivot.size == other.size
+
+  for i in 0..pivot.size {
+    other[i] -= multiple * pivot[i]
+    pivot[i] += share * other[i]
+  }
+}
+
+fn is_turn(column: Column) -> Bool { column % 6 >= 3 }
