@@ -1,0 +1,129 @@
+// Solves a network's linear equations by least squares, a frame at a time. Each frame is taken out
+// of just the equations that have it, so the work goes by how tangled the loops are.
+//
+// What's left are pivots, which give each unknown in terms of later ones, and residuals, which have
+// no unknowns and say how far the equations disagree. All of their errors are independent.
+
+import ./fronts { Column, Front, Levers, Mix, Row, Sizes }
+import ./fusion { rounding_share }
+import ./sources { scaled }
+
+// An exact equation is given this share of its size as a deviation, which is far below rounding.
+// Then it needs no arithmetic of its own, and exact equations that disagree meet halfway.
+internal const exact_share = 1e-40
+
+// A deviation that's below this share of its equation's size came from exact equations alone.
+const from_exact_share = 1e-30
+
+// The equation that gives the unknown at `columns[at]`.
+type Pivot { row: Row, columns: List<Column>, at: Size }
+
+internal type Elimination { pivots: List<Pivot>, residuals: List<Row>, mixes: List<Mix> }
+
+// The columns of `equations` have to be those of the frames whose places are below `places`.
+internal fn Elimination.new(
+  take equations: List<Front>,
+  places: Size,
+  levers: Levers,
+) -> Elimination {
+  var done = Elimination { pivots: [], residuals: [], mixes: [] }
+  var waiting = Map<Int, List<Front>>()
+  for front in take equations { done.pass_on(front, 0, edit waiting) }
+  for place in 0..places {
+    var front = Front.merged(waiting.swap_remove(place) else continue)
+    limit = 6 * (place + 1)
+    while front.take_pivot(limit, levers, edit done.mixes) is some((row, at)) {
+      done.pivots.push(Pivot { row, columns: copy front.columns, at })
+    }
+
+    // Otherwise, with a fix at each stop of a chain, every fix would be carried to the chain's end.
+    if front.rows.size > 2 * front.columns.size {
+      var kept = List<Row>()
+      while front.take_pivot(6 * places, levers, edit done.mixes) is some((row, _)) {
+        kept.push(row)
+      }
+
+      front.rows.append(kept)
+    }
+
+    done.pass_on(front, limit, edit waiting)
+  }
+
+  done
+}
+
+// How many unknowns the equations settle.
+internal fn Elimination.rank(self) -> Size { @pivots.size }
+
+// The part of each equation's gap that's left at the best fit. A residual that's exact is left out,
+// so that exact equations are never bent to meet each other.
+internal fn Elimination.unexplained(self, gaps: [F64]) -> List<F64> {
+  mixed = @mixed(gaps)
+  var left = List.filled(gaps.size, 0.0)
+  for row in @residuals {
+    if not is_exact(row) { left[row.id] = mixed[row.id] }
+  }
+
+  for mix in reverse @mixes {
+    left[mix.pivot] -= mix.share * left[mix.other]
+    left[mix.other] += mix.multiple * left[mix.pivot]
+  }
+
+  left
+}
+
+// The sources of error in six quantities. `effects` has what each unknown adds to them, and `sizes`
+// has the numbers that each quantity's effects were worked out from.
+internal fn Elimination.sources(
+  self,
+  take effects: List<[F64; 6]>,
+  sizes: [Sizes; 6],
+) -> List<[F64; 6]> {
+  var left = take effects, left_sizes = sizes, sources = List<[F64; 6]>()
+  for Pivot { row, columns, at } in @pivots {
+    var amounts = [0.0; 6]
+    for i, effect in left[columns[at]] {
+      if not left_sizes[i].is_noise(effect, columns[at]) { amounts[i] = effect / row.values[at] }
+    }
+
+    if amounts == [0.0; 6] { continue }
+    for i in 0..6 { left_sizes[i].include(row.sizes, amounts[i]) }
+    for k, column in columns {
+      for i in 0..6 { left[column][i] -= amounts[i] * row.values[k] }
+    }
+
+    if not (row.deviation <= from_exact_share * row.sizes.turn) {
+      sources.push(scaled(amounts, row.deviation))
+    }
+  }
+
+  sources
+}
+
+// Leaves a front for the first of its frames whose columns are at `start` or beyond.
+fn Elimination.pass_on(
+  edit self,
+  take front: Front,
+  start: Column,
+  edit waiting: Map<Int, List<Front>>,
+) {
+  var rest = take front
+  @residuals.append(rest.trim())
+  if rest.columns.filter(column => column >= start).min() is some(column) {
+    waiting.get_or_insert(column / 6, []).push(rest)
+  }
+}
+
+// The gaps of the pivots and the residuals, given those of the equations that they came from.
+fn Elimination.mixed(self, gaps: [F64]) -> List<F64> {
+  var mixed = copy gaps
+  for mix in @mixes {
+    mixed[mix.other] -= mix.multiple * mixed[mix.pivot]
+    mixed[mix.pivot] += mix.share * mixed[mix.other]
+  }
+
+  mixed
+}
+
+// As in fusion, an error that can't be told from rounding counts as none.
+fn is_exact(row: Row) -> Bool { row.deviation <= rounding_share * row.sizes.turn }

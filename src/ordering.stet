@@ -1,0 +1,38 @@
+// The order in which a network's frames are taken out of its equations.
+
+import ./tree { Link }
+
+// Gives each frame its place in the order. Taking a frame out joins all of its neighbors to each
+// other, so the one that has fewest goes next. This is known as the minimum degree order.
+internal fn elimination_places(frames: Size, links: [Link]) -> List<Size> {
+  var neighbors = List.filled(frames, Set<Size>())
+  for link in links {
+    if link.from == link.to { continue }
+    neighbors[link.from].add(link.to)
+    neighbors[link.to].add(link.from)
+  }
+
+  // A frame is queued again whenever its count changes, and its older entries are passed over.
+  var queue = Heap<(Int, Size)>(), places = List<Size>.filled(frames, 0)
+  var is_placed = List.filled(frames, false)
+  for frame in 0..frames { queue.push((neighbors[frame].size, frame), comes_first) }
+  for place in 0..frames {
+    while queue.pop(comes_first) is some((count, frame)) {
+      if is_placed[frame] or count != neighbors[frame].size { continue }
+      (places[frame], is_placed[frame]) = (place, true)
+      around = replace(edit neighbors[frame], Set())
+      for neighbor in around {
+        neighbors[neighbor].add_all(around)
+        neighbors[neighbor].swap_remove(neighbor)
+        neighbors[neighbor].swap_remove(frame)
+        queue.push((neighbors[neighbor].size, neighbor), comes_first)
+      }
+
+      break
+    }
+  }
+
+  places
+}
+
+fn comes_first(a: (Int, Size), b: (Int, Size)) -> Bool { a < b }

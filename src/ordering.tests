@@ -1,0 +1,13 @@
+test "every frame has a place of its own" (pairs: List<(u8, u8)>) {
+  links = pairs.map(((from, to)) => Link { from: from % 10, to: to % 10 })
+  expect elimination_places(10, links).sorted() == List<Size>.filled_by(10, place => place)
+}
+
+test "a frame that all the others are measured from waits until the end" {
+  var links = List<Link>()
+  for stop in 1..20 {
+    links.extend([Link { from: 0, to: stop }, Link { from: stop, to: stop + 1 }])
+  }
+
+  expect elimination_places(21, links)[0] >= 18
+}
