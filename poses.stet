@@ -9,6 +9,7 @@ import ./src/ellipses
 import ./src/headings
 import ./src/move2
 import ./src/move3
+import ./src/networks
 import ./src/points
 import ./src/problem
 import ./src/rotation
@@ -21,6 +22,8 @@ pub type Ellipsoid = ellipses.Ellipsoid
 pub type Heading = headings.Heading
 pub type Move2 = move2.Move2
 pub type Move3 = move3.Move3
+pub type Network2 = networks.Network2
+pub type Network3 = networks.Network3
 pub type Point2 = points.Point2
 pub type Point3 = points.Point3
 pub type Problem = problem.Problem

@@ -12,7 +12,7 @@ import ./sources { scaled }
 // Then it needs no arithmetic of its own, and exact equations that disagree meet halfway.
 internal const exact_share = 1e-40
 
-// A deviation that's below this share of its equation's size came from exact equations alone.
+// An error that's below this share of its size came from those deviations, and is given as none.
 const from_exact_share = 1e-30
 
 // The equation that gives the unknown at `columns[at]`.
@@ -92,9 +92,12 @@ internal fn Elimination.sources(
       for i in 0..6 { left[column][i] -= amounts[i] * row.values[k] }
     }
 
-    if not (row.deviation <= from_exact_share * row.sizes.turn) {
-      sources.push(scaled(amounts, row.deviation))
+    var source = scaled(amounts, row.deviation)
+    for i in 0..6 {
+      if source[i].abs() <= from_exact_share * left_sizes[i].turn { source[i] = 0.0 }
     }
+
+    sources.push(source)
   }
 
   sources

@@ -90,6 +90,12 @@ internal fn Fusion.sources<n>(self) -> List<[F64; n]> {
 // and each unit of it adds `effect` to them. An exact direction has a deviation of zero.
 internal data Component<n> { weights: [F64; n], effect: [F64; n], deviation: F64 }
 
+internal fn Component.amount<n>(self, error: [F64; n]) -> F64 {
+  var amount = 0.0
+  for i in 0..n { amount += @weights[i] * error[i] }
+  amount
+}
+
 // Takes an estimate's error apart, as comparing it with an exact estimate would.
 internal fn independent_components<n>(covariance: Covariance<n>) -> List<Component<n>> {
   claim result.size == n

@@ -38,6 +38,9 @@ internal fn Placement.move_to(self, other: Placement) -> Placement {
   }
 }
 
+// A move that's been worked out, with the sources of its error.
+internal data Estimate { placement: Placement, reach: F64, sources: List<[F64; 6]> }
+
 // The amount of each of a move's components. In the plane, the last three are zero.
 internal type Amounts = [F64; 6]
 
@@ -81,10 +84,7 @@ internal fn Measurement.effect(self, amounts: Amounts) -> [F64; 6] {
 // The inverse of `effect`.
 internal fn Measurement.amounts(self, error: [F64; 6]) -> Amounts {
   var amounts = [0.0; 6]
-  for k, component in @components {
-    for i in 0..6 { amounts[k] += component.weights[i] * error[i] }
-  }
-
+  for k, component in @components { amounts[k] = component.amount(error) }
   amounts
 }
 

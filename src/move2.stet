@@ -5,7 +5,7 @@ import ./covariance { Covariance }
 import ./frames { check_frame }
 import ./fusion { Component, Fusion, check_agreement, independent_components, is_within }
 import ./headings { Heading, apart, heading_between, to_heading, turn_between, turned }
-import ./measurements { Measurement, Placement }
+import ./measurements { Estimate, Measurement, Placement }
 import ./parts { from_vec2, to_vec2 }
 import ./points { Point2 }
 import ./problem { Problem }
@@ -249,6 +249,16 @@ internal fn Move2.measurement(self) -> Measurement {
     has_unknown_angle: @has_unknown_angle(),
     loose_axes: [Vec3.zero(); 3],  // Turns about one axis commute, so a twist changes nothing.
   }
+}
+
+// A move that's read from a network. It's refused if an unknown heading already swings it too far.
+internal fn Move2.from_estimate(from: Str, to: Str, estimate: Estimate) -> Move2 fails Problem {
+  Placement { position, rotation } = estimate.placement
+  heading = to_heading(rotation.vector().z) else fail :overflow
+  sources = estimate.sources.map(source => [source[0], source[1], source[5]])
+  answer = computed(from, to, position.xy(), estimate.reach, heading, sources)
+  if answer.has_unknown_angle() { answer.check_lever(Vec2.zero(), answer.end_point()) }
+  answer
 }
 
 fn Move2.fusion(self, other: Move2) -> Fusion<3> fails Problem {

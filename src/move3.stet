@@ -5,7 +5,7 @@ import ./covariance { Covariance }
 import ./ellipses { Ellipsoid }
 import ./frames { check_frame }
 import ./fusion { Fusion, check_agreement, independent_components, is_within }
-import ./measurements { Measurement, Placement }
+import ./measurements { Estimate, Measurement, Placement }
 import ./parts { from_vec3, joined, split, to_vec3 }
 import ./points { Point3 }
 import ./problem { Problem }
@@ -264,6 +264,15 @@ internal fn Move3.measurement(self) -> Measurement fails Problem {
     has_unknown_angle: @has_unknown_angle(),
     loose_axes,
   }
+}
+
+// A move that's read from a network. It's refused if an unknown angle already swings it too far.
+internal fn Move3.from_estimate(from: Str, to: Str, take estimate: Estimate) -> Move3
+    fails Problem {
+  Placement { position, rotation } = estimate.placement
+  answer = computed(from, to, position, estimate.reach, rotation, estimate.sources)
+  if answer.has_unknown_angle() { answer.check_lever(Vec3.zero(), answer.end_point()) }
+  answer
 }
 
 fn Move3.fusion(self, other: Move3) -> Fusion<6> fails Problem {

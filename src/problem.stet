@@ -14,6 +14,7 @@ pub type Problem =
   | unknown_angle  // It would swing the answer's position further than that position's error.
   | overflow  // The inputs are valid, but the answer is too large for an F64.
   | not_joined(first: Text, second: Text)  // No path of a network's moves joins these frames.
+  | no_best_fit  // The search for a network's best fit didn't settle.
 
 pub Problem is Shown {
   fn text(self) -> Text {
@@ -35,6 +36,7 @@ pub Problem is Shown {
           + "first, by fusing with an estimate that knows it"
       :overflow => "the answer is too large for a float"
       :not_joined(first, second) => "no moves join the frames \"{first}\" and \"{second}\""
+      :no_best_fit => "no best fit was found, so look for a move that's far wrong"
     }
   }
 }

@@ -1,0 +1,43 @@
+// Networks of measured moves, which may form chains, branches, loops and repeats.
+
+import ./adjustment { Adjustment }
+import ./move2 { Move2 }
+import ./move3 { Move3 }
+import ./problem { Problem }
+import ./sigmas { check_sigmas }
+
+// Frames in the plane, placed where they best fit the moves that were measured between them.
+pub type Network2 { adjustment: Adjustment }
+
+// The same in space.
+pub type Network3 { adjustment: Adjustment }
+
+// Adjusts moves whose errors are independent.
+pub fn Network2.new(moves: [Move2], max_sigmas: F64) -> Network2 fails Problem {
+  check_sigmas(max_sigmas)
+  Network2 { adjustment: Adjustment(moves.map(move => move.measurement())) }
+}
+
+// Adjusts moves whose errors are independent.
+pub fn Network3.new(moves: [Move3], max_sigmas: F64) -> Network3 fails Problem {
+  check_sigmas(max_sigmas)
+  Network3 { adjustment: Adjustment(moves.map(move => move.measurement())) }
+}
+
+// The frames' names, sorted.
+pub fn Network2.frames(self) -> List<Text> { @adjustment.frames() }
+
+// The frames' names, sorted.
+pub fn Network3.frames(self) -> List<Text> { @adjustment.frames() }
+
+// The adjusted move from one frame to another. Two such moves share errors, so read the one that
+// you need, and don't compose or fuse them. It's refused if its heading is unknown, and already
+// swings its position further than its smallest deviation.
+pub fn Network2.between(self, from: Str, to: Str) -> Move2 fails Problem {
+  Move2.from_estimate(from, to, @adjustment.between(from, to))
+}
+
+// The adjusted move from one frame to another, as for a Network2.
+pub fn Network3.between(self, from: Str, to: Str) -> Move3 fails Problem {
+  Move3.from_estimate(from, to, @adjustment.between(from, to))
+}

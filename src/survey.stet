@@ -1,0 +1,139 @@
+// A network's measurements, and the linear equations that they give around a placing of its frames.
+//
+// Each component of each move is one equation, numbered 6 * move + component. A frame's unknowns
+// are a shift and a small turn about its own origin, along the axes of frame 0.
+
+import vectors { Vec3, vec3 }
+import ./elimination { Elimination, exact_share }
+import ./fronts { Column, Front, Levers, Row, Sizes }
+import ./fusion { Component, rounding_share }
+import ./measurements { Amounts, Measurement, Placement }
+import ./ordering { elimination_places }
+import ./parts { joined, split }
+import ./problem { Problem }
+import ./tree { Link, Tree }
+
+// Keeps an exact equation's deviation above zero where every frame is at the origin.
+const least_reach = 1e-100
+
+internal type Survey {
+  internal readonly moves: List<Measurement>,
+  internal readonly tree: Tree,
+  internal readonly is_in_tree: List<Bool>,
+  internal readonly deviations: List<F64>,  // For each equation. None is zero.
+  places: List<Size>,                       // The frame that has the last place is held still.
+  levers: Levers,
+}
+
+// One placing of the frames.
+internal data Layout {
+  moves: List<Placement>,
+  frames: List<Placement>,
+  reach: F64,       // The largest coordinate that they were worked out from.
+  gaps: List<F64>,  // For each equation, how far the frames are from what was measured.
+  elimination: Elimination,
+}
+
+internal fn Survey.new(take moves: List<Measurement>) -> Survey fails Problem {
+  tree = Tree(moves)
+  var longest = least_reach
+  for move in moves { longest = max(longest, move.reach) }
+  var shortest = longest, deviations = List.filled(6 * moves.size, 1.0)
+  for index, move in moves {
+    lever = move.placement.position.max_abs_component()
+    if lever > rounding_share * longest { shortest = min(shortest, lever) }
+    for k, component in move.components {
+      least = exact_share * sizes_of(component, longest).turn
+      deviations[6 * index + k] = max(component.deviation, least)
+    }
+  }
+
+  places = elimination_places(tree.frames.size, tree.links)
+  levers = Levers { shortest, longest }
+  Survey { moves, is_in_tree: tree.members(), tree, deviations, places, levers }
+}
+
+// Places the frames by the tree's moves, with these corrections, which are one for each equation.
+internal fn Survey.lay_out(self, corrections: [F64]) -> Layout fails Problem {
+  var moves = List<Placement>(), reach = @levers.longest
+  for index, move in @moves { moves.push(move.corrected(amounts_at(corrections, index))) }
+  frames = @tree.place(moves)
+  for frame in frames {
+    if not frame.position.is_finite() { fail :overflow }
+    reach = max(reach, frame.position.max_abs_component())
+  }
+
+  var gaps = copy corrections, equations = List<Front>()
+  for index, link in @tree.links {
+    equations.push(@equations(index, frames, reach))
+    if @is_in_tree[index] { continue }
+    moves[index] = frames[link.from].move_to(frames[link.to])
+    for k, gap in @moves[index].correction_to(moves[index]) {
+      if not gap.is_finite() { fail :overflow }
+      gaps[6 * index + k] = gap
+    }
+  }
+
+  unknown_frames = max(@places.size - 1, 0)
+  elimination = Elimination(equations, unknown_frames, Levers { ..@levers, longest: reach })
+
+  // The tree settles every unknown, so one is only missed if the numbers have left a float's range.
+  if @moves.first() is some(move) and elimination.rank() != unknown_frames * move.components.size {
+    fail :overflow
+  }
+
+  Layout { moves, frames, reach, gaps, elimination }
+}
+
+// The sources of error in the move between two frames, at the best fit.
+internal fn Survey.sources(self, layout: Layout, link: Link) -> List<[F64; 6]> {
+  var effects = List.filled(6 * @places.size, [0.0; 6])
+  for (column, slope) in @slopes(link, layout.frames) { effects[column] = slope }
+  (shift, turn) = (Sizes { shift: 1.0, turn: layout.reach }, Sizes { shift: 0.0, turn: 1.0 })
+  layout.elimination.sources(effects, [shift, shift, shift, turn, turn, turn])
+}
+
+fn Survey.equations(self, index: Size, frames: [Placement], reach: F64) -> Front {
+  slopes = @slopes(@tree.links[index], frames)
+  var rows = List<Row>()
+  for k, component in @moves[index].components {
+    id = 6 * index + k
+    values = slopes.map(((_, slope)) => component.amount(slope))
+    rows.push(Row { id, values, deviation: @deviations[id], sizes: sizes_of(component, reach) })
+  }
+
+  Front { columns: slopes.map(((column, _)) => column), rows }
+}
+
+// What a unit of each unknown does to the move between two frames, in that move's own axes.
+fn Survey.slopes(self, link: Link, frames: [Placement]) -> List<(Column, [F64; 6])> {
+  if link.from == link.to { return [] }
+  back = frames[link.from].rotation.inverse()
+  lever = back.apply(frames[link.to].position - frames[link.from].position)
+  (from, to) = (6 * @places[link.from], 6 * @places[link.to])
+  var slopes = List<(Column, [F64; 6])>()
+  for i, world_axis in [vec3(1.0, 0.0, 0.0), vec3(0.0, 1.0, 0.0), vec3(0.0, 0.0, 1.0)] {
+    axis = back.apply(world_axis)
+    slopes.push((from + i, joined(-axis, Vec3.zero())))
+    slopes.push((from + 3 + i, joined(lever.cross(axis), -axis)))
+    slopes.push((to + i, joined(axis, Vec3.zero())))
+    slopes.push((to + 3 + i, joined(Vec3.zero(), axis)))
+  }
+
+  slopes.retain(((column, _)) => column < 6 * (@places.size - 1))
+  slopes
+}
+
+// One move's part of a list that has a number for each equation.
+internal fn amounts_at(values: [F64], move: Size) -> Amounts {
+  var amounts = [0.0; 6]
+  for k in 0..6 { amounts[k] = values[6 * move + k] }
+  amounts
+}
+
+// A lever has the rounding of the coordinates that it's the difference of.
+internal fn sizes_of(component: Component<6>, reach: F64) -> Sizes {
+  (shift, turn) = split(component.weights)
+  size = shift.max_abs_component()
+  Sizes { shift: size, turn: max(size * reach, turn.max_abs_component()) }
+}

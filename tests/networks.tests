@@ -1,0 +1,143 @@
+// Small networks whose answers were worked out elsewhere. A move is (x, y, heading in degrees).
+import poses { Covariance, Move2, Move3, Network2, Network3, Rotation }
+import vectors { vec2, vec3 }
+
+const threshold = 3.37
+const odometry = [0.05, 0.02, 0.01]
+const exact = [0.0; 3]
+
+fn move(from: Str, to: Str, values: [F64; 3], deviations: [F64; 3]) -> Move2 {
+  [x, y, degrees] = values
+  Move2(from, to, vec2(x, y), degrees.to_radians(), Covariance.from_deviations(deviations))
+}
+
+fn expect_at(found: Move2, values: [F64; 3], tolerance: F64 = 1e-4, degrees_tolerance: F64 = 1e-4) {
+  expect found.position.x.is_near(values[0], tolerance)
+  expect found.position.y.is_near(values[1], tolerance)
+  turn = found.heading - values[2].to_radians()
+  expect turn.sin().atan2(turn.cos()).abs() <= degrees_tolerance.to_radians()
+}
+
+fn expect_deviations(found: Move2, expected: [F64; 3], tolerances: [F64; 3] = [1e-4; 3]) {
+  for i, deviation in found.covariance.deviations() {
+    expect deviation.is_near(expected[i], tolerances[i])
+  }
+}
+
+test "stops of one chain share their errors" {
+  legs = List.filled_by(100, stop => move("{stop}", "{stop + 1}", [10.0, 0.0, 0.0], odometry))
+  chain = Network2(legs, threshold)
+  expect_at(chain.between("99", "100"), [10.0, 0.0, 0.0])
+  expect_deviations(chain.between("99", "100"), odometry)
+  expect_at(chain.between("100", "99"), [-10.0, 0.0, 0.0])
+  expect_deviations(chain.between("100", "99"), [0.05, 0.102, 0.01])
+  expect_at(chain.between("0", "100"), [1000.0, 0.0, 0.0])
+  expect_deviations(chain.between("0", "100"), [0.5, 57.302, 0.1], [1e-3; 3])
+}
+
+test "closing a loop corrects every stop" {
+  legs = [
+    move("A", "B", [40.0, 0.0, 90.0], odometry),
+    move("B", "C", [25.0, 0.0, 90.0], odometry),
+    move("C", "D", [40.0, 0.0, 90.0], odometry),
+    move("D", "A", [25.3, 0.2, 91.0], odometry),
+  ]
+
+  network = Network2(each(legs.list(), legs.reversed()), threshold)
+  expect network.frames() == ["A", "B", "C", "D"]
+  expect_at(network.between("A", "C"), [40.1048, 24.9989, 179.567], 1e-4, 1e-3)
+  expect_deviations(network.between("A", "C"), [0.1334, 0.0534, 0.0019])
+  expect_at(network.between("B", "C"), [24.9993, -0.0001, 89.805], 1e-4, 1e-3)
+  expect_deviations(network.between("B", "C"), [0.0496, 0.0199, 0.0053])
+}
+
+test "a repeat is averaged the short way around" {
+  first = move("A", "B", [10.0, 0.0, 179.0], [0.1, 0.1, 0.02])
+  second = move("A", "B", [10.2, 0.0, -179.0], [0.1, 0.1, 0.02])
+  network = Network2([first, second], threshold)
+  expect_at(network.between("A", "B"), [10.1, 0.0, 180.0])
+  expect_deviations(network.between("A", "B"), [0.0707, 0.0707, 0.0141])
+}
+
+fn controlled_traverse() -> List<Move2> {
+  [
+    move("grid", "P", [500000.0, 5000000.0, 0.0], exact),
+    move("grid", "R", [500200.0, 5000000.0, 0.0], exact),
+    move("P", "Q", [100.004, 0.0, 0.0], [0.003, 0.003, 0.00002]),
+    move("Q", "R", [100.002, 0.0, 0.0], [0.003, 0.003, 0.00002]),
+  ]
+}
+
+test "control stations stay where they are" {
+  network = Network2(controlled_traverse(), threshold)
+  expect_at(network.between("grid", "Q"), [500100.001, 5000000.0, 0.0])
+  expect_deviations(network.between("grid", "Q"), [0.00212, 0.00222, 0.000013], [1e-5, 1e-5, 1e-6])
+  expect_at(network.between("P", "R"), [200.0, 0.0, 0.0], 1e-9, 1e-12)
+  expect network.between("P", "R").covariance.deviations() == exact
+}
+
+fn two_fixes(guess: F64, deviation: F64) -> List<Move2> {
+  [
+    move("map", "A", [0.0, 0.0, guess], [0.02, 0.02, deviation]),
+    move("A", "B", [100.0, 0.0, 0.0], [0.02, 0.02, 0.001]),
+    move("map", "B", [0.0, 100.0, 0.0], [0.02, 0.02, 1e6]),
+  ]
+}
+
+test "two fixes find a heading that was only guessed, but not one that's unknown" {
+  found = Network2(two_fixes(50.0, 0.9), threshold).between("map", "A")
+  expect_at(found, [0.0, 0.0, 90.0], 1e-3, 1e-3)
+  expect_deviations(found, [0.02, 0.0163, 0.00035], [1e-4, 1e-4, 1e-5])
+  expect Network2(two_fixes(50.0, 1e6), threshold) fails :unknown_angle
+}
+
+fn flight(from: Str, to: Str, position: [F64; 3], degrees: F64) -> Move3 {
+  rotation = Rotation.from_yaw_pitch_roll(degrees.to_radians(), 0.0, 0.0)
+  covariance = Covariance.from_deviations([0.02, 0.02, 0.02, 0.001, 0.001, 0.001])
+  Move3(from, to, vec3(position[0], position[1], position[2]), rotation, covariance)
+}
+
+test "a loop in space shares out its gap in height" {
+  legs = [
+    flight("A", "B", [10.0, 0.0, 1.0], 90.0),
+    flight("B", "C", [10.0, 0.0, 1.0], 90.0),
+    flight("A", "C", [10.0, 10.0, 2.06], 180.0),
+  ]
+
+  network = Network3(legs, threshold)
+  (first, both) = (network.between("A", "B"), network.between("A", "C"))
+  expect (first.position - vec3(10.0, 0.0, 1.019)).max_abs_component() <= 1e-3
+  expect (both.position - vec3(10.0, 10.0, 2.041)).max_abs_component() <= 1e-3
+  for i, expected in [0.0165, 0.0163, 0.0165] {
+    expect first.covariance.deviations()[i].is_near(expected, 1e-4)
+  }
+}
+
+fn loose_leg(from: Str, to: Str) -> Move2 { move(from, to, [10.0, 0.0, 0.0], [0.05, 0.02, 0.8]) }
+
+test "a move isn't read if an angle that has grown unknown swings it, or if a name is wrong" {
+  network = Network2([loose_leg("A", "B"), loose_leg("B", "C"), loose_leg("C", "D")], threshold)
+  expect_at(network.between("B", "C"), [10.0, 0.0, 0.0], 1e-14, 1e-14)
+  expect_deviations(network.between("B", "C"), [0.05, 0.02, 0.8], [1e-14; 3])
+  expect network.between("A", "D") fails :unknown_angle
+  expect network.between("A", "a") fails :wrong_frame(_, "a")
+  expect network.between("a", each("A", "a")) fails :wrong_frame(_, "a")
+}
+
+test "frames that aren't joined are refused, after a bad threshold" {
+  legs = [loose_leg("A", "B"), loose_leg("C", "D")]
+  expect Network2(legs, threshold) fails :not_joined("A", "C")
+  expect Network2(legs, each(-1.0, F64.infinity(), 0.0 / 0.0)) fails :bad_sigmas
+}
+
+test "from a frame to itself is exactly no move" {
+  frame = each("grid", "P", "Q")
+  still = Network2(controlled_traverse(), threshold).between(frame, frame)
+  expect still.position == vec2(0.0, 0.0) and still.heading == 0.0
+  expect still.covariance.rows == [[0.0; 3]; 3]
+}
+
+test "an empty list gives a network with no frames" {
+  expect Network2([], 0.0).frames().is_empty() and Network3([], 0.0).frames().is_empty()
+  expect Network3([], 0.0).between("A", "A") fails :wrong_frame(..)
+}
