@@ -28,6 +28,7 @@ pub type Point2 = points.Point2
 pub type Point3 = points.Point3
 pub type Problem = problem.Problem
 pub type Rotation = rotation.Rotation
+pub type Suspect = problem.Suspect
 
 // Turns a probability into a threshold for fusion, or a size for an ellipse. The familiar figures
 // are for one dimension: 3 sigmas holds 99.7% of errors on a line, but only 83% of a Move3's.

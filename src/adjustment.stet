@@ -1,5 +1,6 @@
 // A network at its best fit, whether its moves are in the plane or in space.
 
+import ./checks { checks_of, refuse_suspects }
 import ./fit { best_fit }
 import ./measurements { Estimate, Measurement, Placement }
 import ./parts { from_vec3 }
@@ -7,12 +8,23 @@ import ./problem { Problem }
 import ./survey { Layout, Survey }
 import ./tree { Link }
 
-internal type Adjustment { survey: Survey, layout: Layout, loops: List<List<Size>> }
+internal type Adjustment {
+  survey: Survey,
+  layout: Layout,
+  is_on_loop: List<Bool>,
+  internal readonly checks: List<F64?>,  // In the caller's order, unlike the rest.
+}
 
-internal fn Adjustment.new(moves: [Measurement]) -> Adjustment fails Problem {
-  survey = Survey(moves.sorted_by(sort_key))
+internal fn Adjustment.new(moves: [Measurement], max_sigmas: F64) -> Adjustment fails Problem {
+  order =
+    List<Size>.filled_by(moves.size, index => index).sorted_by(index => sort_key(moves[index]))
+  survey = Survey(order.map(index => copy moves[index]))
   layout = best_fit(survey) else fail :no_best_fit
-  Adjustment { loops: survey.tree.loops(), survey, layout }
+  found = checks_of(survey, layout)
+  var checks = List<F64?>.filled(moves.size, none)
+  for at, index in order { checks[index] = found[at] }
+  refuse_suspects(moves, checks, max_sigmas)
+  Adjustment { survey, layout, is_on_loop: found.map(check => check is not none), checks }
 }
 
 internal fn Adjustment.frames(self) -> List<Text> { @survey.tree.frames.keys().sorted() }
@@ -23,7 +35,7 @@ internal fn Adjustment.between(self, from: Str, to: Str) -> Estimate fails Probl
   var placement = Placement.identity(), reach = 0.0
   for leg in @survey.tree.path(link.from, link.to) {
     placement = placement.then(leg.along(@layout.moves))
-    own = if @loops[leg.move].is_empty() { @survey.moves[leg.move].reach } else { @layout.reach }
+    own = if @is_on_loop[leg.move] { @layout.reach } else { @survey.moves[leg.move].reach }
     reach = max(reach, max(own, placement.position.max_abs_component()))
   }
 

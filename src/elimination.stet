@@ -4,8 +4,8 @@
 // What's left are pivots, which give each unknown in terms of later ones, and residuals, which have
 // no unknowns and say how far the equations disagree. All of their errors are independent.
 
-import ./fronts { Column, Front, Levers, Mix, Row, Sizes }
-import ./fusion { rounding_share }
+import ./fronts { Column, Front, Levers, Mix, Row, Sizes, add_multiples }
+import ./fusion { exact_allowance, rounding_share }
 import ./sources { scaled }
 
 // An exact equation is given this share of its size as a deviation, which is far below rounding.
@@ -55,6 +55,17 @@ internal fn Elimination.new(
 // How many unknowns the equations settle.
 internal fn Elimination.rank(self) -> Size { @pivots.size }
 
+// The gaps of the pivots and the residuals, given those of the equations that they came from.
+internal fn Elimination.mixed(self, gaps: [F64]) -> List<F64> {
+  var mixed = copy gaps
+  for mix in @mixes {
+    mixed[mix.other] -= mix.multiple * mixed[mix.pivot]
+    mixed[mix.pivot] += mix.share * mixed[mix.other]
+  }
+
+  mixed
+}
+
 // The part of each equation's gap that's left at the best fit. A residual that's exact is left out,
 // so that exact equations are never bent to meet each other.
 internal fn Elimination.unexplained(self, gaps: [F64]) -> List<F64> {
@@ -103,6 +114,30 @@ internal fn Elimination.sources(
   sources
 }
 
+// How many sigmas from zero a blunder is, if that's one more unknown of six quantities. `effects`
+// has what they add to each equation's gap, and `mixed` has the gaps as `mixed` gives them.
+internal fn Elimination.blunder_sigmas(
+  self,
+  take effects: List<[F64; 6]>,
+  mixed: [F64],
+  levers: Levers,
+) -> F64 {
+  var felt = take effects
+  for mix in @mixes {
+    var pivot = felt[mix.pivot], other = felt[mix.other]
+    if pivot == [0.0; 6] and other == [0.0; 6] { continue }
+    add_multiples(edit pivot, edit other, mix.multiple, mix.share)
+    (felt[mix.pivot], felt[mix.other]) = (pivot, other)
+  }
+
+  rows = @residuals.map(row => Row { ..row, values: felt[row.id].list() })
+  blunder = Elimination([Front { columns: [0, 1, 2, 3, 4, 5], rows }], 1, levers)
+  gaps = blunder.mixed(mixed)
+  var sigmas = 0.0
+  for Pivot { row, .. } in blunder.pivots { sigmas = sigmas.hypot(sigmas_of(row, gaps[row.id])) }
+  sigmas
+}
+
 // Leaves a front for the first of its frames whose columns are at `start` or beyond.
 fn Elimination.pass_on(
   edit self,
@@ -117,16 +152,10 @@ fn Elimination.pass_on(
   }
 }
 
-// The gaps of the pivots and the residuals, given those of the equations that they came from.
-fn Elimination.mixed(self, gaps: [F64]) -> List<F64> {
-  var mixed = copy gaps
-  for mix in @mixes {
-    mixed[mix.other] -= mix.multiple * mixed[mix.pivot]
-    mixed[mix.pivot] += mix.share * mixed[mix.other]
-  }
-
-  mixed
-}
-
 // As in fusion, an error that can't be told from rounding counts as none.
 fn is_exact(row: Row) -> Bool { row.deviation <= rounding_share * row.sizes.turn }
+
+fn sigmas_of(row: Row, gap: F64) -> F64 {
+  if not is_exact(row) { return gap / row.deviation }
+  if gap.abs() <= exact_allowance * rounding_share * row.sizes.turn { 0.0 } else { F64.infinity() }
+}

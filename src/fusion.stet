@@ -14,6 +14,9 @@ import ./sources { extract }
 // It's about 450 units in the last place, which leaves room for a long chain.
 internal const rounding_share = 1e-13
 
+// Estimates that are both exact may differ by this many times their rounding.
+internal const exact_allowance = 10.0
+
 // One source of error, as its effect on the n gaps and then on the first estimate's n quantities.
 type Joint<n> = [F64; 2 * n]
 
@@ -43,7 +46,7 @@ internal fn Fusion.new<n>(
     finding: Finding<n> = if spread > resolution {
       :source(reveal_gap<n>(edit unrevealed, index))
     } else {
-      :both_exact(10.0 * resolution)
+      :both_exact(exact_allowance * resolution)
     }
 
     clues.push(Clue { index, finding })

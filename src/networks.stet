@@ -12,17 +12,24 @@ pub type Network2 { adjustment: Adjustment }
 // The same in space.
 pub type Network3 { adjustment: Adjustment }
 
-// Adjusts moves whose errors are independent.
+// Adjusts moves whose errors are independent, unless some move's check is over `max_sigmas`.
 pub fn Network2.new(moves: [Move2], max_sigmas: F64) -> Network2 fails Problem {
   check_sigmas(max_sigmas)
-  Network2 { adjustment: Adjustment(moves.map(move => move.measurement())) }
+  Network2 { adjustment: Adjustment(moves.map(move => move.measurement()), max_sigmas) }
 }
 
-// Adjusts moves whose errors are independent.
+// Adjusts moves whose errors are independent, unless some move's check is over `max_sigmas`.
 pub fn Network3.new(moves: [Move3], max_sigmas: F64) -> Network3 fails Problem {
   check_sigmas(max_sigmas)
-  Network3 { adjustment: Adjustment(moves.map(move => move.measurement())) }
+  Network3 { adjustment: Adjustment(moves.map(move => move.measurement()), max_sigmas) }
 }
+
+// For each move, in the list's order, how many sigmas it lies from what all the others say of it.
+// It's none for a move that's unchecked, because it lies on no loop.
+pub fn Network2.checks(self) -> List<F64?> { @adjustment.checks }
+
+// Each move's check, as for a Network2.
+pub fn Network3.checks(self) -> List<F64?> { @adjustment.checks }
 
 // The frames' names, sorted.
 pub fn Network2.frames(self) -> List<Text> { @adjustment.frames() }

@@ -15,6 +15,10 @@ pub type Problem =
   | overflow  // The inputs are valid, but the answer is too large for an F64.
   | not_joined(first: Text, second: Text)  // No path of a network's moves joins these frames.
   | no_best_fit  // The search for a network's best fit didn't settle.
+  | failed_checks(suspects: List<Suspect>, max_sigmas: F64)  // The worst comes first.
+
+// A move whose check is over the threshold. `index` is its place in the list, counting from 0.
+pub data Suspect { index: Int, from: Text, to: Text, sigmas: F64 }
 
 pub Problem is Shown {
   fn text(self) -> Text {
@@ -37,6 +41,14 @@ pub Problem is Shown {
       :overflow => "the answer is too large for a float"
       :not_joined(first, second) => "no moves join the frames \"{first}\" and \"{second}\""
       :no_best_fit => "no best fit was found, so look for a move that's far wrong"
+      :failed_checks(suspects, max_sigmas) => {
+        var text = "some checks are over the limit of {max_sigmas} standard deviations"
+        for Suspect { index, from, to, sigmas } in suspects {
+          text.add("; move {index}, from \"{from}\" to \"{to}\", is at {sigmas}")
+        }
+
+        text
+      }
     }
   }
 }

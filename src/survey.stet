@@ -93,6 +93,13 @@ internal fn Survey.sources(self, layout: Layout, link: Link) -> List<[F64; 6]> {
   layout.elimination.sources(effects, [shift, shift, shift, turn, turn, turn])
 }
 
+// A move's check is the size of the blunder in it that would best explain the residuals.
+internal fn Survey.check(self, layout: Layout, index: Size, mixed: [F64]) -> F64 {
+  var effects = List.filled(mixed.size, [0.0; 6])
+  for k, component in @moves[index].components { effects[6 * index + k] = component.weights }
+  layout.elimination.blunder_sigmas(effects, mixed, Levers { ..@levers, longest: layout.reach })
+}
+
 fn Survey.equations(self, index: Size, frames: [Placement], reach: F64) -> Front {
   slopes = @slopes(@tree.links[index], frames)
   var rows = List<Row>()

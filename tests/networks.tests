@@ -1,5 +1,5 @@
 // Small networks whose answers were worked out elsewhere. A move is (x, y, heading in degrees).
-import poses { Covariance, Move2, Move3, Network2, Network3, Rotation }
+import poses { Covariance, Move2, Move3, Network2, Network3, Rotation, Suspect }
 import vectors { vec2, vec3 }
 
 const threshold = 3.37
@@ -24,6 +24,18 @@ fn expect_deviations(found: Move2, expected: [F64; 3], tolerances: [F64; 3] = [1
   }
 }
 
+fn expect_checks(found: [F64?], expected: [F64], tolerance: F64) {
+  expect found.size == expected.size
+  for i, check in found {
+    expect check is some(sigmas) and sigmas.is_near(expected[i], tolerance)
+  }
+}
+
+fn suspects_in(moves: [Move2]) -> List<Suspect> {
+  _ = Network2(moves, threshold) catch :failed_checks(suspects, _) { return suspects }
+  []
+}
+
 test "stops of one chain share their errors" {
   legs = List.filled_by(100, stop => move("{stop}", "{stop + 1}", [10.0, 0.0, 0.0], odometry))
   chain = Network2(legs, threshold)
@@ -33,6 +45,7 @@ test "stops of one chain share their errors" {
   expect_deviations(chain.between("100", "99"), [0.05, 0.102, 0.01])
   expect_at(chain.between("0", "100"), [1000.0, 0.0, 0.0])
   expect_deviations(chain.between("0", "100"), [0.5, 57.302, 0.1], [1e-3; 3])
+  expect chain.checks() == List<F64?>.filled(100, none)
 }
 
 test "closing a loop corrects every stop" {
@@ -49,6 +62,48 @@ test "closing a loop corrects every stop" {
   expect_deviations(network.between("A", "C"), [0.1334, 0.0534, 0.0019])
   expect_at(network.between("B", "C"), [24.9993, -0.0001, 89.805], 1e-4, 1e-3)
   expect_deviations(network.between("B", "C"), [0.0496, 0.0199, 0.0053])
+  expect_checks(network.checks(), [0.88; 4], 0.01)
+}
+
+fn braced_square() -> List<Move2> {
+  deviations = [0.02, 0.02, 0.001]
+  [
+    move("A", "B", [40.0, 0.0, 90.0], deviations),
+    move("B", "C", [25.15, 0.0, 90.0], deviations),
+    move("C", "D", [40.0, 0.0, 90.0], deviations),
+    move("D", "A", [25.0, 0.0, 90.0], deviations),
+    move("A", "C", [40.0, 25.0, 180.0], deviations),
+    move("B", "D", [25.0, 40.0, 180.0], deviations),
+  ]
+}
+
+test "a blunder heads the list of suspects" {
+  [worst, second, third] = suspects_in(braced_square()) else panic("there should be three")
+  expect worst.index == 1 and worst.from == "B" and worst.to == "C"
+  expect second.index == 4 and third.index == 0
+  expect_checks([worst.sigmas, second.sigmas, third.sigmas], [4.9, 3.6, 3.6], 0.1)
+  expect_checks(Network2(braced_square(), 5.0).checks(), [3.6, 4.9, 2.0, 0.2, 3.6, 2.0], 0.1)
+}
+
+test "without its blunder, a network says what that move should have been" {
+  var moves = braced_square()
+  moves.remove(1)
+  network = Network2(moves, threshold)
+  expect_checks(network.checks(), [0.0; 5], 1e-9)
+  expect_at(network.between("B", "C"), [25.0, 0.0, 90.0])
+  expect_deviations(network.between("B", "C"), [0.0242, 0.0211, 0.0007])
+}
+
+test "a check may be at the threshold, and a refusal says which moves are over it" {
+  moves = [move("A", "B", [0.0; 3], [1.0; 3]), move("B", "B", [3.0, 0.0, 0.0], [0.5; 3])]
+  expect Network2(moves, 6.0).checks() == [none, 6.0]
+  _ = Network2(moves, 5.5) catch problem {
+    expect "{problem}"
+      == `some checks are over the limit of 5.5 standard deviations; move 1, from "B" to "B", is at 6`
+    return
+  }
+
+  panic("it should be refused")
 }
 
 test "a repeat is averaged the short way around" {
@@ -57,6 +112,7 @@ test "a repeat is averaged the short way around" {
   network = Network2([first, second], threshold)
   expect_at(network.between("A", "B"), [10.1, 0.0, 180.0])
   expect_deviations(network.between("A", "B"), [0.0707, 0.0707, 0.0141])
+  expect_checks(network.checks(), [1.877; 2], 0.001)
 }
 
 fn controlled_traverse() -> List<Move2> {
@@ -74,6 +130,13 @@ test "control stations stay where they are" {
   expect_deviations(network.between("grid", "Q"), [0.00212, 0.00222, 0.000013], [1e-5, 1e-5, 1e-6])
   expect_at(network.between("P", "R"), [200.0, 0.0, 0.0], 1e-9, 1e-12)
   expect network.between("P", "R").covariance.deviations() == exact
+  expect_checks(network.checks(), [1.41; 4], 0.01)
+}
+
+test "exact moves that contradict each other have infinite checks" {
+  suspects = suspects_in(controlled_traverse() + [move("P", "R", [200.001, 0.0, 0.0], exact)])
+  expect suspects.map(suspect => suspect.index).sorted() == [0, 1, 4]
+  expect suspects.all(suspect => suspect.sigmas == F64.infinity())
 }
 
 fn two_fixes(guess: F64, deviation: F64) -> List<Move2> {
@@ -111,6 +174,8 @@ test "a loop in space shares out its gap in height" {
   for i, expected in [0.0165, 0.0163, 0.0165] {
     expect first.covariance.deviations()[i].is_near(expected, 1e-4)
   }
+
+  expect_checks(network.checks(), [1.69; 3], 0.01)
 }
 
 fn loose_leg(from: Str, to: Str) -> Move2 { move(from, to, [10.0, 0.0, 0.0], [0.05, 0.02, 0.8]) }
