@@ -83,6 +83,13 @@ internal fn Elimination.unexplained(self, gaps: [F64]) -> List<F64> {
   left
 }
 
+// The rest of each gap, which moving the frames would take up.
+internal fn Elimination.explained(self, gaps: [F64]) -> List<F64> {
+  var rest = @unexplained(gaps)
+  for i, gap in gaps { rest[i] = gap - rest[i] }
+  rest
+}
+
 // The sources of error in six quantities. `effects` has what each unknown adds to them, and `sizes`
 // has the numbers that each quantity's effects were worked out from.
 internal fn Elimination.sources(

@@ -1,54 +1,120 @@
 // Searches for the placing of a network's frames that fits its measurements best.
+//
+// The search moves a list of corrections, one for each equation, and keeps the loops closed as it
+// goes. So its misfit is just the sum of their squares, in sigmas, and an exact direction is never
+// weighed against the rest. Solving the linear equations over and over wouldn't do. A long traverse
+// bends like a beam, which they don't see, and they can swing it from side to side for ever.
 
 import random
+import ./curvature { Curvature, dot, plus, times }
+import ./fronts { Sizes }
 import ./fusion { rounding_share }
-import ./parts { split }
 import ./problem { Problem }
-import ./survey { Layout, Survey, amounts_at, sizes_of }
+import ./survey { Layout, Survey, sizes_of }
 
-const max_rounds = 200
+// An honest network needs about 10 to 50 layouts, and one with a gross blunder up to a few hundred.
+const max_layouts = 1000
 
-// Each round finds the corrections that would be best if the equations were linear. It's none if
-// they never settle.
+// How many layouts may go into closing the loops, at the start and after a step.
+const first_closings = 100
+const later_closings = 8
+
+const max_halvings = 10
+
+// No step turns a move further than this, since the linear equations say little about more.
+const max_turn = 0.5
+
+// The loops are closed well enough for a step once what's left is this share of the slope.
+const closed_share = 0.1
+
+// Corrections that close the loops. The slope is the part of them that the loops don't call for, in
+// sigmas, so it's zero at the best fit.
+type Trial { layout: Layout, corrections: List<F64>, slope: List<F64>, is_settled: Bool }
+
+type Search { survey: read Survey, layouts_left: Size = max_layouts }
+
+// It's none if the search doesn't settle.
 internal fn best_fit(survey: Survey) -> Layout? fails Problem {
-  var corrections = List.filled(survey.deviations.size, 0.0)
-  for _ in 0..max_rounds {
-    layout = survey.lay_out(corrections)
-    best = layout.elimination.unexplained(layout.gaps)
-    if is_rounding(survey, layout, plus(best, corrections, -1.0)) { return survey.lay_out(best) }
-    corrections = best
+  var search = Search { survey }
+  trial = try search.descend(List.filled(survey.deviations.size, 0.0))
+  survey.lay_out(plus(trial.corrections, survey.from_sigmas(trial.slope), -1.0))
+}
+
+fn Search.descend(edit self, take start: List<F64>) -> Trial? fails Problem {
+  var trial = try @close(start, first_closings), curvature = Curvature()
+  while not trial.is_settled { trial = try @improve(trial, edit curvature) }
+  trial
+}
+
+// Takes the step that should reach the best fit, or as much of it as makes the fit better.
+fn Search.improve(edit self, trial: Trial, edit curvature: Curvature) -> Trial? fails Problem {
+  var step = @free_step(trial, curvature.step_for(trial.slope))
+  for _ in 0..max_halvings {
+    if @close(plus(trial.corrections, step, 1.0), later_closings) is some(next) {
+      // Near the best fit, the misfit changes by less than its rounding, but the slopes still tell.
+      sigmas = @survey.in_sigmas(step)
+      is_downhill = dot(plus(trial.slope, next.slope, 1.0), sigmas) <= 0.0
+      if is_downhill or @misfit(next) <= @misfit(trial) {
+        curvature.learn(sigmas, plus(next.slope, trial.slope, -1.0))
+        return next
+      }
+    }
+
+    step = times(step, 0.5)
   }
 
   none
 }
 
-// Whether a step moves the frames no more than the rounding in the loops' gaps could.
-fn is_rounding(survey: Survey, layout: Layout, step: [F64]) -> Bool {
-  var rng = random.new(0), noise = List.filled(step.size, 0.0)
-  for index, move in survey.moves {
-    for k, component in move.components {
-      noise[6 * index + k] = rounding_share * sizes_of(component, layout.reach).turn * rng.normal()
+// Adds the least that closes the loops, by Newton's method.
+fn Search.close(edit self, take start: List<F64>, max_rounds: Size) -> Trial? fails Problem {
+  var corrections = take start
+  for _ in 0..max_rounds {
+    @layouts_left = try Size.of(@layouts_left - 1)
+    layout = @survey.lay_out(corrections)
+    closing = layout.elimination.unexplained(plus(layout.gaps, corrections, -1.0))
+    spare = layout.elimination.explained(corrections)
+    share = @allowed_share(closing)
+    corrections = plus(corrections, closing, share)
+
+    (slope, left) = (@survey.in_sigmas(spare), @survey.in_sigmas(closing))
+    is_small = share == 1.0 and dot(left, left).sqrt() <= closed_share * dot(slope, slope).sqrt()
+    noise = @noise(layout)
+    is_closed = @survey.largest_change(closing).is_within(noise)
+    if is_closed or is_small {
+      is_settled = is_closed and @survey.largest_change(spare).is_within(noise)
+      return Trial { layout, corrections, slope, is_settled }
     }
   }
 
-  (shift, turn) = largest_change(survey, step)
-  (noise_shift, noise_turn) = largest_change(survey, layout.elimination.unexplained(noise))
-  shift <= noise_shift + rounding_share * layout.reach and turn <= noise_turn + rounding_share
+  none
 }
 
-// The furthest that a step shifts one of the tree's moves, and the furthest that it turns one.
-fn largest_change(survey: Survey, step: [F64]) -> (F64, F64) {
-  var largest_shift = 0.0, largest_turn = 0.0
-  for index, move in survey.moves {
-    if not survey.is_in_tree[index] { continue }
-    (shift, turn) = split(move.effect(amounts_at(step, index)))
-    largest_shift = max(largest_shift, shift.max_abs_component())
-    largest_turn = max(largest_turn, turn.max_abs_component())
+// The part of a step, given in sigmas, that leaves the loops closed and turns no move too far.
+fn Search.free_step(self, trial: Trial, sigmas: [F64]) -> List<F64> {
+  step = trial.layout.elimination.explained(@survey.from_sigmas(sigmas))
+  times(step, @allowed_share(step))
+}
+
+fn Search.allowed_share(self, step: [F64]) -> F64 {
+  turn = @survey.largest_change(step).turn
+  if turn > max_turn { max_turn / turn } else { 1.0 }
+}
+
+fn Search.misfit(self, trial: Trial) -> F64 {
+  sigmas = @survey.in_sigmas(trial.corrections)
+  dot(sigmas, sigmas)
+}
+
+// How far the rounding in the loops' gaps could move the fit. No search can settle any closer.
+fn Search.noise(self, layout: Layout) -> Sizes {
+  var rng = random.new(0), gaps = List.filled(layout.gaps.size, 0.0)
+  for index, move in @survey.moves {
+    for k, component in move.components {
+      gaps[6 * index + k] = rounding_share * sizes_of(component, layout.reach).turn * rng.normal()
+    }
   }
 
-  (largest_shift, largest_turn)
-}
-
-fn plus(values: [F64], others: [F64], multiple: F64) -> List<F64> {
-  List.filled_by(values.size, i => values[i] + multiple * others[i])
+  Sizes { shift, turn } = @survey.largest_change(layout.elimination.unexplained(gaps))
+  Sizes { shift: shift + rounding_share * layout.reach, turn: turn + rounding_share }
 }

@@ -14,7 +14,7 @@ const least_quality = 0.01
 // An unknown, numbered 6 * place + quantity. Each frame has three shifts and then three turns.
 internal type Column = Int
 
-// A figure for the coefficients of shifts, and one for those of turns.
+// A figure for shifts, and one for turns.
 internal data Sizes { shift: F64, turn: F64 }
 
 // The shortest and the longest lever by which a network's turns move its frames.
@@ -33,6 +33,10 @@ internal data Front { columns: List<Column>, rows: List<Row> }
 
 internal fn Sizes.is_noise(self, value: F64, column: Column) -> Bool {
   value.abs() <= noise_share * if is_turn(column) { @turn } else { @shift }
+}
+
+internal fn Sizes.is_within(self, limit: Sizes) -> Bool {
+  @shift <= limit.shift and @turn <= limit.turn
 }
 
 // Allows for the rounding that comes with adding a multiple of another equation.

@@ -85,6 +85,26 @@ internal fn Survey.lay_out(self, corrections: [F64]) -> Layout fails Problem {
   Layout { moves, frames, reach, gaps, elimination }
 }
 
+// The furthest that a change in the corrections shifts one of the tree's moves, and turns one.
+internal fn Survey.largest_change(self, change: [F64]) -> Sizes {
+  var largest = Sizes { shift: 0.0, turn: 0.0 }
+  for index, move in @moves {
+    if not @is_in_tree[index] { continue }
+    (shift, turn) = split(move.effect(amounts_at(change, index)))
+    largest.include(Sizes { shift: shift.max_abs_component(), turn: turn.max_abs_component() }, 1.0)
+  }
+
+  largest
+}
+
+internal fn Survey.in_sigmas(self, amounts: [F64]) -> List<F64> {
+  List.filled_by(amounts.size, i => amounts[i] / @deviations[i])
+}
+
+internal fn Survey.from_sigmas(self, sigmas: [F64]) -> List<F64> {
+  List.filled_by(sigmas.size, i => sigmas[i] * @deviations[i])
+}
+
 // The sources of error in the move between two frames, at the best fit.
 internal fn Survey.sources(self, layout: Layout, link: Link) -> List<[F64; 6]> {
   var effects = List.filled(6 * @places.size, [0.0; 6])
@@ -132,7 +152,7 @@ fn Survey.slopes(self, link: Link, frames: [Placement]) -> List<(Column, [F64; 6
 }
 
 // One move's part of a list that has a number for each equation.
-internal fn amounts_at(values: [F64], move: Size) -> Amounts {
+fn amounts_at(values: [F64], move: Size) -> Amounts {
   var amounts = [0.0; 6]
   for k in 0..6 { amounts[k] = values[6 * move + k] }
   amounts
