@@ -12,15 +12,15 @@ internal type Curvature { lessons: List<Lesson> }
 internal fn Curvature.new() -> Curvature { Curvature { lessons: [] } }
 
 internal fn Curvature.learn(edit self, take step: List<F64>, take change: List<F64>) {
-  (bend, length) = (dot(step, change), dot(step, step))
-  if not (length > 0.0) { return }
+  (bend, square) = (dot(step, change), dot(step, step))
+  if not (square > 0.0) { return }
   if bend > 0.0 {
     if @lessons.size == max_lessons { @lessons.remove(0) }
     @lessons.push(Lesson { step, change, bend })
   } else {
     // The slope got steeper, as it does on the way down from a ridge, so go twice as far that way.
-    share = min((dot(change, change) / length).sqrt(), 1.0) / 2.0
-    @lessons = [Lesson { change: times(step, share), step, bend: share * length }]
+    share = min(length(change) / length(step), 1.0) / 2.0
+    @lessons = [Lesson { change: times(step, share), step, bend: share * square }]
   }
 }
 
@@ -44,6 +44,8 @@ internal fn dot(values: [F64], others: [F64]) -> F64 {
   for i, value in values { total += value * others[i] }
   total
 }
+
+internal fn length(values: [F64]) -> F64 { dot(values, values).sqrt() }
 
 internal fn plus(values: [F64], others: [F64], multiple: F64) -> List<F64> {
   List.filled_by(values.size, i => values[i] + multiple * others[i])

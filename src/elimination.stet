@@ -90,6 +90,12 @@ internal fn Elimination.explained(self, gaps: [F64]) -> List<F64> {
   rest
 }
 
+// Whether some exact equations disagree by more than rounding.
+internal fn Elimination.is_contradicted(self, gaps: [F64]) -> Bool {
+  mixed = @mixed(gaps)
+  @residuals.any(row => is_exact(row) and sigmas_of(row, mixed[row.id]) != 0.0)
+}
+
 // The sources of error in six quantities. `effects` has what each unknown adds to them, and `sizes`
 // has the numbers that each quantity's effects were worked out from.
 internal fn Elimination.sources(

@@ -5,8 +5,8 @@
 // weighed against the rest. Solving the linear equations over and over wouldn't do. A long traverse
 // bends like a beam, which they don't see, and they can swing it from side to side for ever.
 
-import random
-import ./curvature { Curvature, dot, plus, times }
+import random { Rng }
+import ./curvature { Curvature, dot, length, plus, times }
 import ./fronts { Sizes }
 import ./fusion { rounding_share }
 import ./problem { Problem }
@@ -27,23 +27,75 @@ const max_turn = 0.5
 // The loops are closed well enough for a step once what's left is this share of the slope.
 const closed_share = 0.1
 
+// How far a search is pushed aside at its start, as a share of the corrections.
+const nudge_share = 0.01
+
+// Other starts turn the loosest move by about this much. Their count times the network's moves is
+// limited, so that they never cost more than one search of a network of that many.
+const restart_turn = 1.5
+const max_restarts = 20
+const restarted_moves = 400
+
+// Fits that are closer than this tie, and the earlier one is kept.
+const tie_share = 1e-6
+
 // Corrections that close the loops. The slope is the part of them that the loops don't call for, in
 // sigmas, so it's zero at the best fit.
 type Trial { layout: Layout, corrections: List<F64>, slope: List<F64>, is_settled: Bool }
 
+// Where a search settled. It's contradicted if some exact directions still disagree.
+type Fit { layout: Layout, sigmas: F64, is_contradicted: Bool }
+
 type Search { survey: read Survey, layouts_left: Size = max_layouts }
 
-// It's none if the search doesn't settle.
+// It's none if no search settles. The first starts from the moves as they were measured. Where a
+// better fit could be far from those, a small network is also searched from other starts.
 internal fn best_fit(survey: Survey) -> Layout? fails Problem {
-  var search = Search { survey }
-  trial = try search.descend(List.filled(survey.deviations.size, 0.0))
-  survey.lay_out(plus(trial.corrections, survey.from_sigmas(trial.slope), -1.0))
+  var rng = random.new(0)
+  var best = descend(survey, List.filled(survey.deviations.size, 0.0), edit rng)
+  loosest = survey.loosest_turn()
+  for _ in 0..min(max_restarts, restarted_moves / max(survey.moves.size, 1)) {
+    sigmas = if best is some(fit) and not fit.is_contradicted { fit.sigmas } else { F64.infinity() }
+    if not (sigmas * loosest > max_turn) { break }
+    start = survey.from_sigmas(random_sigmas(survey, edit rng, min(sigmas, restart_turn / loosest)))
+
+    // That start may be absurd, so its overflow says nothing about the answer.
+    found = descend(survey, start, edit rng) catch :overflow { none }
+    if found is some(fit) and (best is not some(other) or fit.beats(other)) { best = found }
+  }
+
+  best.map(fit => fit.layout)
 }
 
-fn Search.descend(edit self, take start: List<F64>) -> Trial? fails Problem {
-  var trial = try @close(start, first_closings), curvature = Curvature()
-  while not trial.is_settled { trial = try @improve(trial, edit curvature) }
-  trial
+fn descend(survey: Survey, take start: List<F64>, edit rng: Rng) -> Fit? fails Problem {
+  var search = Search { survey }, curvature = Curvature()
+  var trial = try search.close(start, first_closings)
+
+  // The slope is zero on a ridge too, where a symmetric network could otherwise stay balanced.
+  size = nudge_share * search.sigmas(trial) / F64(trial.slope.size).sqrt()
+  nudge = search.free_step(trial, random_sigmas(survey, edit rng, size))
+  if search.close(plus(trial.corrections, nudge, 1.0), later_closings) is some(next) {
+    trial = next
+  }
+
+  while not trial.is_settled { trial = try search.improve(trial, edit curvature) }
+  layout = survey.lay_out(plus(trial.corrections, survey.from_sigmas(trial.slope), -1.0))
+  is_contradicted = layout.elimination.is_contradicted(layout.gaps)
+  Fit { layout, sigmas: search.sigmas(trial), is_contradicted }
+}
+
+fn Fit.beats(self, other: Fit) -> Bool {
+  if @is_contradicted != other.is_contradicted { return other.is_contradicted }
+  @sigmas < (1.0 - tie_share) * other.sigmas
+}
+
+fn random_sigmas(survey: Survey, edit rng: Rng, size: F64) -> List<F64> {
+  var sigmas = List.filled(survey.deviations.size, 0.0)
+  for index, move in survey.moves {
+    for k in 0..move.components.size { sigmas[6 * index + k] = size * rng.normal() }
+  }
+
+  sigmas
 }
 
 // Takes the step that should reach the best fit, or as much of it as makes the fit better.
@@ -54,7 +106,7 @@ fn Search.improve(edit self, trial: Trial, edit curvature: Curvature) -> Trial? 
       // Near the best fit, the misfit changes by less than its rounding, but the slopes still tell.
       sigmas = @survey.in_sigmas(step)
       is_downhill = dot(plus(trial.slope, next.slope, 1.0), sigmas) <= 0.0
-      if is_downhill or @misfit(next) <= @misfit(trial) {
+      if is_downhill or @sigmas(next) <= @sigmas(trial) {
         curvature.learn(sigmas, plus(next.slope, trial.slope, -1.0))
         return next
       }
@@ -71,6 +123,7 @@ fn Search.close(edit self, take start: List<F64>, max_rounds: Size) -> Trial? fa
   var corrections = take start
   for _ in 0..max_rounds {
     @layouts_left = try Size.of(@layouts_left - 1)
+    @survey.shorten_turns(edit corrections)
     layout = @survey.lay_out(corrections)
     closing = layout.elimination.unexplained(plus(layout.gaps, corrections, -1.0))
     spare = layout.elimination.explained(corrections)
@@ -78,7 +131,7 @@ fn Search.close(edit self, take start: List<F64>, max_rounds: Size) -> Trial? fa
     corrections = plus(corrections, closing, share)
 
     (slope, left) = (@survey.in_sigmas(spare), @survey.in_sigmas(closing))
-    is_small = share == 1.0 and dot(left, left).sqrt() <= closed_share * dot(slope, slope).sqrt()
+    is_small = share == 1.0 and length(left) <= closed_share * length(slope)
     noise = @noise(layout)
     is_closed = @survey.largest_change(closing).is_within(noise)
     if is_closed or is_small {
@@ -101,10 +154,8 @@ fn Search.allowed_share(self, step: [F64]) -> F64 {
   if turn > max_turn { max_turn / turn } else { 1.0 }
 }
 
-fn Search.misfit(self, trial: Trial) -> F64 {
-  sigmas = @survey.in_sigmas(trial.corrections)
-  dot(sigmas, sigmas)
-}
+// The square root of the misfit.
+fn Search.sigmas(self, trial: Trial) -> F64 { length(@survey.in_sigmas(trial.corrections)) }
 
 // How far the rounding in the loops' gaps could move the fit. No search can settle any closer.
 fn Search.noise(self, layout: Layout) -> Sizes {

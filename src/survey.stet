@@ -3,6 +3,7 @@
 // Each component of each move is one equation, numbered 6 * move + component. A frame's unknowns
 // are a shift and a small turn about its own origin, along the axes of frame 0.
 
+import math { pi }
 import vectors { Vec3, vec3 }
 import ./elimination { Elimination, exact_share }
 import ./fronts { Column, Front, Levers, Row, Sizes }
@@ -95,6 +96,27 @@ internal fn Survey.largest_change(self, change: [F64]) -> Sizes {
   }
 
   largest
+}
+
+// Takes any of the tree's corrections that has passed a half turn the short way around instead.
+internal fn Survey.shorten_turns(self, edit corrections: [F64]) {
+  for index, move in @moves {
+    amounts = amounts_at(corrections, index)
+    if not @is_in_tree[index] or split(move.effect(amounts)).1.length() <= pi { continue }
+    for k, amount in move.correction_to(move.corrected(amounts)) {
+      corrections[6 * index + k] = amount
+    }
+  }
+}
+
+// The largest deviation in the angle of one of the tree's moves.
+internal fn Survey.loosest_turn(self) -> F64 {
+  var variance = 0.0
+  for index, move in @moves {
+    if @is_in_tree[index] { variance = max(variance, move.variances().1) }
+  }
+
+  variance.sqrt()
 }
 
 internal fn Survey.in_sigmas(self, amounts: [F64]) -> List<F64> {

@@ -5,6 +5,11 @@
 import ./measurements { Measurement, Placement }
 import ./problem { Problem }
 
+// How much the drift on the way to a move counts against it, beside its own. At 0, a long chain
+// would be taken whole, and could drift by a half turn. At 1, two rough fixes would be taken before
+// a good move between them.
+const drift_share = 0.5
+
 // The frames that a move joins.
 internal data Link { from: Size, to: Size }
 
@@ -20,8 +25,9 @@ internal type Tree {
   branches: List<Branch>,  // The first reaches frame 1.
 }
 
-// A way to reach a frame. The one with the lowest rank is taken first.
-type Candidate { rank: (Bool, F64, F64, Size), frame: Text, branch: Branch }
+// A way to reach a frame. The one with the lowest rank is taken first. `drift` is what the
+// variances of the turns add up to, all the way from frame 0.
+type Candidate { rank: (Bool, F64, F64, Size), drift: F64, frame: Text, branch: Branch }
 
 // Takes the moves that are surest of their angles, since those give the best start for a fit. So it
 // only takes one with an unknown angle if it has to.
@@ -34,7 +40,7 @@ internal fn Tree.new(moves: [Measurement]) -> Tree fails Problem {
   }
 
   var frames = Set<Text>(), branches = List<Branch>(), candidates = Heap<Candidate>()
-  var newest = copy first.from
+  var newest = copy first.from, drift = 0.0
   loop {
     parent = frames.size
     frames.add(newest)
@@ -42,14 +48,18 @@ internal fn Tree.new(moves: [Measurement]) -> Tree fails Problem {
       move = moves[leg.move]
       (shift, turn) = move.variances()
       frame = if leg.is_reversed { move.from } else { move.to }
-      rank = (move.has_unknown_angle, turn, shift, parent)
-      candidates.push(Candidate { rank, frame, branch: Branch { parent, leg } }, comes_first)
+      cost = if turn == 0.0 { 0.0 } else { turn + drift_share * drift }
+      rank = (move.has_unknown_angle, cost, shift, parent)
+      candidates.push(
+        Candidate { rank, drift: drift + turn, frame, branch: Branch { parent, leg } },
+        comes_first,
+      )
     }
 
     while candidates.peek() is some(best) and frames.has(best.frame) { candidates.pop(comes_first) }
     best = candidates.pop(comes_first) else break
     branches.push(best.branch)
-    newest = best.frame
+    (newest, drift) = (best.frame, best.drift)
   }
 
   var links = List<Link>()
