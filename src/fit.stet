@@ -9,6 +9,7 @@ import random { Rng }
 import ./curvature { Curvature, dot, length, plus, times }
 import ./fronts { Sizes }
 import ./fusion { rounding_share }
+import ./parts { split }
 import ./problem { Problem }
 import ./survey { Layout, Survey, sizes_of }
 
@@ -26,6 +27,8 @@ const max_turn = 0.5
 
 // The loops are closed well enough for a step once what's left is this share of the slope.
 const closed_share = 0.1
+
+const settled_sigmas = 1e-6
 
 // How far a search is pushed aside at its start, as a share of the corrections.
 const nudge_share = 0.01
@@ -79,7 +82,9 @@ fn descend(survey: Survey, take start: List<F64>, edit rng: Rng) -> Fit? fails P
   }
 
   while not trial.is_settled { trial = try search.improve(trial, edit curvature) }
-  layout = survey.lay_out(plus(trial.corrections, survey.from_sigmas(trial.slope), -1.0))
+  trial =
+    try search.close(plus(trial.corrections, survey.from_sigmas(trial.slope), -1.0), first_closings)
+  layout = survey.lay_out(trial.corrections)
   is_contradicted = layout.elimination.is_contradicted(layout.gaps)
   Fit { layout, sigmas: search.sigmas(trial), is_contradicted }
 }
@@ -89,10 +94,14 @@ fn Fit.beats(self, other: Fit) -> Bool {
   @sigmas < (1.0 - tie_share) * other.sigmas
 }
 
+// Only the tree's angles are drawn. They're all that can lead to another fit, and none is huge.
 fn random_sigmas(survey: Survey, edit rng: Rng, size: F64) -> List<F64> {
   var sigmas = List.filled(survey.deviations.size, 0.0)
   for index, move in survey.moves {
-    for k in 0..move.components.size { sigmas[6 * index + k] = size * rng.normal() }
+    for k, component in move.components {
+      is_angle = split(component.effect).1.max_abs_component() >= 1.0
+      if is_angle and survey.is_in_tree[index] { sigmas[6 * index + k] = size * rng.normal() }
+    }
   }
 
   sigmas
@@ -133,9 +142,14 @@ fn Search.close(edit self, take start: List<F64>, max_rounds: Size) -> Trial? fa
     (slope, left) = (@survey.in_sigmas(spare), @survey.in_sigmas(closing))
     is_small = share == 1.0 and length(left) <= closed_share * length(slope)
     noise = @noise(layout)
-    is_closed = @survey.largest_change(closing).is_within(noise)
+    change = @survey.largest_change(closing)
+    is_closed = change.shift <= noise.shift and change.turn <= noise.turn
     if is_closed or is_small {
-      is_settled = is_closed and @survey.largest_change(spare).is_within(noise)
+      // A position that's barely known has a slope that's mostly rounding. The last step is exact
+      // for it anyway, since only turns make the equations nonlinear.
+      Sizes { shift, turn } = @survey.largest_change(spare)
+      is_level = turn <= noise.turn and (shift <= noise.shift or length(slope) <= settled_sigmas)
+      is_settled = is_closed and is_level
       return Trial { layout, corrections, slope, is_settled }
     }
   }

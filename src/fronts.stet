@@ -35,10 +35,6 @@ internal fn Sizes.is_noise(self, value: F64, column: Column) -> Bool {
   value.abs() <= noise_share * if is_turn(column) { @turn } else { @shift }
 }
 
-internal fn Sizes.is_within(self, limit: Sizes) -> Bool {
-  @shift <= limit.shift and @turn <= limit.turn
-}
-
 // Allows for the rounding that comes with adding a multiple of another equation.
 internal fn Sizes.include(edit self, other: Sizes, multiple: F64) {
   @shift = max(@shift, other.shift * multiple.abs())
@@ -87,6 +83,9 @@ internal fn Front.take_pivot(
   for edit row in @rows {
     if not row.sizes.is_noise(row.values[at], @columns[at]) {
       mixes.push(mix(edit pivot, edit row, at))
+    } else if row.values[at] != 0.0 {
+      // It tells nothing, but just dropping it would keep the rest of the row from canceling later.
+      add_multiples(edit pivot.values, edit row.values, row.values[at] / pivot.values[at], 0.0)
     }
 
     row.values[at] = 0.0

@@ -110,6 +110,12 @@ internal fn independent_components<n>(covariance: Covariance<n>) -> List<Compone
   for Clue { index, finding } in Fusion(Covariance.exact(), covariance, [0.0; n]).clues {
     var component = Component { weights: unexplained[index], effect: [0.0; n], deviation: 0.0 }
     component.effect[index] = 1.0
+
+    // The quantity's own weight is 1. A trace of another would tie an exact angle to a position.
+    for edit weight in component.weights {
+      if weight.abs() <= rounding_share { weight = 0.0 }
+    }
+
     if finding is :source(source) {
       component.deviation = source[index].abs()
       for i in 0..n { component.effect[i] = source[i] / source[index] }

@@ -1,7 +1,7 @@
 // A network's measurements, and the linear equations that they give around a placing of its frames.
 //
 // Each component of each move is one equation, numbered 6 * move + component. A frame's unknowns
-// are a shift and a small turn about its own origin, along the axes of frame 0.
+// are a shift and a small turn about its anchor, along the axes of frame 0.
 
 import math { pi }
 import vectors { Vec3, vec3 }
@@ -23,6 +23,7 @@ internal type Survey {
   internal readonly is_in_tree: List<Bool>,
   internal readonly deviations: List<F64>,  // For each equation. None is zero.
   places: List<Size>,                       // The frame that has the last place is held still.
+  anchors: List<Size>,                      // For each frame, the one whose origin it turns about.
   levers: Levers,
 }
 
@@ -51,7 +52,18 @@ internal fn Survey.new(take moves: List<Measurement>) -> Survey fails Problem {
 
   places = elimination_places(tree.frames.size, tree.links)
   levers = Levers { shortest, longest }
-  Survey { moves, is_in_tree: tree.members(), tree, deviations, places, levers }
+  anchors = anchors_of(tree)
+  Survey { moves, is_in_tree: tree.members(), tree, deviations, places, anchors, levers }
+}
+
+// A frame turns about its own origin, unless no move ends there. A grid's origin is far from all
+// that's measured, and the rounding in levers that long would hide which exact equations are alike.
+fn anchors_of(tree: Tree) -> List<Size> {
+  var anchors = List<Size>.filled_by(tree.frames.size, frame => frame)
+  links = tree.links.filter(link => link.from != link.to)
+  for link in links { anchors[link.from] = link.to }
+  for link in links { anchors[link.to] = link.to }
+  anchors
 }
 
 // Places the frames by the tree's moves, with these corrections, which are one for each equation.
@@ -158,15 +170,17 @@ fn Survey.equations(self, index: Size, frames: [Placement], reach: F64) -> Front
 fn Survey.slopes(self, link: Link, frames: [Placement]) -> List<(Column, [F64; 6])> {
   if link.from == link.to { return [] }
   back = frames[link.from].rotation.inverse()
-  lever = back.apply(frames[link.to].position - frames[link.from].position)
+  end = frames[link.to].position
+  from_lever = back.apply(end - frames[@anchors[link.from]].position)
+  to_lever = back.apply(end - frames[@anchors[link.to]].position)
   (from, to) = (6 * @places[link.from], 6 * @places[link.to])
   var slopes = List<(Column, [F64; 6])>()
   for i, world_axis in [vec3(1.0, 0.0, 0.0), vec3(0.0, 1.0, 0.0), vec3(0.0, 0.0, 1.0)] {
     axis = back.apply(world_axis)
     slopes.push((from + i, joined(-axis, Vec3.zero())))
-    slopes.push((from + 3 + i, joined(lever.cross(axis), -axis)))
+    slopes.push((from + 3 + i, joined(from_lever.cross(axis), -axis)))
     slopes.push((to + i, joined(axis, Vec3.zero())))
-    slopes.push((to + 3 + i, joined(Vec3.zero(), axis)))
+    slopes.push((to + 3 + i, joined(axis.cross(to_lever), axis)))
   }
 
   slopes.retain(((column, _)) => column < 6 * (@places.size - 1))
@@ -180,9 +194,11 @@ fn amounts_at(values: [F64], move: Size) -> Amounts {
   amounts
 }
 
-// A lever has the rounding of the coordinates that it's the difference of.
+// A lever has the rounding of the coordinates that it's the difference of. And a lever can turn the
+// rounding in an angle's coefficients into some in the shifts', so those are never taken as
+// smaller.
 internal fn sizes_of(component: Component<6>, reach: F64) -> Sizes {
   (shift, turn) = split(component.weights)
-  size = shift.max_abs_component()
-  Sizes { shift: size, turn: max(size * reach, turn.max_abs_component()) }
+  (by_shift, by_turn) = (shift.max_abs_component(), turn.max_abs_component())
+  Sizes { shift: max(by_shift, by_turn), turn: max(by_shift * reach, by_turn) }
 }
