@@ -19,8 +19,13 @@ internal fn Adjustment.new(moves: [Measurement], max_sigmas: F64) -> Adjustment 
   order =
     List<Size>.filled_by(moves.size, index => index).sorted_by(index => sort_key(moves[index]))
   survey = Survey(order.map(index => copy moves[index]))
-  layout = best_fit(survey) else fail :no_best_fit
+  fit = best_fit(survey)
+  has_fit = fit is not none
+
+  // With no fit, the moves as they were measured can still show that exact ones are contradicted.
+  layout = fit else survey.lay_out(survey.no_corrections()) else fail :no_best_fit
   found = checks_of(survey, layout)
+  if not has_fit and not found.has(F64.infinity()) { fail :no_best_fit }
   var checks = List<F64?>.filled(moves.size, none)
   for at, index in order { checks[index] = found[at] }
   refuse_suspects(moves, checks, max_sigmas)

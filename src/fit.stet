@@ -10,7 +10,6 @@ import ./curvature { Curvature, dot, length, plus, times }
 import ./fronts { Sizes }
 import ./fusion { rounding_share }
 import ./parts { split }
-import ./problem { Problem }
 import ./survey { Layout, Survey, sizes_of }
 
 // An honest network needs about 10 to 50 layouts, and one with a gross blunder up to a few hundred.
@@ -28,6 +27,7 @@ const max_turn = 0.5
 // The loops are closed well enough for a step once what's left is this share of the slope.
 const closed_share = 0.1
 
+// Once the turns have settled, a slope this small is level, however far it would shift a position.
 const settled_sigmas = 1e-6
 
 // How far a search is pushed aside at its start, as a share of the corrections.
@@ -53,24 +53,22 @@ type Search { survey: read Survey, layouts_left: Size = max_layouts }
 
 // It's none if no search settles. The first starts from the moves as they were measured. Where a
 // better fit could be far from those, a small network is also searched from other starts.
-internal fn best_fit(survey: Survey) -> Layout? fails Problem {
+internal fn best_fit(survey: Survey) -> Layout? {
   var rng = random.new(0)
-  var best = descend(survey, List.filled(survey.deviations.size, 0.0), edit rng)
+  var best = descend(survey, survey.no_corrections(), edit rng)
   loosest = survey.loosest_turn()
   for _ in 0..min(max_restarts, restarted_moves / max(survey.moves.size, 1)) {
     sigmas = if best is some(fit) and not fit.is_contradicted { fit.sigmas } else { F64.infinity() }
     if not (sigmas * loosest > max_turn) { break }
     start = survey.from_sigmas(random_sigmas(survey, edit rng, min(sigmas, restart_turn / loosest)))
-
-    // That start may be absurd, so its overflow says nothing about the answer.
-    found = descend(survey, start, edit rng) catch :overflow { none }
+    found = descend(survey, start, edit rng)
     if found is some(fit) and (best is not some(other) or fit.beats(other)) { best = found }
   }
 
   best.map(fit => fit.layout)
 }
 
-fn descend(survey: Survey, take start: List<F64>, edit rng: Rng) -> Fit? fails Problem {
+fn descend(survey: Survey, take start: List<F64>, edit rng: Rng) -> Fit? {
   var search = Search { survey }, curvature = Curvature()
   var trial = try search.close(start, first_closings)
 
@@ -82,9 +80,9 @@ fn descend(survey: Survey, take start: List<F64>, edit rng: Rng) -> Fit? fails P
   }
 
   while not trial.is_settled { trial = try search.improve(trial, edit curvature) }
-  trial =
-    try search.close(plus(trial.corrections, survey.from_sigmas(trial.slope), -1.0), first_closings)
-  layout = survey.lay_out(trial.corrections)
+  last_step = survey.from_sigmas(trial.slope)
+  trial = try search.close(plus(trial.corrections, last_step, -1.0), first_closings)
+  layout = try search.lay_out(trial.corrections)
   is_contradicted = layout.elimination.is_contradicted(layout.gaps)
   Fit { layout, sigmas: search.sigmas(trial), is_contradicted }
 }
@@ -96,7 +94,7 @@ fn Fit.beats(self, other: Fit) -> Bool {
 
 // Only the tree's angles are drawn. They're all that can lead to another fit, and none is huge.
 fn random_sigmas(survey: Survey, edit rng: Rng, size: F64) -> List<F64> {
-  var sigmas = List.filled(survey.deviations.size, 0.0)
+  var sigmas = survey.no_corrections()
   for index, move in survey.moves {
     for k, component in move.components {
       is_angle = split(component.effect).1.max_abs_component() >= 1.0
@@ -108,7 +106,7 @@ fn random_sigmas(survey: Survey, edit rng: Rng, size: F64) -> List<F64> {
 }
 
 // Takes the step that should reach the best fit, or as much of it as makes the fit better.
-fn Search.improve(edit self, trial: Trial, edit curvature: Curvature) -> Trial? fails Problem {
+fn Search.improve(edit self, trial: Trial, edit curvature: Curvature) -> Trial? {
   var step = @free_step(trial, curvature.step_for(trial.slope))
   for _ in 0..max_halvings {
     if @close(plus(trial.corrections, step, 1.0), later_closings) is some(next) {
@@ -128,12 +126,11 @@ fn Search.improve(edit self, trial: Trial, edit curvature: Curvature) -> Trial? 
 }
 
 // Adds the least that closes the loops, by Newton's method.
-fn Search.close(edit self, take start: List<F64>, max_rounds: Size) -> Trial? fails Problem {
+fn Search.close(edit self, take start: List<F64>, max_rounds: Size) -> Trial? {
   var corrections = take start
   for _ in 0..max_rounds {
-    @layouts_left = try Size.of(@layouts_left - 1)
     @survey.shorten_turns(edit corrections)
-    layout = @survey.lay_out(corrections)
+    layout = try @lay_out(corrections)
     closing = layout.elimination.unexplained(plus(layout.gaps, corrections, -1.0))
     spare = layout.elimination.explained(corrections)
     share = @allowed_share(closing)
@@ -157,6 +154,12 @@ fn Search.close(edit self, take start: List<F64>, max_rounds: Size) -> Trial? fa
   none
 }
 
+// A search that strays until it overflows says nothing about the size of the answer.
+fn Search.lay_out(edit self, corrections: [F64]) -> Layout? {
+  @layouts_left = try Size.of(@layouts_left - 1)
+  @survey.lay_out(corrections) catch _ { none }
+}
+
 // The part of a step, given in sigmas, that leaves the loops closed and turns no move too far.
 fn Search.free_step(self, trial: Trial, sigmas: [F64]) -> List<F64> {
   step = trial.layout.elimination.explained(@survey.from_sigmas(sigmas))
@@ -173,7 +176,7 @@ fn Search.sigmas(self, trial: Trial) -> F64 { length(@survey.in_sigmas(trial.cor
 
 // How far the rounding in the loops' gaps could move the fit. No search can settle any closer.
 fn Search.noise(self, layout: Layout) -> Sizes {
-  var rng = random.new(0), gaps = List.filled(layout.gaps.size, 0.0)
+  var rng = random.new(0), gaps = @survey.no_corrections()
   for index, move in @survey.moves {
     for k, component in move.components {
       gaps[6 * index + k] = rounding_share * sizes_of(component, layout.reach).turn * rng.normal()

@@ -66,8 +66,12 @@ fn anchors_of(tree: Tree) -> List<Size> {
   anchors
 }
 
+// A number for each equation, all zero.
+internal fn Survey.no_corrections(self) -> List<F64> { List.filled(@deviations.size, 0.0) }
+
 // Places the frames by the tree's moves, with these corrections, which are one for each equation.
-internal fn Survey.lay_out(self, corrections: [F64]) -> Layout fails Problem {
+// It's none if rounding has swamped the equations, so that they no longer settle every unknown.
+internal fn Survey.lay_out(self, corrections: [F64]) -> Layout? fails Problem {
   var moves = List<Placement>(), reach = @levers.longest
   for index, move in @moves { moves.push(move.corrected(amounts_at(corrections, index))) }
   frames = @tree.place(moves)
@@ -90,9 +94,8 @@ internal fn Survey.lay_out(self, corrections: [F64]) -> Layout fails Problem {
   unknown_frames = max(@places.size - 1, 0)
   elimination = Elimination(equations, unknown_frames, Levers { ..@levers, longest: reach })
 
-  // The tree settles every unknown, so one is only missed if the numbers have left a float's range.
   if @moves.first() is some(move) and elimination.rank() != unknown_frames * move.components.size {
-    fail :overflow
+    return none
   }
 
   Layout { moves, frames, reach, gaps, elimination }
