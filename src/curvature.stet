@@ -32,6 +32,11 @@ internal fn Curvature.step_for(self, slope: [F64]) -> List<F64> {
     step = plus(step, lesson.change, -shares[i])
   }
 
+  // Ways that it hasn't tried are taken to be as steep as the last one, if that was steep.
+  if @lessons.last() is some(last) {
+    step = times(step, min(last.bend / dot(last.change, last.change), 1.0))
+  }
+
   for i, lesson in @lessons {
     step = plus(step, lesson.step, shares[i] - dot(lesson.change, step) / lesson.bend)
   }

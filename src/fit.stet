@@ -12,7 +12,8 @@ import ./fusion { rounding_share }
 import ./parts { split }
 import ./survey { Layout, Survey, sizes_of }
 
-// An honest network needs about 10 to 50 layouts, and one with a gross blunder up to a few hundred.
+// An honest network needs about 10 to 100 layouts, and one with a gross blunder up to a few
+// hundred.
 const max_layouts = 1000
 
 // How many layouts may go into closing the loops, at the start and after a step.
@@ -25,7 +26,7 @@ const max_halvings = 10
 const max_turn = 0.5
 
 // The loops are closed well enough for a step once what's left is this share of the slope.
-const closed_share = 0.1
+const closed_share = 0.01
 
 // Once the turns have settled, a slope this small is level, however far it would shift a position.
 const settled_sigmas = 1e-6
@@ -79,7 +80,14 @@ fn descend(survey: Survey, take start: List<F64>, edit rng: Rng) -> Fit? {
     trial = next
   }
 
-  while not trial.is_settled { trial = try search.improve(trial, edit curvature) }
+  while not trial.is_settled {
+    // If no step helps, the loops were too loosely closed to judge one, or the lessons were wrong.
+    trial = search.improve(trial, edit curvature) else {
+      curvature = Curvature()
+      try search.close(trial.corrections, first_closings)
+    }
+  }
+
   last_step = survey.from_sigmas(trial.slope)
   trial = try search.close(plus(trial.corrections, last_step, -1.0), first_closings)
   layout = try search.lay_out(trial.corrections)
@@ -110,10 +118,8 @@ fn Search.improve(edit self, trial: Trial, edit curvature: Curvature) -> Trial? 
   var step = @free_step(trial, curvature.step_for(trial.slope))
   for _ in 0..max_halvings {
     if @close(plus(trial.corrections, step, 1.0), later_closings) is some(next) {
-      // Near the best fit, the misfit changes by less than its rounding, but the slopes still tell.
       sigmas = @survey.in_sigmas(step)
-      is_downhill = dot(plus(trial.slope, next.slope, 1.0), sigmas) <= 0.0
-      if is_downhill or @sigmas(next) <= @sigmas(trial) {
+      if @is_better(trial, next, sigmas) {
         curvature.learn(sigmas, plus(next.slope, trial.slope, -1.0))
         return next
       }
@@ -123,6 +129,15 @@ fn Search.improve(edit self, trial: Trial, edit curvature: Curvature) -> Trial? 
   }
 
   none
+}
+
+// The slopes decide a rise that's too small to trust. It may be rounding, and in space the slope is
+// only right to within the turns in the corrections, so it doesn't lead quite to the least misfit.
+fn Search.is_better(self, trial: Trial, next: Trial, step: [F64]) -> Bool {
+  rise = @sigmas(next) - @sigmas(trial)
+  doubt = tie_share * (1.0 + @sigmas(trial))
+    + length(step) * @survey.largest_change(trial.corrections).turn
+  rise <= 0.0 or (rise <= doubt and dot(plus(trial.slope, next.slope, 1.0), step) <= 0.0)
 }
 
 // Adds the least that closes the loops, by Newton's method.

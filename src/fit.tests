@@ -25,10 +25,10 @@ fn expect_least_nearby(moves: [Move2], network: Network2) {
 }
 
 test "a long straight traverse settles, though it bends like a beam" {
-  var rng = random.new(each(0..5))
-  stops = walk(edit rng, 300, 0.0)
+  var rng = random.new(each(0..3))
+  stops = walk(edit rng, each(300, 1000), 0.0)
   moves = traverse(edit rng, stops, odometry)
-  network = Network2(moves, 5.0)
+  network = Network2(moves, 9.0)
   expect misfit(moves, placed(network)) < misfit(moves, stops)
   expect_least_nearby(moves, network)
 }
