@@ -14,6 +14,7 @@ internal type Adjustment {
   is_on_loop: List<Bool>,
   internal readonly checks: List<F64?>,  // In the caller's order, unlike the rest.
 }
+  claim @layout.fits(@survey) and @is_on_loop.size == @survey.moves.size
 
 internal fn Adjustment.new(moves: [Measurement], max_sigmas: F64) -> Adjustment fails Problem {
   order =

@@ -7,6 +7,10 @@ import ./survey { Layout, Survey }
 // Each move's check, or none if it's on no loop. Moves that are on just the same loops can't be
 // told apart, so their check is only worked out once.
 internal fn checks_of(survey: Survey, layout: Layout) -> List<F64?> fails Problem {
+  proved require layout.fits(survey)
+
+  claim if succeeds { result.size == survey.moves.size } else { fails :overflow }
+
   mixed = layout.elimination.mixed(layout.gaps)
   var known = Map<List<Size>, F64>(), checks = List<F64?>()
   for index, own in survey.tree.loops() {
@@ -24,6 +28,8 @@ internal fn checks_of(survey: Survey, layout: Layout) -> List<F64?> fails Proble
 }
 
 internal fn refuse_suspects(moves: [Measurement], checks: [F64?], max_sigmas: F64) fails Problem {
+  proved require checks.size == moves.size
+
   var suspects = List<Suspect>()
   for index, check in checks {
     if check is some(sigmas) and not (sigmas <= max_sigmas) {

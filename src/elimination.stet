@@ -4,7 +4,9 @@
 // What's left are pivots, which give each unknown in terms of later ones, and residuals, which have
 // no unknowns and say how far the equations disagree. All of their errors are independent.
 
-import ./fronts { Column, Front, Levers, Mix, Row, Sizes, add_multiples }
+import ./fronts {
+  Column, Extent, Front, Levers, Mix, Row, Sizes, add_multiples, columns_fit, mixes_fit, rows_fit,
+}
 import ./fusion { exact_allowance, rounding_share }
 import ./sources { scaled }
 
@@ -18,34 +20,53 @@ const from_exact_share = 1e-30
 // The equation that gives the unknown at `columns[at]`.
 type Pivot { row: Row, columns: List<Column>, at: Size }
 
-internal type Elimination { pivots: List<Pivot>, residuals: List<Row>, mixes: List<Mix> }
+internal type Elimination {
+  internal readonly extent: Extent,
+  pivots: List<Pivot>,
+  residuals: List<Row>,
+  mixes: List<Mix>,
+}
+  claim every pivot in @pivots { pivot.fits(@extent) }
+  claim rows_fit(@residuals, 0, @extent.equations) and mixes_fit(@mixes, @extent.equations)
 
-// The columns of `equations` have to be those of the frames whose places are below `places`.
+// The fronts that each frame will be taken out of, by its place.
+type Waiting = Map<Int, List<Front>>
+
+spec fn Pivot.fits(self, extent: Extent) -> Bool {
+  @at < @columns.size
+    and @row.values.size == @columns.size
+    and @row.id < extent.equations
+    and columns_fit(@columns, extent.unknowns)
+}
+
+spec fn all_have(waiting: Waiting, extent: Extent) -> Bool {
+  every _, fronts in waiting {
+    every front in fronts { front.extent == extent }
+  }
+}
+
 internal fn Elimination.new(
+  extent: Extent,
   take equations: List<Front>,
-  places: Size,
   levers: Levers,
 ) -> Elimination {
-  var done = Elimination { pivots: [], residuals: [], mixes: [] }
-  var waiting = Map<Int, List<Front>>()
-  for front in take equations { done.pass_on(front, 0, edit waiting) }
-  for place in 0..places {
-    var front = Front.merged(waiting.swap_remove(place) else continue)
+  proved require every front in equations { front.extent == extent }
+
+  claim result.extent == extent
+
+  var done = Elimination { extent, pivots: [], residuals: [], mixes: [] }, waiting = Waiting()
+  for front in take equations {
+    invariant done.extent == extent and all_have(waiting, extent)
+
+    done.pass_on(front, 0, edit waiting)
+  }
+
+  for place in 0..extent.unknowns / 6 {
+    invariant done.extent == extent and all_have(waiting, extent)
+
+    var front = Front.merged(extent, waiting.swap_remove(place) else continue)
     limit = 6 * (place + 1)
-    while front.take_pivot(limit, levers, edit done.mixes) is some((row, at)) {
-      done.pivots.push(Pivot { row, columns: copy front.columns, at })
-    }
-
-    // Otherwise, with a fix at each stop of a chain, every fix would be carried to the chain's end.
-    if front.rows.size > 2 * front.columns.size {
-      var kept = List<Row>()
-      while front.take_pivot(6 * places, levers, edit done.mixes) is some((row, _)) {
-        kept.push(row)
-      }
-
-      front.rows.append(kept)
-    }
-
+    done.take_pivots(edit front, limit, levers)
     done.pass_on(front, limit, edit waiting)
   }
 
@@ -57,6 +78,10 @@ internal fn Elimination.rank(self) -> Size { @pivots.size }
 
 // The gaps of the pivots and the residuals, given those of the equations that they came from.
 internal fn Elimination.mixed(self, gaps: [F64]) -> List<F64> {
+  proved require gaps.size == @extent.equations
+
+  claim result.size == gaps.size
+
   var mixed = copy gaps
   for mix in @mixes {
     mixed[mix.other] -= mix.multiple * mixed[mix.pivot]
@@ -69,6 +94,10 @@ internal fn Elimination.mixed(self, gaps: [F64]) -> List<F64> {
 // The part of each equation's gap that's left at the best fit. A residual that's exact is left out,
 // so that exact equations are never bent to meet each other.
 internal fn Elimination.unexplained(self, gaps: [F64]) -> List<F64> {
+  proved require gaps.size == @extent.equations
+
+  claim result.size == gaps.size
+
   mixed = @mixed(gaps)
   var left = List.filled(gaps.size, 0.0)
   for row in @residuals {
@@ -85,6 +114,10 @@ internal fn Elimination.unexplained(self, gaps: [F64]) -> List<F64> {
 
 // The rest of each gap, which moving the frames would take up.
 internal fn Elimination.explained(self, gaps: [F64]) -> List<F64> {
+  proved require gaps.size == @extent.equations
+
+  claim result.size == gaps.size
+
   var rest = @unexplained(gaps)
   for i, gap in gaps { rest[i] = gap - rest[i] }
   rest
@@ -92,6 +125,8 @@ internal fn Elimination.explained(self, gaps: [F64]) -> List<F64> {
 
 // Whether some exact equations disagree by more than rounding.
 internal fn Elimination.is_contradicted(self, gaps: [F64]) -> Bool {
+  proved require gaps.size == @extent.equations
+
   mixed = @mixed(gaps)
   @residuals.any(row => is_exact(row) and sigmas_of(row, mixed[row.id]) != 0.0)
 }
@@ -103,6 +138,8 @@ internal fn Elimination.sources(
   take effects: List<[F64; 6]>,
   sizes: [Sizes; 6],
 ) -> List<[F64; 6]> {
+  proved require effects.size >= @extent.unknowns
+
   var left = take effects, left_sizes = sizes, sources = List<[F64; 6]>()
   for Pivot { row, columns, at } in @pivots {
     var amounts = [0.0; 6]
@@ -135,6 +172,8 @@ internal fn Elimination.blunder_sigmas(
   mixed: [F64],
   levers: Levers,
 ) -> F64 {
+  proved require effects.size == @extent.equations and mixed.size == @extent.equations
+
   var felt = take effects
   for mix in @mixes {
     var pivot = felt[mix.pivot], other = felt[mix.other]
@@ -144,22 +183,39 @@ internal fn Elimination.blunder_sigmas(
   }
 
   rows = @residuals.map(row => Row { ..row, values: felt[row.id].list() })
-  blunder = Elimination([Front { columns: [0, 1, 2, 3, 4, 5], rows }], 1, levers)
+  extent = Extent { equations: @extent.equations, unknowns: 6 }
+  blunder = Elimination(extent, [Front(extent, [0, 1, 2, 3, 4, 5], rows)], levers)
   gaps = blunder.mixed(mixed)
   var sigmas = 0.0
   for Pivot { row, .. } in blunder.pivots { sigmas = sigmas.hypot(sigmas_of(row, gaps[row.id])) }
   sigmas
 }
 
+// Takes out the unknowns that are below `limit`, apart from any that have to wait.
+fn Elimination.take_pivots(edit self, edit front: Front, limit: Column, levers: Levers) {
+  proved require front.extent == @extent
+
+  claim @extent == old @extent and front.extent == @extent
+
+  while front.take_pivot(limit, levers, edit @mixes) is some((row, at)) {
+    invariant front.extent == @extent and mixes_fit(@mixes, @extent.equations)
+    invariant every pivot in @pivots { pivot.fits(@extent) }
+
+    @pivots.push(Pivot { row, columns: copy front.columns, at })
+  }
+
+  // Otherwise, with a fix at each stop of a chain, every fix would be carried to the chain's end.
+  if front.rows.size > 2 * front.columns.size { front.condense(levers, edit @mixes) }
+}
+
 // Leaves a front for the first of its frames whose columns are at `start` or beyond.
-fn Elimination.pass_on(
-  edit self,
-  take front: Front,
-  start: Column,
-  edit waiting: Map<Int, List<Front>>,
-) {
-  var rest = take front
-  @residuals.append(rest.trim())
+fn Elimination.pass_on(edit self, take front: Front, start: Column, edit waiting: Waiting) {
+  proved require front.extent == @extent and all_have(waiting, @extent)
+
+  claim @extent == old @extent and all_have(waiting, @extent)
+
+  (rest, emptied) = front.trimmed()
+  @residuals.append(emptied)
   if rest.columns.filter(column => column >= start).min() is some(column) {
     waiting.get_or_insert(column / 6, []).push(rest)
   }

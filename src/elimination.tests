@@ -9,6 +9,7 @@ data Step { from: Size, to: Size, deviation: F64 }
 
 // The last frame is held still, so it has no column.
 fn eliminated(frames: Size, steps: [Step]) -> Elimination {
+  extent = Extent { equations: steps.size, unknowns: 6 * (frames - 1) }
   var equations = List<Front>()
   for id, step in steps {
     var columns = List<Column>(), values = List<F64>()
@@ -19,10 +20,10 @@ fn eliminated(frames: Size, steps: [Step]) -> Elimination {
     }
 
     row = Row { id, values, deviation: max(step.deviation, exact_share), sizes: unit }
-    equations.push(Front { columns, rows: [row] })
+    equations.push(Front(extent, columns, [row]))
   }
 
-  Elimination(equations, frames - 1, levers)
+  Elimination(extent, equations, levers)
 }
 
 fn variance_between(elimination: Elimination, frames: Size, from: Size, to: Size) -> F64 {

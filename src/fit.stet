@@ -52,9 +52,17 @@ type Fit { layout: Layout, sigmas: F64, is_contradicted: Bool }
 
 type Search { survey: read Survey, layouts_left: Size = max_layouts }
 
+spec fn Trial.fits(self, survey: Survey) -> Bool {
+  @layout.fits(survey)
+    and @corrections.size == @layout.gaps.size
+    and @slope.size == @layout.gaps.size
+}
+
 // It's none if no search settles. The first starts from the moves as they were measured. Where a
 // better fit could be far from those, a small network is also searched from other starts.
 internal fn best_fit(survey: Survey) -> Layout? {
+  claim if result is some(layout) { layout.fits(survey) }
+
   var rng = random.new(0)
   var best = descend(survey, survey.no_corrections(), edit rng)
   loosest = survey.loosest_turn()
@@ -70,7 +78,11 @@ internal fn best_fit(survey: Survey) -> Layout? {
 }
 
 fn descend(survey: Survey, take start: List<F64>, edit rng: Rng) -> Fit? {
-  var search = Search { survey }, curvature = Curvature()
+  proved require start.size == survey.extent.equations
+
+  claim if result is some(fit) { fit.layout.fits(survey) }
+
+  var search = Search { survey }, curvature = Curvature(start.size)
   var trial = try search.close(start, first_closings)
 
   // The slope is zero on a ridge too, where a symmetric network could otherwise stay balanced.
@@ -83,7 +95,7 @@ fn descend(survey: Survey, take start: List<F64>, edit rng: Rng) -> Fit? {
   while not trial.is_settled {
     // If no step helps, the loops were too loosely closed to judge one, or the lessons were wrong.
     trial = search.improve(trial, edit curvature) else {
-      curvature = Curvature()
+      curvature = Curvature(curvature.size)
       try search.close(trial.corrections, first_closings)
     }
   }
@@ -102,6 +114,8 @@ fn Fit.beats(self, other: Fit) -> Bool {
 
 // Only the tree's angles are drawn. They're all that can lead to another fit, and none is huge.
 fn random_sigmas(survey: Survey, edit rng: Rng, size: F64) -> List<F64> {
+  claim result.size == survey.extent.equations
+
   var sigmas = survey.no_corrections()
   for index, move in survey.moves {
     for k, component in move.components {
@@ -115,6 +129,11 @@ fn random_sigmas(survey: Survey, edit rng: Rng, size: F64) -> List<F64> {
 
 // Takes the step that should reach the best fit, or as much of it as makes the fit better.
 fn Search.improve(edit self, trial: Trial, edit curvature: Curvature) -> Trial? {
+  proved require trial.fits(@survey) and curvature.size == @survey.extent.equations
+
+  claim identical(@survey, old @survey) and curvature.size == old curvature.size
+  claim if result is some(next) { next.fits(@survey) }
+
   var step = @free_step(trial, curvature.step_for(trial.slope))
   for _ in 0..max_halvings {
     if @close(plus(trial.corrections, step, 1.0), later_closings) is some(next) {
@@ -134,6 +153,8 @@ fn Search.improve(edit self, trial: Trial, edit curvature: Curvature) -> Trial? 
 // The slopes decide a rise that's too small to trust. It may be rounding, and in space the slope is
 // only right to within the turns in the corrections, so it doesn't lead quite to the least misfit.
 fn Search.is_better(self, trial: Trial, next: Trial, step: [F64]) -> Bool {
+  proved require trial.fits(@survey) and next.fits(@survey) and step.size == trial.slope.size
+
   rise = @sigmas(next) - @sigmas(trial)
   doubt = tie_share * (1.0 + @sigmas(trial))
     + length(step) * @survey.largest_change(trial.corrections).turn
@@ -142,6 +163,11 @@ fn Search.is_better(self, trial: Trial, next: Trial, step: [F64]) -> Bool {
 
 // Adds the least that closes the loops, by Newton's method.
 fn Search.close(edit self, take start: List<F64>, max_rounds: Size) -> Trial? {
+  proved require start.size == @survey.extent.equations
+
+  claim identical(@survey, old @survey)
+  claim if result is some(trial) { trial.fits(@survey) }
+
   var corrections = take start
   for _ in 0..max_rounds {
     @survey.shorten_turns(edit corrections)
@@ -171,26 +197,43 @@ fn Search.close(edit self, take start: List<F64>, max_rounds: Size) -> Trial? {
 
 // A search that strays until it overflows says nothing about the size of the answer.
 fn Search.lay_out(edit self, corrections: [F64]) -> Layout? {
+  proved require corrections.size == @survey.extent.equations
+
+  claim identical(@survey, old @survey)
+  claim if result is some(layout) { layout.fits(@survey) }
+
   @layouts_left = try Size.of(@layouts_left - 1)
   @survey.lay_out(corrections) catch _ { none }
 }
 
 // The part of a step, given in sigmas, that leaves the loops closed and turns no move too far.
 fn Search.free_step(self, trial: Trial, sigmas: [F64]) -> List<F64> {
+  proved require trial.fits(@survey) and sigmas.size == trial.slope.size
+
+  claim result.size == sigmas.size
+
   step = trial.layout.elimination.explained(@survey.from_sigmas(sigmas))
   times(step, @allowed_share(step))
 }
 
 fn Search.allowed_share(self, step: [F64]) -> F64 {
+  proved require step.size == @survey.extent.equations
+
   turn = @survey.largest_change(step).turn
   if turn > max_turn { max_turn / turn } else { 1.0 }
 }
 
 // The square root of the misfit.
-fn Search.sigmas(self, trial: Trial) -> F64 { length(@survey.in_sigmas(trial.corrections)) }
+fn Search.sigmas(self, trial: Trial) -> F64 {
+  proved require trial.fits(@survey)
+
+  length(@survey.in_sigmas(trial.corrections))
+}
 
 // How far the rounding in the loops' gaps could move the fit. No search can settle any closer.
 fn Search.noise(self, layout: Layout) -> Sizes {
+  proved require layout.fits(@survey)
+
   var rng = random.new(0), gaps = @survey.no_corrections()
   for index, move in @survey.moves {
     for k, component in move.components {

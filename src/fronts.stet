@@ -28,8 +28,29 @@ internal data Row { id: Size, values: List<F64>, deviation: F64, sizes: Sizes }
 // left was added to the pivot's, which made their errors independent again.
 internal data Mix { pivot: Size, other: Size, multiple: F64, share: F64 }
 
-// Equations that have a value for each of the same columns.
-internal data Front { columns: List<Column>, rows: List<Row> }
+// The size of a whole system of equations.
+internal data Extent { equations: Size, unknowns: Size }
+
+// Some of a system's equations, which have a value for each of the same columns.
+internal type Front {
+  internal readonly extent: Extent,
+  internal readonly columns: List<Column>,
+  internal readonly rows: List<Row>,
+}
+  claim rows_fit(@rows, @columns.size, @extent.equations)
+  claim columns_fit(@columns, @extent.unknowns)
+
+internal spec fn columns_fit(columns: [Column], unknowns: Int) -> Bool {
+  every column in columns { 0 <= column < unknowns }
+}
+
+internal spec fn rows_fit(rows: [Row], width: Int, equations: Int) -> Bool {
+  every row in rows { row.values.size == width and row.id < equations }
+}
+
+internal spec fn mixes_fit(mixes: [Mix], equations: Int) -> Bool {
+  every mix in mixes { mix.pivot < equations and mix.other < equations }
+}
 
 internal fn Sizes.is_noise(self, value: F64, column: Column) -> Bool {
   value.abs() <= noise_share * if is_turn(column) { @turn } else { @shift }
@@ -41,33 +62,65 @@ internal fn Sizes.include(edit self, other: Sizes, multiple: F64) {
   @turn = max(@turn, other.turn * multiple.abs())
 }
 
-internal fn Front.merged(take parts: List<Front>) -> Front {
-  var columns = parts.flat_map(part => copy part.columns).sorted(), rows = List<Row>()
+internal fn Front.new(extent: Extent, take columns: List<Column>, take rows: List<Row>) -> Front {
+  proved require rows_fit(rows, columns.size, extent.equations)
+  proved require columns_fit(columns, extent.unknowns)
+
+  claim result.extent == extent
+
+  Front { extent, columns, rows }
+}
+
+internal fn Front.merged(extent: Extent, take parts: List<Front>) -> Front {
+  proved require every part in parts { part.extent == extent }
+
+  claim result.extent == extent
+
+  var columns = List<Column>(), rows = List<Row>()
+  for part in parts {
+    invariant columns_fit(columns, extent.unknowns)
+
+    columns.extend(part.columns)
+  }
+
+  columns.sort()
   columns.dedup()
-  for part in take parts { rows.append(part.rows_with(columns)) }
-  Front { columns, rows }
+  for part in take parts {
+    invariant rows_fit(rows, columns.size, extent.equations)
+
+    rows.append(part.rows_with(columns))
+  }
+
+  Front { extent, columns, rows }
 }
 
 // Drops the columns that no row has a use for, and returns the rows that have no unknown left.
-internal fn Front.trim(edit self) -> List<Row> {
-  var is_used = List.filled(@columns.size, false), kept = List<Row>(), emptied = List<Row>()
-  for row in @rows.take() {
+internal fn Front.trimmed(take self) -> (Front, List<Row>) {
+  claim result.0.extent == @extent and rows_fit(result.1, 0, @extent.equations)
+
+  Front { extent, columns, rows } = take self
+  var is_used = List.filled(columns.size, false), kept = List<Row>(), emptied = List<Row>()
+  for row in take rows {
+    invariant rows_fit(kept, columns.size, extent.equations) and is_used.size == columns.size
+    invariant rows_fit(emptied, 0, extent.equations)
+
     var is_empty = true
-    for at, column in @columns {
+    for at, column in columns {
       if not row.sizes.is_noise(row.values[at], column) { (is_used[at], is_empty) = (true, false) }
     }
 
     if is_empty { emptied.push(Row { ..row, values: [] }) } else { kept.push(row) }
   }
 
-  var columns = List<Column>()
-  for at, column in @columns {
-    if is_used[at] { columns.push(column) }
+  var used = List<Column>()
+  for at, column in columns {
+    invariant columns_fit(used, extent.unknowns)
+
+    if is_used[at] { used.push(column) }
   }
 
-  rows = Front { columns: @columns.take(), rows: kept }.rows_with(columns)
-  self = Front { columns, rows }
-  emptied
+  narrowed = Front { extent, columns, rows: kept }.rows_with(used)
+  (Front { extent, columns: used, rows: narrowed }, emptied)
 }
 
 // Leaves just one equation with an unknown that's below `limit`, and removes it. It comes with that
@@ -78,24 +131,47 @@ internal fn Front.take_pivot(
   levers: Levers,
   edit mixes: List<Mix>,
 ) -> (Row, Size)? {
+  proved require mixes_fit(mixes, @extent.equations)
+
+  claim @extent == old @extent and @columns == old @columns and mixes_fit(mixes, @extent.equations)
+  claim if result is some((row, at)) {
+    at < @columns.size and row.values.size == @columns.size and row.id < @extent.equations
+  }
+
   (chosen, at) = try @choose_pivot(limit, levers)
   var pivot = @rows.swap_remove(chosen)
-  for edit row in @rows {
-    if not row.sizes.is_noise(row.values[at], @columns[at]) {
-      mixes.push(mix(edit pivot, edit row, at))
-    } else if row.values[at] != 0.0 {
-      // It tells nothing, but just dropping it would keep the rest of the row from canceling later.
-      add_multiples(edit pivot.values, edit row.values, row.values[at] / pivot.values[at], 0.0)
-    }
+  for index in 0..@rows.size {
+    invariant rows_fit(@rows, @columns.size, @extent.equations)
+    invariant mixes_fit(mixes, @extent.equations)
+    invariant pivot.values.size == @columns.size and pivot.id < @extent.equations
 
-    row.values[at] = 0.0
+    if clear(edit pivot, edit @rows[index], at, @columns[at]) is some(mix) { mixes.push(mix) }
   }
 
   (pivot, at)
 }
 
+// Mixes the equations until there are no more of them than unknowns, apart from empty ones.
+internal fn Front.condense(edit self, levers: Levers, edit mixes: List<Mix>) {
+  proved require mixes_fit(mixes, @extent.equations)
+
+  claim @extent == old @extent and mixes_fit(mixes, @extent.equations)
+
+  var kept = List<Row>()
+  while @take_pivot(@extent.unknowns, levers, edit mixes) is some((row, _)) {
+    invariant @extent == old @extent and mixes_fit(mixes, @extent.equations)
+    invariant rows_fit(kept, @columns.size, @extent.equations)
+
+    kept.push(row)
+  }
+
+  @rows.append(kept)
+}
+
 // A pivot has to be the surest equation for its unknown, or it would spoil a surer one.
 fn Front.choose_pivot(self, limit: Column, levers: Levers) -> (Size, Size)? {
+  claim if result is some((index, at)) { index < @rows.size and at < @columns.size }
+
   var best: (Size, Size)? = none, best_quality = least_quality
   for at, column in @columns {
     if column >= limit { continue }
@@ -109,6 +185,10 @@ fn Front.choose_pivot(self, limit: Column, levers: Levers) -> (Size, Size)? {
 }
 
 fn Front.surest_row(self, at: Size) -> Size? {
+  proved require at < @columns.size
+
+  claim if result is some(index) { index < @rows.size }
+
   var surest: Size? = none, most = 0.0
   for index, row in @rows {
     if row.sizes.is_noise(row.values[at], @columns[at]) { continue }
@@ -123,6 +203,8 @@ fn Front.surest_row(self, at: Size) -> Size? {
 // other equations with this one, as it can where two exact directions are nearly the same. Shifts
 // and turns are compared by whichever lever favors the pivot, since waiting makes the work slower.
 fn Front.quality(self, index: Size, at: Size, levers: Levers) -> F64 {
+  proved require index < @rows.size and at < @columns.size
+
   values = @rows[index].values
   var shift = 0.0, turn = 0.0
   for i, column in @columns {
@@ -145,6 +227,8 @@ fn Front.quality(self, index: Size, at: Size, levers: Levers) -> F64 {
 
 // This front's rows, with a value for each of `columns`.
 fn Front.rows_with(take self, columns: [Column]) -> List<Row> {
+  claim rows_fit(result, columns.size, @extent.equations)
+
   if @columns == columns { return @rows }
   positions = columns.map(column => @columns.find(column))
   var rows = take @rows
@@ -156,13 +240,28 @@ fn Front.rows_with(take self, columns: [Column]) -> List<Row> {
 }
 
 // Takes the unknown at `at` out of `other`, and leaves the pivot with all that both knew of it.
-fn mix(edit pivot: Row, edit other: Row, at: Size) -> Mix {
+fn clear(edit pivot: Row, edit other: Row, at: Size, column: Column) -> Mix? {
+  proved require at < pivot.values.size and other.values.size == pivot.values.size
+
+  claim pivot.id == old pivot.id and pivot.values.size == old pivot.values.size
+  claim other.id == old other.id and other.values.size == old other.values.size
+  claim if result is some(mix) { mix.pivot == pivot.id and mix.other == other.id }
+
+  if other.values[at] == 0.0 { return none }
   multiple = other.values[at] / pivot.values[at]
+  if other.sizes.is_noise(other.values[at], column) {
+    // It tells nothing, but just dropping it would keep the rest of the row from canceling later.
+    add_multiples(edit pivot.values, edit other.values, multiple, 0.0)
+    other.values[at] = 0.0
+    return none
+  }
+
   ratio = pivot.deviation / other.deviation
   tangent = multiple * ratio
   secant = (1.0 + tangent * tangent).sqrt()
   share = tangent * ratio / (secant * secant)
   add_multiples(edit pivot.values, edit other.values, multiple, share)
+  other.values[at] = 0.0
   other.deviation *= secant
   pivot.deviation /= secant
   other_sizes = other.sizes

@@ -1,21 +1,24 @@
 const levers = Levers { shortest: 1.0, longest: 1.0 }
 
+const extent = Extent { equations: 2, unknowns: 12 }
+
 fn row(id: Size, take values: List<F64>, deviation: F64) -> Row {
   Row { id, values, deviation, sizes: Sizes { shift: 1.0, turn: 1.0 } }
 }
 
 test "two readings of one unknown become their weighted mean and their difference" {
-  var front = Front { columns: [0], rows: [row(0, [1.0], 4.0), row(1, [1.0], 3.0)] }
+  var front = Front(extent, [0], [row(0, [1.0], 4.0), row(1, [1.0], 3.0)])
   var mixes = List<Mix>()
   (pivot, _) = front.take_pivot(6, levers, edit mixes) else panic("no pivot")
   expect pivot.id == 1 and pivot.deviation.is_near(2.4, 1e-15)
   expect mixes[0].share.is_near(0.36, 1e-15)
-  expect front.trim().map(left => left.deviation) == [5.0]
-  expect front.rows.is_empty() and front.columns.is_empty()
+  (rest, emptied) = front.trimmed()
+  expect emptied.map(left => left.deviation) == [5.0]
+  expect rest.rows.is_empty() and rest.columns.is_empty()
 }
 
 test "a trace of rounding in an exact equation doesn't overrule a measurement" {
-  var front = Front { columns: [0], rows: [row(0, [1e-16], 1e-40), row(1, [1.0], 0.1)] }
+  var front = Front(extent, [0], [row(0, [1e-16], 1e-40), row(1, [1.0], 0.1)])
   var mixes = List<Mix>()
   (pivot, _) = front.take_pivot(6, levers, edit mixes) else panic("no pivot")
   expect pivot.id == 1 and pivot.deviation == 0.1 and mixes.is_empty()
@@ -23,16 +26,16 @@ test "a trace of rounding in an exact equation doesn't overrule a measurement" {
 
 test "an unknown waits if its surest equation is mostly about a later one" {
   rows: List<Row> = [row(0, [1e-8, 1.0], 1e-40), row(1, [1.0, 0.0], 0.1)]
-  var front = Front { columns: [0, 6], rows }, mixes = List<Mix>()
+  var front = Front(extent, [0, 6], rows), mixes = List<Mix>()
   expect front.take_pivot(6, levers, edit mixes) is none
   expect front.take_pivot(12, levers, edit mixes) is some((pivot, 1)) and pivot.id == 0
   expect front.take_pivot(12, levers, edit mixes) is some((pivot, 0)) and pivot.deviation == 0.1
 }
 
 test "merged fronts have each other's columns" {
-  first = Front { columns: [0, 7], rows: [row(0, [1.0, 2.0], 1.0)] }
-  second = Front { columns: [7, 3], rows: [row(1, [3.0, 4.0], 1.0)] }
-  front = Front.merged([first, second])
+  first = Front(extent, [0, 7], [row(0, [1.0, 2.0], 1.0)])
+  second = Front(extent, [7, 3], [row(1, [3.0, 4.0], 1.0)])
+  front = Front.merged(extent, [first, second])
   expect front.columns == [0, 3, 7]
   expect front.rows[0].values == [1.0, 0.0, 2.0] and front.rows[1].values == [0.0, 4.0, 3.0]
 }

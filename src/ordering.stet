@@ -5,8 +5,14 @@ import ./tree { Link }
 // Gives each frame its place in the order. Taking a frame out joins all of its neighbors to each
 // other, so the one that has fewest goes next. This is known as the minimum degree order.
 internal fn elimination_places(frames: Size, links: [Link]) -> List<Size> {
+  proved require every link in links { link.is_among(frames) }
+
+  claim result.size == frames and every place in result { place < frames }
+
   var neighbors = List.filled(frames, Set<Size>())
   for link in links {
+    invariant are_among(neighbors, frames)
+
     if link.from == link.to { continue }
     neighbors[link.from].add(link.to)
     neighbors[link.to].add(link.from)
@@ -15,13 +21,24 @@ internal fn elimination_places(frames: Size, links: [Link]) -> List<Size> {
   // A frame is queued again whenever its count changes, and its older entries are passed over.
   var queue = Heap<(Int, Size)>(), places = List<Size>.filled(frames, 0)
   var is_placed = List.filled(frames, false)
-  for frame in 0..frames { queue.push((neighbors[frame].size, frame), comes_first) }
+  for frame in 0..frames {
+    invariant every entry in queue.items() { entry.1 < frames }
+
+    queue.push((neighbors[frame].size, frame), comes_first)
+  }
+
   for place in 0..frames {
+    invariant are_among(neighbors, frames) and every entry in queue.items() { entry.1 < frames }
+
     while queue.pop(comes_first) is some((count, frame)) {
+      invariant are_among(neighbors, frames) and every entry in queue.items() { entry.1 < frames }
+
       if is_placed[frame] or count != neighbors[frame].size { continue }
       (places[frame], is_placed[frame]) = (place, true)
       around = replace(edit neighbors[frame], Set())
       for neighbor in around {
+        invariant are_among(neighbors, frames) and every entry in queue.items() { entry.1 < frames }
+
         neighbors[neighbor].add_all(around)
         neighbors[neighbor].swap_remove(neighbor)
         neighbors[neighbor].swap_remove(frame)
@@ -33,6 +50,12 @@ internal fn elimination_places(frames: Size, links: [Link]) -> List<Size> {
   }
 
   places
+}
+
+spec fn are_among(neighbors: [Set<Size>], frames: Int) -> Bool {
+  neighbors.size == frames and every around in neighbors {
+    every frame in around { frame < frames }
+  }
 }
 
 fn comes_first(a: (Int, Size), b: (Int, Size)) -> Bool { a < b }

@@ -6,7 +6,7 @@
 import math { pi }
 import vectors { Vec3, vec3 }
 import ./elimination { Elimination, exact_share }
-import ./fronts { Column, Front, Levers, Row, Sizes }
+import ./fronts { Column, Extent, Front, Levers, Row, Sizes, rows_fit }
 import ./fusion { Component, rounding_share }
 import ./measurements { Amounts, Measurement, Placement }
 import ./ordering { elimination_places }
@@ -25,7 +25,12 @@ internal type Survey {
   places: List<Size>,                       // The frame that has the last place is held still.
   anchors: List<Size>,                      // For each frame, the one whose origin it turns about.
   levers: Levers,
+  internal readonly extent: Extent,
 }
+  claim @tree.links.size == @moves.size and @is_in_tree.size == @moves.size
+  claim @deviations.size == 6 * @moves.size and @extent.equations == @deviations.size
+  claim @places.size == @tree.frames.size and @extent.unknowns <= 6 * @places.size
+  claim @anchors.size == @places.size and every anchor in @anchors { anchor < @places.size }
 
 // One placing of the frames.
 internal data Layout {
@@ -36,7 +41,17 @@ internal data Layout {
   elimination: Elimination,
 }
 
+internal spec fn Layout.fits(self, survey: Survey) -> Bool {
+  @moves.size == survey.moves.size
+    and @frames.size >= survey.tree.frames.size
+    and @gaps.size == survey.extent.equations
+    and @elimination.extent == survey.extent
+}
+
 internal fn Survey.new(take moves: List<Measurement>) -> Survey fails Problem {
+  claim if succeeds { result.moves.size == moves.size }
+  claim if fails { fails :not_joined(..) or fails :unknown_angle }
+
   tree = Tree(moves)
   var longest = least_reach
   for move in moves { longest = max(longest, move.reach) }
@@ -53,12 +68,15 @@ internal fn Survey.new(take moves: List<Measurement>) -> Survey fails Problem {
   places = elimination_places(tree.frames.size, tree.links)
   levers = Levers { shortest, longest }
   anchors = anchors_of(tree)
-  Survey { moves, is_in_tree: tree.members(), tree, deviations, places, anchors, levers }
+  extent = Extent { equations: deviations.size, unknowns: 6 * max(places.size - 1, 0) }
+  Survey { moves, is_in_tree: tree.members(), tree, deviations, places, anchors, levers, extent }
 }
 
 // A frame turns about its own origin, unless no move ends there. A grid's origin is far from all
 // that's measured, and the rounding in levers that long would hide which exact equations are alike.
 fn anchors_of(tree: Tree) -> List<Size> {
+  claim result.size == tree.frames.size and every anchor in result { anchor < tree.frames.size }
+
   var anchors = List<Size>.filled_by(tree.frames.size, frame => frame)
   links = tree.links.filter(link => link.from != link.to)
   for link in links { anchors[link.from] = link.to }
@@ -67,11 +85,19 @@ fn anchors_of(tree: Tree) -> List<Size> {
 }
 
 // A number for each equation, all zero.
-internal fn Survey.no_corrections(self) -> List<F64> { List.filled(@deviations.size, 0.0) }
+internal fn Survey.no_corrections(self) -> List<F64> {
+  claim result.size == @extent.equations
+
+  List.filled(@deviations.size, 0.0)
+}
 
 // Places the frames by the tree's moves, with these corrections, which are one for each equation.
 // It's none if rounding has swamped the equations, so that they no longer settle every unknown.
 internal fn Survey.lay_out(self, corrections: [F64]) -> Layout? fails Problem {
+  proved require corrections.size == @extent.equations
+
+  claim if succeeds { result is not some(layout) or layout.fits(self) } else { fails :overflow }
+
   var moves = List<Placement>(), reach = @levers.longest
   for index, move in @moves { moves.push(move.corrected(amounts_at(corrections, index))) }
   frames = @tree.place(moves)
@@ -82,6 +108,8 @@ internal fn Survey.lay_out(self, corrections: [F64]) -> Layout? fails Problem {
 
   var gaps = copy corrections, equations = List<Front>()
   for index, link in @tree.links {
+    invariant every front in equations { front.extent == @extent }
+
     equations.push(@equations(index, frames, reach))
     if @is_in_tree[index] { continue }
     moves[index] = frames[link.from].move_to(frames[link.to])
@@ -91,18 +119,16 @@ internal fn Survey.lay_out(self, corrections: [F64]) -> Layout? fails Problem {
     }
   }
 
-  unknown_frames = max(@places.size - 1, 0)
-  elimination = Elimination(equations, unknown_frames, Levers { ..@levers, longest: reach })
-
-  if @moves.first() is some(move) and elimination.rank() != unknown_frames * move.components.size {
-    return none
-  }
-
+  elimination = Elimination(@extent, equations, Levers { ..@levers, longest: reach })
+  freedoms = @moves.first()?.components.size else 0
+  if elimination.rank() != @extent.unknowns / 6 * freedoms { return none }
   Layout { moves, frames, reach, gaps, elimination }
 }
 
 // The furthest that a change in the corrections shifts one of the tree's moves, and turns one.
 internal fn Survey.largest_change(self, change: [F64]) -> Sizes {
+  proved require change.size == @extent.equations
+
   var largest = Sizes { shift: 0.0, turn: 0.0 }
   for index, move in @moves {
     if not @is_in_tree[index] { continue }
@@ -115,6 +141,8 @@ internal fn Survey.largest_change(self, change: [F64]) -> Sizes {
 
 // Takes any of the tree's corrections that has passed a half turn the short way around instead.
 internal fn Survey.shorten_turns(self, edit corrections: [F64]) {
+  proved require corrections.size == @extent.equations
+
   for index, move in @moves {
     amounts = amounts_at(corrections, index)
     if not @is_in_tree[index] or split(move.effect(amounts)).1.length() <= pi { continue }
@@ -135,15 +163,25 @@ internal fn Survey.loosest_turn(self) -> F64 {
 }
 
 internal fn Survey.in_sigmas(self, amounts: [F64]) -> List<F64> {
+  proved require amounts.size == @extent.equations
+
+  claim result.size == amounts.size
+
   List.filled_by(amounts.size, i => amounts[i] / @deviations[i])
 }
 
 internal fn Survey.from_sigmas(self, sigmas: [F64]) -> List<F64> {
+  proved require sigmas.size == @extent.equations
+
+  claim result.size == sigmas.size
+
   List.filled_by(sigmas.size, i => sigmas[i] * @deviations[i])
 }
 
 // The sources of error in the move between two frames, at the best fit.
 internal fn Survey.sources(self, layout: Layout, link: Link) -> List<[F64; 6]> {
+  proved require layout.fits(self) and link.is_among(@tree.frames.size)
+
   var effects = List.filled(6 * @places.size, [0.0; 6])
   for (column, slope) in @slopes(link, layout.frames) { effects[column] = slope }
   (shift, turn) = (Sizes { shift: 1.0, turn: layout.reach }, Sizes { shift: 0.0, turn: 1.0 })
@@ -152,25 +190,37 @@ internal fn Survey.sources(self, layout: Layout, link: Link) -> List<[F64; 6]> {
 
 // A move's check is the size of the blunder in it that would best explain the residuals.
 internal fn Survey.check(self, layout: Layout, index: Size, mixed: [F64]) -> F64 {
+  proved require layout.fits(self) and index < @moves.size and mixed.size == @extent.equations
+
   var effects = List.filled(mixed.size, [0.0; 6])
   for k, component in @moves[index].components { effects[6 * index + k] = component.weights }
   layout.elimination.blunder_sigmas(effects, mixed, Levers { ..@levers, longest: layout.reach })
 }
 
 fn Survey.equations(self, index: Size, frames: [Placement], reach: F64) -> Front {
+  proved require index < @moves.size and frames.size >= @tree.frames.size
+
+  claim result.extent == @extent
+
   slopes = @slopes(@tree.links[index], frames)
   var rows = List<Row>()
   for k, component in @moves[index].components {
+    invariant rows_fit(rows, slopes.size, @extent.equations)
+
     id = 6 * index + k
     values = slopes.map(((_, slope)) => component.amount(slope))
     rows.push(Row { id, values, deviation: @deviations[id], sizes: sizes_of(component, reach) })
   }
 
-  Front { columns: slopes.map(((column, _)) => column), rows }
+  Front(@extent, slopes.map(((column, _)) => column), rows)
 }
 
 // What a unit of each unknown does to the move between two frames, in that move's own axes.
 fn Survey.slopes(self, link: Link, frames: [Placement]) -> List<(Column, [F64; 6])> {
+  proved require link.is_among(@tree.frames.size) and frames.size >= @tree.frames.size
+
+  claim every slope in result { 0 <= slope.0 < @extent.unknowns }
+
   if link.from == link.to { return [] }
   back = frames[link.from].rotation.inverse()
   end = frames[link.to].position
@@ -186,12 +236,14 @@ fn Survey.slopes(self, link: Link, frames: [Placement]) -> List<(Column, [F64; 6
     slopes.push((to + 3 + i, joined(axis.cross(to_lever), axis)))
   }
 
-  slopes.retain(((column, _)) => column < 6 * (@places.size - 1))
+  slopes.retain(((column, _)) => column < @extent.unknowns)
   slopes
 }
 
 // One move's part of a list that has a number for each equation.
 fn amounts_at(values: [F64], move: Size) -> Amounts {
+  proved require 6 * move + 6 <= values.size
+
   var amounts = [0.0; 6]
   for k in 0..6 { amounts[k] = values[6 * move + k] }
   amounts

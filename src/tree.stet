@@ -24,6 +24,15 @@ internal type Tree {
   internal readonly links: List<Link>,
   branches: List<Branch>,  // The first reaches frame 1.
 }
+  claim @branches.size == max(@frames.size - 1, 0)
+  claim every link in @links { link.is_among(@frames.size) }
+  claim every i in 0..@branches.size { @branches[i].fits(i + 1, @links.size) }
+
+internal spec fn Link.is_among(self, frames: Int) -> Bool { @from < frames and @to < frames }
+
+spec fn Branch.fits(self, frames: Int, moves: Int) -> Bool {
+  @parent < frames and @leg.move < moves
+}
 
 // A way to reach a frame. The one with the lowest rank is taken first. `drift` is what the
 // variances of the turns add up to, all the way from frame 0.
@@ -32,9 +41,16 @@ type Candidate { rank: (Bool, F64, F64, Size), drift: F64, frame: Text, branch: 
 // Takes the moves that are surest of their angles, since those give the best start for a fit. So it
 // only takes one with an unknown angle if it has to.
 internal fn Tree.new(moves: [Measurement]) -> Tree fails Problem {
+  claim if succeeds { result.links.size == moves.size }
+  claim if fails { fails :not_joined(..) or fails :unknown_angle }
+
   first = moves.first() else return Tree { frames: Set(), links: [], branches: [] }
   var leaving = Map<Text, List<Leg>>()
   for index, move in moves {
+    invariant every _, legs in leaving {
+      every leg in legs { leg.move < moves.size }
+    }
+
     leaving.get_or_insert(move.from, []).push(Leg { move: index, is_reversed: false })
     leaving.get_or_insert(move.to, []).push(Leg { move: index, is_reversed: true })
   }
@@ -42,9 +58,15 @@ internal fn Tree.new(moves: [Measurement]) -> Tree fails Problem {
   var frames = Set<Text>(), branches = List<Branch>(), candidates = Heap<Candidate>()
   var newest = copy first.from, drift = 0.0
   loop {
+    invariant branches.size == frames.size and not frames.has(newest)
+    invariant every i in 0..branches.size { branches[i].fits(i + 1, moves.size) }
+    invariant every next in candidates.items() { next.branch.fits(frames.size, moves.size) }
+
     parent = frames.size
     frames.add(newest)
     for leg in leaving.get(newest) else [] {
+      invariant every next in candidates.items() { next.branch.fits(frames.size, moves.size) }
+
       move = moves[leg.move]
       (shift, turn) = move.variances()
       frame = if leg.is_reversed { move.from } else { move.to }
@@ -56,8 +78,7 @@ internal fn Tree.new(moves: [Measurement]) -> Tree fails Problem {
       )
     }
 
-    while candidates.peek() is some(best) and frames.has(best.frame) { candidates.pop(comes_first) }
-    best = candidates.pop(comes_first) else break
+    best = best_unreached(edit candidates, frames) else break
     branches.push(best.branch)
     (newest, drift) = (best.frame, best.drift)
   }
@@ -75,6 +96,10 @@ internal fn Tree.new(moves: [Measurement]) -> Tree fails Problem {
 
 // The tree's moves that lead from one frame to another.
 internal fn Tree.path(self, from: Size, to: Size) -> List<Leg> {
+  proved require from < @frames.size and to < @frames.size
+
+  claim every leg in result { leg.move < @links.size }
+
   var up = List<Leg>(), down = List<Leg>(), start = from, end = to
   while start != end {
     if start > end {
@@ -93,6 +118,8 @@ internal fn Tree.path(self, from: Size, to: Size) -> List<Leg> {
 
 // Whether each move is one of the tree's.
 internal fn Tree.members(self) -> List<Bool> {
+  claim result.size == @links.size
+
   var is_member = List.filled(@links.size, false)
   for branch in @branches { is_member[branch.leg.move] = true }
   is_member
@@ -100,6 +127,8 @@ internal fn Tree.members(self) -> List<Bool> {
 
 // The loops that each move lies on, each named by the move that closes it.
 internal fn Tree.loops(self) -> List<List<Size>> {
+  claim result.size == @links.size
+
   var loops = List.filled(@links.size, List<Size>())
   for index, is_member in @members() {
     if is_member { continue }
@@ -112,6 +141,10 @@ internal fn Tree.loops(self) -> List<List<Size>> {
 
 // Where each frame is, as seen from frame 0, if the tree's moves are as given.
 internal fn Tree.place(self, moves: [Placement]) -> List<Placement> {
+  proved require moves.size == @links.size
+
+  claim result.size == max(@frames.size, 1)
+
   var frames: List<Placement> = [Placement.identity()]
   for branch in @branches {
     frames.push(frames[branch.parent].then(branch.leg.along(moves)))
@@ -121,7 +154,17 @@ internal fn Tree.place(self, moves: [Placement]) -> List<Placement> {
 }
 
 internal fn Leg.along(self, moves: [Placement]) -> Placement {
+  proved require @move < moves.size
+
   if @is_reversed { moves[@move].inverse() } else { moves[@move] }
+}
+
+fn best_unreached(edit candidates: Heap<Candidate>, frames: Set<Text>) -> Candidate? {
+  while candidates.pop(comes_first) is some(best) {
+    if not frames.has(best.frame) { return best }
+  }
+
+  none
 }
 
 fn comes_first(a: Candidate, b: Candidate) -> Bool { a.rank < b.rank }
