@@ -1,6 +1,6 @@
 // A network at its best fit, whether its moves are in the plane or in space.
 
-import ./checks { checks_of, refuse_suspects }
+import ./checks { checks_of, is_one_of, is_worst_first, passes, refuse_suspects }
 import ./fit { best_fit }
 import ./measurements { Estimate, Measurement, Placement }
 import ./parts { from_vec3 }
@@ -17,6 +17,19 @@ internal type Adjustment {
   claim @layout.fits(@survey) and @is_on_loop.size == @survey.moves.size
 
 internal fn Adjustment.new(moves: [Measurement], max_sigmas: F64) -> Adjustment fails Problem {
+  proved require not max_sigmas.is_nan()
+
+  claim never (fails :bad_sigmas)
+  claim if fails :unknown_angle { moves.any(move => move.has_unknown_angle) }
+  claim if succeeds {
+    result.checks.size == moves.size and every check in result.checks { passes(check, max_sigmas) }
+  }
+
+  claim if fails :failed_checks(suspects, _) {
+    is_worst_first(suspects)
+      and every suspect in suspects { is_one_of(suspect, moves) and suspect.sigmas > max_sigmas }
+  }
+
   order =
     List<Size>.filled_by(moves.size, index => index).sorted_by(index => sort_key(moves[index]))
   survey = Survey(order.map(index => copy moves[index]))
@@ -33,10 +46,14 @@ internal fn Adjustment.new(moves: [Measurement], max_sigmas: F64) -> Adjustment 
   Adjustment { survey, layout, is_on_loop: found.map(check => check is not none), checks }
 }
 
+internal spec fn Adjustment.has(self, frame: Str) -> Bool { @survey.tree.frames.has(frame) }
+
 internal fn Adjustment.frames(self) -> List<Text> { @survey.tree.frames.keys().sorted() }
 
 // Follows the tree, so that a short move keeps its digits though frame 0 is far away.
 internal fn Adjustment.between(self, from: Str, to: Str) -> Estimate fails Problem {
+  claim if @has(from) and @has(to) { succeeds } else { fails :wrong_frame(..) }
+
   link = Link { from: @frame(from), to: @frame(to) }
   var placement = Placement.identity(), reach = 0.0
   for leg in @survey.tree.path(link.from, link.to) {

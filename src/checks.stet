@@ -10,6 +10,9 @@ internal fn checks_of(survey: Survey, layout: Layout) -> List<F64?> fails Proble
   proved require layout.fits(survey)
 
   claim if succeeds { result.size == survey.moves.size } else { fails :overflow }
+  claim if succeeds {
+    every check in result { is_number(check) }
+  }
 
   mixed = layout.elimination.mixed(layout.gaps)
   var known = Map<List<Size>, F64>(), checks = List<F64?>()
@@ -27,8 +30,33 @@ internal fn checks_of(survey: Survey, layout: Layout) -> List<F64?> fails Proble
   checks
 }
 
+internal spec fn passes(check: F64?, max_sigmas: F64) -> Bool {
+  check is not some(sigmas) or sigmas <= max_sigmas
+}
+
+internal spec fn is_number(check: F64?) -> Bool { check is not some(sigmas) or not sigmas.is_nan() }
+
+internal spec fn is_worst_first(suspects: [Suspect]) -> Bool {
+  not suspects.is_empty()
+    and every i in 1..suspects.size { suspects[i - 1].sigmas >= suspects[i].sigmas }
+}
+
+internal spec fn is_one_of(suspect: Suspect, moves: [Measurement]) -> Bool {
+  index = suspect.index
+  0 <= index < moves.size and suspect.from == moves[index].from and suspect.to == moves[index].to
+}
+
 internal fn refuse_suspects(moves: [Measurement], checks: [F64?], max_sigmas: F64) fails Problem {
-  proved require checks.size == moves.size
+  proved require checks.size == moves.size and not max_sigmas.is_nan()
+  proved require every check in checks { is_number(check) }
+
+  claim succeeds == every check in checks { passes(check, max_sigmas) }
+  claim if fails { fails :failed_checks(..) }
+  claim if fails :failed_checks(suspects, limit) {
+    identical(limit, max_sigmas)
+      and is_worst_first(suspects)
+      and every suspect in suspects { is_one_of(suspect, moves) and suspect.sigmas > max_sigmas }
+  }
 
   var suspects = List<Suspect>()
   for index, check in checks {

@@ -232,6 +232,7 @@ pub fn Move2.fuse(self, other: Move2, max_sigmas: F64) -> Move2 fails Problem {
 
 internal fn Move2.measurement(self) -> Measurement {
   claim result.from == @from and result.to == @to
+  claim if result.has_unknown_angle { @covariance.rows[2][2] > 1.0 }
 
   rotation = Rotation.identity().turned(vec3(0.0, 0.0, @heading))
   components = independent_components(@covariance).map(component => Component {
@@ -253,6 +254,9 @@ internal fn Move2.measurement(self) -> Measurement {
 
 // A move that's read from a network. It's refused if an unknown heading already swings it too far.
 internal fn Move2.from_estimate(from: Str, to: Str, estimate: Estimate) -> Move2 fails Problem {
+  claim if succeeds { result.from == from and result.to == to }
+  claim if fails { fails :unknown_angle or fails :overflow }
+
   Placement { position, rotation } = estimate.placement
   heading = to_heading(rotation.vector().z) else fail :overflow
   sources = estimate.sources.map(source => [source[0], source[1], source[5]])

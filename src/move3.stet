@@ -248,6 +248,7 @@ pub fn Move3.fuse(self, other: Move3, max_sigmas: F64) -> Move3 fails Problem {
 
 internal fn Move3.measurement(self) -> Measurement fails Problem {
   claim if succeeds { result.from == @from and result.to == @to } else { fails :overflow }
+  claim if succeeds and result.has_unknown_angle { turn_variances(@covariance) > 1.0 }
 
   spread = spread_of(@covariance.sources.map(source => from_vec3(split(source).1)))
   var loose_axes = [Vec3<F64>.zero(); 3]
@@ -269,6 +270,9 @@ internal fn Move3.measurement(self) -> Measurement fails Problem {
 // A move that's read from a network. It's refused if an unknown angle already swings it too far.
 internal fn Move3.from_estimate(from: Str, to: Str, take estimate: Estimate) -> Move3
     fails Problem {
+  claim if succeeds { result.from == from and result.to == to }
+  claim if fails { fails :unknown_angle or fails :overflow }
+
   Placement { position, rotation } = estimate.placement
   answer = computed(from, to, position, estimate.reach, rotation, estimate.sources)
   if answer.has_unknown_angle() { answer.check_lever(Vec3.zero(), answer.end_point()) }
@@ -400,7 +404,7 @@ fn Move3.meet(
 }
 
 // What a rotation's variances add up to. The claims use this, so that they owe nothing to the code.
-spec fn turn_variances(covariance: Covariance<6>) -> F64 {
+internal spec fn turn_variances(covariance: Covariance<6>) -> F64 {
   covariance.rows[3][3] + covariance.rows[4][4] + covariance.rows[5][5]
 }
 

@@ -43,6 +43,7 @@ type Candidate { rank: (Bool, F64, F64, Size), drift: F64, frame: Text, branch: 
 internal fn Tree.new(moves: [Measurement]) -> Tree fails Problem {
   claim if succeeds { result.links.size == moves.size }
   claim if fails { fails :not_joined(..) or fails :unknown_angle }
+  claim if fails :unknown_angle { moves.any(move => move.has_unknown_angle) }
 
   first = moves.first() else return Tree { frames: Set(), links: [], branches: [] }
   var leaving = Map<Text, List<Leg>>()
