@@ -336,3 +336,14 @@ fn tilted(move: Move3, tilt: Rotation) -> Move3 {
   after = Move3(move.to, move.to, Vec3.zero(), tilt.inverse(), Covariance.exact())
   before.then(move).then(after)
 }
+
+test "shuffling the list changes not one bit" (seed: Int) {
+  style = Style { is_flat: each(true, false), huge_chance: 0.2 }
+  var rng = random.new(seed), order = List.filled_by(frames + 3, index => index)
+  rng.shuffle(edit order)
+  moves = draw_moves(rng.below(draws), style)
+  (network, other) =
+    (adjusted(style, moves), adjusted(style, order.map(index => copy moves[index])))
+  expect other.between("1", "5") == network.between("1", "5")
+  expect other.checks() == order.map(index => network.checks()[index])
+}

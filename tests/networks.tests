@@ -206,3 +206,18 @@ test "an empty list gives a network with no frames" {
   expect Network2([], 0.0).frames().is_empty() and Network3([], 0.0).frames().is_empty()
   expect Network3([], 0.0).between("A", "A") fails :wrong_frame(..)
 }
+
+test "a compass that knows no position and fixes that know no heading make a survey together" {
+  (fix, huge) = ([0.02, 0.02, 1e6], each(1e9, 1e150))
+  moves = [
+    move("grid", "P", [0.0, 0.0, 91.0], [huge, huge, 0.01]),
+    move("grid", "P", [500000.0, 5000000.0, -70.0], fix),
+    move("P", "Q", [100.0, 0.0, 0.0], [0.02, 0.02, 0.001]),
+    move("grid", "Q", [500000.0, 5000100.0, 0.0], fix),
+  ]
+
+  network = Network2(moves, threshold)
+  expect_at(network.between("grid", "P"), [500000.0, 5000000.0, 90.0], 1e-3, 2e-3)
+  expect_deviations(network.between("grid", "P"), [0.02, 0.0163, 0.00035], [1e-4, 1e-4, 1e-5])
+  expect_checks(network.checks(), [1.744; 4], 1e-3)
+}

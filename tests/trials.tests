@@ -1,6 +1,6 @@
 // Makes noisy trips many times over, and counts how often what the package says comes true.
 import math { pi }
-import poses { Covariance, Move2, Move3, Point2, Point3, Rotation }
+import poses { Covariance, Move2, Move3, Network2, Point2, Point3, Rotation }
 import random { Rng }
 import vectors { Vec2, Vec3, vec2, vec3 }
 
@@ -98,4 +98,40 @@ test "in space, a 90% threshold passes 90% of honest pairs, and their fusion is 
   }
 
   expect is_about_90_percent(agreed) and is_about_90_percent(hits)
+}
+
+// A square and its diagonals, each measured once.
+fn braced_square(edit rng: Rng, noise: F64) -> List<Move2> {
+  covariance = Covariance.from_deviations([0.05, 0.02, 0.01])
+  var moves = List<Move2>()
+  for (from, to) in [(0, 1), (1, 2), (2, 3), (3, 0), (0, 2), (1, 3)] {
+    (position, heading) = if to == from + 2 {
+      (vec2(30.0, 30.0), pi)
+    } else {
+      (vec2(30.0, 0.0), pi / 2.0)
+    }
+
+    shift = vec2(0.05 * rng.normal(), 0.02 * rng.normal()) * noise
+    moves.push(
+      Move2("{from}", "{to}", position + shift, heading + 0.01 * rng.normal() * noise, covariance)
+    )
+  }
+
+  moves
+}
+
+test "a network's moves and checks are honest, and its threshold can be shared among its moves" {
+  var rng = random.new(5), hits = 0, passed = 0, accepted = 0
+  true_move = Network2(braced_square(edit rng, 0.0), 1e-9).between("3", "1")
+  truth = Move2("3", "1", true_move.position, true_move.heading, Covariance.exact())
+  (sigmas, shared) = (poses.sigmas_for(0.9, 3), poses.sigmas_for(1.0 - 0.1 / 6.0, 3))
+  for _ in 0..trials {
+    network = Network2(braced_square(edit rng, 1.0), 10.0)
+    checks = network.checks().map(check => check else F64.infinity())
+    if network.between("3", "1").agrees_with(truth, sigmas) { hits += 1 }
+    if checks[4] <= sigmas { passed += 1 }
+    if checks.all(check => check <= shared) { accepted += 1 }
+  }
+
+  expect is_about_90_percent(hits) and is_about_90_percent(passed) and accepted >= 1800
 }
