@@ -35,7 +35,10 @@ None.
 - A table is accepted if it's within 1e-6 of a valid one, measured as a correlation. To make one of n rows valid, calculations may take its variances as larger by up to n parts in a million, and it's refused if that isn't enough. Where mirrored entries differ by less than 1e-6, the one below the diagonal is kept, and where they differ by more it's refused.
 - Interpolation refuses a fraction outside 0 to 1, so it never extrapolates.
 - An axis or a quaternion of any length but zero is accepted, and normalized.
-- A network's frames are placed where the squares of its moves' disagreements add up to least, and exact directions are kept. In space, that's to within second order in the corrections.
-- A move's check is how many sigmas it lies from what all the other moves say of it, to first order. A move on no loop has none, and one from a frame to itself is checked against staying put. The threshold applies to the checks, and not to pairs of moves.
-- Adjusting is refused for the first of these: a bad threshold, frames that aren't joined, frames that are only joined through an unknown angle, no best fit, and checks over the threshold. Exact moves that contradict each other get infinite checks.
-- Reading a move from a network fails with `:unknown_angle` if it has an unknown angle, and the swing already in its position is over its smallest deviation.
+- A network's frames are placed where the squares of its moves' disagreements add up to least, and exact directions are kept. In space, that's to within second order in the corrections. README.md has the rules for checks, refusals and reading.
+- A network's threshold applies to its checks, and not to pairs of moves. So rule 3 is about `fuse`.
+- In a network, rounding is as in fusion, but goes by the largest coordinate of any move or frame. A move that's read keeps that rounding if its path meets a loop. An error's effect counts as none if it's under 1e-12 of those that it was worked out from.
+- If two fits tie, the one that's given depends on the frames' names and the moves' numbers, and never on the list's order.
+- If there's no best fit but exact moves contradict each other, the refusal is for checks, and they're worked out around the moves as they were measured. Exact lengths that can't meet may count as such a contradiction, if they lie along one line.
+- Where exact moves contradict each other, the other moves are checked against a compromise between them.
+- For a name that isn't in a network, `:wrong_frame` has "any in the network" as the frame that it expected.

@@ -1,6 +1,6 @@
 # poses
 
-Positions and headings, in two or three dimensions, that carry their covariance through composition, inversion, interpolation and fusion, with a test of whether two estimates can describe the same thing.
+Positions and headings, in two or three dimensions, that carry their covariance through composition, inversion, interpolation and fusion, with a test of whether two estimates can describe the same thing. A whole network of moves can be adjusted at once.
 
 Add it to your project with `stet add PATH_TO_THIS_FOLDER local/poses`. demo/main.stet is a longer example than this one.
 
@@ -32,7 +32,7 @@ fn main() {
 ```
 
 ## The calls
-`Move2` and `Move3` have the same methods, and so do `Point2` and `Point3`, apart from their ellipses. A call that's refused fails with a `Problem`.
+`Move2` and `Move3` have the same methods, and so do `Network2` and `Network3`, and `Point2` and `Point3`, apart from their ellipses. A call that's refused fails with a `Problem`.
 
 | Call | What it gives |
 |-|-|
@@ -50,6 +50,9 @@ fn main() {
 | `a.disagreement(b)`, `a.agrees_with(b, max_sigmas)` | How many sigmas apart two estimates of a move or a point are, and whether that's close enough. |
 | `a.fuse(b, max_sigmas)` | The two combined. It fails with `:disagreement` if they're further apart than that. |
 | `point2.ellipse(sigmas)`, `point3.ellipsoid(sigmas)` | The region where the point probably is. `point3.top_view()` gives a Point2. |
+| `Network2(moves, max_sigmas)` | Measured moves, adjusted to their best fit. See "Adjusting a network", below. |
+| `network.between(from, to)` | The adjusted move from any frame to any other. |
+| `network.checks()`, `network.frames()` | Each move's check, in the list's order, and the frames' names, sorted. |
 | `sigmas_for(probability, dimensions)` | The sigmas that hold an error with that probability. |
 
 ## What the numbers mean
@@ -70,7 +73,7 @@ A step after an unknown angle could end anywhere on a circle, which no covarianc
 - A step or a point at its frame's origin is never refused for this, and neither is `end_point`. An unknown angle in the second move of `then` swings nothing.
 - `:wrong_frame` comes first.
 
-If a chain has several uncertain turns about one axis, they make one angle, and each step counts by the share of that angle's variance that came before it. So a second unknown turn can hide the swing of the steps before it.
+If a chain has several uncertain turns about one axis, they make one angle, and each step counts by the share of that angle's variance that came before it. A move keeps no history, so a second unknown turn can hide the swing of the steps before it.
 
 Find the angle first, by fusing. With an off-center GNSS antenna, carry your estimate out to the antenna, fuse it with the fix there, and then step back:
 
@@ -93,6 +96,73 @@ fn main() {
 }
 ```
 
+## Adjusting a network
+Give a list of measured moves with independent errors. They may form chains, branches, loops, and repeats in either direction. The frames are placed where the squares of the moves' disagreements add up to least, and exact directions are kept, so control stations can be exact moves from a grid.
+
+```stet
+import local/poses { Covariance, Move2, Network2 }
+import vectors { vec2 }
+
+fn leg(from: Str, to: Str, x: F64, y: F64, degrees: F64) -> Move2 {
+  Move2(from, to, vec2(x, y), degrees.to_radians(), Covariance.from_deviations([0.05, 0.02, 0.01]))
+}
+
+fn main() {
+  legs = [
+    leg("A", "B", 40.0, 0.0, 90.0),
+    leg("B", "C", 25.0, 0.0, 90.0),
+    leg("C", "D", 40.0, 0.0, 90.0),
+    leg("D", "A", 25.3, 0.2, 91.0),
+  ]
+
+  // This threshold accepts at least 99% of honest surveys.
+  threshold = poses.sigmas_for(1.0 - 0.01 / F64(legs.size), 3)
+  traverse = Network2(legs, threshold) catch :failed_checks(suspects, _) {
+    Console.print("measure {suspects[0].from} to {suspects[0].to} again")
+    return
+  }
+
+  corner = traverse.between("A", "C")
+  [x, y, _] = corner.covariance.deviations()
+  Console.print("{corner.position.x.to_fixed(3)} +/- {x.to_fixed(3)}")  // 40.105 +/- 0.133
+  Console.print("{corner.position.y.to_fixed(3)} +/- {y.to_fixed(3)}")  // 24.999 +/- 0.053
+  if traverse.checks()[0] is some(check) { Console.print(check.to_fixed(2)) }  // 0.88
+}
+```
+
+`between` counts shared errors once, so two stops of one chain are as well known as the legs between them. The moves that it gives share errors with each other, so read the one that you need, and don't compose or fuse them. It fails with `:wrong_frame` for a name that isn't in the network. It fails with `:unknown_angle` if the move has an unknown angle, and the swing already in its position is over its smallest deviation.
+
+A move's **check** is how many sigmas it lies from what all the other moves say of it. It's `none` for a move on no loop, which is **unchecked**: a blunder there goes unseen. A move from a frame to itself is checked against staying put. Moves that lie on just the same loops have the same check, so a single loop shows that something is wrong, but not where.
+
+Adjusting fails with the first of these that applies, and either call may fail with `:overflow`.
+
+| Problem | When |
+|-|-|
+| `:bad_sigmas` | The threshold is negative, NaN or infinite. |
+| `:not_joined(first, second)` | No path joins those two frames. |
+| `:unknown_angle` | Some frames are only joined through moves that have an unknown angle. Otherwise such a move counts for what it does know. |
+| `:no_best_fit` | The search didn't settle, as when exact lengths can't meet. |
+| `:failed_checks(suspects, max_sigmas)` | Some checks are over the threshold. Each `Suspect` has its `index` in the list, counting from 0, its `from` and `to`, and its check as `sigmas`. The worst comes first. Exact moves that contradict each other have infinite checks. |
+
+Nothing is dropped for you. One blunder raises its neighbors' checks too, so take out or measure again just the worst move, and then adjust again.
+
+**Choosing a threshold.** Every check has to pass, so a threshold that suits one fusion refuses too many large networks: at 3.37, one honest check in 100 is over it. To accept at least 99% of honest networks of n moves, use `sigmas_for(1.0 - 0.01 / F64(n), 3)`, with 6 for 3 in space.
+
+| Moves | In the plane | In space |
+|-|-|-|
+| 1 | 3.37 | 4.10 |
+| 10 | 4.03 | 4.74 |
+| 100 | 4.59 | 5.28 |
+| 1,000 | 5.09 | 5.75 |
+
+### Its limits
+- **Time.** Adjusting a chain of 1,000 frames with 100 more moves that close loops, and reading every frame, takes up to about 0.5 seconds in the plane and 2 in space, in an optimized build. Loops that cross each other cost the most: in space, 200 between random frames took 11 seconds, and a mesh of 1,000 took 34. A fix at each of 1,000 stops took 4. A read takes time in proportion to the frames. A search that doesn't settle can take 50 times as long as one that does.
+- **The search starts from what was measured,** and can settle on a fit that isn't the best if a loop's angles are unsure by a radian or so in all. The checks are then usually far too high. A network of up to 400 moves with loose angles or a poor fit is searched from other starts as well, which makes that rare.
+- **Checks and covariances are to first order.** After a gross blunder, the fit bends, and the worst check may not be the blunder's. A long straight traverse whose heading drifts by tens of degrees can get checks that are too high.
+- **Exact directions are safe if they're whole moves, or if they stay the same as the frames turn,** like the height and tilt of a flat floor. Others can be contradicted by a second-order bend, as in fusion, and give infinite checks or `:no_best_fit`. Give a small error to exact lengths along a straight line, to exact directions that are nearly but not quite the same, and in space to an exact angle between two loose ones.
+- **Rounding goes by the largest coordinate in the whole network.** Keep a huge deviation within 1e12 times the smallest one that matters, or unknown directions that are nearly the same can raise a check.
+- **Measure from a distant grid, and not to it.** A move's errors are at its end, and across thousands of kilometers a small error in angle is far beyond first order.
+
 ## What's proved
 - Two moves compose only if the first ends in the frame where the second starts, and they're refused for their frames only if it doesn't. The same goes for transforming a point. Interpolation needs one starting frame, and `disagreement`, `agrees_with` and `fuse` need all frames to match. Every call that returns a move or a point names the right frames.
 - `then`, `transform` and `inverse` fail with `:unknown_angle` only if the move's rotation has variances that add up to more than 1. A step or a point at its frame's origin never does, and nor does `end_point`. Which of the other calls are refused is only tested.
@@ -102,6 +172,8 @@ fn main() {
 - In the plane, an interpolated heading is its fraction of the way along the shorter arc, to within 1e-13 radians, and the gap that's measured for fusion is the size of that arc. What fusion does with that gap is only tested, and so is the short way in space.
 - An ellipse or an ellipsoid is centered on its point, and has its longest radius first. Its size and direction are only tested.
 - `sigmas_for` gives a valid threshold for every probability above 0 and below 1, and refuses all others. That it's the right one is only tested.
+- A network is refused for its threshold just when that isn't valid. One that's accepted has an entry in `checks()` for each move, and none is over the threshold. A refusal for checks lists at least one move, each with the frames of its place in the list and a check over the threshold, worst first. That the list leaves no such move out, and that the checks are right, is only tested.
+- Adjusting fails with `:unknown_angle` only if some move's rotation has variances that add up to more than 1. `between` names the frames that it was asked for, and fails with `:wrong_frame` just when one isn't among the network's. That those are the moves' frames is only tested, and so are the other refusals and their order.
 - No call panics, as long as covariances have 2, 3 or 6 rows, and the `dimensions` that `sigmas_for` is given are from 1 to 6, as their type requires.
 
 ## What's checked on every call
@@ -120,3 +192,6 @@ The rest of the arithmetic is only tested:
 - The figures in NOTES.md, for a table's tolerance and for what fusion and a swing take as rounding, are tried from both sides.
 - Any finite heading is accepted, and has its whole turns taken off.
 - Chains of 10,000 moves, and numbers at the ends of a float's range, give sound answers.
+- A network's covariances are compared with the effect of nudging each error and adjusting again, and its checks with leaving each move out. Drawn networks, with exact, slanted and unknown directions, close their loops and keep exact positions. They give what composing and fusing give, and shuffling their lists changes no bit.
+- In the plane, a network's fit is compared with a plain sum of squares, for long traverses, gross blunders and loose angles. Over thousands of noisy surveys, its 90% thresholds are right about 90% of the time.
+- test/large_networks.sh times 1,000 frames with 100 loops against a limit of 10 seconds.
