@@ -198,6 +198,7 @@ fn Elimination.take_pivots(edit self, edit front: Front, limit: Column, levers: 
   claim @extent == old @extent and front.extent == @extent
 
   while front.take_pivot(limit, levers, edit @mixes) is some((row, at)) {
+    decreases front.rows.size
     invariant front.extent == @extent and mixes_fit(@mixes, @extent.equations)
     invariant every pivot in @pivots { pivot.fits(@extent) }
 

@@ -93,6 +93,8 @@ fn descend(survey: Survey, take start: List<F64>, edit rng: Rng) -> Fit? {
   }
 
   while not trial.is_settled {
+    decreases search.layouts_left
+
     // If no step helps, the loops were too loosely closed to judge one, or the lessons were wrong.
     trial = search.improve(trial, edit curvature) else {
       curvature = Curvature(curvature.size)
@@ -133,6 +135,7 @@ fn Search.improve(edit self, trial: Trial, edit curvature: Curvature) -> Trial? 
 
   claim identical(@survey, old @survey) and curvature.size == old curvature.size
   claim if result is some(next) { next.fits(@survey) }
+  claim @layouts_left + (if result is none { 0 } else { 1 }) <= old @layouts_left
 
   var step = @free_step(trial, curvature.step_for(trial.slope))
   for _ in 0..max_halvings {
@@ -167,6 +170,7 @@ fn Search.close(edit self, take start: List<F64>, max_rounds: Size) -> Trial? {
 
   claim identical(@survey, old @survey)
   claim if result is some(trial) { trial.fits(@survey) }
+  claim @layouts_left + (if result is none { 0 } else { 1 }) <= old @layouts_left
 
   var corrections = take start
   for _ in 0..max_rounds {
@@ -201,6 +205,7 @@ fn Search.lay_out(edit self, corrections: [F64]) -> Layout? {
 
   claim identical(@survey, old @survey)
   claim if result is some(layout) { layout.fits(@survey) }
+  claim @layouts_left + (if result is none { 0 } else { 1 }) <= old @layouts_left
 
   @layouts_left = try Size.of(@layouts_left - 1)
   @survey.lay_out(corrections) catch _ { none }

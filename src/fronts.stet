@@ -134,6 +134,7 @@ internal fn Front.take_pivot(
   proved require mixes_fit(mixes, @extent.equations)
 
   claim @extent == old @extent and @columns == old @columns and mixes_fit(mixes, @extent.equations)
+  claim if result is not none { @rows.size < old @rows.size }
   claim if result is some((row, at)) {
     at < @columns.size and row.values.size == @columns.size and row.id < @extent.equations
   }
@@ -159,6 +160,7 @@ internal fn Front.condense(edit self, levers: Levers, edit mixes: List<Mix>) {
 
   var kept = List<Row>()
   while @take_pivot(@extent.unknowns, levers, edit mixes) is some((row, _)) {
+    decreases @rows.size
     invariant @extent == old @extent and mixes_fit(mixes, @extent.equations)
     invariant rows_fit(kept, @columns.size, @extent.equations)
 

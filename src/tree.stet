@@ -58,13 +58,12 @@ internal fn Tree.new(moves: [Measurement]) -> Tree fails Problem {
 
   var frames = Set<Text>(), branches = List<Branch>(), candidates = Heap<Candidate>()
   var newest = copy first.from, drift = 0.0
-  loop {
-    invariant branches.size == frames.size and not frames.has(newest)
+  frames.add(newest)
+  for parent in 0..leaving.size {
+    invariant branches.size == parent and frames.size == parent + 1
     invariant every i in 0..branches.size { branches[i].fits(i + 1, moves.size) }
     invariant every next in candidates.items() { next.branch.fits(frames.size, moves.size) }
 
-    parent = frames.size
-    frames.add(newest)
     for leg in leaving.get(newest) else [] {
       invariant every next in candidates.items() { next.branch.fits(frames.size, moves.size) }
 
@@ -80,6 +79,7 @@ internal fn Tree.new(moves: [Measurement]) -> Tree fails Problem {
     }
 
     best = best_unreached(edit candidates, frames) else break
+    frames.add(best.frame)
     branches.push(best.branch)
     (newest, drift) = (best.frame, best.drift)
   }
@@ -103,6 +103,8 @@ internal fn Tree.path(self, from: Size, to: Size) -> List<Leg> {
 
   var up = List<Leg>(), down = List<Leg>(), start = from, end = to
   while start != end {
+    decreases start + end
+
     if start > end {
       branch = @branches[start - 1]
       up.push(Leg { move: branch.leg.move, is_reversed: not branch.leg.is_reversed })
