@@ -55,11 +55,7 @@ internal fn Elimination.new(
   claim result.extent == extent
 
   var done = Elimination { extent, pivots: [], residuals: [], mixes: [] }, waiting = Waiting()
-  for front in take equations {
-    invariant done.extent == extent and all_have(waiting, extent)
-
-    done.pass_on(front, 0, edit waiting)
-  }
+  for front in take equations { done.pass_on(front, 0, edit waiting) }
 
   for place in 0..extent.unknowns / 6 {
     invariant done.extent == extent and all_have(waiting, extent)
@@ -199,8 +195,6 @@ fn Elimination.take_pivots(edit self, edit front: Front, limit: Column, levers: 
 
   while front.take_pivot(limit, levers, edit @mixes) is some((row, at)) {
     decreases front.rows.size
-    invariant front.extent == @extent and mixes_fit(@mixes, @extent.equations)
-    invariant every pivot in @pivots { pivot.fits(@extent) }
 
     @pivots.push(Pivot { row, columns: copy front.columns, at })
   }

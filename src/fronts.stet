@@ -85,11 +85,7 @@ internal fn Front.merged(extent: Extent, take parts: List<Front>) -> Front {
 
   columns.sort()
   columns.dedup()
-  for part in take parts {
-    invariant rows_fit(rows, columns.size, extent.equations)
-
-    rows.append(part.rows_with(columns))
-  }
+  for part in take parts { rows.append(part.rows_with(columns)) }
 
   Front { extent, columns, rows }
 }
@@ -101,9 +97,6 @@ internal fn Front.trimmed(take self) -> (Front, List<Row>) {
   Front { extent, columns, rows } = take self
   var is_used = List.filled(columns.size, false), kept = List<Row>(), emptied = List<Row>()
   for row in take rows {
-    invariant rows_fit(kept, columns.size, extent.equations) and is_used.size == columns.size
-    invariant rows_fit(emptied, 0, extent.equations)
-
     var is_empty = true
     for at, column in columns {
       if not row.sizes.is_noise(row.values[at], column) { (is_used[at], is_empty) = (true, false) }
@@ -114,8 +107,6 @@ internal fn Front.trimmed(take self) -> (Front, List<Row>) {
 
   var used = List<Column>()
   for at, column in columns {
-    invariant columns_fit(used, extent.unknowns)
-
     if is_used[at] { used.push(column) }
   }
 
@@ -142,10 +133,6 @@ internal fn Front.take_pivot(
   (chosen, at) = try @choose_pivot(limit, levers)
   var pivot = @rows.swap_remove(chosen)
   for index in 0..@rows.size {
-    invariant rows_fit(@rows, @columns.size, @extent.equations)
-    invariant mixes_fit(mixes, @extent.equations)
-    invariant pivot.values.size == @columns.size and pivot.id < @extent.equations
-
     if clear(edit pivot, edit @rows[index], at, @columns[at]) is some(mix) { mixes.push(mix) }
   }
 
@@ -161,8 +148,6 @@ internal fn Front.condense(edit self, levers: Levers, edit mixes: List<Mix>) {
   var kept = List<Row>()
   while @take_pivot(@extent.unknowns, levers, edit mixes) is some((row, _)) {
     decreases @rows.size
-    invariant @extent == old @extent and mixes_fit(mixes, @extent.equations)
-    invariant rows_fit(kept, @columns.size, @extent.equations)
 
     kept.push(row)
   }

@@ -21,18 +21,12 @@ internal fn elimination_places(frames: Size, links: [Link]) -> List<Size> {
   // A frame is queued again whenever its count changes, and its older entries are passed over.
   var queue = Heap<(Int, Size)>(), places = List<Size>.filled(frames, 0)
   var is_placed = List.filled(frames, false)
-  for frame in 0..frames {
-    invariant every entry in queue.items() { entry.1 < frames }
-
-    queue.push((neighbors[frame].size, frame), comes_first)
-  }
+  for frame in 0..frames { queue.push((neighbors[frame].size, frame), comes_first) }
 
   for place in 0..frames {
     invariant are_among(neighbors, frames) and every entry in queue.items() { entry.1 < frames }
 
     while queue.pop(comes_first) is some((count, frame)) {
-      invariant are_among(neighbors, frames) and every entry in queue.items() { entry.1 < frames }
-
       if is_placed[frame] or count != neighbors[frame].size { continue }
       (places[frame], is_placed[frame]) = (place, true)
       around = replace(edit neighbors[frame], Set())

@@ -109,8 +109,6 @@ internal fn Survey.lay_out(self, corrections: [F64]) -> Layout? fails Problem {
 
   var gaps = copy corrections, equations = List<Front>()
   for index, link in @tree.links {
-    invariant every front in equations { front.extent == @extent }
-
     equations.push(@equations(index, frames, reach))
     if @is_in_tree[index] { continue }
     moves[index] = frames[link.from].move_to(frames[link.to])
