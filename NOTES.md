@@ -1,7 +1,7 @@
 # Notes
 
 ## Open questions
-None.
+- **In space, should a network excuse a second-order gap in an exact direction?** Take moves that are exact in heading, but not in roll or pitch. Correcting those two turns the heading by their product, so an honest loop of them can get infinite checks or `:no_best_fit`. The ticket allows second-order differences in space, but also keeps exact directions. They're kept, as in fusion, and README.md says to give such an angle a small error.
 
 ## Rules that must always hold
 1. Two moves compose only when the first ends in the frame where the second starts.

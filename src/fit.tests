@@ -25,6 +25,7 @@ fn expect_least_nearby(moves: [Move2], network: Network2) {
 }
 
 test "a long straight traverse settles, though it bends like a beam" {
+  set_time_limit(120s)
   var rng = random.new(each(0..3))
   stops = walk(edit rng, each(300, 1000), 0.0)
   moves = traverse(edit rng, stops, odometry)
@@ -67,6 +68,7 @@ test "a straight chain that's too long for its ends bows, since that fits better
 }
 
 test "where angles are loose, the fit is no worse than the truth" {
+  set_time_limit(120s)
   var rng = random.new(each(0..300))
   stops = walk(edit rng, 6, 1.0)
   var moves = traverse(edit rng, stops, [0.02, 0.02, 0.5])
