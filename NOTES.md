@@ -1,7 +1,7 @@
 # Notes
 
 ## Open questions
-- **In space, should a network excuse a second-order gap in an exact direction?** Take moves that are exact in heading, but not in roll or pitch. Correcting those two turns the heading by their product, so an honest loop of them can get infinite checks or `:no_best_fit`. The ticket allows second-order differences in space, but also keeps exact directions. They're kept, as in fusion, and README.md says to give such an angle a small error.
+- **Should a pitched move's top view really leave out its errors in roll and pitch?** The ticket says so, but rule 5 says otherwise, and it's kept. An x axis that slopes is swung sideways by a tilt, so its heading turns by that tilt times the tangent of the pitch. With a pitch of 60°, and 0.02 radians of error in each tilt and 0.01 about z, the heading is good to 0.036, and the table's part would say 0.010. So that share of the tilt errors is counted. With no pitch, or no tilt errors, the covariance is just the table's part, as in all of the ticket's cases.
 
 ## Rules that must always hold
 1. Two moves compose only when the first ends in the frame where the second starts.
@@ -16,6 +16,8 @@
 10. Adjusted moves close every loop: A to B and then B to C ends where A to C does, to within rounding.
 11. The uncertainty that I'm told between any two frames of a network is what my errors really cause, to first order.
 12. The order of a network's moves changes nothing beyond rounding, unless two fits tie.
+13. A move's top view ends at the top view of its end point, with the same position errors, to within rounding.
+14. A top view names the same two frames as its move.
 
 ## Other rules
 - A threshold is a Mahalanobis distance, in standard deviations, and not its square. A chi-square gate of 11.34 is a threshold of 3.37.
@@ -35,7 +37,10 @@
 - A table is accepted if it's within 1e-6 of a valid one, measured as a correlation. To make one of n rows valid, calculations may take its variances as larger by up to n parts in a million, and it's refused if that isn't enough. Where mirrored entries differ by less than 1e-6, the one below the diagonal is kept, and where they differ by more it's refused.
 - Interpolation refuses a fraction outside 0 to 1, so it never extrapolates.
 - An axis or a quaternion of any length but zero is accepted, and normalized.
-- A network's frames are placed where the squares of its moves' disagreements add up to least, and exact directions are kept. In space, that's to within second order in the corrections. README.md has the rules for checks, refusals and reading.
+- A top view's heading is where the ending frame's x axis points, seen from above. If that's within 1e-9 radians of straight up or down, the call fails with `:no_heading`. An unknown heading stays unknown, and isn't refused.
+- A top view's covariance is the table's part for x, y and the turn about z, except that a pitched move's heading also has the error that its tilts cause. A pitch of up to 1e-13 radians is rounding, and counts as none.
+- A top view keeps its move's rounding, which goes by the largest coordinate that the move was worked out from, even if that's a height.
+- A network's frames are placed where the squares of its moves' disagreements add up to least, and exact directions are kept. In space, the fit is the least to within second order in the corrections, but no second-order gap in an exact direction is excused. README.md has the rules for checks, refusals and reading.
 - A network's threshold applies to its checks, and not to pairs of moves. So rule 3 is about `fuse`.
 - In a network, rounding is as in fusion, but goes by the largest coordinate of any move or frame. A move that's read keeps that rounding if its path meets a loop. An error's effect counts as none if it's under 1e-12 of those that it was worked out from.
 - If two fits tie, the one that's given depends on the frames' names and the moves' numbers, and never on the list's order.
