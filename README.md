@@ -159,7 +159,7 @@ Nothing is dropped for you. One blunder raises its neighbors' checks too, so tak
 - **Time.** Adjusting a chain of 1,000 frames with 100 more moves that close loops, and reading every frame, takes up to about 0.5 seconds in the plane and 2 in space, in an optimized build. Loops that cross each other cost the most: in space, 200 between random frames took 11 seconds, and a mesh of 1,000 took 34. A fix at each of 1,000 stops took 4. A read takes time in proportion to the frames. A search that doesn't settle can take 50 times as long as one that does.
 - **The search starts from what was measured,** and can settle on a fit that isn't the best if a loop's angles are unsure by a radian or so in all. The checks are then usually far too high. A network of up to 400 moves with loose angles or a poor fit is searched from other starts as well, which makes that rare.
 - **Checks and covariances are to first order.** After a gross blunder, the fit bends, and the worst check may not be the blunder's. A long straight traverse whose heading drifts by tens of degrees can get checks that are too high.
-- **Exact directions are safe if they're whole moves, or if they stay the same as the frames turn,** like the height and tilt of a flat floor. Others can be contradicted by a second-order bend, as in fusion, and give infinite checks or `:no_best_fit`. Give a small error to exact lengths along a straight line, to exact directions that are nearly but not quite the same, and in space to an exact angle between two loose ones.
+- **Exact directions are safe if they're whole moves, or if they stay the same as the frames turn,** like the height and tilt of a flat floor. Others can be contradicted by a second-order bend, as in fusion, and give infinite checks or `:no_best_fit`. The checks may also be finite but far too high: an honest network with exact headings and loose tilts gave 750. Give a small error to exact lengths along a straight line, to exact directions that are nearly but not quite the same, and in space to an exact angle between two loose ones.
 - **Rounding goes by the largest coordinate in the whole network.** Keep a huge deviation within 1e12 times the smallest one that matters, or unknown directions that are nearly the same can raise a check.
 - **Measure from a distant grid, and not to it.** A move's errors are at its end, and across thousands of kilometers a small error in angle is far beyond first order.
 
