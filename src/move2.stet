@@ -293,7 +293,7 @@ fn Move2.check_lever(self, lever: Vec2<F64>, answer: Point2) fails Problem {
 }
 
 // Builds the answer to a calculation, unless that overflowed.
-fn computed(
+internal fn computed(
   from: Str,
   to: Str,
   position: Vec2<F64>,

@@ -5,7 +5,9 @@ import ./covariance { Covariance }
 import ./ellipses { Ellipsoid }
 import ./frames { check_frame }
 import ./fusion { Fusion, check_agreement, independent_components, is_within }
+import ./headings { to_heading }
 import ./measurements { Estimate, Measurement, Placement }
+import ./move2 { Move2 }
 import ./parts { from_vec3, joined, split, to_vec3 }
 import ./points { Point3 }
 import ./problem { Problem }
@@ -40,6 +42,9 @@ const axis_rounds = 3
 
 // The angle that rounding alone leaves between two rotations.
 const rounding_angle = 1e-15
+
+// An x axis that's within this angle of straight up or down has no heading.
+const vertical_angle = 1e-9
 
 // Where the frame `to` is and how it's turned, as seen from the frame `from`. The covariance is of
 // errors along the x, y and z axes of `from`, and then of small turns about those same axes.
@@ -170,6 +175,17 @@ pub fn Move3.end_point(self) -> Point3 fails Problem {
   claim if succeeds { result.frame == @from } else { fails :overflow }
 
   @transform(Point3(@to, Vec3.zero(), Covariance.exact()))
+}
+
+// This move as it's seen on a map, down the z axis of `from`. The heading is where the x axis of
+// `to` points, so there's none if that's straight up or down. Compose in space first, since top
+// views compose as their moves do only if the frame between them is level.
+pub fn Move3.top_view(self) -> Move2 fails Problem {
+  forward = @rotation.apply(vec3(1.0, 0.0, 0.0))
+  if forward.xy().length() <= vertical_angle { fail :no_heading }
+  heading = to_heading(forward.y.atan2(forward.x)) else fail :overflow
+  sources = @covariance.sources.map(source => [source[0], source[1], source[5]])
+  move2.computed(@from, @to, @position.xy(), @reach, heading, sources)
 }
 
 // The move that ends a `fraction` of the way from this one's end to `other`'s, in a straight line

@@ -16,6 +16,7 @@ pub type Problem =
   | not_joined(first: Text, second: Text)  // No path of a network's moves joins these frames.
   | no_best_fit  // The search for a network's best fit didn't settle.
   | failed_checks(suspects: List<Suspect>, max_sigmas: F64)  // The worst comes first.
+  | no_heading  // A move's x axis points straight up or down, so it has no top view.
 
 // A move whose check is over the threshold. `index` is its place in the list, counting from 0.
 pub data Suspect { index: Int, from: Text, to: Text, sigmas: F64 }
@@ -49,6 +50,7 @@ pub Problem is Shown {
 
         text
       }
+      :no_heading => "the x axis points straight up or down, so it has no heading from above"
     }
   }
 }

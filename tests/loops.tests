@@ -51,6 +51,7 @@ test "in space, a closed loop agrees with staying put, whatever is made of it" (
   point = each(end, still.transform(end), end.fuse(home, 1e-6), home.fuse(end, 1e-6))
   expect point.agrees_with(home, 1e-6) and home.agrees_with(point, 1e-6)
   expect point.top_view().agrees_with(home.top_view(), 1e-6)
+  expect move.top_view().agrees_with(Move2.identity("home"), 1e-6)
 
   // A real gap still counts.
   above = Point3("home", vec3(0.0, 0.0, 1e-10 * size), Covariance.exact())
