@@ -83,6 +83,11 @@ pub fn interpolated(a: Pose, b: Pose, fraction: F64) -> Pose {
   Pose { position: a.position.mix(b.position, fraction), rotation: product(a.rotation, part) }
 }
 
+// The x, y and heading from above. A matrix's first column is where the x axis points.
+pub fn seen_from_above(a: Pose) -> [F64; 3] {
+  [a.position.x, a.position.y, a.rotation[1][0].atan2(a.rotation[0][0])]
+}
+
 pub fn random_vector(edit rng: Rng) -> Vec3<F64> { vec3(rng.normal(), rng.normal(), rng.normal()) }
 
 pub fn random_rotation(edit rng: Rng) -> Rotation {

@@ -4,7 +4,7 @@ import vectors { Vec3, vec3 }
 import ./covariance { Covariance }
 import ./ellipses { Ellipsoid }
 import ./frames { check_frame }
-import ./fusion { Fusion, check_agreement, independent_components, is_within }
+import ./fusion { Fusion, check_agreement, independent_components, is_within, rounding_share }
 import ./headings { to_heading }
 import ./measurements { Estimate, Measurement, Placement }
 import ./move2 { Move2 }
@@ -184,7 +184,11 @@ pub fn Move3.top_view(self) -> Move2 fails Problem {
   forward = @rotation.apply(vec3(1.0, 0.0, 0.0))
   if forward.xy().length() <= vertical_angle { fail :no_heading }
   heading = to_heading(forward.y.atan2(forward.x)) else fail :overflow
-  sources = @covariance.sources.map(source => [source[0], source[1], source[5]])
+  sources = @covariance.sources.map(source => {
+    (shift, turn) = split(source)
+    [shift.x, shift.y, heading_error(forward, turn)]
+  })
+
   move2.computed(@from, @to, @position.xy(), @reach, heading, sources)
 }
 
@@ -481,6 +485,14 @@ fn spread_of(take sources: List<[F64; 3]>) -> Ellipsoid fails Problem {
 fn direction(vector: Vec3<F64>) -> Vec3<F64> {
   largest = vector.max_abs_component()
   if largest == 0.0 { Vec3.zero() } else { (vector / largest).normalize_or_zero() }
+}
+
+// How far a small turn swings the heading of the unit vector `forward`, which isn't vertical. If it
+// slopes, a tilt about the level line beneath it swings it too, by the tangent of that slope.
+fn heading_error(forward: Vec3<F64>, turn: Vec3<F64>) -> F64 {
+  // Rounding leaves a slope in a level axis, which an unknown tilt would magnify.
+  if forward.z.abs() <= rounding_share { return turn.z }
+  turn.z - turn.xy().dot(forward.xy()) * (forward.z / forward.xy().length_squared())
 }
 
 // What an error at the far end of a path does a `fraction` of the way along it. The whole path

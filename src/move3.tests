@@ -1,12 +1,14 @@
+import arrays
 import math { pi }
 import random { Rng }
 import ./helpers {
   all_near, inverse, product, propagated, random_table, sum, swings_too_far, table_of, tables_match,
   variance_along,
 }
+import ./model2
 import ./model3 {
   Pose, composed, error, interpolated, inverted, nudged, parts, pose, random_move, random_rotation,
-  random_vector,
+  random_vector, seen_from_above,
 }
 
 fn move(from: Str, to: Str, at: [F64; 3], yaw: F64, deviations: [F64; 6]) -> Move3 {
@@ -65,6 +67,36 @@ test "it doesn't matter how a chain is grouped" (seed: Int) {
   b = random_move(edit rng, "b", "c")
   c = random_move(edit rng, "c", "d")
   expect tables_match(a.then(b).then(c).covariance.rows, a.then(b.then(c)).covariance.rows, 1e-12)
+}
+
+test "a top view agrees with the model" (seed: Int) {
+  var rng = random.new(seed)
+
+  // Nearer the vertical, a nudge turns the heading too far for the model to measure its slope.
+  pitch = each(0.0, pi) + each(0.0, 1.5, 3.0 * rng.float() - 1.5)
+  rotation = Rotation.from_yaw_pitch_roll(3.0 * rng.normal(), pitch, 3.0 * rng.normal())
+  covariance = Covariance(random_table<6>(edit rng, 0.05, 6))
+  solid = Move3("a", "b", random_vector(edit rng) * 5.0, rotation, covariance)
+  flat = model2.pose(solid.top_view())
+  expect all_near(model2.error(flat, seen_from_above(pose(solid))), [0.0; 3], 1e-12)
+  expected = propagated(covariance.rows, e => model2.error(seen_from_above(nudged(solid, e)), flat))
+  expect tables_match(solid.top_view().covariance.rows, expected, 1e-7)
+}
+
+test "with no pitch or no tilt errors, a top view has just its part of the table" (seed: Int) {
+  var rng = random.new(seed), rows = random_table<6>(edit rng, 0.05, 6)
+
+  // Unknown tilts would magnify the pitch that rounding leaves in a level move.
+  (pitch, tilt) = each((0.0, 1.0), (0.0, 1e10), (pi, 1e10), (3.0 * rng.float() - 1.5, 0.0))
+  scales = [1.0, 1.0, 1.0, tilt, tilt, 1.0]
+  for i in 0..6 {
+    for j in 0..6 { rows[i][j] *= scales[i] * scales[j] }
+  }
+
+  rotation = Rotation.from_yaw_pitch_roll(3.0 * rng.normal(), pitch, 3.0 * rng.normal())
+  view = Move3("a", "b", Vec3.zero(), rotation, Covariance(rows)).top_view()
+  expected = arrays.map([0, 1, 5], i => [rows[i][0], rows[i][1], rows[i][5]])
+  expect tables_match(view.covariance.rows, expected, 1e-12)
 }
 
 test "interpolation turns the short way" {

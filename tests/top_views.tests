@@ -99,6 +99,41 @@ test "an unknown heading stays unknown" {
   expect view.then(exact_step()) fails :unknown_angle
 }
 
+test "a pitched move's tilt errors turn its heading" {
+  view = scanner(30.0, each(60.0, -60.0), 0.0, [0.05, 0.02, 0.1, 0.02, 0.02, 0.01]).top_view()
+  expect_move(view, [3.0, 4.0, 30.0], [0.05, 0.02, 0.0361])
+}
+
+test "a heading is unknown if a tilt error could swing it around the vertical" {
+  view = scanner(0.0, 89.9, 0.0).top_view()
+  expect_move(view, [3.0, 4.0, 0.0], [0.05, 0.02, 1.7189])
+  expect view.then(exact_step()) fails :unknown_angle
+}
+
+test "an unknown turn about the move's own x axis leaves its heading known" {
+  mount = Move3(
+    "map",
+    "mount",
+    vec3(3.0, 4.0, 1.5),
+    scanner(30.0, 20.0, 0.0).rotation,
+    Covariance.exact(),
+  )
+  spin = leg("mount", "scanner", Vec3.zero(), [0.0, 0.0, 0.0, 1e6, 0.0, 0.0])
+  expect_move(mount.then(spin).top_view(), [3.0, 4.0, 30.0], [0.0; 3])
+}
+
+test "a pitch of up to 1e-13 radians counts as none" {
+  (pitch, expected) =
+    each((0.95e-13, 0.0), (-0.95e-13, 0.0), (1.05e-13, 1.05e-7), (-1.05e-13, 1.05e-7))
+  view = scanner(0.0, pitch.to_degrees(), 0.0, [0.0, 0.0, 0.0, 1e6, 1e6, 0.0]).top_view()
+  expect view.covariance.deviations()[2].is_near(expected, 1e-15)
+}
+
+test "a heading error that's too large for a float is an overflow" {
+  loose = [0.0, 0.0, 0.0, 1e153, 0.0, 0.0]
+  expect scanner(0.0, 89.9, 0.0, loose).top_view() fails :overflow
+}
+
 test "millimeters count in a top view at a survey's coordinates" {
   view = leg("grid", "peg", vec3(5e5, 9e6, 300.0), [0.0003, 0.0, 0.1, 0.0, 0.0, 0.0]).top_view()
   covariance = Covariance.from_deviations([0.0004, 0.0, 0.0])

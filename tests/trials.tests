@@ -100,6 +100,23 @@ test "in space, a 90% threshold passes 90% of honest pairs, and their fusion is 
   expect is_about_90_percent(agreed) and is_about_90_percent(hits)
 }
 
+test "a steep move's top view is honest, though most of its heading's error comes from tilts" {
+  var rng = random.new(6), hits = 0
+  covariance = Covariance.from_deviations([0.05, 0.02, 0.1, 0.02, 0.02, 0.01])
+  true_rotation = Rotation.from_yaw_pitch_roll(1.0, pi / 3.0, 0.3)
+  truth = Move2("map", "scanner", Vec2.zero(), 1.0, Covariance.exact())
+  sigmas = poses.sigmas_for(0.9, 3)
+  for _ in 0..trials {
+    shift = vec3(0.05 * rng.normal(), 0.02 * rng.normal(), 0.1 * rng.normal())
+    turn = vec3(0.02 * rng.normal(), 0.02 * rng.normal(), 0.01 * rng.normal())
+    rotation = Rotation.about(turn, turn.length()).then(true_rotation)
+    view = Move3("map", "scanner", shift, rotation, covariance).top_view()
+    if view.agrees_with(truth, sigmas) { hits += 1 }
+  }
+
+  expect is_about_90_percent(hits)
+}
+
 // A square and its diagonals, each measured once.
 fn braced_square(edit rng: Rng, noise: F64) -> List<Move2> {
   covariance = Covariance.from_deviations([0.05, 0.02, 0.01])
