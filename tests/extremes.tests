@@ -83,6 +83,36 @@ test "extreme moves give a sound answer, or else are refused" (seed: Int) {
   expect_sound_chain(seed)
 }
 
+test "a top view ends at its end point's top view, however extreme the move" (seed: Int) {
+  var rng = random.new(seed)
+  (first, second) = (odd_move(edit rng), odd_move(edit rng))
+
+  steep = Rotation.from_yaw_pitch_roll(rng.normal(), (90.0).to_radians() - 2e-9, rng.normal())
+
+  // Composing ties the position's errors to the rotation's.
+  move = each(
+    first,
+    first.then(second) catch _ { second },
+    Move3("a", "a", first.position, steep, first.covariance),
+  )
+  view = move.top_view() catch :overflow {
+    expect move.covariance.deviations()[3..].any(deviation => deviation >= 1e144)
+    return
+  }
+
+  (found, expected) = (view.end_point(), move.end_point().top_view())
+  expect found.frame == expected.frame and found.position == expected.position
+  [x, y] = expected.covariance.deviations()
+  for i, a in [x, y] {
+    for j, b in [x, y] {
+      allowed = 1e-13 * a * b + F64.smallest_normal()
+      expect found.covariance.rows[i][j].is_near(expected.covariance.rows[i][j], allowed)
+    }
+  }
+
+  _ = Covariance(view.covariance.rows)
+}
+
 test "a gap that's too wide for a float is an overflow" { expect_sound_chain(-7172526) }
 
 test "twists that grow without limit aren't an overflow" { expect_sound_chain(9581) }

@@ -2,6 +2,7 @@
 // (x, y, heading).
 import math { pi }
 import poses { Covariance, Move2, Move3, Network2, Problem, Rotation }
+import random
 import vectors { Vec3, vec2, vec3 }
 
 const tracking = [0.05, 0.02, 0.1, 0.003, 0.004, 0.01]
@@ -91,6 +92,20 @@ test "a top view is adjusted in a network" {
   network = Network2([scanner(30.0, 0.0, 0.0).top_view(), floor_plan_fix()], 3.37)
   expect_move(network.between("map", "scanner"), [3.05, 4.0, 30.5], [0.0354, 0.0141, 0.0071])
   expect network.checks().all(check => check is some(sigmas) and sigmas.is_near(1.877, 1e-3))
+}
+
+test "a heading that's exact but for rounding is exact in fusion and in a network" (seed: Int) {
+  var rng = random.new(seed)
+  yaw = 360.0 * rng.float()
+  rotation = scanner(yaw, 170.0 * rng.float() - 85.0, 360.0 * rng.float()).rotation
+  mount = Move3("map", "mount", vec3(5e5, 9e6, 300.0), rotation, Covariance.exact())
+  view =
+    mount.then(leg("mount", "scanner", Vec3.zero(), [0.0, 0.0, 0.0, 0.01, 0.0, 0.0])).top_view()
+  covariance = Covariance.from_deviations([0.05, 0.02, 0.0])
+  fix = Move2("map", "scanner", vec2(5e5 + 0.1, 9e6), yaw.to_radians(), covariance)
+  expect view.disagreement(fix).is_near(2.0, 1e-6)
+  checks = Network2([view, fix], 3.37).checks()
+  expect checks.all(check => check is some(sigmas) and sigmas.is_near(2.0, 1e-6))
 }
 
 test "an unknown heading stays unknown" {
