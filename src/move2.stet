@@ -303,6 +303,7 @@ internal fn computed(
 ) -> Move2 fails Problem {
   claim if succeeds { result.from == from and result.to == to } else { fails :overflow }
   claim if succeeds { identical(result.heading, heading) }
+  claim if succeeds { identical(result.position, position) }
 
   if not position.is_finite() { fail :overflow }
   reach = max(input_reach, position.max_abs_component())

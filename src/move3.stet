@@ -181,6 +181,14 @@ pub fn Move3.end_point(self) -> Point3 fails Problem {
 // `to` points, so there's none if that's straight up or down. Compose in space first, since top
 // views compose as their moves do only if the frame between them is level.
 pub fn Move3.top_view(self) -> Move2 fails Problem {
+  claim if succeeds { result.from == @from and result.to == @to }
+  claim if succeeds {
+    result.position.x == @position.x and result.position.y == @position.y
+  }
+
+  claim if fails { fails :no_heading or fails :overflow }
+  claim (fails :no_heading) == (@rotation.apply(vec3(1.0, 0.0, 0.0)).xy().length() <= 1e-9)
+
   forward = @rotation.apply(vec3(1.0, 0.0, 0.0))
   if forward.xy().length() <= vertical_angle { fail :no_heading }
   heading = to_heading(forward.y.atan2(forward.x)) else fail :overflow
