@@ -32,7 +32,7 @@ fn main() {
 ```
 
 ## The calls
-`Move2` and `Move3` have the same methods, and so do `Network2` and `Network3`, and `Point2` and `Point3`, apart from their ellipses. A call that's refused fails with a `Problem`.
+`Move2` and `Move3` have the same methods, and so do `Network2` and `Network3`, and `Point2` and `Point3`, apart from their ellipses and top views. A call that's refused fails with a `Problem`.
 
 | Call | What it gives |
 |-|-|
@@ -47,6 +47,7 @@ fn main() {
 | `move.partway(fraction, to)` | The first part of one move, with that fraction of its error. |
 | `Point2(frame, position, covariance)` | A position with no heading. |
 | `move.transform(point)`, `move.end_point()` | A point in `move.to`, or that frame's origin, as seen from `move.from`. |
+| `move3.top_view()` | The move as a Move2, seen down its starting frame's z axis. See "A move from above", below. |
 | `a.disagreement(b)`, `a.agrees_with(b, max_sigmas)` | How many sigmas apart two estimates of a move or a point are, and whether that's close enough. |
 | `a.fuse(b, max_sigmas)` | The two combined. It fails with `:disagreement` if they're further apart than that. |
 | `point2.ellipse(sigmas)`, `point3.ellipsoid(sigmas)` | The region where the point probably is. `point3.top_view()` gives a Point2. |
@@ -95,6 +96,30 @@ fn main() {
   Console.print("{x.to_fixed(4)} {y.to_fixed(4)} {heading.to_fixed(4)}")  // 0.0224 0.0200 0.0100
 }
 ```
+
+## A move from above
+`move3.top_view()` gives a Move2 with the same frames, x and y. Its heading is where the ending frame's x axis points, seen from above, which is the yaw if the pitch is less than 90° either way. If that axis is within 1e-9 radians of straight up or down, the call fails with `:no_heading`. Its only other failure is `:overflow`, and an unknown heading stays unknown.
+
+**Compose in space first,** since top views compose as their moves do only if the frame between them is level. Even then, they'd miss how that frame's tilt errors swing a change in height.
+
+```stet
+import local/poses { Covariance, Move2, Move3, Rotation }
+import vectors { vec2, vec3 }
+
+fn main() {
+  tracking = Covariance.from_deviations([0.05, 0.02, 0.1, 0.003, 0.004, 0.01])
+  first = Move3("map", "door", vec3(10.0, 0.0, 1.0), Rotation.identity(), tracking)
+  second = Move3("door", "scanner", vec3(100.0, 0.0, 2.0), Rotation.identity(), tracking)
+  view = first.then(second).top_view()
+
+  fix = Move2("map", "scanner", vec2(110.0, 0.8), 0.0, Covariance.from_deviations([0.2, 0.2, 0.05]))
+  Console.print(view.fuse(fix, 3.37).position.y.to_fixed(2))  // 0.77
+}
+```
+
+- **The covariance is the table's part for x, y and the turn about z,** with their correlations. If the move has no pitch, or no tilt errors, then height, roll and pitch are all left out.
+- **A pitched move's tilt errors count toward its heading,** since a tilt swings a sloping x axis sideways, by the tangent of the pitch. At 60°, with 0.02 radians of error in each tilt and 0.01 about z, the heading is good to 0.036. So the heading may be unknown if the axis is nearly vertical, or if it slopes and the tilts are unknown.
+- **That's to first order.** If a tilt error could bring the x axis near the vertical, the heading can be further off than it says, even for a level move. The heading's rounding grows near the vertical too, so within 0.1° of it, give an exact heading a small error.
 
 ## Adjusting a network
 Give a list of measured moves with independent errors. They may form chains, branches, loops, and repeats in either direction. The frames are placed where the squares of the moves' disagreements add up to least, and exact directions are kept, so control stations can be exact moves from a grid.
@@ -167,6 +192,7 @@ Nothing is dropped for you. One blunder raises its neighbors' checks too, so tak
 - Two moves compose only if the first ends in the frame where the second starts, and they're refused for their frames only if it doesn't. The same goes for transforming a point. Interpolation needs one starting frame, and `disagreement`, `agrees_with` and `fuse` need all frames to match. Every call that returns a move or a point names the right frames.
 - `then`, `transform` and `inverse` fail with `:unknown_angle` only if the move's rotation has variances that add up to more than 1. A step or a point at its frame's origin never does, and nor does `end_point`. Which of the other calls are refused is only tested.
 - A new move or point keeps the position and covariance that it's given, and a Move3 its rotation. That a Move2 keeps its heading is only tested.
+- A move's top view keeps its frames, its x and its y. It fails with `:no_heading` just when the x axis, as `rotation.apply` turns it, is no more than 1e-9 long from above, and otherwise only with `:overflow`. Its heading and covariance are only tested.
 - Every covariance of a move or a point is exactly symmetric, bit for bit, and has no negative variance. A table of 2, 3 or 6 rows that's accepted reads back as it was given, on and below its diagonal. That valid tables are accepted is only tested.
 - Two estimates are fused only if their `disagreement` is within the threshold, and are refused for disagreeing only if it isn't. `agrees_with` draws the same line. With matching frames and a valid threshold, nothing else but `:overflow` stops either. That `disagreement` is the right distance is only tested.
 - In the plane, an interpolated heading is its fraction of the way along the shorter arc, to within 1e-13 radians, and the gap that's measured for fusion is the size of that arc. What fusion does with that gap is only tested, and so is the short way in space.
@@ -181,7 +207,8 @@ No position or covariance holds a NaN or an infinity. One that's passed in is re
 
 ## What's only tested
 The rest of the arithmetic is only tested:
-- Composition, inversion, interpolation and transformed points are compared with plain models, whose derivatives are measured numerically.
+- Composition, inversion, interpolation, transformed points and a move's top view are compared with plain models, whose derivatives are measured numerically.
+- A move's top view ends at the top view of its end point, with the same position errors, and keeps its move's rounding. Over thousands of noisy, steep moves, its 90% threshold is right about 90% of the time.
 - Calls are refused for an unknown angle just when those models' swing is over their smallest deviation. Walks that start with unknown angles, in exact steps of any length, are never swung further than the error that they're told. A Move3 whose angles are each within a radian isn't refused, whatever they add up to.
 - Fusion is compared with the textbook's formulas. It loses no certainty and doesn't depend on order, even with exact or unknown directions.
 - Over thousands of noisy trips, 90% ellipses and thresholds are right about 90% of the time. So are thresholds and fusion for Move3s that are turned far apart, with one or both headings unknown, and an unknown heading never excuses a wrong tilt.
