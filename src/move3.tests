@@ -1,4 +1,3 @@
-import arrays
 import math { pi }
 import random { Rng }
 import ./helpers {
@@ -95,7 +94,8 @@ test "with no pitch or no tilt errors, a top view has just its part of the table
 
   rotation = Rotation.from_yaw_pitch_roll(3.0 * rng.normal(), pitch, 3.0 * rng.normal())
   view = Move3("a", "b", Vec3.zero(), rotation, Covariance(rows)).top_view()
-  expected = arrays.map([0, 1, 5], i => [rows[i][0], rows[i][1], rows[i][5]])
+  [x, y, _, _, _, turn] = rows
+  expected = [[x[0], x[1], x[5]], [y[0], y[1], y[5]], [turn[0], turn[1], turn[5]]]
   expect tables_match(view.covariance.rows, expected, 1e-12)
 }
 
