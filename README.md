@@ -189,21 +189,24 @@ Nothing is dropped for you. One blunder raises its neighbors' checks too, so tak
 - **Measure from a distant grid, and not to it.** A move's errors are at its end, and across thousands of kilometers a small error in angle is far beyond first order.
 
 ## What's proved
-- Two moves compose only if the first ends in the frame where the second starts, and they're refused for their frames only if it doesn't. The same goes for transforming a point. Interpolation needs one starting frame, and `disagreement`, `agrees_with` and `fuse` need all frames to match. Every call that returns a move or a point names the right frames.
-- `then`, `transform` and `inverse` fail with `:unknown_angle` only if the move's rotation has variances that add up to more than 1. A step or a point at its frame's origin never does, and nor does `end_point`. Which of the other calls are refused is only tested.
-- A new move or point keeps the position and covariance that it's given, and a Move3 its rotation. That a Move2 keeps its heading is only tested.
-- A move's top view keeps its frames, its x and its y. It fails with `:no_heading` just when the x axis, as `rotation.apply` turns it, is no more than 1e-9 long from above, and otherwise only with `:overflow`. Its heading and covariance are only tested.
-- Every covariance of a move or a point is exactly symmetric, bit for bit, and has no negative variance. A table of 2, 3 or 6 rows that's accepted reads back as it was given, on and below its diagonal. That valid tables are accepted is only tested.
-- Two estimates are fused only if their `disagreement` is within the threshold, and are refused for disagreeing only if it isn't. `agrees_with` draws the same line. With matching frames and a valid threshold, nothing else but `:overflow` stops either. That `disagreement` is the right distance is only tested.
-- In the plane, an interpolated heading is its fraction of the way along the shorter arc, to within 1e-13 radians, and the gap that's measured for fusion is the size of that arc. What fusion does with that gap is only tested, and so is the short way in space.
-- An ellipse or an ellipsoid is centered on its point, and has its longest radius first. Its size and direction are only tested.
-- `sigmas_for` gives a valid threshold for every probability above 0 and below 1, and refuses all others. That it's the right one is only tested.
-- A network is refused for its threshold just when that isn't valid. One that's accepted has an entry in `checks()` for each move, and none is over the threshold. A refusal for checks lists at least one move, each with the frames of its place in the list and a check over the threshold, worst first. That the list leaves no such move out, and that the checks are right, is only tested.
-- Adjusting fails with `:unknown_angle` only if some move's rotation has variances that add up to more than 1. `between` names the frames that it was asked for, and fails with `:wrong_frame` just when one isn't among the network's. That those are the moves' frames is only tested, and so are the other refusals and their order.
-- No call panics, as long as covariances have 2, 3 or 6 rows, and the `dimensions` that `sigmas_for` is given are from 1 to 6, as their type requires.
+The proofs cover frames, refusals and the form of an answer. Its numbers are only tested, except where a line below says otherwise, and REVIEWS.md has cases in which they're wrong. The proofs also let any calculation fail with `:overflow`, so it's only tested that ordinary numbers don't.
+
+- **Frames.** `then` and `transform` fail with `:wrong_frame` just when the move doesn't end in the frame of what follows it. Interpolation needs one starting frame, and `disagreement`, `agrees_with` and `fuse` need all frames to match. Every move or point that's returned names the right frames.
+- **Unknown angles.** `then`, `transform` and `inverse` fail with `:unknown_angle` only if the move's rotation has variances that add up to more than 1, and adjusting a network only if some move's has. `end_point` never fails that way, and nor does a step or a point at its frame's origin. That a swing which is too large does get refused is only tested.
+- **New moves and points** keep the position and covariance that they're given, and a Move3 keeps its rotation. That a Move2 keeps its heading is only tested.
+- **Covariances** are exactly symmetric, bit for bit, and have no negative variance. A table of 2, 3 or 6 rows that's accepted reads back as it was given, on and below its diagonal. But calculations use a square root of the table, and it's only tested that the two match, and that valid tables are accepted.
+- **Fusion.** Two estimates are fused only if their `disagreement` is within the threshold, and are refused for disagreeing only if it isn't. `agrees_with` draws the same line. With matching frames and a valid threshold, neither call is refused for any other reason. That `disagreement` is the right distance is only tested.
+- **Headings in the plane go the short way.** An interpolated heading is its fraction of the way along the shorter arc, to within 1e-13 radians, and fusion measures the gap between two headings as the size of that arc. What fusion does with that gap is only tested, and so is the short way in space.
+- **A move's top view** keeps its x and y. It's refused, with `:no_heading`, just when the ending frame's x axis is within 1e-9 of the vertical. Working out where that axis points is only tested, like the view's heading and covariance.
+- **An ellipse or an ellipsoid** is centered on its point, and has its longest radius first. Its size and direction are only tested.
+- **`sigmas_for`** gives a valid threshold for every probability above 0 and below 1, and refuses all others. That it's the right one is only tested.
+- **Adjusting a network** fails with `:bad_sigmas` just when the threshold isn't valid. An accepted network has an entry in `checks()` for each move, and none is over the threshold. That doesn't prove that a blunder is caught, since which moves get a check, and how large it is, are only tested.
+- **A refusal for checks** lists at least one move, worst first. Each has a check over the threshold, and the frames of the move at its `index`. That it leaves no such move out is only tested, and so are a network's other refusals and their order.
+- **`between`** fails with `:wrong_frame` just when a name isn't among the network's frames. That those are the frames of its moves is only tested.
+- **No call panics,** as long as covariances have 2, 3 or 6 rows, and the `dimensions` that `sigmas_for` is given are from 1 to 6, as their type requires.
 
 ## What's checked on every call
-No position or covariance holds a NaN or an infinity. One that's passed in is refused, and an answer that's too large fails with `:overflow`. The proofs allow that failure on any calculation, so it's only tested that ordinary numbers don't meet it. A table that isn't symmetric and positive semidefinite, to within the tolerance in NOTES.md, is refused.
+No position or covariance holds a NaN or an infinity. One that's passed in is refused, and an answer that's too large fails with `:overflow`. A table that isn't symmetric and positive semidefinite, to within the tolerance in NOTES.md, is refused.
 
 ## What's only tested
 The rest of the arithmetic is only tested:
