@@ -1,7 +1,7 @@
 # Notes
 
 ## Open questions
-- **Should a pitched move's top view really leave out its errors in roll and pitch?** The ticket says so, but rule 5 says otherwise, and it's kept. An x axis that slopes is swung sideways by a tilt, so its heading turns by that tilt times the tangent of the pitch. With a pitch of 60°, and 0.02 radians of error in each tilt and 0.01 about z, the heading is good to 0.036, and the table's part would say 0.010. So that share of the tilt errors is counted. With no pitch, or no tilt errors, the covariance is just the table's part, as in all of the ticket's cases.
+None.
 
 ## Rules that must always hold
 1. Two moves compose only when the first ends in the frame where the second starts.
