@@ -122,3 +122,28 @@ test "the largest coordinate may be either estimate's" {
   peg = Reading { values: [9e6, 5e-6, 0.0, 0.0, 0.0, 0.0] }
   expect disagreement(kind, unplaced, peg).is_near(1.0, 1e-12)
 }
+
+// An exact step from a station whose heading is unsure, and a known station near its end.
+fn step_and_station(x: F64, y: F64) -> (Move3, Move3) {
+  unsure = Covariance.from_deviations([0.0, 0.0, 0.0, 0.0, 0.0, 0.001])
+  start = Move3("grid", "P", vec3(500000.0, 5000000.0, 0.0), Rotation.identity(), unsure)
+  step = Move3("P", "peg", vec3(100.0, 0.0, 0.0), Rotation.identity(), Covariance.exact())
+  (start.then(step), Reading { values: [x, y, 0.0, 0.0, 0.0, 0.0005] }.move3())
+}
+
+test "an exact step from one known station agrees with another, and fuses to it" {
+  (step, station) = step_and_station(500100.0, 5000000.05)
+  (a, b) = each((step, station), (station, step))
+  expect a.disagreement(b).is_near(0.5, 1e-3) and a.fuse(b, 3.37).disagreement(station) == 0.0
+  (flat_a, flat_b) = (a.top_view(), b.top_view())
+  expect flat_a.disagreement(flat_b).is_near(0.5, 1e-3)
+  expect flat_a.fuse(flat_b, 3.37).disagreement(station.top_view()) == 0.0
+}
+
+test "a millimeter between an exact step and a known station still counts" {
+  (x, y) = each((500100.0, 5000000.051), (500100.001, 5000000.05))
+  (step, station) = step_and_station(x, y)
+  (a, b) = each((step, station), (station, step))
+  expect a.disagreement(b) == F64.infinity()
+  expect a.top_view().disagreement(b.top_view()) == F64.infinity()
+}
