@@ -37,10 +37,16 @@ internal fn Fusion.new<n>(
   second: Covariance<n>,
   magnitudes: [F64; n],
 ) -> Fusion<n> {
+  // Lengths and angles are compared as shares of their magnitudes. A zero has no rounding to go by.
+  var units = magnitudes
+  for edit unit in units {
+    if unit == 0.0 { unit = 1.0 }
+  }
+
   var clues = List<Clue<n>>(), unrevealed = joint_sources(first, second), is_used = [false; n]
   for _ in 0..n {
-    for edit source in unrevealed { drop_rounding<n>(edit source) }
-    (index, spread) = widest_gap(unrevealed, is_used)
+    for edit source in unrevealed { drop_rounding<n>(edit source, units) }
+    (index, spread) = widest_gap(unrevealed, is_used, units)
     is_used[index] = true
     resolution = magnitudes[index] * rounding_share
     finding: Finding<n> = if spread > resolution {
@@ -170,26 +176,30 @@ fn reveal_gap<n>(edit sources: [Joint<n>], index: Int) -> Joint<n> {
 }
 
 // Rounding leaves a trace of a source in gaps that it has no effect on. Reading that as a clue
-// would reveal the source, and make the answer look more certain than it is.
-fn drop_rounding<n>(edit source: Joint<n>) {
-  var largest = 0.0
-  for value in source {
-    if value.abs() > largest { largest = value.abs() }
+// would reveal the source, and make the answer look more certain than it is. A trace has to be
+// small in `units` too, or a real angle would be lost beside a length in a small enough unit.
+fn drop_rounding<n>(edit source: Joint<n>, units: [F64; n]) {
+  var largest = 0.0, widest = 0.0
+  for i in 0..n {
+    size = max(source[i].abs(), source[n + i].abs())
+    (largest, widest) = (max(largest, size), max(widest, size / units[i]))
   }
 
   for i in 0..n {
-    if source[i].abs() <= largest * rounding_share { source[i] = 0.0 }
+    if source[i].abs() <= min(largest, widest * units[i]) * rounding_share { source[i] = 0.0 }
   }
 }
 
-// Finds the unused gap that a source has the largest effect on, and that effect. Taking them in
-// this order keeps the rounding in a narrow gap from being magnified into a wide one.
-fn widest_gap<n>(sources: [Joint<n>], is_used: [Bool; n]) -> (Int, F64) {
-  var index = 0, spread = 0.0
+// Finds the unused gap that a source has the largest effect on, in `units`, and that effect. Taking
+// them in this order keeps one gap's rounding from being magnified beyond another's, as it would be
+// if a heading were read from a position at a survey's coordinates.
+fn widest_gap<n>(sources: [Joint<n>], is_used: [Bool; n], units: [F64; n]) -> (Int, F64) {
+  var index = 0, spread = 0.0, widest = 0.0
   for i in 0..n {
     if is_used[i] { continue }
     for source in sources {
-      if source[i].abs() >= spread { (index, spread) = (i, source[i].abs()) }
+      width = source[i].abs() / units[i]
+      if width >= widest { (index, spread, widest) = (i, source[i].abs(), width) }
     }
   }
 
