@@ -221,3 +221,60 @@ test "a compass that knows no position and fixes that know no heading make a sur
   expect_deviations(network.between("grid", "P"), [0.02, 0.0163, 0.00035], [1e-4, 1e-4, 1e-5])
   expect_checks(network.checks(), [1.744; 4], 1e-3)
 }
+
+// The same move in space. Its height is as good as its x, and its tilts as its heading.
+fn lifted(flat: Move2) -> Move3 {
+  [x, y, heading] = flat.covariance.deviations()
+  covariance = Covariance.from_deviations([x, y, x, heading, heading, heading])
+  rotation = Rotation.from_yaw_pitch_roll(flat.heading, 0.0, 0.0)
+  Move3(flat.from, flat.to, vec3(flat.position.x, flat.position.y, 0.0), rotation, covariance)
+}
+
+fn suspects_in_space(moves: [Move3]) -> List<Suspect> {
+  _ = Network3(moves, threshold) catch :failed_checks(suspects, _) { return suspects }
+  []
+}
+
+fn station_listed_twice(degrees: F64, second_x: F64 = 500000.0) -> List<Move2> {
+  grid = each("Grid", "grid")
+  [
+    move(grid, "P", [500000.0, 5000000.0, 180.0], exact),
+    move(grid, "R", [500030.0, 5000130.0, 90.0], exact),
+    move("P", "R", [-30.0, -130.0, degrees], [0.05, 0.05, 0.0001]),
+    move(grid, "P", [second_x, 5000000.0, 180.0], exact),
+  ]
+}
+
+test "listing a station twice doesn't hide a blunder" {
+  moves = station_listed_twice(-80.0)
+  suspects = each(suspects_in(moves), suspects_in_space(moves.map(lifted)))
+  expect suspects.map(suspect => suspect.index).sorted() == [1, 2]
+  expect suspects.all(suspect => suspect.sigmas.is_near(1745.3, 0.1))
+}
+
+test "a station that's listed twice checks itself, and leaves the other checks alone" {
+  moves = station_listed_twice(-89.99)
+  expect_checks(Network2(moves, threshold).checks(), [0.0, 1.745, 1.745, 0.0], 1e-3)
+  expect_checks(Network3(moves.map(lifted), threshold).checks(), [0.0, 1.745, 1.745, 0.0], 1e-3)
+}
+
+test "two listings of a station that are a millimeter apart contradict each other" {
+  moves = station_listed_twice(-89.99, 500000.001)
+  suspects = each(suspects_in(moves), suspects_in_space(moves.map(lifted)))
+  expect suspects.map(suspect => suspect.index).sorted() == [0, 3]
+  expect suspects.all(suspect => suspect.sigmas == F64.infinity())
+}
+
+test "a network passes in millimeters, as it does in meters and kilometers" {
+  mm = each(1.0, 1e-3, 1e-6)
+  moves = [
+    move("A", "B", [300000.0 * mm, -300000.0 * mm, 0.0], [20.0 * mm, 20.0 * mm, 0.00002]),
+    move("B", "C", [-1000200.0 * mm, 1000200.0 * mm, -90.0], [100.0 * mm, 100.0 * mm, 0.01]),
+    move("A", "B", [300000.0 * mm, -299700.0 * mm, 0.0], [100.0 * mm, 100.0 * mm, 0.001]),
+    move("C", "A", [700000.0 * mm, 700000.0 * mm, 0.0], [3.0 * mm, 3.0 * mm, 1e6]),
+  ]
+
+  network = Network2(moves, threshold)
+  expect_checks(network.checks(), [2.13, 2.85, 3.02, 2.85], 0.01)
+  expect_at(network.between("A", "C"), [-699994.4 * mm, 700005.9 * mm, -90.0], 0.1 * mm, 1e-3)
+}
