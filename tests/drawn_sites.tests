@@ -1,9 +1,11 @@
 // Drawn sites have the right answers, whatever their frames' names, their grid's origin and their
 // unit of length.
 import poses { Covariance, Move3 }
-import random
+import random { Rng }
 import vectors { vec3 }
-import ./sites { draw_size, draw_stops, each_view, yaw }
+import ./sites {
+  View, draw_size, draw_stops, each_view, evenly, exact, expect_same, fixed, measured, yaw,
+}
 
 test "a step from a station disagrees with its true end by just its errors, in every view" {
   var rng = random.new(each(0..20))
@@ -26,4 +28,38 @@ test "a step from a station disagrees with its true end by just its errors, in e
     expect a.top_view().disagreement(b.top_view()).is_near(by_shift.hypot(by_turn), 1e-6)
     expect a.fuse(b, 9.0).disagreement(known) == 0.0
   }
+}
+
+fn draw_deviations(edit rng: Rng) -> [F64; 6] {
+  evenly(draw_size(edit rng, 0.002, 0.1), draw_size(edit rng, 2e-5, 0.01))
+}
+
+test "repeating an exact move changes no check but its own, in every view" {
+  var rng = random.new(each(0..20))
+  stops = draw_stops(edit rng, 2 + rng.below(3), 100.0)
+  var moves = [stops[0], stops[stops.size - 1]].list()
+  for i in 1..stops.size {
+    moves.push(measured(edit rng, stops[i - 1], stops[i], draw_deviations(edit rng)))
+  }
+
+  (view, is_flat, repeated) = (each_view(), each(true, false), rng.below(2))
+  var expected = View {}.adjust(moves, is_flat)
+  expected.checks[repeated] = 0.0
+  expected.checks.push(0.0)
+  written = moves.map(move => view.of(move))
+  again = written[repeated]
+  expect_same(view.answer(written + [again], is_flat), expected)
+}
+
+test "a loop that's closed with no heading has the same answer in every view" {
+  var rng = random.new(each(0..20))
+  stops = draw_stops(edit rng, 3, draw_size(edit rng, 10.0, 1000.0))
+  var moves: List<Move3> = [fixed(edit rng, stops[0], exact)]
+  for (from, to) in [(0, 1), (1, 2), (0, 1)] {
+    moves.push(measured(edit rng, stops[from], stops[to], draw_deviations(edit rng)))
+  }
+
+  moves.push(measured(edit rng, stops[2], stops[0], [0.003, 0.003, 0.003, 0.01, 0.01, 1e6]))
+  is_flat = each(true, false)
+  expect_same(each_view().adjust(moves, is_flat), View {}.adjust(moves, is_flat))
 }

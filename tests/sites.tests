@@ -1,8 +1,8 @@
 // Sites that are drawn from a known truth, and the ways in which a user might write one down.
 import math { tau }
-import poses { Covariance, Move3, Rotation }
+import poses { Covariance, Move3, Network2, Network3, Rotation }
 import random { Rng }
-import vectors { vec3 }
+import vectors { Vec3, vec3 }
 
 pub const exact = [0.0; 6]
 
@@ -45,4 +45,48 @@ pub fn draw_stops(edit rng: Rng, count: Size, spread: F64) -> List<Move3> {
   }
 
   stops
+}
+
+// An honest reading of the move between two stops. An unknown error is drawn as one of 0.3.
+pub fn measured(edit rng: Rng, from: Move3, to: Move3, deviations: [F64; 6]) -> Move3 {
+  var errors = deviations
+  for edit error in errors { error = min(error, 0.3) * rng.normal() }
+  [x, y, z, roll, pitch, heading] = errors
+  truth = from.inverse().then(to)
+  rotation = Rotation.from_yaw_pitch_roll(heading, pitch, roll).then(truth.rotation)
+  covariance = Covariance.from_deviations(deviations)
+  Move3(truth.from, truth.to, truth.position + vec3(x, y, z), rotation, covariance)
+}
+
+pub fn fixed(edit rng: Rng, stop: Move3, deviations: [F64; 6]) -> Move3 {
+  measured(edit rng, Move3.identity("grid"), stop, deviations)
+}
+
+pub fn evenly(shift: F64, turn: F64) -> [F64; 6] { [shift, shift, shift, turn, turn, turn] }
+
+// A network's checks, with -1 for none, and where stop 1 is from stop 0, in meters.
+pub data Answer { checks: List<F64>, position: Vec3<F64> }
+
+// Adjusts moves that are already written in this view, in space or as seen from above.
+pub fn View.answer(self, moves: [Move3], is_flat: Bool) -> Answer {
+  (checks, position) = if is_flat {
+    network = Network2(moves.map(move => move.top_view()), 1e9)
+    (network.checks(), Vec3.of(network.between(@name("0"), @name("1")).position, 0.0))
+  } else {
+    network = Network3(moves, 1e9)
+    (network.checks(), network.between(@name("0"), @name("1")).position)
+  }
+
+  Answer { checks: checks.map(check => check else -1.0), position: position / @unit }
+}
+
+pub fn View.adjust(self, moves: [Move3], is_flat: Bool = false) -> Answer {
+  @answer(moves.map(move => @of(move)), is_flat)
+}
+
+// A position is judged as if it were good to a centimeter.
+pub fn expect_same(found: Answer, expected: Answer, sigmas: F64 = 1e-3) {
+  expect (found.position - expected.position).length() <= 0.01 * sigmas
+  expect found.checks.size == expected.checks.size
+  for index, check in found.checks { expect check.is_near(expected.checks[index], sigmas) }
 }
