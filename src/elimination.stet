@@ -5,7 +5,8 @@
 // no unknowns and say how far the equations disagree. All of their errors are independent.
 
 import ./fronts {
-  Column, Extent, Front, Levers, Mix, Row, Sizes, add_multiples, columns_fit, mixes_fit, rows_fit,
+  Column, Extent, Front, Levers, Mix, Row, Sizes, add_multiples, columns_fit, from_exact_share,
+  mixes_fit, rows_fit,
 }
 import ./fusion { exact_allowance, rounding_share }
 import ./sources { scaled }
@@ -13,9 +14,6 @@ import ./sources { scaled }
 // An exact equation is given this share of its size as a deviation, which is far below rounding.
 // Then it needs no arithmetic of its own, and exact equations that disagree meet halfway.
 internal const exact_share = 1e-40
-
-// An error that's below this share of its size came from those deviations, and is given as none.
-const from_exact_share = 1e-30
 
 // The equation that gives the unknown at `columns[at]`.
 type Pivot { row: Row, columns: List<Column>, at: Size }
@@ -80,6 +78,7 @@ internal fn Elimination.mixed(self, gaps: [F64]) -> List<F64> {
 
   var mixed = copy gaps
   for mix in @mixes {
+    if mix.is_trace { continue }
     mixed[mix.other] -= mix.multiple * mixed[mix.pivot]
     mixed[mix.pivot] += mix.share * mixed[mix.other]
   }
@@ -101,6 +100,7 @@ internal fn Elimination.unexplained(self, gaps: [F64]) -> List<F64> {
   }
 
   for mix in reverse @mixes {
+    if mix.is_trace { continue }
     left[mix.pivot] -= mix.share * left[mix.other]
     left[mix.other] += mix.multiple * left[mix.pivot]
   }
@@ -149,6 +149,7 @@ internal fn Elimination.sources(
       for i in 0..6 { left[column][i] -= amounts[i] * row.values[k] }
     }
 
+    // An error that only came from exact equations' deviations is given as none.
     var source = scaled(amounts, row.deviation)
     for i in 0..6 {
       if source[i].abs() <= from_exact_share * left_sizes[i].turn { source[i] = 0.0 }
@@ -203,7 +204,8 @@ fn Elimination.take_pivots(edit self, edit front: Front, limit: Column, levers: 
   if front.rows.size > 2 * front.columns.size { front.condense(levers, edit @mixes) }
 }
 
-// Leaves a front for the first of its frames whose columns are at `start` or beyond.
+// Leaves a front for the first of its frames whose columns are at `start` or beyond. If there's
+// none, its rows are residuals.
 fn Elimination.pass_on(edit self, take front: Front, start: Column, edit waiting: Waiting) {
   proved require front.extent == @extent and all_have(waiting, @extent)
 
@@ -213,6 +215,8 @@ fn Elimination.pass_on(edit self, take front: Front, start: Column, edit waiting
   @residuals.append(emptied)
   if rest.columns.filter(column => column >= start).min() is some(column) {
     waiting.get_or_insert(column / 6, []).push(rest)
+  } else {
+    @residuals.append(rest.rows_with([]))
   }
 }
 

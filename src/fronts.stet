@@ -7,6 +7,11 @@
 // Left in an exact equation, it would overrule a real measurement.
 const noise_share = 1e-12
 
+// An exact equation overrules all others, so its coefficients have to be this much clearer of
+// rounding. It's one whose deviation is below the second share of its size.
+const exact_margin = 100.0
+internal const from_exact_share = 1e-30
+
 // A pivot of this quality is taken at once. One that's below the least waits for a later front.
 const good_quality = 0.5
 const least_quality = 0.01
@@ -25,8 +30,10 @@ internal data Levers { shortest: F64, longest: F64 }
 internal data Row { id: Size, values: List<F64>, deviation: F64, sizes: Sizes }
 
 // A `multiple` of the pivot's equation was taken from the other, and then a `share` of what was
-// left was added to the pivot's, which made their errors independent again.
-internal data Mix { pivot: Size, other: Size, multiple: F64, share: F64 }
+// left was added to the pivot's, which made their errors independent again. A trace is a multiple
+// that can't be told from rounding. It may still be real, so a blunder's effects follow it, as the
+// coefficients did. Gaps don't, since that would bend an exact equation.
+internal data Mix { pivot: Size, other: Size, multiple: F64, share: F64, is_trace: Bool = false }
 
 // The size of a whole system of equations.
 internal data Extent { equations: Size, unknowns: Size }
@@ -54,6 +61,11 @@ internal spec fn mixes_fit(mixes: [Mix], equations: Int) -> Bool {
 
 internal fn Sizes.is_noise(self, value: F64, column: Column) -> Bool {
   value.abs() <= noise_share * if is_turn(column) { @turn } else { @shift }
+}
+
+fn Row.is_noise(self, value: F64, column: Column) -> Bool {
+  margin = if @deviation <= from_exact_share * @sizes.turn { exact_margin } else { 1.0 }
+  @sizes.is_noise(value / margin, column)
 }
 
 // Allows for the rounding that comes with adding a multiple of another equation.
@@ -91,6 +103,7 @@ internal fn Front.merged(extent: Extent, take parts: List<Front>) -> Front {
 }
 
 // Drops the columns that no row has a use for, and returns the rows that have no unknown left.
+// What looks like rounding is kept, since it may be a real trace that another row will cancel.
 internal fn Front.trimmed(take self) -> (Front, List<Row>) {
   claim result.0.extent == @extent and rows_fit(result.1, 0, @extent.equations)
 
@@ -98,8 +111,8 @@ internal fn Front.trimmed(take self) -> (Front, List<Row>) {
   var is_used = List.filled(columns.size, false), kept = List<Row>(), emptied = List<Row>()
   for row in take rows {
     var is_empty = true
-    for at, column in columns {
-      if not row.sizes.is_noise(row.values[at], column) { (is_used[at], is_empty) = (true, false) }
+    for at, value in row.values {
+      if value != 0.0 { (is_used[at], is_empty) = (true, false) }
     }
 
     if is_empty { emptied.push(Row { ..row, values: [] }) } else { kept.push(row) }
@@ -152,6 +165,8 @@ internal fn Front.condense(edit self, levers: Levers, edit mixes: List<Mix>) {
     kept.push(row)
   }
 
+  // No pivot is left to cancel what the rest still have, so that really is rounding.
+  for edit row in @rows { row.values = List.filled(@columns.size, 0.0) }
   @rows.append(kept)
 }
 
@@ -178,7 +193,7 @@ fn Front.surest_row(self, at: Size) -> Size? {
 
   var surest: Size? = none, most = 0.0
   for index, row in @rows {
-    if row.sizes.is_noise(row.values[at], @columns[at]) { continue }
+    if row.is_noise(row.values[at], @columns[at]) { continue }
     weight = row.values[at].abs() / row.deviation
     if weight > most { (surest, most) = (index, weight) }
   }
@@ -213,7 +228,7 @@ fn Front.quality(self, index: Size, at: Size, levers: Levers) -> F64 {
 }
 
 // This front's rows, with a value for each of `columns`.
-fn Front.rows_with(take self, columns: [Column]) -> List<Row> {
+internal fn Front.rows_with(take self, columns: [Column]) -> List<Row> {
   claim rows_fit(result, columns.size, @extent.equations)
 
   if @columns == columns { return @rows }
@@ -236,11 +251,11 @@ fn clear(edit pivot: Row, edit other: Row, at: Size, column: Column) -> Mix? {
 
   if other.values[at] == 0.0 { return none }
   multiple = other.values[at] / pivot.values[at]
-  if other.sizes.is_noise(other.values[at], column) {
+  if other.is_noise(other.values[at], column) {
     // It tells nothing, but just dropping it would keep the rest of the row from canceling later.
     add_multiples(edit pivot.values, edit other.values, multiple, 0.0)
     other.values[at] = 0.0
-    return none
+    return Mix { pivot: pivot.id, other: other.id, multiple, share: 0.0, is_trace: true }
   }
 
   ratio = pivot.deviation / other.deviation

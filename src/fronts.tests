@@ -21,7 +21,9 @@ test "a trace of rounding in an exact equation doesn't overrule a measurement" {
   var front = Front(extent, [0], [row(0, [1e-16], 1e-40), row(1, [1.0], 0.1)])
   var mixes = List<Mix>()
   (pivot, _) = front.take_pivot(6, levers, edit mixes) else panic("no pivot")
-  expect pivot.id == 1 and pivot.deviation == 0.1 and mixes.is_empty()
+  expect pivot.id == 1
+    and pivot.deviation == 0.1
+    and mixes.all(mix => mix.is_trace and mix.share == 0.0)
 }
 
 test "an unknown waits if its surest equation is mostly about a later one" {
