@@ -11,7 +11,11 @@ pub const exact = [0.0; 6]
 pub data View { unit: F64 = 1.0, north: F64 = 0.0, is_renamed: Bool = false }
 
 pub fn each_view() -> View {
-  View { unit: each(1.0, 1e-3, 1e3, 1e6), north: each(0.0, 5e6), is_renamed: each(false, true) }
+  View {
+    unit: each(1.0, 1e-3, 1e3, 1e6, 1e9),
+    north: each(0.0, 5e6),
+    is_renamed: each(false, true),
+  }
 }
 
 // Renaming reverses the order of the names.
