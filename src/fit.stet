@@ -10,7 +10,7 @@ import ./curvature { Curvature, dot, length, plus, times }
 import ./fronts { Sizes }
 import ./fusion { rounding_share }
 import ./parts { split }
-import ./survey { Layout, Survey, sizes_of }
+import ./survey { Layout, Survey, gap_size }
 
 // An honest network needs about 10 to 100 layouts, and one with a gross blunder up to a few
 // hundred.
@@ -242,7 +242,7 @@ fn Search.noise(self, layout: Layout) -> Sizes {
   var rng = random.new(0), gaps = @survey.no_corrections()
   for index, move in @survey.moves {
     for k, component in move.components {
-      gaps[6 * index + k] = rounding_share * sizes_of(component, layout.reach).turn * rng.normal()
+      gaps[6 * index + k] = rounding_share * gap_size(component, layout.reach) * rng.normal()
     }
   }
 

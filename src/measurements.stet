@@ -100,6 +100,17 @@ internal fn Measurement.variances(self) -> (F64, F64) {
   (of_shift, of_turn)
 }
 
+// About how far the position moves for a radian of error in the move's own angle, as it does if the
+// move was composed of others.
+internal fn Measurement.own_lever(self) -> F64 {
+  tied = @components.sum(component => {
+    (shift, turn) = split(component.effect)
+    (shift * component.deviation).length() * (turn * component.deviation).length()
+  })
+
+  if tied > 0.0 { tied / @variances().1 } else { 0.0 }
+}
+
 // The turn that's made of a twist and then the rest. If no twist fits, it's the direct turn.
 fn Measurement.turn_to(self, rotation: Rotation) -> Vec3<F64> {
   direct = @placement.rotation.turn_to(rotation)

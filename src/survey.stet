@@ -25,6 +25,7 @@ internal type Survey {
   places: List<Size>,                       // The frame that has the last place is held still.
   anchors: List<Size>,                      // For each frame, the one whose origin it turns about.
   levers: Levers,
+  middle_lever: F64,
   internal readonly extent: Extent,
 }
   claim @tree.links.size == @moves.size and @is_in_tree.size == @moves.size
@@ -61,7 +62,7 @@ internal fn Survey.new(take moves: List<Measurement>) -> Survey fails Problem {
     lever = move.placement.position.max_abs_component()
     if lever > rounding_share * longest { shortest = min(shortest, lever) }
     for k, component in move.components {
-      least = exact_share * sizes_of(component, longest).turn
+      least = exact_share * gap_size(component, longest)
       deviations[6 * index + k] = max(component.deviation, least)
     }
   }
@@ -69,8 +70,10 @@ internal fn Survey.new(take moves: List<Measurement>) -> Survey fails Problem {
   places = elimination_places(tree.frames.size, tree.links)
   levers = Levers { shortest, longest }
   anchors = anchors_of(tree)
+  middle_lever = middle_lever_of(moves, tree, anchors, longest)
   extent = Extent { equations: deviations.size, unknowns: 6 * max(places.size - 1, 0) }
-  Survey { moves, is_in_tree: tree.members(), tree, deviations, places, anchors, levers, extent }
+  is_in_tree = tree.members()
+  Survey { moves, tree, is_in_tree, deviations, places, anchors, levers, middle_lever, extent }
 }
 
 // A frame turns about its own origin, unless no move ends there. A grid's origin is far from all
@@ -83,6 +86,23 @@ fn anchors_of(tree: Tree) -> List<Size> {
   for link in links { anchors[link.from] = link.to }
   for link in links { anchors[link.to] = link.to }
   anchors
+}
+
+// A length by which to compare turns with shifts, whatever the unit is and wherever a grid's origin
+// lies. It's the geometric mean of the levers in the equations.
+fn middle_lever_of(moves: [Measurement], tree: Tree, anchors: [Size], reach: F64) -> F64 {
+  proved require tree.links.size == moves.size and anchors.size == tree.frames.size
+  proved require every anchor in anchors { anchor < tree.frames.size }
+
+  frames = tree.place(moves.map(move => move.placement))
+  var levers = List<F64>()
+  for index, link in tree.links {
+    arm = frames[link.to].position - frames[anchors[link.from]].position
+    lever = max(arm.max_abs_component(), moves[index].own_lever())
+    if lever > rounding_share * reach { levers.push(lever) }
+  }
+
+  if levers.is_empty() { reach } else { (levers.sum(lever => lever.ln()) / F64(levers.size)).exp() }
 }
 
 // A number for each equation, all zero.
@@ -208,7 +228,7 @@ fn Survey.equations(self, index: Size, frames: [Placement], reach: F64) -> Front
 
     id = 6 * index + k
     values = slopes.map(((_, slope)) => component.amount(slope))
-    rows.push(Row { id, values, deviation: @deviations[id], sizes: sizes_of(component, reach) })
+    rows.push(Row { id, values, deviation: @deviations[id], sizes: @sizes_of(component, reach) })
   }
 
   Front(@extent, slopes.map(((column, _)) => column), rows)
@@ -248,11 +268,18 @@ fn amounts_at(values: [F64], move: Size) -> Amounts {
   amounts
 }
 
-// A lever has the rounding of the coordinates that it's the difference of. And a lever can turn the
-// rounding in an angle's coefficients into some in the shifts', so those are never taken as
-// smaller.
-internal fn sizes_of(component: Component<6>, reach: F64) -> Sizes {
+// A lever has the rounding of the coordinates that it's the difference of, as a gap does. And it
+// can turn the rounding in an angle's coefficients into some in the shifts'.
+fn Survey.sizes_of(self, component: Component<6>, reach: F64) -> Sizes {
   (shift, turn) = split(component.weights)
-  (by_shift, by_turn) = (shift.max_abs_component(), turn.max_abs_component())
-  Sizes { shift: max(by_shift, by_turn), turn: max(by_shift * reach, by_turn) }
+  Sizes {
+    shift: max(shift.max_abs_component(), turn.max_abs_component() / @middle_lever),
+    turn: gap_size(component, reach),
+  }
+}
+
+// The size of the numbers that a component's gap is worked out from.
+internal fn gap_size(component: Component<6>, reach: F64) -> F64 {
+  (shift, turn) = split(component.weights)
+  max(shift.max_abs_component() * reach, turn.max_abs_component())
 }
