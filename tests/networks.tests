@@ -278,3 +278,27 @@ test "a network passes in millimeters, as it does in meters and kilometers" {
   expect_checks(network.checks(), [2.13, 2.85, 3.02, 2.85], 0.01)
   expect_at(network.between("A", "C"), [-699994.4 * mm, 700005.9 * mm, -90.0], 0.1 * mm, 1e-3)
 }
+
+test "a long traverse of overlapping legs passes at a survey's coordinates" {
+  set_time_limit(120s)
+  var moves: List<Move2> = [
+    move("grid", "0", [500000.0, 5000000.0, 0.0], exact),
+    move("grid", "400", [504000.0, 5000000.0, 0.0], exact),
+  ]
+
+  for i in 0..400 {
+    for k in 1..=min(3, 400 - i) {
+      degrees = (0.01 * F64((3 * i + k).pow(2)).sin_full_range()).to_degrees()
+      moves.push(move("{i}", "{i + k}", [10.0 * F64(k), 0.0, degrees], [0.002, 0.002, 0.01]))
+    }
+  }
+
+  network = Network2(moves, threshold)
+  expect worst_of(network.checks()).is_near(1.76, 0.01)
+  expect_at(network.between("grid", "200"), [502000.0, 4999999.749, -0.008], 1e-3, 1e-3)
+  expect_deviations(network.between("grid", "200"), [0.0054, 1.276, 0.0009], [1e-4, 1e-3, 1e-4])
+}
+
+fn worst_of(checks: [F64?]) -> F64 {
+  checks.filter_map(check => check).max() else panic("no move is checked")
+}
