@@ -41,3 +41,10 @@ test "merged fronts have each other's columns" {
   expect front.columns == [0, 3, 7]
   expect front.rows[0].values == [1.0, 0.0, 2.0] and front.rows[1].values == [0.0, 4.0, 3.0]
 }
+
+test "the surest pivot goes first, so its rounding isn't mixed into a weaker equation" {
+  rows: List<Row> = [row(0, [1.0, 0.0], 1.0), row(1, [0.5e-6, 1.0], 1e-6)]
+  var front = Front(extent, [0, 1], rows), mixes = List<Mix>()
+  expect front.take_pivot(6, levers, edit mixes) is some((pivot, 1)) and pivot.id == 1
+  expect front.take_pivot(6, levers, edit mixes) is some((pivot, 0)) and pivot.sizes.shift == 1.0
+}

@@ -63,3 +63,62 @@ test "a loop that's closed with no heading has the same answer in every view" {
   is_flat = each(true, false)
   expect_same(each_view().adjust(moves, is_flat), View {}.adjust(moves, is_flat))
 }
+
+// Stops that are 10 apart, and turn by about `wander` each.
+fn draw_walk(edit rng: Rng, legs: Size, wander: F64) -> List<Move3> {
+  var stops = draw_stops(edit rng, 1, 10.0)
+  for i in 0..legs {
+    turn = yaw(wander * rng.normal())
+    leg = Move3("{i}", "{i + 1}", vec3(10.0, 0.0, 0.0), turn, Covariance.exact())
+    stops.push(stops[i].then(leg))
+  }
+
+  stops
+}
+
+test "a long traverse of overlapping legs has the same answer on a distant grid" {
+  set_time_limit(120s)
+  var rng = random.new(each(0..2))
+  stops = draw_walk(edit rng, 300, each(0.0, 0.2))
+  deviations = evenly(draw_size(edit rng, 0.0005, 0.005), draw_size(edit rng, 0.002, 0.01))
+  var moves = [stops[0], stops[300]].list()
+  for from in 0..300 {
+    for to in from + 1..=min(from + 3, 300) {
+      moves.push(measured(edit rng, stops[from], stops[to], deviations))
+    }
+  }
+
+  expect_same(View { north: 5e6 }.adjust(moves, true), View {}.adjust(moves, true))
+}
+
+const rough_fix = evenly(0.05, 0.01)
+
+// A ring of legs with a few more across it, and fixes at some of its stops.
+fn draw_floor(
+  edit rng: Rng,
+  stops: [Move3],
+  legs: [[F64; 6]],
+  fix: [F64; 6] = rough_fix,
+) -> List<Move3> {
+  var moves = List<Move3>()
+  for from, stop in stops {
+    moves.push(measured(edit rng, stop, stops[(from + 1) % stops.size], legs[0]))
+    across = stops[(from + 1 + rng.below(stops.size - 1)) % stops.size]
+    if rng.chance(0.5) {
+      moves.push(measured(edit rng, stop, across, legs[rng.below(legs.size)]))
+    }
+
+    if from < 2 or rng.chance(0.5) { moves.push(fixed(edit rng, stop, fix)) }
+  }
+
+  moves
+}
+
+test "legs that are far surer in some directions have the same answer on a distant grid" {
+  var rng = random.new(each(0..60))
+  stops = draw_stops(edit rng, 3 + rng.below(5), 10.0)
+  moves = draw_floor(edit rng, stops, [[0.02, 0.02, 1e-6, 1e-6, 1e-6, 0.03]])
+
+  // These heights are only good to twice the rounding of the grid's coordinates.
+  expect_same(View { north: 5e6 }.adjust(moves), View {}.adjust(moves), 0.02)
+}
