@@ -12,7 +12,7 @@ const noise_share = 1e-12
 const exact_margin = 100.0
 internal const from_exact_share = 1e-30
 
-// A pivot of this quality is taken at once. One that's below the least waits for a later front.
+// A pivot of this quality is good enough. One that's below the least waits for a later front.
 const good_quality = 0.5
 const least_quality = 0.01
 
@@ -170,17 +170,21 @@ internal fn Front.condense(edit self, levers: Levers, edit mixes: List<Mix>) {
   @rows.append(kept)
 }
 
-// A pivot has to be the surest equation for its unknown, or it would spoil a surer one.
+// A pivot has to be the surest equation for its unknown, or it would spoil a surer one. Of those
+// that are good enough, the surest goes first, so that its rounding isn't mixed into weaker ones.
 fn Front.choose_pivot(self, limit: Column, levers: Levers) -> (Size, Size)? {
   claim if result is some((index, at)) { index < @rows.size and at < @columns.size }
 
-  var best: (Size, Size)? = none, best_quality = least_quality
+  var best: (Size, Size)? = none, best_rank = (least_quality, 0.0)
   for at, column in @columns {
     if column >= limit { continue }
     surest = @surest_row(at) else continue
-    quality = @quality(surest, at, levers)
-    if quality >= good_quality { return (surest, at) }
-    if quality >= best_quality { (best, best_quality) = ((surest, at), quality) }
+    row = @rows[surest]
+    unit = if is_turn(column) { 1.0 } else { levers.longest }
+    weight = row.values[at].abs() * unit / row.deviation
+    if (good_quality, weight) <= best_rank { continue }
+    rank = (min(@quality(surest, at, levers), good_quality), weight)
+    if rank > best_rank { (best, best_rank) = ((surest, at), rank) }
   }
 
   best
@@ -193,9 +197,10 @@ fn Front.surest_row(self, at: Size) -> Size? {
 
   var surest: Size? = none, most = 0.0
   for index, row in @rows {
-    if row.is_noise(row.values[at], @columns[at]) { continue }
-    weight = row.values[at].abs() / row.deviation
-    if weight > most { (surest, most) = (index, weight) }
+    size = row.values[at].abs()
+    if size > most * row.deviation and not row.is_noise(size, @columns[at]) {
+      (surest, most) = (index, size / row.deviation)
+    }
   }
 
   surest
@@ -266,8 +271,12 @@ fn clear(edit pivot: Row, edit other: Row, at: Size, column: Column) -> Mix? {
   other.values[at] = 0.0
   other.deviation *= secant
   pivot.deviation /= secant
+
+  // The pivot's own rounding shrinks with its error. Otherwise it would grow, in sigmas, with each
+  // mix along a chain of loops, until real measurements were taken for rounding.
   other_sizes = other.sizes
   other.sizes.include(pivot.sizes, multiple)
+  pivot.sizes = Sizes { shift: pivot.sizes.shift / secant, turn: pivot.sizes.turn / secant }
   pivot.sizes.include(other_sizes, share)
   Mix { pivot: pivot.id, other: other.id, multiple, share }
 }
