@@ -177,3 +177,13 @@ test "a network that's too large for a float is an overflow" {
   network = Network2([move("A", "B", [0.0; 3], huge), move("B", "C", [0.0; 3], huge)], 3.0)
   expect network.between("A", "C") fails :overflow
 }
+
+test "a search settles at a survey's coordinates, though a draw of its rounding all but cancels" {
+  moves = [
+    move("grid", "P", [500000.0, 5000000.0, 0.19999999999999998], exact),
+    move("grid", "Q", [500043.0, 5000019.0, 0.19999999999999998], [0.008, 0.008, 0.003]),
+    move("Q", "P", [-45.92, -10.08, 0.0], [0.003, 0.003, 0.001]),
+  ]
+
+  expect Network2(moves, 1.0).checks().all(check => check is not none)
+}
