@@ -239,7 +239,8 @@ fn Search.sigmas(self, trial: Trial) -> F64 {
 fn Search.noise(self, layout: Layout) -> Sizes {
   proved require layout.fits(@survey)
 
-  var rng = random.new(0), gaps = @survey.no_corrections()
+  // Each layout draws afresh, since one draw can all but cancel.
+  var rng = random.new(@layouts_left), gaps = @survey.no_corrections()
   for index, move in @survey.moves {
     for k, component in move.components {
       gaps[6 * index + k] = rounding_share * gap_size(component, layout.reach) * rng.normal()
