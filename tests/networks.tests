@@ -302,3 +302,22 @@ test "a long traverse of overlapping legs passes at a survey's coordinates" {
 fn worst_of(checks: [F64?]) -> F64 {
   checks.filter_map(check => check).max() else panic("no move is checked")
 }
+
+test "scans that are each matched with the next two have a best fit, however they're named" {
+  set_time_limit(300s)
+  (last, x, y) = each((400, 4000.0, 1.685), (1000, 9999.999, 4.223))
+  digits = each(1, 4)
+  var moves = List<Move3>()
+  for i in 0..last {
+    for k in 1..=min(2, last - i) {
+      values = [10.0 * F64(k), 0.0, if i % 2 == 0 { 0.5 } else { -0.5 }]
+      moves.push(lifted(move(i.zero_pad(digits), (i + k).zero_pad(digits), values, [0.01; 3])))
+    }
+  }
+
+  network = Network3(moves, threshold)
+  expect worst_of(network.checks()).is_near(1.23, 0.01)
+  whole = network.between((0).zero_pad(digits), last.zero_pad(digits))
+  expect_at(whole.top_view(), [x, y, 0.026], 1e-3, 1e-3)
+  expect whole.position.z.abs() <= 1e-3
+}
