@@ -122,3 +122,21 @@ test "legs that are far surer in some directions have the same answer on a dista
   // These heights are only good to twice the rounding of the grid's coordinates.
   expect_same(View { north: 5e6 }.adjust(moves), View {}.adjust(moves), 0.02)
 }
+
+test "a chain in space fits as it does in the plane, though its strands drift apart by whole turns" {
+  set_time_limit(120s)
+  var rng = random.new(0), moves = List<Move3>()
+  (stops, strands) = (draw_walk(edit rng, 250, each(0.0, 0.1)), each(2, 3))
+  covariance = Covariance.from_deviations(evenly(0.1, 0.05))
+  for from in 0..250 {
+    bias = yaw(if from % strands == 0 { 0.04 } else { -0.04 })
+    for to in from + 1..=min(from + strands, 250) {
+      leg = stops[from].inverse().then(stops[to])
+      moves.push(Move3(leg.from, leg.to, leg.position, bias.then(leg.rotation), covariance))
+    }
+  }
+
+  found = View {}.adjust(moves)
+  expect found.checks.all(check => check < 3.0)
+  expect_same(found, View {}.adjust(moves, true))
+}
