@@ -10,6 +10,7 @@ import ./curvature { Curvature, dot, length, plus, times }
 import ./fronts { Sizes }
 import ./fusion { rounding_share }
 import ./parts { split }
+import ./start { first_start }
 import ./survey { Layout, Survey, gap_size }
 
 // An honest network needs about 10 to 100 layouts, and one with a gross blunder up to a few
@@ -27,6 +28,10 @@ const max_turn = 0.5
 
 // The loops are closed well enough for a step once what's left is this share of the slope.
 const closed_share = 0.01
+
+// A long chain in space can magnify what's left into most of the slope. So a wary search goes on
+// closing until a round changes the slope by less than this share.
+const steady_share = 0.1
 
 // Once the turns have settled, a slope this small is level, however far it would shift a position.
 const settled_sigmas = 1e-6
@@ -50,7 +55,8 @@ type Trial { layout: Layout, corrections: List<F64>, slope: List<F64>, is_settle
 // Where a search settled. It's contradicted if some exact directions still disagree.
 type Fit { layout: Layout, sigmas: F64, is_contradicted: Bool }
 
-type Search { survey: read Survey, layouts_left: Size = max_layouts }
+// A search is wary once one of its steps has made the fit worse.
+type Search { survey: read Survey, layouts_left: Size = max_layouts, is_wary: Bool = false }
 
 spec fn Trial.fits(self, survey: Survey) -> Bool {
   @layout.fits(survey)
@@ -58,13 +64,13 @@ spec fn Trial.fits(self, survey: Survey) -> Bool {
     and @slope.size == @layout.gaps.size
 }
 
-// It's none if no search settles. The first starts from the moves as they were measured. Where a
-// better fit could be far from those, a small network is also searched from other starts.
+// It's none if no search settles. Where a better fit could be far from the first start, a small
+// network is also searched from other starts.
 internal fn best_fit(survey: Survey) -> Layout? {
   claim if result is some(layout) { layout.fits(survey) }
 
   var rng = random.new(0)
-  var best = descend(survey, survey.no_corrections(), edit rng)
+  var best = descend(survey, first_start(survey), edit rng)
   loosest = survey.loosest_turn()
   for _ in 0..min(max_restarts, restarted_moves / max(survey.moves.size, 1)) {
     sigmas = if best is some(fit) and not fit.is_contradicted { fit.sigmas } else { F64.infinity() }
@@ -145,6 +151,8 @@ fn Search.improve(edit self, trial: Trial, edit curvature: Curvature) -> Trial? 
         curvature.learn(sigmas, plus(next.slope, trial.slope, -1.0))
         return next
       }
+
+      @is_wary = true
     }
 
     step = times(step, 0.5)
@@ -172,8 +180,8 @@ fn Search.close(edit self, take start: List<F64>, max_rounds: Size) -> Trial? {
   claim if result is some(trial) { trial.fits(@survey) }
   claim @layouts_left + (if result is none { 0 } else { 1 }) <= old @layouts_left
 
-  var corrections = take start
-  for _ in 0..max_rounds {
+  var corrections = take start, last_slope = @survey.no_corrections()
+  for round in 1..=max_rounds {
     @survey.shorten_turns(edit corrections)
     layout = try @lay_out(corrections)
     closing = layout.elimination.unexplained(plus(layout.gaps, corrections, -1.0))
@@ -186,14 +194,19 @@ fn Search.close(edit self, take start: List<F64>, max_rounds: Size) -> Trial? {
     noise = @noise(layout)
     change = @survey.largest_change(closing)
     is_closed = change.shift <= noise.shift and change.turn <= noise.turn
-    if is_closed or is_small {
-      // A position that's barely known has a slope that's mostly rounding. The last step is exact
-      // for it anyway, since only turns make the equations nonlinear.
-      Sizes { shift, turn } = @survey.largest_change(spare)
-      is_level = turn <= noise.turn and (shift <= noise.shift or length(slope) <= settled_sigmas)
-      is_settled = is_closed and is_level
+
+    // A position that's barely known has a slope that's mostly rounding. The last step is exact for
+    // it anyway, since only turns make the equations nonlinear.
+    Sizes { shift, turn } = @survey.largest_change(spare)
+    is_level = turn <= noise.turn and (shift <= noise.shift or length(slope) <= settled_sigmas)
+    is_settled = is_closed and is_level
+    is_steady = length(plus(slope, last_slope, -1.0)) <= steady_share * length(slope)
+    is_trusted = not @is_wary or is_steady or round == max_rounds
+    if is_settled or (is_trusted and (is_closed or is_small)) {
       return Trial { layout, corrections, slope, is_settled }
     }
+
+    last_slope = slope
   }
 
   none

@@ -156,6 +156,53 @@ internal fn Tree.place(self, moves: [Placement]) -> List<Placement> {
   frames
 }
 
+// Where each frame is, if it's put in turn at the weighted mean of what all of its moves to earlier
+// frames say. A move with an unknown angle is left out.
+internal fn Tree.blend(self, moves: [Measurement]) -> List<Placement> {
+  proved require moves.size == @links.size
+
+  claim result.size == max(@frames.size, 1)
+
+  var others = List.filled(@frames.size, List<Size>())
+  for index, is_member in @members() {
+    invariant every own in others {
+      every move in own { move < moves.size }
+    }
+
+    Link { from, to } = @links[index]
+    if is_member or from == to or moves[index].has_unknown_angle { continue }
+    others[max(from, to)].push(index)
+  }
+
+  placements = moves.map(move => move.placement)
+  var frames = List.filled(max(@frames.size, 1), Placement.identity())
+  for frame in 1..@frames.size {
+    Branch { parent, leg } = @branches[frame - 1]
+    var mean = frames[parent].then(leg.along(placements))
+    var (shift, turn) = moves[leg.move].variances()
+    for move in others[frame] {
+      Link { from, to } = @links[move]
+      other = frames[min(from, to)].then(Leg { move, is_reversed: from > to }.along(placements))
+      (other_shift, other_turn) = moves[move].variances()
+      gap = mean.rotation.turn_to(other.rotation)
+      mean.position += (other.position - mean.position) * add_reading(edit shift, other_shift)
+      mean.rotation = mean.rotation.turned(gap * add_reading(edit turn, other_turn))
+    }
+
+    frames[frame] = mean
+  }
+
+  frames
+}
+
+// Gives a new reading's share of a weighted mean, and lowers the mean's variance to match.
+fn add_reading(edit variance: F64, reading_variance: F64) -> F64 {
+  if variance == 0.0 { return 0.0 }
+  share = variance / (variance + reading_variance)
+  variance = share * reading_variance
+  share
+}
+
 internal fn Leg.along(self, moves: [Placement]) -> Placement {
   proved require @move < moves.size
 
