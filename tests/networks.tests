@@ -321,3 +321,48 @@ test "scans that are each matched with the next two have a best fit, however the
   expect_at(whole.top_view(), [x, y, 0.026], 1e-3, 1e-3)
   expect whole.position.z.abs() <= 1e-3
 }
+
+const floor_fix = [0.05, 0.05, 0.05, 0.01, 0.01, 0.01]
+const floor_leg = [0.02, 0.02, 0.0, 0.0, 0.0, 0.03]
+
+fn level(
+  from: Str,
+  to: Str,
+  values: [F64; 3],
+  deviations: [F64; 6],
+  pitch_degrees: F64 = 0.0,
+) -> Move3 {
+  [x, y, degrees] = values
+  rotation = Rotation.from_yaw_pitch_roll(degrees.to_radians(), pitch_degrees.to_radians(), 0.0)
+  Move3(from, to, vec3(x, y, 0.0), rotation, Covariance.from_deviations(deviations))
+}
+
+fn floor_triangle(second_length: F64) -> List<Move3> {
+  [
+    level("A", "B", [10.0, 0.0, 90.0], floor_leg),
+    level("B", "C", [second_length, 0.0, 90.0], floor_leg),
+    level("C", "A", [10.0, 10.0, 180.0], floor_leg),
+  ]
+}
+
+test "a wrong fix on a flat floor fails its check" {
+  map = each("map", "Atlas")
+  fixes = [level(map, "A", [0.0; 3], floor_fix), level(map, "B", [13.0, 0.0, 90.0], floor_fix)]
+  [first, second, third] =
+    suspects_in_space(fixes.list() + floor_triangle(10.0)) else panic("there should be three")
+  expect [first.index, second.index].sorted() == [0, 1] and third.index == 2
+  expect_checks([first.sigmas, second.sigmas, third.sigmas], [40.9, 40.9, 34.6], 0.1)
+}
+
+test "an honest flat floor passes" {
+  fixes = [
+    level("map", "A", [0.0; 3], floor_fix),
+    level("map", "B", [10.0, 0.0, 91.1], floor_fix, pitch_degrees: 1.0),
+    level("map", "C", [10.0, 10.0, 180.0], floor_fix),
+  ]
+
+  network = Network3(fixes.list() + floor_triangle(9.99), threshold)
+  expect_checks(network.checks(), [0.78, 2.36, 1.18, 0.72, 1.66, 0.67], 0.01)
+  expect (network.between("map", "B").position - vec3(10.01, 0.01, 0.014)).max_abs_component()
+    <= 1e-3
+}
