@@ -1,6 +1,6 @@
 // Drawn sites have the right answers, whatever their frames' names, their grid's origin and their
 // unit of length.
-import poses { Covariance, Move3 }
+import poses { Covariance, Move3, Network3, Rotation }
 import random { Rng }
 import vectors { vec3 }
 import ./sites {
@@ -139,4 +139,66 @@ test "a chain in space fits as it does in the plane, though its strands drift ap
   found = View {}.adjust(moves)
   expect found.checks.all(check => check < 3.0)
   expect_same(found, View {}.adjust(moves, true))
+}
+
+const floor_leg = [0.02, 0.02, 0.0, 0.0, 0.0, 0.03]
+const leveled_leg = [0.02, 0.02, 0.02, 0.0, 0.0, 0.03]
+const headless_leg = [0.02, 0.02, 0.0, 0.0, 0.0, 1e6]
+
+// Stops on a floor that may slope across the grid.
+fn each_ramp(edit rng: Rng) -> List<Move3> {
+  slope = Rotation.from_yaw_pitch_roll(0.0, each(0.0, 0.1), 0.0)
+  ramp = Move3("grid", "grid", vec3(0.0, 0.0, 2.0), slope, Covariance.exact())
+  draw_stops(edit rng, 3 + rng.below(3), 10.0).map(stop => ramp.then(stop))
+}
+
+// With a tiny error in place of each zero.
+fn softened(move: Move3) -> Move3 {
+  var rows = move.covariance.rows
+  for i in 0..6 { rows[i][i] += 1e-14 }
+  Move3(move.from, move.to, move.position, move.rotation, Covariance(rows))
+}
+
+test "on a flat floor, a check is a move's disagreement with the network of all the others" {
+  var rng = random.new(each(0..10))
+
+  // The two are worked out around different fits, so the errors are small.
+  leg = [2e-4, 2e-4, each(0.0, 2e-4), 0.0, 0.0, 3e-4]
+  moves = draw_floor(edit rng, each_ramp(edit rng), [leg], evenly(5e-4, 1e-4))
+  for index, check in Network3(moves, 1e9).checks() {
+    move = moves[index]
+    others = Network3(moves[..index] + moves[index + 1..], 1e9).between(move.from, move.to)
+    expect check is some(sigmas) and sigmas.is_near(others.disagreement(move), 0.01)
+  }
+}
+
+test "a flat floor has the answer of one that's all but flat, in every view" {
+  set_time_limit(120s)
+  var rng = random.new(each(0..4))
+  stops = each_ramp(edit rng)
+  var moves = draw_floor(edit rng, stops, [floor_leg, leveled_leg, headless_leg])
+  fix = fixed(edit rng, stops[2], rough_fix)
+  blunder = vec3(if rng.chance(0.3) { 3.0 } else { 0.0 }, 0.0, 0.0)
+  moves.push(Move3(fix.from, fix.to, fix.position + blunder, fix.rotation, fix.covariance))
+  expect_same(each_view().adjust(moves), View {}.adjust(moves.map(softened)))
+}
+
+test "a floor stays flat though its legs have no headings" {
+  var rng = random.new(each(0..10))
+  stops = each_ramp(edit rng)
+  var moves = draw_floor(edit rng, stops, [headless_leg])
+  for stop in stops { moves.push(fixed(edit rng, stop, rough_fix)) }
+  expect_same(View {}.adjust(moves), View {}.adjust(moves.map(softened)))
+}
+
+test "a long floor whose heading drifts by whole turns is held by its fixes" {
+  var rng = random.new(each(0..2))
+  stops = draw_walk(edit rng, 200, 0.3)
+  var moves = stops.map(stop => fixed(edit rng, stop, rough_fix))
+  for i in 1..stops.size {
+    leg = measured(edit rng, stops[i - 1], stops[i], [0.02, 0.02, 0.0, 0.0, 0.0, 0.1])
+    moves.push(Move3(leg.from, leg.to, leg.position, yaw(0.1).then(leg.rotation), leg.covariance))
+  }
+
+  expect View {}.adjust(moves).checks.all(check => check < 6.0)
 }
