@@ -120,15 +120,16 @@ fn Fit.beats(self, other: Fit) -> Bool {
   @sigmas < (1.0 - tie_share) * other.sigmas
 }
 
-// Only the tree's angles are drawn. They're all that can lead to another fit, and none is huge.
+// Only the tree's angles can lead to another fit, and only the known ones are drawn.
 fn random_sigmas(survey: Survey, edit rng: Rng, size: F64) -> List<F64> {
   claim result.size == survey.extent.equations
 
   var sigmas = survey.no_corrections()
   for index, move in survey.moves {
+    if not survey.is_in_tree[index] or move.has_unknown_angle { continue }
     for k, component in move.components {
       is_angle = split(component.effect).1.max_abs_component() >= 1.0
-      if is_angle and survey.is_in_tree[index] { sigmas[6 * index + k] = size * rng.normal() }
+      if is_angle { sigmas[6 * index + k] = size * rng.normal() }
     }
   }
 

@@ -51,6 +51,7 @@ internal data Measurement {
   reach: F64,  // The largest coordinate that the position was worked out from.
   components: List<Component<6>>,
   has_unknown_angle: Bool,
+  tilt: F64,  // The rotation's second largest deviation, which is zero if it has one loose axis.
   // The principal axes of the rotation's errors, each as long as its deviation over the largest.
   loose_axes: [Vec3<F64>; 3],
 } where components.size <= 6

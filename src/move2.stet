@@ -248,6 +248,7 @@ internal fn Move2.measurement(self) -> Measurement {
     reach: @reach,
     components,
     has_unknown_angle: @has_unknown_angle(),
+    tilt: 0.0,
     loose_axes: [Vec3.zero(); 3],  // Turns about one axis commute, so a twist changes nothing.
   }
 }

@@ -291,6 +291,7 @@ internal fn Move3.measurement(self) -> Measurement fails Problem {
     reach: @reach,
     components: independent_components(@covariance),
     has_unknown_angle: @has_unknown_angle(),
+    tilt: spread.radii[1],
     loose_axes,
   }
 }

@@ -17,9 +17,13 @@ import ./tree { Link, Tree }
 // Keeps an exact equation's deviation above zero where every frame is at the origin.
 const least_reach = 1e-100
 
+// `tree` places the frames, and takes level moves first. The exact equations around a loop on a
+// flat floor only repeat each other while it's flat. If its frames could tilt apart, however
+// slightly, those would pin their places on the floor as well. `surest` gives the search its start.
 internal type Survey {
   internal readonly moves: List<Measurement>,
   internal readonly tree: Tree,
+  internal readonly surest: Tree,
   internal readonly is_in_tree: List<Bool>,
   internal readonly deviations: List<F64>,  // For each equation. None is zero.
   places: List<Size>,                       // The frame that has the last place is held still.
@@ -29,6 +33,7 @@ internal type Survey {
   internal readonly extent: Extent,
 }
   claim @tree.links.size == @moves.size and @is_in_tree.size == @moves.size
+  claim @surest.links.size == @moves.size
   claim @deviations.size == 6 * @moves.size and @extent.equations == @deviations.size
   claim @places.size == @tree.frames.size and @extent.unknowns <= 6 * @places.size
   claim @anchors.size == @places.size and every anchor in @anchors { anchor < @places.size }
@@ -54,7 +59,8 @@ internal fn Survey.new(take moves: List<Measurement>) -> Survey fails Problem {
   claim if fails { fails :not_joined(..) or fails :unknown_angle }
   claim if fails :unknown_angle { moves.any(move => move.has_unknown_angle) }
 
-  tree = Tree(moves)
+  surest = Tree(moves)
+  tree = Tree(moves, :level)
   var longest = least_reach
   for move in moves { longest = max(longest, move.reach) }
   var shortest = longest, deviations = List.filled(6 * moves.size, 1.0)
@@ -73,7 +79,18 @@ internal fn Survey.new(take moves: List<Measurement>) -> Survey fails Problem {
   middle_lever = middle_lever_of(moves, tree, anchors, longest)
   extent = Extent { equations: deviations.size, unknowns: 6 * max(places.size - 1, 0) }
   is_in_tree = tree.members()
-  Survey { moves, tree, is_in_tree, deviations, places, anchors, levers, middle_lever, extent }
+  Survey {
+    moves,
+    tree,
+    surest,
+    is_in_tree,
+    deviations,
+    places,
+    anchors,
+    levers,
+    middle_lever,
+    extent,
+  }
 }
 
 // A frame turns about its own origin, unless no move ends there. A grid's origin is far from all
@@ -171,11 +188,13 @@ internal fn Survey.shorten_turns(self, edit corrections: [F64]) {
   }
 }
 
-// The largest deviation in the angle of one of the tree's moves.
+// The largest deviation in a known angle of one of the tree's moves.
 internal fn Survey.loosest_turn(self) -> F64 {
   var variance = 0.0
   for index, move in @moves {
-    if @is_in_tree[index] { variance = max(variance, move.variances().1) }
+    if @is_in_tree[index] and not move.has_unknown_angle {
+      variance = max(variance, move.variances().1)
+    }
   }
 
   variance.sqrt()

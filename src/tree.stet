@@ -10,6 +10,13 @@ import ./problem { Problem }
 // a good move between them.
 const drift_share = 0.5
 
+// A move is level if its tilt is known better than this, which allows for a tiny error that stands
+// in for zero.
+const level_tilt = 1e-5
+
+// Which moves a tree takes first.
+internal type Preference = surest | level
+
 // The frames that a move joins.
 internal data Link { from: Size, to: Size }
 
@@ -36,11 +43,12 @@ spec fn Branch.fits(self, frames: Int, moves: Int) -> Bool {
 
 // A way to reach a frame. The one with the lowest rank is taken first. `drift` is what the
 // variances of the turns add up to, all the way from frame 0.
-type Candidate { rank: (Bool, F64, F64, Size), drift: F64, frame: Text, branch: Branch }
+type Candidate { rank: (F64, Bool, F64, F64, Size), drift: F64, frame: Text, branch: Branch }
 
 // Takes the moves that are surest of their angles, since those give the best start for a fit. So it
-// only takes one with an unknown angle if it has to.
-internal fn Tree.new(moves: [Measurement]) -> Tree fails Problem {
+// only takes one with an unknown angle if it has to. With `:level`, it takes level moves before
+// those, and doesn't refuse an unknown angle.
+internal fn Tree.new(moves: [Measurement], preference: Preference = :surest) -> Tree fails Problem {
   claim if succeeds { result.links.size == moves.size }
   claim if fails { fails :not_joined(..) or fails :unknown_angle }
   claim if fails :unknown_angle { moves.any(move => move.has_unknown_angle) }
@@ -71,7 +79,8 @@ internal fn Tree.new(moves: [Measurement]) -> Tree fails Problem {
       (shift, turn) = move.variances()
       frame = if leg.is_reversed { move.from } else { move.to }
       cost = if turn == 0.0 { 0.0 } else { turn + drift_share * drift }
-      rank = (move.has_unknown_angle, cost, shift, parent)
+      tilt = if preference is :level { min(move.tilt, level_tilt) } else { 0.0 }
+      rank = (tilt, move.has_unknown_angle, cost, shift, parent)
       candidates.push(
         Candidate { rank, drift: drift + turn, frame, branch: Branch { parent, leg } },
         comes_first,
@@ -91,7 +100,8 @@ internal fn Tree.new(moves: [Measurement]) -> Tree fails Problem {
     links.push(Link { from, to })
   }
 
-  if branches.any(branch => moves[branch.leg.move].has_unknown_angle) { fail :unknown_angle }
+  has_unknown_angle = branches.any(branch => moves[branch.leg.move].has_unknown_angle)
+  if has_unknown_angle and preference is :surest { fail :unknown_angle }
   Tree { frames, links, branches }
 }
 
