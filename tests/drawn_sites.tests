@@ -202,3 +202,13 @@ test "a long floor whose heading drifts by whole turns is held by its fixes" {
 
   expect View {}.adjust(moves).checks.all(check => check < 6.0)
 }
+
+test "a thin loop of long, stiff legs passes its checks, and its names don't choose its fit" {
+  var rng = random.new(each(0..200))
+  stops = draw_walk(edit rng, 3, 0.03)
+  moves =
+    List.filled_by(4, i => measured(edit rng, stops[i], stops[(i + 1) % 4], evenly(0.0002, 0.025)))
+  answer = View {}.adjust(moves, true)
+  expect answer.checks.all(check => check < 5.0)
+  expect_same(View { unit: 1e3, is_renamed: true }.adjust(moves, true), answer)
+}
