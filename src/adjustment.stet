@@ -6,7 +6,7 @@ import ./measurements { Estimate, Measurement, Placement }
 import ./parts { from_vec3 }
 import ./problem { Problem }
 import ./survey { Layout, Survey }
-import ./tree { Link }
+import ./tree { Link, Tree }
 
 internal type Adjustment {
   survey: Survey,
@@ -29,6 +29,9 @@ internal fn Adjustment.new(moves: [Measurement], max_sigmas: F64) -> Adjustment 
     is_worst_first(suspects)
       and every suspect in suspects { is_one_of(suspect, moves) and suspect.sigmas > max_sigmas }
   }
+
+  // Frames that aren't joined are reported in the order of their names.
+  _ = Tree(moves.sorted_by(move => (move.from[..], move.to[..])))
 
   order =
     List<Size>.filled_by(moves.size, index => index).sorted_by(index => sort_key(moves[index]))
@@ -70,7 +73,8 @@ fn Adjustment.frame(self, name: Str) -> Size fails Problem {
 }
 
 // The moves are adjusted in an order of their own, so the caller's can't choose the search's start.
-fn sort_key(move: Measurement) -> (Text, Text, List<F64>) {
+// Names only break ties, and rotations come first, since no unit or origin changes them.
+fn sort_key(move: Measurement) -> (List<F64>, Text, Text) {
   Placement { position, rotation } = move.placement
   var numbers: List<F64> = [rotation.w, rotation.x, rotation.y, rotation.z]
   numbers.extend(from_vec3(position))
@@ -79,5 +83,5 @@ fn sort_key(move: Measurement) -> (Text, Text, List<F64>) {
     numbers.extend(component.effect)
   }
 
-  (move.from, move.to, numbers)
+  (numbers, move.from, move.to)
 }

@@ -45,6 +45,10 @@ const restart_turn = 1.5
 const max_restarts = 20
 const restarted_moves = 400
 
+// A fit is poor if it's this many sigmas beyond what honest errors leave. Long, stiff legs can hold
+// a search in one, though no move has turned far.
+const poor_sigmas = 3.0
+
 // Fits that are closer than this tie, and the earlier one is kept.
 const tie_share = 1e-6
 
@@ -72,9 +76,11 @@ internal fn best_fit(survey: Survey) -> Layout? {
   var rng = random.new(0)
   var best = descend(survey, first_start(survey), edit rng)
   loosest = survey.loosest_turn()
+  loops = survey.is_in_tree.count(is_member => not is_member)
+  poor = F64(loops * survey.freedoms()).sqrt() + poor_sigmas
   for _ in 0..min(max_restarts, restarted_moves / max(survey.moves.size, 1)) {
     sigmas = if best is some(fit) and not fit.is_contradicted { fit.sigmas } else { F64.infinity() }
-    if not (sigmas * loosest > max_turn) { break }
+    if not (sigmas * loosest > max_turn or (sigmas > poor and loosest > 0.0)) { break }
     start = survey.from_sigmas(random_sigmas(survey, edit rng, min(sigmas, restart_turn / loosest)))
     found = descend(survey, start, edit rng)
     if found is some(fit) and (best is not some(other) or fit.beats(other)) { best = found }

@@ -122,6 +122,13 @@ fn middle_lever_of(moves: [Measurement], tree: Tree, anchors: [Size], reach: F64
   if levers.is_empty() { reach } else { (levers.sum(lever => lever.ln()) / F64(levers.size)).exp() }
 }
 
+// How many equations each move gives: three in the plane, and six in space.
+internal fn Survey.freedoms(self) -> Size {
+  claim result <= 6
+
+  if @moves.is_empty() { 0 } else { @moves[0].components.size }
+}
+
 // A number for each equation, all zero.
 internal fn Survey.no_corrections(self) -> List<F64> {
   claim result.size == @extent.equations
@@ -156,8 +163,7 @@ internal fn Survey.lay_out(self, corrections: [F64]) -> Layout? fails Problem {
   }
 
   elimination = Elimination(@extent, equations, Levers { ..@levers, longest: reach })
-  freedoms = @moves.first()?.components.size else 0
-  if elimination.rank() != @extent.unknowns / 6 * freedoms { return none }
+  if elimination.rank() != @extent.unknowns / 6 * @freedoms() { return none }
   Layout { moves, frames, reach, gaps, elimination }
 }
 
