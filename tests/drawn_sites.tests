@@ -212,3 +212,19 @@ test "a thin loop of long, stiff legs passes its checks, and its names don't cho
   expect answer.checks.all(check => check < 5.0)
   expect_same(View { unit: 1e3, is_renamed: true }.adjust(moves, true), answer)
 }
+
+test "a composed move that's partly exact is checked as it's compared, in every view" {
+  var rng = random.new(each(0..20))
+  unsure = Covariance.from_deviations([0.0, 0.0, 0.1, 1e-5, 1e-5, 1e-5])
+  lever = vec3(rng.normal(), rng.normal(), rng.normal()) * 20.0
+  turn = vec3(rng.normal(), rng.normal(), rng.normal()) * 1e-5
+  end = lever + turn.cross(lever) + vec3(0.0, 0.0, 0.1 * rng.normal())
+  truth = Move3("grid", "1", end, Rotation.about(turn, turn.length()), Covariance.exact())
+
+  view = each_view()
+  station = view.of(Move3("grid", "0", vec3(0.0, 0.0, 0.0), yaw(0.0), unsure))
+  found = station.then(view.of(Move3("0", "1", lever, yaw(0.0), Covariance.exact())))
+  for check in Network3([found, view.of(truth)], 9.0).checks() {
+    expect check is some(sigmas) and sigmas.is_near(found.disagreement(view.of(truth)), 1e-4)
+  }
+}
