@@ -105,21 +105,28 @@ internal fn Component.amount<n>(self, error: [F64; n]) -> F64 {
   amount
 }
 
-// Takes an estimate's error apart, as comparing it with an exact estimate would.
-internal fn independent_components<n>(covariance: Covariance<n>) -> List<Component<n>> {
+// Takes an estimate's error apart, as comparing it with an exact estimate would. So an error that
+// can't be told from rounding counts as none.
+internal fn independent_components<n>(
+  covariance: Covariance<n>,
+  magnitudes: [F64; n],
+) -> List<Component<n>> {
   claim result.size == n
 
   // The weights that give what's left of each quantity, once the components so far are taken out.
   var unexplained = [[0.0; n]; n]
   for i in 0..n { unexplained[i][i] = 1.0 }
   var components = List<Component<n>>()
-  for Clue { index, finding } in Fusion(Covariance.exact(), covariance, [0.0; n]).clues {
+  for Clue { index, finding } in Fusion(Covariance.exact(), covariance, magnitudes).clues {
     var component = Component { weights: unexplained[index], effect: [0.0; n], deviation: 0.0 }
     component.effect[index] = 1.0
 
     // The quantity's own weight is 1. A trace of another would tie an exact angle to a position.
-    for edit weight in component.weights {
-      if weight.abs() <= rounding_share { weight = 0.0 }
+    // A trace has to be lost in rounding too, since a small unit makes real weights small.
+    for i in 0..n {
+      weight = component.weights[i].abs()
+      is_lost = weight * magnitudes[i] <= rounding_share * magnitudes[index]
+      if is_lost and weight <= rounding_share { component.weights[i] = 0.0 }
     }
 
     if finding is :source(source) {

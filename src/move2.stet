@@ -235,7 +235,7 @@ internal fn Move2.measurement(self) -> Measurement {
   claim if result.has_unknown_angle { @covariance.rows[2][2] > 1.0 }
 
   rotation = Rotation.identity().turned(vec3(0.0, 0.0, @heading))
-  components = independent_components(@covariance).map(component => Component {
+  components = independent_components(@covariance, magnitudes(@reach)).map(component => Component {
     weights: in_space(component.weights),
     effect: in_space(component.effect),
     deviation: component.deviation,
@@ -269,9 +269,11 @@ internal fn Move2.from_estimate(from: Str, to: Str, estimate: Estimate) -> Move2
 fn Move2.fusion(self, other: Move2) -> Fusion<3> fails Problem {
   check_frame(@from, other.from)
   check_frame(@to, other.to)
-  reach = max(@reach, other.reach)
-  Fusion(@covariance, other.covariance, [reach, reach, 1.0])
+  Fusion(@covariance, other.covariance, magnitudes(max(@reach, other.reach)))
 }
+
+// The size of the numbers that each of a move's quantities is worked out from.
+fn magnitudes(reach: F64) -> [F64; 3] { [reach, reach, 1.0] }
 
 fn Move2.gaps(self, other: Move2) -> [F64; 3] {
   claim (result[2].abs() - apart(@heading, other.heading)).abs() <= 1e-14

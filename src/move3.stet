@@ -289,7 +289,7 @@ internal fn Move3.measurement(self) -> Measurement fails Problem {
     to: @to,
     placement: Placement { position: @position, rotation: @rotation },
     reach: @reach,
-    components: independent_components(@covariance),
+    components: independent_components(@covariance, magnitudes(@reach)),
     has_unknown_angle: @has_unknown_angle(),
     tilt: spread.radii[1],
     loose_axes,
@@ -311,9 +311,11 @@ internal fn Move3.from_estimate(from: Str, to: Str, take estimate: Estimate) -> 
 fn Move3.fusion(self, other: Move3) -> Fusion<6> fails Problem {
   check_frame(@from, other.from)
   check_frame(@to, other.to)
-  reach = max(@reach, other.reach)
-  Fusion(@covariance, other.covariance, [reach, reach, reach, 1.0, 1.0, 1.0])
+  Fusion(@covariance, other.covariance, magnitudes(max(@reach, other.reach)))
 }
+
+// The size of the numbers that each of a move's quantities is worked out from.
+fn magnitudes(reach: F64) -> [F64; 6] { [reach, reach, reach, 1.0, 1.0, 1.0] }
 
 // The difference between the two estimates' errors. The direct turn from one to the other is only
 // that to first order: across a half turn of heading, it swings their tilts around and stretches
