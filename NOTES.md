@@ -1,7 +1,7 @@
 # Notes
 
 ## Open questions
-None.
+- **Should a heading keep the rounding of the positions that it was found from?** An angle's rounding is 1e-13 of a radian, wherever the move ends. But a heading that fusion or a network finds from exact positions alone, 100 apart at a survey's coordinates, is exact and only good to about 1e-11. So it can contradict the same heading given exactly, which it wouldn't near the origin. The figure is kept, since the ticket doesn't change it.
 
 ## Rules that must always hold
 1. Two moves compose only when the first ends in the frame where the second starts.
@@ -18,6 +18,8 @@ None.
 12. The order of a network's moves changes nothing beyond rounding, unless two fits tie.
 13. A move's top view ends at the top view of its end point, with the same position errors, to within rounding.
 14. A top view names the same two frames as its move.
+15. A move's check is how far it lies from what all the other moves say of it, to first order. That's so on a flat floor, and when an exact move is repeated.
+16. Renaming my frames, moving my grid's origin or changing my unit of length changes no fit, check or disagreement beyond rounding, within README.md's limits, unless two fits tie.
 
 ## Other rules
 - A threshold is a Mahalanobis distance, in standard deviations, and not its square. A chi-square gate of 11.34 is a threshold of 3.37.
@@ -29,7 +31,7 @@ None.
 - Only a step or a point that's exactly at its origin is let off that rule. The inverse of a move at its origin isn't, though it only has a swing if its position varies with the unknown angle.
 - A heading is reported in (-π, π]. Between opposite headings, the turn from the first to the second is counterclockwise. In space, either way may be taken. So for that tie, the order of two estimates does change their fusion.
 - In fusion, an error of less than 1e-13 of the largest coordinate, or of a radian, counts as none. That's the largest that either estimate was worked out from, so a closed loop keeps the rounding of its furthest stop. Where both estimates are exact they may differ by ten times that, and beyond it their disagreement is infinite.
-- In fusion, the part of an error that varies with another that's over 1e13 times as large counts as that one's rounding, and is left out of the comparison.
+- In fusion, the part of an error that varies with another that's over 1e13 times as large counts as that one's rounding, and is left out of the comparison. Between a length and an angle, that has to hold both as they're given and with the length as a share of the largest coordinate.
 - Two Move3s are compared after each has twisted about the axis that it's unsure of, so an unknown heading doesn't distort their tilts. If no twists are found that bring them together, or their rotations are over 40 times their combined deviation apart, they're compared by the direct turn between them. But if each has one unknown angle, they're compared by the twists that bring them closest. For this, an estimate has one unknown angle if its rotation's deviation is over a radian, with 90% of that variance about one axis.
 - A threshold has to be finite, so estimates that contradict each other exactly are never fused.
 - `sigmas_for` meets its probability to within about 1e-16, so a smaller one gives a threshold of nearly zero.
@@ -42,8 +44,8 @@ None.
 - A top view keeps its move's rounding, which goes by the largest coordinate that the move was worked out from, even if that's a height.
 - A network's frames are placed where the squares of its moves' disagreements add up to least, and exact directions are kept. In space, the fit is the least to within second order in the corrections, but no second-order gap in an exact direction is excused. README.md has the rules for checks, refusals and reading.
 - A network's threshold applies to its checks, and not to pairs of moves. So rule 3 is about `fuse`.
-- In a network, rounding is as in fusion, but goes by the largest coordinate of any move or frame. A move that's read keeps that rounding if its path meets a loop. An error's effect counts as none if it's under 1e-12 of those that it was worked out from.
-- If two fits tie, the one that's given depends on the frames' names and the moves' numbers, and never on the list's order.
+- In a network, rounding is as in fusion, but goes by the largest coordinate of any move or frame. A move that's read keeps that rounding if its path meets a loop. An error's effect counts as none if it's under 1e-12 of those that it was worked out from, or under 1e-10 in an exact direction.
+- If two fits tie, the one that's given depends on the moves' numbers, and never on the list's order. The frames' names only matter where two moves have the same numbers.
 - If there's no best fit but exact moves contradict each other, the refusal is for checks, and they're worked out around the moves as they were measured. Exact lengths that can't meet may count as such a contradiction, if they lie along one line.
 - Where exact moves contradict each other, the other moves are checked against a compromise between them.
 - For a name that isn't in a network, `:wrong_frame` has "any in the network" as the frame that it expected.

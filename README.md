@@ -182,10 +182,10 @@ Nothing is dropped for you. One blunder raises its neighbors' checks too, so tak
 
 ### Its limits
 - **Time.** Adjusting a chain of 1,000 frames with 100 more moves that close loops, and reading every frame, takes up to about 0.5 seconds in the plane and 2 in space, in an optimized build. Loops that cross each other cost the most: in space, 200 between random frames took 11 seconds, and a mesh of 1,000 took 34. A fix at each of 1,000 stops took 4. A read takes time in proportion to the frames. A search that doesn't settle can take 50 times as long as one that does.
-- **The search starts from what was measured,** and can settle on a fit that isn't the best if a loop's angles are unsure by a radian or so in all. The checks are then usually far too high. A network of up to 400 moves with loose angles or a poor fit is searched from other starts as well, which makes that rare.
+- **The search starts from what was measured,** and can settle on a fit that isn't the best if a loop's angles are unsure by a radian or so in all, or if long legs with very sure lengths lie nearly along one line. The checks are then usually too high. A network of up to 400 moves with loose angles or a poor fit is searched from other starts as well, which makes that rare.
 - **Checks and covariances are to first order.** After a gross blunder, the fit bends, and the worst check may not be the blunder's. A long straight traverse whose heading drifts by tens of degrees can get checks that are too high.
-- **Exact directions are safe if they're whole moves, or if they stay the same as the frames turn,** like the height and tilt of a flat floor. Others can be contradicted by a second-order bend, as in fusion, and give infinite checks or `:no_best_fit`. The checks may also be finite but far too high: an honest network with exact headings and loose tilts gave 750. Give a small error to exact lengths along a straight line, to exact directions that are nearly but not quite the same, and in space to an exact angle between two loose ones.
-- **Rounding goes by the largest coordinate in the whole network.** Keep a huge deviation within 1e12 times the smallest one that matters, or unknown directions that are nearly the same can raise a check.
+- **Exact directions are safe if they're whole moves, or if they stay the same as the frames turn,** like the height and tilt of a flat floor. Others can be contradicted by a second-order bend, as in fusion, and give infinite checks or `:no_best_fit`. The checks may also be finite but far too high: an honest network with exact headings and loose tilts gave 750. Give a small error to exact lengths along a straight line, to exact directions that are nearly but not quite the same, and in space to an exact angle between two loose ones. A fix's height is one of those if its tilt isn't exact too: four such fixes on a flat floor can give a wrong fit, and checks that are too low.
+- **Rounding goes by the largest coordinate in the whole network.** Keep a huge deviation within 1e12 times the smallest one that matters, or unknown directions that are nearly the same can raise a check. A deviation that's close to the rounding, as 1e-6 is at 5,000,000, can leave checks off by a hundredth or so.
 - **Measure from a distant grid, and not to it.** A move's errors are at its end, and across thousands of kilometers a small error in angle is far beyond first order.
 
 ## What's proved
@@ -223,5 +223,7 @@ The rest of the arithmetic is only tested:
 - Any finite heading is accepted, and has its whole turns taken off.
 - Chains of 10,000 moves, and numbers at the ends of a float's range, give sound answers.
 - A network's covariances are compared with the effect of nudging each error and adjusting again, and its checks with leaving each move out. Drawn networks, with exact, slanted and unknown directions, close their loops and keep exact positions. They give what composing and fusing give, and shuffling their lists changes no bit.
+- Drawn sites have the same fits, checks and disagreements when their frames are renamed, at a survey's coordinates, and in units from kilometers to nanometers. Repeating an exact move changes no check but its own.
+- On drawn flat floors and ramps, checks are compared with leaving each move out, and with tiny errors in place of the exact ones. Long chains whose loops overlap fit in space as they do in the plane.
 - In the plane, a network's fit is compared with a plain sum of squares, for long traverses, gross blunders and loose angles. Over thousands of noisy surveys, its 90% thresholds are right about 90% of the time.
 - test/large_networks.sh times 1,000 frames with 100 loops against a limit of 10 seconds.

@@ -1,5 +1,7 @@
 # Reviews
 
+Bugs 1, 3, 5, 6 and 7 below are fixed. Bugs 2, 4 and 8 are open.
+
 ## 2027-01-08, at febe175
 I called the package from another project. I compared over 60,000 small networks with a separate least-squares solver that works to 150 digits: in the plane and in space, in meters, millimeters and kilometers, on and off a survey grid, and with exact, unknown and repeated moves. I also tried routes of 1,000 legs with fixes or a compass, long chains, stars and repeats, 8,000 pairs of Move3s with full tables (fusion, order, round trips and top views), and the gaps below. Networks' covariances, top views and ordinary fusion showed no bug, and nothing panicked.
 
