@@ -186,6 +186,7 @@ Nothing is dropped for you. One blunder raises its neighbors' checks too, so tak
 - **Checks and covariances are to first order.** After a gross blunder, the fit bends, and the worst check may not be the blunder's. A long straight traverse whose heading drifts by tens of degrees can get checks that are too high.
 - **Exact directions are safe if they're whole moves, or if they stay the same as the frames turn,** like the height and tilt of a flat floor. Others can be contradicted by a second-order bend, as in fusion, and give infinite checks or `:no_best_fit`. The checks may also be finite but far too high: an honest network with exact headings and loose tilts gave 750. Give a small error to exact lengths along a straight line, to exact directions that are nearly but not quite the same, and in space to an exact angle between two loose ones. A fix's height is one of those if its tilt isn't exact too: four such fixes on a flat floor can give a wrong fit, and checks that are too low.
 - **Rounding goes by the largest coordinate in the whole network.** Keep a huge deviation within 1e12 times the smallest one that matters, or unknown directions that are nearly the same can raise a check. A deviation that's close to the rounding, as 1e-6 is at 5,000,000, can leave checks off by a hundredth or so.
+- **An angle's rounding is 1e-13 radians, wherever the move ends.** At a survey's coordinates, 39 of 89 headings that a network found from exact positions contradicted the true one, given exactly. Give such a heading a small error.
 - **Measure from a distant grid, and not to it.** A move's errors are at its end, and across thousands of kilometers a small error in angle is far beyond first order.
 
 ## What's proved
