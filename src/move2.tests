@@ -79,6 +79,16 @@ test "part of a move has that part of its error" {
   expect all_near(part.covariance.deviations(), [0.1; 3], 1e-12)
 }
 
+test "a place halfway along a leg has the stop's error, and half of the leg's" {
+  odometry = [0.05, 0.02, 0.01]
+  stop = move("map", "A", [10.0, 0.0, (90.0).to_radians()], odometry)
+  step = move("A", "B", [20.0, 0.0, (40.0).to_radians()], odometry)
+  half = stop.then(step.partway(0.5, "half"))
+  expect half.from == "map" and half.to == "half"
+  expect all_near(pose(half), [10.0, 10.0, (110.0).to_radians()], 1e-12)
+  expect all_near(half.covariance.deviations(), [0.1122, 0.032, 0.0112], 1e-4)
+}
+
 test "interpolation needs one starting frame, and a fraction from 0 to 1" {
   here = Move2.identity("map")
   expect here.interpolate(Move2.identity("dock"), 0.5, "x") fails :wrong_frame("map", "dock")

@@ -1,5 +1,5 @@
 // Small networks whose answers were worked out elsewhere. A move is (x, y, heading in degrees).
-import poses { Covariance, Move2, Move3, Network2, Network3, Rotation, Suspect }
+import poses { Covariance, Move2, Move3, Network2, Network3, Point2, Rotation, Suspect }
 import vectors { vec2, vec3 }
 
 const threshold = 3.37
@@ -63,6 +63,39 @@ test "closing a loop corrects every stop" {
   expect_at(network.between("B", "C"), [24.9993, -0.0001, 89.805], 1e-4, 1e-3)
   expect_deviations(network.between("B", "C"), [0.0496, 0.0199, 0.0053])
   expect_checks(network.checks(), [0.88; 4], 0.01)
+}
+
+fn there_and_back() -> Network2 {
+  moves = [
+    move("A", "B", [10.0, 0.0, 90.0], odometry),
+    move("B", "A", [0.0, 10.1, -90.0], odometry),
+    move("B", "C", [5.0, 0.0, 0.0], odometry),
+  ]
+
+  Network2(moves, threshold)
+}
+
+test "a spur is unchecked, but gains from the loop that it hangs on" {
+  network = there_and_back()
+  expect_checks(network.checks()[..2], [1.857; 2], 1e-3)
+  expect network.checks()[2] is none
+  expect_at(network.between("A", "C"), [10.0862, 5.0, 90.0])
+  expect_deviations(network.between("A", "C"), [0.0346, 0.0537, 0.0109])
+}
+
+test "a point that's seen from an adjusted frame has an ellipse" {
+  point = Point2("C", vec2(2.0, 1.0), Covariance.from_deviations([0.01, 0.01]))
+  ellipse = there_and_back().between("A", "C").transform(point).ellipse(2.0)
+  expect ellipse.center.x.is_near(9.0862, 1e-4) and ellipse.center.y.is_near(7.0, 1e-3)
+  expect ellipse.major_radius.is_near(0.1108, 1e-4) and ellipse.minor_radius.is_near(0.0919, 1e-4)
+  expect ellipse.angle.is_near(1.4118, 1e-4)
+}
+
+test "README.md's thresholds share a 1% chance among a network's moves" {
+  (moves, in_plane, in_space) =
+    each((10, 4.0331, 4.739), (100, 4.5943, 5.2779), (1000, 5.0894, 5.7539))
+  expect poses.sigmas_for(1.0 - 0.01 / F64(moves), 3).is_near(in_plane, 1e-4)
+  expect poses.sigmas_for(1.0 - 0.01 / F64(moves), 6).is_near(in_space, 1e-4)
 }
 
 fn braced_square() -> List<Move2> {
@@ -193,6 +226,23 @@ test "frames that aren't joined are refused, after a bad threshold" {
   legs = [loose_leg("A", "B"), loose_leg("C", "D")]
   expect Network2(legs, threshold) fails :not_joined("A", "C")
   expect Network2(legs, each(-1.0, F64.infinity(), 0.0 / 0.0)) fails :bad_sigmas
+}
+
+test "the first frames that aren't joined are named, in any order of the list" {
+  var moves = [
+    move("Y", "Z", [1.0, 0.0, 0.0], odometry),
+    move("C", "D", [2.0, 0.0, 0.0], odometry),
+    move("A", "B", [3.0, 0.0, 0.0], odometry),
+  ]
+
+  moves.swap(0, each(0..3))
+  moves.swap(1, each(1..3))
+  expect Network2(moves, threshold) fails :not_joined("A", "C")
+}
+
+test "frames are listed in the order of their names' bytes" {
+  moves = ["a", "2", "B", "10"].map(to => move("b", to, [1.0, 0.0, 0.0], odometry))
+  expect Network2(moves, threshold).frames() == ["10", "2", "B", "a", "b"]
 }
 
 test "from a frame to itself is exactly no move" {
@@ -365,4 +415,49 @@ test "an honest flat floor passes" {
   expect_checks(network.checks(), [0.78, 2.36, 1.18, 0.72, 1.66, 0.67], 0.01)
   expect (network.between("map", "B").position - vec3(10.01, 0.01, 0.014)).max_abs_component()
     <= 1e-3
+}
+
+fn dock_and_gnss(second_fix_x: F64) -> List<Move3> {
+  (leg, fix) = ([0.02, 0.02, 0.0, 0.0, 0.0, 0.01], [0.05, 0.05, 0.0, 1e6, 1e6, 1e6])
+  [
+    level("map", "A", [0.0; 3], [0.05, 0.05, 0.0, 0.0, 0.0, 0.1]),
+    level("A", "B", [10.0, 0.0, 0.0], leg),
+    level("B", "C", [0.0, 10.0, 0.0], leg),
+    level("C", "D", [-10.0, 0.0, 0.0], leg),
+    level("map", "B", [10.0, 0.0, 0.0], fix),
+    level("map", "C", [second_fix_x, 10.0, 0.0], fix),
+    level("map", "D", [0.0, 10.0, 0.0], fix),
+  ]
+}
+
+fn expect_on_floor(found: Move3) {
+  expect found.position.z.abs() <= 1e-9 and found.rotation.vector().xy().length() <= 1e-9
+}
+
+test "a level dock holds a floor whose fixes have exact heights and no tilts" {
+  network = Network3(dock_and_gnss(10.1), threshold)
+  expect_checks(network.checks(), [0.33, 0.33, 0.52, 1.26, 0.24, 1.46, 1.26], 0.01)
+  expect_on_floor(network.between("map", "C"))
+  expect_at(network.between("map", "C").top_view(), [10.047, 9.994, -0.077], 1e-3, 1e-3)
+}
+
+test "with a level dock, a wrong fix that has no tilt heads the suspects" {
+  suspects = suspects_in_space(dock_and_gnss(10.6))
+  [first, second, third] = suspects else panic("there should be three")
+  expect [first.index, second.index, third.index] == [5, 3, 6]
+  expect_checks([first.sigmas, second.sigmas, third.sigmas], [8.74, 7.52, 7.52], 0.01)
+}
+
+test "a level leg with no heading is refused alone, and counts beside one that has a heading" {
+  leg = level("A", "B", [10.0, 0.0, 0.0], [0.02, 0.02, 0.0, 0.0, 0.0, 1e6])
+  expect Network3([leg], threshold) fails :unknown_angle
+
+  network = Network3([leg, level("A", "B", [10.1, 0.0, 30.0], floor_fix)], threshold)
+  expect_checks(network.checks(), [1.857; 2], 1e-3)
+  found = network.between("A", "B")
+  expect_on_floor(found)
+  expect_at(found.top_view(), [10.0138, 0.0, 30.0])
+  for i, expected in [0.0186, 0.0186, 0.0, 0.0, 0.0, 0.01] {
+    expect found.covariance.deviations()[i].is_near(expected, 1e-4)
+  }
 }
