@@ -2,11 +2,12 @@
 
 import ./checks { checks_of, is_one_of, is_worst_first, passes, refuse_suspects }
 import ./fit { best_fit }
+import ./joins { check_joined }
 import ./measurements { Estimate, Measurement, Placement }
 import ./parts { from_vec3 }
 import ./problem { Problem }
 import ./survey { Layout, Survey }
-import ./tree { Link, Tree }
+import ./tree { Link }
 
 internal type Adjustment {
   survey: Survey,
@@ -30,9 +31,7 @@ internal fn Adjustment.new(moves: [Measurement], max_sigmas: F64) -> Adjustment 
       and every suspect in suspects { is_one_of(suspect, moves) and suspect.sigmas > max_sigmas }
   }
 
-  // Frames that aren't joined are reported in the order of their names.
-  _ = Tree(moves.sorted_by(move => (move.from[..], move.to[..])))
-
+  check_joined(moves)
   order =
     List<Size>.filled_by(moves.size, index => index).sorted_by(index => sort_key(moves[index]))
   survey = Survey(order.map(index => copy moves[index]))

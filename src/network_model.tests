@@ -3,6 +3,7 @@ import random { Rng }
 import vectors { vec2 }
 import ./covariance { Covariance }
 import ./helpers { inverse, variance_along }
+import ./measurements { Measurement }
 import ./model2 { Pose, composed, error, inverted, pose }
 import ./move2 { Move2 }
 import ./networks { Network2 }
@@ -56,4 +57,22 @@ pub fn gap(move: Move2, stops: [Pose]) -> [F64; 3] {
 // What the squares of the moves' disagreements with the stops add up to.
 pub fn misfit(moves: [Move2], stops: [Pose]) -> F64 {
   moves.sum(move => variance_along(inverse(move.covariance.rows), gap(move, stops)))
+}
+
+// A leg of 10, for tests that only care which frames it joins and how sure its heading is.
+pub fn plain_leg(from: Str, to: Str, turn_deviation: F64 = 0.01) -> Measurement {
+  covariance = Covariance.from_deviations([0.05, 0.02, turn_deviation])
+  Move2(from, to, vec2(10.0, 0.0), 0.0, covariance).measurement()
+}
+
+pub fn is_joined(moves: [Measurement], from: Str, to: Str) -> Bool {
+  var reached = Set<Text>()
+  reached.add(from)
+  for _ in moves {
+    for move in moves {
+      if reached.has(move.from) or reached.has(move.to) { reached.extend([move.from, move.to]) }
+    }
+  }
+
+  reached.has(to)
 }

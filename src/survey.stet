@@ -56,8 +56,7 @@ internal spec fn Layout.fits(self, survey: Survey) -> Bool {
 
 internal fn Survey.new(take moves: List<Measurement>) -> Survey fails Problem {
   claim if succeeds { result.moves.size == moves.size }
-  claim if fails { fails :not_joined(..) or fails :unknown_angle }
-  claim if fails :unknown_angle { moves.any(move => move.has_unknown_angle) }
+  claim if fails { fails :not_joined(..) }
 
   surest = Tree(moves)
   tree = Tree(moves, :level)

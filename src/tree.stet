@@ -47,11 +47,10 @@ type Candidate { rank: (F64, Bool, F64, F64, Size), drift: F64, frame: Text, bra
 
 // Takes the moves that are surest of their angles, since those give the best start for a fit. So it
 // only takes one with an unknown angle if it has to. With `:level`, it takes level moves before
-// those, and doesn't refuse an unknown angle.
+// those.
 internal fn Tree.new(moves: [Measurement], preference: Preference = :surest) -> Tree fails Problem {
   claim if succeeds { result.links.size == moves.size }
-  claim if fails { fails :not_joined(..) or fails :unknown_angle }
-  claim if fails :unknown_angle { moves.any(move => move.has_unknown_angle) }
+  claim if fails { fails :not_joined(..) }
 
   first = moves.first() else return Tree { frames: Set(), links: [], branches: [] }
   var leaving = Map<Text, List<Leg>>()
@@ -100,8 +99,6 @@ internal fn Tree.new(moves: [Measurement], preference: Preference = :surest) -> 
     links.push(Link { from, to })
   }
 
-  has_unknown_angle = branches.any(branch => moves[branch.leg.move].has_unknown_angle)
-  if has_unknown_angle and preference is :surest { fail :unknown_angle }
   Tree { frames, links, branches }
 }
 
