@@ -2,12 +2,12 @@
 
 import ./checks { checks_of, is_one_of, is_worst_first, passes, refuse_suspects }
 import ./fit { best_fit }
+import ./graph { Link }
 import ./joins { check_joined }
 import ./measurements { Estimate, Measurement, Placement }
 import ./parts { from_vec3 }
 import ./problem { Problem }
 import ./survey { Layout, Survey }
-import ./tree { Link }
 
 internal type Adjustment {
   survey: Survey,
@@ -48,9 +48,9 @@ internal fn Adjustment.new(moves: [Measurement], max_sigmas: F64) -> Adjustment 
   Adjustment { survey, layout, is_on_loop: found.map(check => check is not none), checks }
 }
 
-internal spec fn Adjustment.has(self, frame: Str) -> Bool { @survey.tree.frames.has(frame) }
+internal spec fn Adjustment.has(self, frame: Str) -> Bool { @survey.graph.frames.has(frame) }
 
-internal fn Adjustment.frames(self) -> List<Text> { @survey.tree.frames.keys().sorted() }
+internal fn Adjustment.frames(self) -> List<Text> { @survey.graph.frames.keys().sorted() }
 
 // Follows the tree, so that a short move keeps its digits though frame 0 is far away.
 internal fn Adjustment.between(self, from: Str, to: Str) -> Estimate fails Problem {
@@ -68,7 +68,7 @@ internal fn Adjustment.between(self, from: Str, to: Str) -> Estimate fails Probl
 }
 
 fn Adjustment.frame(self, name: Str) -> Size fails Problem {
-  @survey.tree.frames.position(name) else fail :wrong_frame("any in the network", name)
+  @survey.graph.frames.position(name) else fail :wrong_frame("any in the network", name)
 }
 
 // The moves are adjusted in an order of their own, so the caller's can't choose the search's start.

@@ -16,7 +16,7 @@ internal fn checks_of(survey: Survey, layout: Layout) -> List<F64?> fails Proble
 
   mixed = layout.elimination.mixed(layout.gaps)
   var known = Map<List<Size>, F64>(), checks = List<F64?>()
-  for index, own in survey.tree.loops() {
+  for index, own in survey.tree.loops(survey.graph) {
     if own.is_empty() {
       checks.push(none)
       continue

@@ -76,7 +76,7 @@ internal fn best_fit(survey: Survey) -> Layout? {
   var rng = random.new(0)
   var best = descend(survey, first_start(survey), edit rng)
   loosest = survey.loosest_turn()
-  loops = survey.is_in_tree.count(is_member => not is_member)
+  loops = survey.tree.is_member.count(is_member => not is_member)
   poor = F64(loops * survey.freedoms()).sqrt() + poor_sigmas
   for _ in 0..min(max_restarts, restarted_moves / max(survey.moves.size, 1)) {
     sigmas = if best is some(fit) and not fit.is_contradicted { fit.sigmas } else { F64.infinity() }
@@ -132,7 +132,7 @@ fn random_sigmas(survey: Survey, edit rng: Rng, size: F64) -> List<F64> {
 
   var sigmas = survey.no_corrections()
   for index, move in survey.moves {
-    if not survey.is_in_tree[index] or move.has_unknown_angle { continue }
+    if not survey.tree.is_member[index] or move.has_unknown_angle { continue }
     for k, component in move.components {
       is_angle = split(component.effect).1.max_abs_component() >= 1.0
       if is_angle { sigmas[6 * index + k] = size * rng.normal() }

@@ -1,6 +1,8 @@
+fn numbers(count: Size) -> List<Size> { List<Size>.filled_by(count, number => number) }
+
 test "every frame has a place of its own" (pairs: List<(u8, u8)>) {
   links = pairs.map(((from, to)) => Link { from: from % 10, to: to % 10 })
-  expect elimination_places(10, links).sorted() == List<Size>.filled_by(10, place => place)
+  expect elimination_places(10, links, numbers(10)).sorted() == numbers(10)
 }
 
 test "a frame that all the others are measured from waits until the end" {
@@ -9,5 +11,5 @@ test "a frame that all the others are measured from waits until the end" {
     links.extend([Link { from: 0, to: stop }, Link { from: stop, to: stop + 1 }])
   }
 
-  expect elimination_places(21, links)[0] >= 18
+  expect elimination_places(21, links, numbers(21))[0] >= 18
 }

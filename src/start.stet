@@ -17,10 +17,10 @@ internal fn first_start(survey: Survey) -> List<F64> {
   claim result.size == survey.extent.equations
 
   measured = survey.surest.place(survey.moves.map(move => move.placement))
-  blended = survey.surest.blend(survey.moves)
+  blended = survey.surest.blend(survey.graph, survey.moves)
   if turn_gaps(survey, blended) < blended_share * turn_gaps(survey, measured) {
     corrections_to(survey, blended)
-  } else if survey.surest.members() != survey.is_in_tree {
+  } else if survey.surest.is_member != survey.tree.is_member {
     // The search would otherwise follow a long floor's legs, whose headings can drift by turns.
     corrections_to(survey, measured)
   } else {
@@ -30,10 +30,10 @@ internal fn first_start(survey: Survey) -> List<F64> {
 
 // What the squares of the gaps in the known angles add up to.
 fn turn_gaps(survey: Survey, frames: [Placement]) -> F64 {
-  proved require frames.size >= survey.surest.frames.size
+  proved require frames.size >= survey.graph.frames.size
 
   var total = 0.0
-  for index, link in survey.surest.links {
+  for index, link in survey.graph.links {
     move = survey.moves[index]
     if move.has_unknown_angle { continue }
     placed = frames[link.from].move_to(frames[link.to])
@@ -44,12 +44,12 @@ fn turn_gaps(survey: Survey, frames: [Placement]) -> F64 {
 }
 
 fn corrections_to(survey: Survey, frames: [Placement]) -> List<F64> {
-  proved require frames.size >= survey.surest.frames.size
+  proved require frames.size >= survey.graph.frames.size
 
   claim result.size == survey.extent.equations
 
   var corrections = survey.no_corrections()
-  for index, link in survey.surest.links {
+  for index, link in survey.graph.links {
     placed = frames[link.from].move_to(frames[link.to])
     for k, amount in survey.moves[index].correction_to(placed) {
       id = 6 * index + k

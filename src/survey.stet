@@ -11,8 +11,9 @@ import ./fusion { Component, rounding_share }
 import ./measurements { Amounts, Measurement, Placement }
 import ./ordering { elimination_places }
 import ./parts { joined, split }
+import ./graph { Graph, Link }
 import ./problem { Problem }
-import ./tree { Link, Tree }
+import ./tree { Tree }
 
 // Keeps an exact equation's deviation above zero where every frame is at the origin.
 const least_reach = 1e-100
@@ -22,9 +23,9 @@ const least_reach = 1e-100
 // slightly, those would pin their places on the floor as well. `surest` gives the search its start.
 internal type Survey {
   internal readonly moves: List<Measurement>,
+  internal readonly graph: Graph,
   internal readonly tree: Tree,
   internal readonly surest: Tree,
-  internal readonly is_in_tree: List<Bool>,
   internal readonly deviations: List<F64>,  // For each equation. None is zero.
   places: List<Size>,                       // The frame that has the last place is held still.
   anchors: List<Size>,                      // For each frame, the one whose origin it turns about.
@@ -32,10 +33,10 @@ internal type Survey {
   middle_lever: F64,
   internal readonly extent: Extent,
 }
-  claim @tree.links.size == @moves.size and @is_in_tree.size == @moves.size
-  claim @surest.links.size == @moves.size
+  claim @graph.links.size == @moves.size and @tree.fits(@graph)
+  claim @surest.fits(@graph)
   claim @deviations.size == 6 * @moves.size and @extent.equations == @deviations.size
-  claim @places.size == @tree.frames.size and @extent.unknowns <= 6 * @places.size
+  claim @places.size == @graph.frames.size and @extent.unknowns <= 6 * @places.size
   claim @anchors.size == @places.size and every anchor in @anchors { anchor < @places.size }
 
 // One placing of the frames.
@@ -49,17 +50,17 @@ internal data Layout {
 
 internal spec fn Layout.fits(self, survey: Survey) -> Bool {
   @moves.size == survey.moves.size
-    and @frames.size >= survey.tree.frames.size
+    and @frames.size >= survey.graph.frames.size
     and @gaps.size == survey.extent.equations
     and @elimination.extent == survey.extent
 }
 
-internal fn Survey.new(take moves: List<Measurement>) -> Survey fails Problem {
-  claim if succeeds { result.moves.size == moves.size }
-  claim if fails { fails :not_joined(..) }
+internal fn Survey.new(take moves: List<Measurement>) -> Survey {
+  claim result.moves.size == moves.size
 
-  surest = Tree(moves)
-  tree = Tree(moves, :level)
+  graph = Graph(moves)
+  surest = Tree(graph, moves, :surest)
+  tree = Tree(graph, moves, :level)
   var longest = least_reach
   for move in moves { longest = max(longest, move.reach) }
   var shortest = longest, deviations = List.filled(6 * moves.size, 1.0)
@@ -72,33 +73,21 @@ internal fn Survey.new(take moves: List<Measurement>) -> Survey fails Problem {
     }
   }
 
-  places = elimination_places(tree.frames.size, tree.links)
+  places = elimination_places(graph.frames.size, graph.links, tree.arrivals)
   levers = Levers { shortest, longest }
-  anchors = anchors_of(tree)
-  middle_lever = middle_lever_of(moves, tree, anchors, longest)
+  anchors = anchors_of(graph)
+  middle_lever = middle_lever_of(moves, graph, tree, anchors, longest)
   extent = Extent { equations: deviations.size, unknowns: 6 * max(places.size - 1, 0) }
-  is_in_tree = tree.members()
-  Survey {
-    moves,
-    tree,
-    surest,
-    is_in_tree,
-    deviations,
-    places,
-    anchors,
-    levers,
-    middle_lever,
-    extent,
-  }
+  Survey { moves, graph, tree, surest, deviations, places, anchors, levers, middle_lever, extent }
 }
 
 // A frame turns about its own origin, unless no move ends there. A grid's origin is far from all
 // that's measured, and the rounding in levers that long would hide which exact equations are alike.
-fn anchors_of(tree: Tree) -> List<Size> {
-  claim result.size == tree.frames.size and every anchor in result { anchor < tree.frames.size }
+fn anchors_of(graph: Graph) -> List<Size> {
+  claim result.size == graph.frames.size and every anchor in result { anchor < graph.frames.size }
 
-  var anchors = List<Size>.filled_by(tree.frames.size, frame => frame)
-  links = tree.links.filter(link => link.from != link.to)
+  var anchors = List<Size>.filled_by(graph.frames.size, frame => frame)
+  links = graph.links.filter(link => link.from != link.to)
   for link in links { anchors[link.from] = link.to }
   for link in links { anchors[link.to] = link.to }
   anchors
@@ -106,13 +95,20 @@ fn anchors_of(tree: Tree) -> List<Size> {
 
 // A length by which to compare turns with shifts, whatever the unit is and wherever a grid's origin
 // lies. It's the geometric mean of the levers in the equations.
-fn middle_lever_of(moves: [Measurement], tree: Tree, anchors: [Size], reach: F64) -> F64 {
-  proved require tree.links.size == moves.size and anchors.size == tree.frames.size
-  proved require every anchor in anchors { anchor < tree.frames.size }
+fn middle_lever_of(
+  moves: [Measurement],
+  graph: Graph,
+  tree: Tree,
+  anchors: [Size],
+  reach: F64,
+) -> F64 {
+  proved require graph.links.size == moves.size and tree.fits(graph)
+  proved require anchors.size == graph.frames.size
+  proved require every anchor in anchors { anchor < graph.frames.size }
 
   frames = tree.place(moves.map(move => move.placement))
   var levers = List<F64>()
-  for index, link in tree.links {
+  for index, link in graph.links {
     arm = frames[link.to].position - frames[anchors[link.from]].position
     lever = max(arm.max_abs_component(), moves[index].own_lever())
     if lever > rounding_share * reach { levers.push(lever) }
@@ -151,9 +147,9 @@ internal fn Survey.lay_out(self, corrections: [F64]) -> Layout? fails Problem {
   }
 
   var gaps = copy corrections, equations = List<Front>()
-  for index, link in @tree.links {
+  for index, link in @graph.links {
     equations.push(@equations(index, frames, reach))
-    if @is_in_tree[index] { continue }
+    if @tree.is_member[index] { continue }
     moves[index] = frames[link.from].move_to(frames[link.to])
     for k, gap in @moves[index].correction_to(moves[index]) {
       if not gap.is_finite() { fail :overflow }
@@ -172,7 +168,7 @@ internal fn Survey.largest_change(self, change: [F64]) -> Sizes {
 
   var largest = Sizes { shift: 0.0, turn: 0.0 }
   for index, move in @moves {
-    if not @is_in_tree[index] { continue }
+    if not @tree.is_member[index] { continue }
     (shift, turn) = split(move.effect(amounts_at(change, index)))
     largest.include(Sizes { shift: shift.max_abs_component(), turn: turn.max_abs_component() }, 1.0)
   }
@@ -186,7 +182,7 @@ internal fn Survey.shorten_turns(self, edit corrections: [F64]) {
 
   for index, move in @moves {
     amounts = amounts_at(corrections, index)
-    if not @is_in_tree[index] or split(move.effect(amounts)).1.length() <= pi { continue }
+    if not @tree.is_member[index] or split(move.effect(amounts)).1.length() <= pi { continue }
     for k, amount in move.correction_to(move.corrected(amounts)) {
       corrections[6 * index + k] = amount
     }
@@ -197,7 +193,7 @@ internal fn Survey.shorten_turns(self, edit corrections: [F64]) {
 internal fn Survey.loosest_turn(self) -> F64 {
   var variance = 0.0
   for index, move in @moves {
-    if @is_in_tree[index] and not move.has_unknown_angle {
+    if @tree.is_member[index] and not move.has_unknown_angle {
       variance = max(variance, move.variances().1)
     }
   }
@@ -223,7 +219,7 @@ internal fn Survey.from_sigmas(self, sigmas: [F64]) -> List<F64> {
 
 // The sources of error in the move between two frames, at the best fit.
 internal fn Survey.sources(self, layout: Layout, link: Link) -> List<[F64; 6]> {
-  proved require layout.fits(self) and link.is_among(@tree.frames.size)
+  proved require layout.fits(self) and link.is_among(@graph.frames.size)
 
   var effects = List.filled(6 * @places.size, [0.0; 6])
   for (column, slope) in @slopes(link, layout.frames) { effects[column] = slope }
@@ -241,11 +237,11 @@ internal fn Survey.check(self, layout: Layout, index: Size, mixed: [F64]) -> F64
 }
 
 fn Survey.equations(self, index: Size, frames: [Placement], reach: F64) -> Front {
-  proved require index < @moves.size and frames.size >= @tree.frames.size
+  proved require index < @moves.size and frames.size >= @graph.frames.size
 
   claim result.extent == @extent
 
-  slopes = @slopes(@tree.links[index], frames)
+  slopes = @slopes(@graph.links[index], frames)
   var rows = List<Row>()
   for k, component in @moves[index].components {
     invariant rows_fit(rows, slopes.size, @extent.equations)
@@ -260,7 +256,7 @@ fn Survey.equations(self, index: Size, frames: [Placement], reach: F64) -> Front
 
 // What a unit of each unknown does to the move between two frames, in that move's own axes.
 fn Survey.slopes(self, link: Link, frames: [Placement]) -> List<(Column, [F64; 6])> {
-  proved require link.is_among(@tree.frames.size) and frames.size >= @tree.frames.size
+  proved require link.is_among(@graph.frames.size) and frames.size >= @graph.frames.size
 
   claim every slope in result { 0 <= slope.0 < @extent.unknowns }
 

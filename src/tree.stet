@@ -1,9 +1,7 @@
 // A spanning tree of a network. Its moves place the frames, and each other move closes one loop.
-// Frames are numbered in the order that the tree reaches them, and moves by their place in the
-// list.
 
+import ./graph { Graph, Link }
 import ./measurements { Measurement, Placement }
-import ./problem { Problem }
 
 // How much the drift on the way to a move counts against it, beside its own. At 0, a long chain
 // would be taken whole, and could drift by a half turn. At 1, two rough fixes would be taken before
@@ -14,136 +12,105 @@ const drift_share = 0.5
 // in for zero.
 const level_tilt = 1e-5
 
-// Which moves a tree takes first.
+// Which moves a tree takes first. `:surest` takes those that are surest of their angles, so it only
+// takes an unknown angle if it has to. `:level` takes level moves before those.
 internal type Preference = surest | level
-
-// The frames that a move joins.
-internal data Link { from: Size, to: Size }
 
 // A move that's followed forward, or from its end back to its start.
 internal data Leg { move: Size, is_reversed: Bool }
 
 // How the tree reaches a frame.
-type Branch { parent: Size, leg: Leg }
+internal data Branch { parent: Size, frame: Size, leg: Leg }
 
 internal type Tree {
-  internal readonly frames: Set<Text>,
-  internal readonly links: List<Link>,
-  branches: List<Branch>,  // The first reaches frame 1.
+  internal readonly branches: List<Branch>,  // In the order that they were taken, from frame 0.
+  internal readonly arrivals: List<Size>,    // For each frame, how many were reached before it.
+  internal readonly is_member: List<Bool>,   // For each move.
 }
-  claim @branches.size == max(@frames.size - 1, 0)
-  claim every link in @links { link.is_among(@frames.size) }
-  claim every i in 0..@branches.size { @branches[i].fits(i + 1, @links.size) }
+  claim every branch in @branches { branch.fits(@arrivals.size, @is_member.size) }
+  claim every arrival in @arrivals { arrival <= @branches.size }
+  claim every i in 0..@branches.size { @arrivals[@branches[i].parent] <= i }
 
-internal spec fn Link.is_among(self, frames: Int) -> Bool { @from < frames and @to < frames }
+internal spec fn Tree.fits(self, graph: Graph) -> Bool {
+  @arrivals.size == graph.frames.size and @is_member.size == graph.links.size
+}
 
 spec fn Branch.fits(self, frames: Int, moves: Int) -> Bool {
-  @parent < frames and @leg.move < moves
+  @parent < frames and @frame < frames and @leg.move < moves
 }
 
 // A way to reach a frame. The one with the lowest rank is taken first. `drift` is what the
 // variances of the turns add up to, all the way from frame 0.
-type Candidate { rank: (F64, Bool, F64, F64, Size), drift: F64, frame: Text, branch: Branch }
+type Candidate { rank: (F64, Bool, F64, F64, Size), drift: F64, branch: Branch }
 
-// Takes the moves that are surest of their angles, since those give the best start for a fit. So it
-// only takes one with an unknown angle if it has to. With `:level`, it takes level moves before
-// those.
-internal fn Tree.new(moves: [Measurement], preference: Preference = :surest) -> Tree fails Problem {
-  claim if succeeds { result.links.size == moves.size }
-  claim if fails { fails :not_joined(..) }
+// It only reaches the frames that are joined to frame 0, so call `check_joined` first.
+internal fn Tree.new(graph: Graph, moves: [Measurement], preference: Preference) -> Tree {
+  proved require moves.size == graph.links.size
 
-  first = moves.first() else return Tree { frames: Set(), links: [], branches: [] }
-  var leaving = Map<Text, List<Leg>>()
-  for index, move in moves {
-    invariant every _, legs in leaving {
-      every leg in legs { leg.move < moves.size }
-    }
+  claim result.fits(graph)
 
-    leaving.get_or_insert(move.from, []).push(Leg { move: index, is_reversed: false })
-    leaving.get_or_insert(move.to, []).push(Leg { move: index, is_reversed: true })
-  }
-
-  var frames = Set<Text>(), branches = List<Branch>(), candidates = Heap<Candidate>()
-  var newest = copy first.from, drift = 0.0
-  frames.add(newest)
-  for parent in 0..leaving.size {
-    invariant branches.size == parent and frames.size == parent + 1
-    invariant every i in 0..branches.size { branches[i].fits(i + 1, moves.size) }
-    invariant every next in candidates.items() { next.branch.fits(frames.size, moves.size) }
-
-    for leg in leaving.get(newest) else [] {
-      invariant every next in candidates.items() { next.branch.fits(frames.size, moves.size) }
-
-      move = moves[leg.move]
+  frames = graph.frames.size
+  leaving = branches_from_each(graph)
+  var branches = List<Branch>(), candidates = Heap<Candidate>()
+  var arrivals = List<Size>.filled(frames, 0), is_reached = List.filled(frames, false)
+  var newest: Size = 0, drift = 0.0
+  for arrival in 0..frames {
+    (arrivals[newest], is_reached[newest]) = (arrival, true)
+    for branch in leaving[newest] {
+      move = moves[branch.leg.move]
       (shift, turn) = move.variances()
-      frame = if leg.is_reversed { move.from } else { move.to }
       cost = if turn == 0.0 { 0.0 } else { turn + drift_share * drift }
       tilt = if preference is :level { min(move.tilt, level_tilt) } else { 0.0 }
-      rank = (tilt, move.has_unknown_angle, cost, shift, parent)
-      candidates.push(
-        Candidate { rank, drift: drift + turn, frame, branch: Branch { parent, leg } },
-        comes_first,
-      )
+      rank = (tilt, move.has_unknown_angle, cost, shift, arrival)
+      candidates.push(Candidate { rank, drift: drift + turn, branch }, comes_first)
     }
 
-    best = best_unreached(edit candidates, frames) else break
-    frames.add(best.frame)
+    best = best_unreached(edit candidates, is_reached) else break
     branches.push(best.branch)
-    (newest, drift) = (best.frame, best.drift)
+    (newest, drift) = (best.branch.frame, best.drift)
   }
 
-  var links = List<Link>()
-  for move in moves {
-    from = frames.position(move.from) else fail :not_joined(first.from, move.from)
-    to = frames.position(move.to) else fail :not_joined(first.from, move.to)
-    links.push(Link { from, to })
-  }
-
-  Tree { frames, links, branches }
+  var is_member = List.filled(moves.size, false)
+  for branch in branches { is_member[branch.leg.move] = true }
+  Tree { branches, arrivals, is_member }
 }
 
 // The tree's moves that lead from one frame to another.
 internal fn Tree.path(self, from: Size, to: Size) -> List<Leg> {
-  proved require from < @frames.size and to < @frames.size
+  proved require from < @arrivals.size and to < @arrivals.size
 
-  claim every leg in result { leg.move < @links.size }
+  claim every leg in result { leg.move < @is_member.size }
 
-  var up = List<Leg>(), down = List<Leg>(), start = from, end = to
+  // Whichever end was reached later steps back to its parent, until they meet.
+  var up = List<Leg>(), down = List<Leg>(), start = @arrivals[from], end = @arrivals[to]
   while start != end {
     decreases start + end
 
     if start > end {
       branch = @branches[start - 1]
       up.push(Leg { move: branch.leg.move, is_reversed: not branch.leg.is_reversed })
-      start = branch.parent
+      start = @arrivals[branch.parent]
     } else {
       branch = @branches[end - 1]
       down.push(branch.leg)
-      end = branch.parent
+      end = @arrivals[branch.parent]
     }
   }
 
   up + down.reversed()
 }
 
-// Whether each move is one of the tree's.
-internal fn Tree.members(self) -> List<Bool> {
-  claim result.size == @links.size
-
-  var is_member = List.filled(@links.size, false)
-  for branch in @branches { is_member[branch.leg.move] = true }
-  is_member
-}
-
 // The loops that each move lies on, each named by the move that closes it.
-internal fn Tree.loops(self) -> List<List<Size>> {
-  claim result.size == @links.size
+internal fn Tree.loops(self, graph: Graph) -> List<List<Size>> {
+  proved require @fits(graph)
 
-  var loops = List.filled(@links.size, List<Size>())
-  for index, is_member in @members() {
-    if is_member { continue }
+  claim result.size == graph.links.size
+
+  var loops = List.filled(graph.links.size, List<Size>())
+  for index, link in graph.links {
+    if @is_member[index] { continue }
     loops[index].push(index)
-    for leg in @path(@links[index].from, @links[index].to) { loops[leg.move].push(index) }
+    for leg in @path(link.from, link.to) { loops[leg.move].push(index) }
   }
 
   loops
@@ -151,13 +118,13 @@ internal fn Tree.loops(self) -> List<List<Size>> {
 
 // Where each frame is, as seen from frame 0, if the tree's moves are as given.
 internal fn Tree.place(self, moves: [Placement]) -> List<Placement> {
-  proved require moves.size == @links.size
+  proved require moves.size == @is_member.size
 
-  claim result.size == max(@frames.size, 1)
+  claim result.size == @arrivals.size
 
-  var frames: List<Placement> = [Placement.identity()]
-  for branch in @branches {
-    frames.push(frames[branch.parent].then(branch.leg.along(moves)))
+  var frames = List.filled(@arrivals.size, Placement.identity())
+  for Branch { parent, frame, leg } in @branches {
+    frames[frame] = frames[parent].then(leg.along(moves))
   }
 
   frames
@@ -165,31 +132,32 @@ internal fn Tree.place(self, moves: [Placement]) -> List<Placement> {
 
 // Where each frame is, if it's put in turn at the weighted mean of what all of its moves to earlier
 // frames say. A move with an unknown angle is left out.
-internal fn Tree.blend(self, moves: [Measurement]) -> List<Placement> {
-  proved require moves.size == @links.size
+internal fn Tree.blend(self, graph: Graph, moves: [Measurement]) -> List<Placement> {
+  proved require @fits(graph) and moves.size == graph.links.size
 
-  claim result.size == max(@frames.size, 1)
+  claim result.size == graph.frames.size
 
-  var others = List.filled(@frames.size, List<Size>())
-  for index, is_member in @members() {
+  var others = List.filled(graph.frames.size, List<Size>())
+  for index, Link { from, to } in graph.links {
     invariant every own in others {
       every move in own { move < moves.size }
     }
 
-    Link { from, to } = @links[index]
-    if is_member or from == to or moves[index].has_unknown_angle { continue }
-    others[max(from, to)].push(index)
+    if @is_member[index] or from == to or moves[index].has_unknown_angle { continue }
+    later = if @arrivals[from] > @arrivals[to] { from } else { to }
+    others[later].push(index)
   }
 
   placements = moves.map(move => move.placement)
-  var frames = List.filled(max(@frames.size, 1), Placement.identity())
-  for frame in 1..@frames.size {
-    Branch { parent, leg } = @branches[frame - 1]
+  var frames = List.filled(graph.frames.size, Placement.identity())
+  for Branch { parent, frame, leg } in @branches {
     var mean = frames[parent].then(leg.along(placements))
     var (shift, turn) = moves[leg.move].variances()
     for move in others[frame] {
-      Link { from, to } = @links[move]
-      other = frames[min(from, to)].then(Leg { move, is_reversed: from > to }.along(placements))
+      Link { from, to } = graph.links[move]
+      is_reversed = from == frame
+      earlier = frames[if is_reversed { to } else { from }]
+      other = earlier.then(Leg { move, is_reversed }.along(placements))
       (other_shift, other_turn) = moves[move].variances()
       gap = mean.rotation.turn_to(other.rotation)
       mean.position += (other.position - mean.position) * add_reading(edit shift, other_shift)
@@ -216,9 +184,20 @@ internal fn Leg.along(self, moves: [Placement]) -> Placement {
   if @is_reversed { moves[@move].inverse() } else { moves[@move] }
 }
 
-fn best_unreached(edit candidates: Heap<Candidate>, frames: Set<Text>) -> Candidate? {
+// For each frame, the branches that could grow from it.
+fn branches_from_each(graph: Graph) -> List<List<Branch>> {
+  var leaving = List.filled(graph.frames.size, List<Branch>())
+  for move, Link { from, to } in graph.links {
+    leaving[from].push(Branch { parent: from, frame: to, leg: Leg { move, is_reversed: false } })
+    leaving[to].push(Branch { parent: to, frame: from, leg: Leg { move, is_reversed: true } })
+  }
+
+  leaving
+}
+
+fn best_unreached(edit candidates: Heap<Candidate>, is_reached: [Bool]) -> Candidate? {
   while candidates.pop(comes_first) is some(best) {
-    if not frames.has(best.frame) { return best }
+    if not is_reached[best.branch.frame] { return best }
   }
 
   none

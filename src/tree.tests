@@ -1,21 +1,25 @@
 import random
 import ./network_model { is_joined, plain_leg }
 
+fn surest_tree(moves: [Measurement]) -> Tree { Tree(Graph(moves), moves, :surest) }
+
 test "the tree leaves out the move that's least sure of its angle" {
-  tree = Tree([plain_leg("A", "B", each(0.5, 1e6)), plain_leg("B", "C"), plain_leg("A", "C")])
-  expect tree.members() == [false, true, true]
+  tree =
+    surest_tree([plain_leg("A", "B", each(0.5, 1e6)), plain_leg("B", "C"), plain_leg("A", "C")])
+  expect tree.is_member == [false, true, true]
 }
 
 test "the tree leaves out a move from a frame to itself" {
-  expect Tree([plain_leg("A", "B", 1.0), plain_leg("B", "B", 1e6)]).members() == [true, false]
+  expect surest_tree([plain_leg("A", "B", 1.0), plain_leg("B", "B", 1e6)]).is_member
+    == [true, false]
 }
 
 test "a frame is placed by following moves either way" {
   moves = [plain_leg("A", "B"), plain_leg("C", "A")]
-  tree = Tree(moves)
+  (graph, tree) = (Graph(moves), surest_tree(moves))
   frames = tree.place(moves.map(move => move.placement))
   for (name, x) in [("A", 0.0), ("B", 10.0), ("C", -10.0)] {
-    expect tree.frames.position(name) is some(frame) and frames[frame].position.x == x
+    expect graph.frames.position(name) is some(frame) and frames[frame].position.x == x
   }
 }
 
@@ -31,18 +35,18 @@ test "a path leads from frame to frame, and a move is on a loop if there's a way
     moves.push(plain_leg("{rng.below(8)}", "{rng.below(8)}", rng.float()))
   }
 
-  tree = Tree(moves)
+  (graph, tree) = (Graph(moves), surest_tree(moves))
 
   var at = rng.below(8)
   end = rng.below(8)
   for step in tree.path(at, end) {
-    link = tree.links[step.move]
+    link = graph.links[step.move]
     expect at == if step.is_reversed { link.to } else { link.from }
     at = if step.is_reversed { link.from } else { link.to }
   }
 
   expect at == end
-  for index, loops in tree.loops() {
+  for index, loops in tree.loops(graph) {
     others = moves[..index] + moves[index + 1..]
     expect loops.is_empty() != is_joined(others, moves[index].from, moves[index].to)
   }
