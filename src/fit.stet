@@ -9,8 +9,7 @@ import random { Rng }
 import ./curvature { Curvature, dot, length, plus, times }
 import ./fronts { Sizes }
 import ./fusion { rounding_share }
-import ./parts { split }
-import ./start { first_start }
+import ./start { first_start, loosest_turn, other_start, random_sigmas }
 import ./survey { Layout, Survey, gap_size }
 
 // An honest network needs about 10 to 100 layouts, and one with a gross blunder up to a few
@@ -39,9 +38,8 @@ const settled_sigmas = 1e-6
 // How far a search is pushed aside at its start, as a share of the corrections.
 const nudge_share = 0.01
 
-// Other starts turn the loosest move by about this much. Their count times the network's moves is
-// limited, so that they never cost more than one search of a network of that many.
-const restart_turn = 1.5
+// The count of other starts is limited, and so is that count times the network's moves, so that
+// they never cost more than one search of a network of that many.
 const max_restarts = 20
 const restarted_moves = 400
 
@@ -75,13 +73,13 @@ internal fn best_fit(survey: Survey) -> Layout? {
 
   var rng = random.new(0)
   var best = descend(survey, first_start(survey), edit rng)
-  loosest = survey.loosest_turn()
+  loosest = loosest_turn(survey)
   loops = survey.tree.is_member.count(is_member => not is_member)
   poor = F64(loops * survey.freedoms()).sqrt() + poor_sigmas
   for _ in 0..min(max_restarts, restarted_moves / max(survey.moves.size, 1)) {
     sigmas = if best is some(fit) and not fit.is_contradicted { fit.sigmas } else { F64.infinity() }
     if not (sigmas * loosest > max_turn or (sigmas > poor and loosest > 0.0)) { break }
-    start = survey.from_sigmas(random_sigmas(survey, edit rng, min(sigmas, restart_turn / loosest)))
+    start = other_start(survey, sigmas, loosest, edit rng)
     found = descend(survey, start, edit rng)
     if found is some(fit) and (best is not some(other) or fit.beats(other)) { best = found }
   }
@@ -124,22 +122,6 @@ fn descend(survey: Survey, take start: List<F64>, edit rng: Rng) -> Fit? {
 fn Fit.beats(self, other: Fit) -> Bool {
   if @is_contradicted != other.is_contradicted { return other.is_contradicted }
   @sigmas < (1.0 - tie_share) * other.sigmas
-}
-
-// Only the tree's angles can lead to another fit, and only the known ones are drawn.
-fn random_sigmas(survey: Survey, edit rng: Rng, size: F64) -> List<F64> {
-  claim result.size == survey.extent.equations
-
-  var sigmas = survey.no_corrections()
-  for index, move in survey.moves {
-    if not survey.tree.is_member[index] or move.has_unknown_angle { continue }
-    for k, component in move.components {
-      is_angle = split(component.effect).1.max_abs_component() >= 1.0
-      if is_angle { sigmas[6 * index + k] = size * rng.normal() }
-    }
-  }
-
-  sigmas
 }
 
 // Takes the step that should reach the best fit, or as much of it as makes the fit better.

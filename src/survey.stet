@@ -20,12 +20,11 @@ const least_reach = 1e-100
 
 // `tree` places the frames, and takes level moves first. The exact equations around a loop on a
 // flat floor only repeat each other while it's flat. If its frames could tilt apart, however
-// slightly, those would pin their places on the floor as well. `surest` gives the search its start.
+// slightly, those would pin their places on the floor as well.
 internal type Survey {
   internal readonly moves: List<Measurement>,
   internal readonly graph: Graph,
   internal readonly tree: Tree,
-  internal readonly surest: Tree,
   internal readonly deviations: List<F64>,  // For each equation. None is zero.
   places: List<Size>,                       // The frame that has the last place is held still.
   anchors: List<Size>,                      // For each frame, the one whose origin it turns about.
@@ -34,7 +33,6 @@ internal type Survey {
   internal readonly extent: Extent,
 }
   claim @graph.links.size == @moves.size and @tree.fits(@graph)
-  claim @surest.fits(@graph)
   claim @deviations.size == 6 * @moves.size and @extent.equations == @deviations.size
   claim @places.size == @graph.frames.size and @extent.unknowns <= 6 * @places.size
   claim @anchors.size == @places.size and every anchor in @anchors { anchor < @places.size }
@@ -59,7 +57,6 @@ internal fn Survey.new(take moves: List<Measurement>) -> Survey {
   claim result.moves.size == moves.size
 
   graph = Graph(moves)
-  surest = Tree(graph, moves, :surest)
   tree = Tree(graph, moves, :level)
   var longest = least_reach
   for move in moves { longest = max(longest, move.reach) }
@@ -78,7 +75,7 @@ internal fn Survey.new(take moves: List<Measurement>) -> Survey {
   anchors = anchors_of(graph)
   middle_lever = middle_lever_of(moves, graph, tree, anchors, longest)
   extent = Extent { equations: deviations.size, unknowns: 6 * max(places.size - 1, 0) }
-  Survey { moves, graph, tree, surest, deviations, places, anchors, levers, middle_lever, extent }
+  Survey { moves, graph, tree, deviations, places, anchors, levers, middle_lever, extent }
 }
 
 // A frame turns about its own origin, unless no move ends there. A grid's origin is far from all
@@ -187,18 +184,6 @@ internal fn Survey.shorten_turns(self, edit corrections: [F64]) {
       corrections[6 * index + k] = amount
     }
   }
-}
-
-// The largest deviation in a known angle of one of the tree's moves.
-internal fn Survey.loosest_turn(self) -> F64 {
-  var variance = 0.0
-  for index, move in @moves {
-    if @tree.is_member[index] and not move.has_unknown_angle {
-      variance = max(variance, move.variances().1)
-    }
-  }
-
-  variance.sqrt()
 }
 
 internal fn Survey.in_sigmas(self, amounts: [F64]) -> List<F64> {

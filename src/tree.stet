@@ -130,54 +130,6 @@ internal fn Tree.place(self, moves: [Placement]) -> List<Placement> {
   frames
 }
 
-// Where each frame is, if it's put in turn at the weighted mean of what all of its moves to earlier
-// frames say. A move with an unknown angle is left out.
-internal fn Tree.blend(self, graph: Graph, moves: [Measurement]) -> List<Placement> {
-  proved require @fits(graph) and moves.size == graph.links.size
-
-  claim result.size == graph.frames.size
-
-  var others = List.filled(graph.frames.size, List<Size>())
-  for index, Link { from, to } in graph.links {
-    invariant every own in others {
-      every move in own { move < moves.size }
-    }
-
-    if @is_member[index] or from == to or moves[index].has_unknown_angle { continue }
-    later = if @arrivals[from] > @arrivals[to] { from } else { to }
-    others[later].push(index)
-  }
-
-  placements = moves.map(move => move.placement)
-  var frames = List.filled(graph.frames.size, Placement.identity())
-  for Branch { parent, frame, leg } in @branches {
-    var mean = frames[parent].then(leg.along(placements))
-    var (shift, turn) = moves[leg.move].variances()
-    for move in others[frame] {
-      Link { from, to } = graph.links[move]
-      is_reversed = from == frame
-      earlier = frames[if is_reversed { to } else { from }]
-      other = earlier.then(Leg { move, is_reversed }.along(placements))
-      (other_shift, other_turn) = moves[move].variances()
-      gap = mean.rotation.turn_to(other.rotation)
-      mean.position += (other.position - mean.position) * add_reading(edit shift, other_shift)
-      mean.rotation = mean.rotation.turned(gap * add_reading(edit turn, other_turn))
-    }
-
-    frames[frame] = mean
-  }
-
-  frames
-}
-
-// Gives a new reading's share of a weighted mean, and lowers the mean's variance to match.
-fn add_reading(edit variance: F64, reading_variance: F64) -> F64 {
-  if variance == 0.0 { return 0.0 }
-  share = variance / (variance + reading_variance)
-  variance = share * reading_variance
-  share
-}
-
 internal fn Leg.along(self, moves: [Placement]) -> Placement {
   proved require @move < moves.size
 
