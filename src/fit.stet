@@ -32,7 +32,7 @@ const closed_share = 0.01
 // closing until a round changes the slope by less than this share.
 const steady_share = 0.1
 
-// Once the turns have settled, a slope this small is level, however far it would shift a position.
+// Once the turns have settled, a slope this small is none, however far it would shift a position.
 const settled_sigmas = 1e-6
 
 // How far a search is pushed aside at its start, as a share of the corrections.
@@ -50,9 +50,14 @@ const poor_sigmas = 3.0
 // Fits that are closer than this tie, and the earlier one is kept.
 const tie_share = 1e-6
 
-// Corrections that close the loops. The slope is the part of them that the loops don't call for, in
-// sigmas, so it's zero at the best fit.
-type Trial { layout: Layout, corrections: List<F64>, slope: List<F64>, is_settled: Bool }
+type Progress =
+  | open     // The loops need more closing.
+  | closed   // They're closed well enough to take a step.
+  | settled  // They're closed but for rounding, and no slope is left, so the search is over.
+
+// Corrections that a round of closing has left. The slope is the part of them that the loops don't
+// call for, in sigmas, so it's zero at the best fit.
+type Trial { layout: Layout, corrections: List<F64>, slope: List<F64>, progress: Progress }
 
 // Where a search settled. It's contradicted if some exact directions still disagree.
 type Fit { layout: Layout, sigmas: F64, is_contradicted: Bool }
@@ -74,17 +79,29 @@ internal fn best_fit(survey: Survey) -> Layout? {
   var rng = random.new(0)
   var best = descend(survey, first_start(survey), edit rng)
   loosest = loosest_turn(survey)
-  loops = survey.tree.is_member.count(is_member => not is_member)
-  poor = F64(loops * survey.freedoms()).sqrt() + poor_sigmas
+  poor = honest_sigmas(survey) + poor_sigmas
   for _ in 0..min(max_restarts, restarted_moves / max(survey.moves.size, 1)) {
     sigmas = if best is some(fit) and not fit.is_contradicted { fit.sigmas } else { F64.infinity() }
-    if not (sigmas * loosest > max_turn or (sigmas > poor and loosest > 0.0)) { break }
+
+    // A fit that may have turned a move far could have a rival that turns it the other way.
+    may_turn_far = sigmas * loosest > max_turn
+
+    // A poor fit may be stuck, but other starts can only free it if some angle can turn.
+    may_be_stuck = sigmas > poor and loosest > 0.0
+    if not may_turn_far and not may_be_stuck { break }
+
     start = other_start(survey, sigmas, loosest, edit rng)
     found = descend(survey, start, edit rng)
     if found is some(fit) and (best is not some(other) or fit.beats(other)) { best = found }
   }
 
   best.map(fit => fit.layout)
+}
+
+// About the sigmas that honest errors leave in a fit.
+fn honest_sigmas(survey: Survey) -> F64 {
+  loops = survey.tree.is_member.count(is_member => not is_member)
+  F64(loops * survey.freedoms()).sqrt()
 }
 
 fn descend(survey: Survey, take start: List<F64>, edit rng: Rng) -> Fit? {
@@ -102,7 +119,7 @@ fn descend(survey: Survey, take start: List<F64>, edit rng: Rng) -> Fit? {
     trial = next
   }
 
-  while not trial.is_settled {
+  while trial.progress is not :settled {
     decreases search.layouts_left
 
     // If no step helps, the loops were too loosely closed to judge one, or the lessons were wrong.
@@ -161,7 +178,7 @@ fn Search.is_better(self, trial: Trial, next: Trial, step: [F64]) -> Bool {
   rise <= 0.0 or (rise <= doubt and dot(plus(trial.slope, next.slope, 1.0), step) <= 0.0)
 }
 
-// Adds the least that closes the loops, by Newton's method.
+// Closes the loops a round at a time, until a step can be taken or none is needed.
 fn Search.close(edit self, take start: List<F64>, max_rounds: Size) -> Trial? {
   proved require start.size == @survey.extent.equations
 
@@ -171,34 +188,64 @@ fn Search.close(edit self, take start: List<F64>, max_rounds: Size) -> Trial? {
 
   var corrections = take start, last_slope = @survey.no_corrections()
   for round in 1..=max_rounds {
-    @survey.shorten_turns(edit corrections)
-    layout = try @lay_out(corrections)
-    closing = layout.elimination.unexplained(plus(layout.gaps, corrections, -1.0))
-    spare = layout.elimination.explained(corrections)
-    share = @allowed_share(closing)
-    corrections = plus(corrections, closing, share)
-
-    (slope, left) = (@survey.in_sigmas(spare), @survey.in_sigmas(closing))
-    is_small = share == 1.0 and length(left) <= closed_share * length(slope)
-    noise = @noise(layout)
-    change = @survey.largest_change(closing)
-    is_closed = change.shift <= noise.shift and change.turn <= noise.turn
-
-    // A position that's barely known has a slope that's mostly rounding. The last step is exact for
-    // it anyway, since only turns make the equations nonlinear.
-    Sizes { shift, turn } = @survey.largest_change(spare)
-    is_level = turn <= noise.turn and (shift <= noise.shift or length(slope) <= settled_sigmas)
-    is_settled = is_closed and is_level
-    is_steady = length(plus(slope, last_slope, -1.0)) <= steady_share * length(slope)
-    is_trusted = not @is_wary or is_steady or round == max_rounds
-    if is_settled or (is_trusted and (is_closed or is_small)) {
-      return Trial { layout, corrections, slope, is_settled }
+    trial = try @close_once(corrections)
+    is_ready = match trial.progress {
+      :open => false
+      :closed => round == max_rounds or @trusts(trial.slope, last_slope)
+      :settled => true
     }
 
-    last_slope = slope
+    if is_ready { return trial }
+    (corrections, last_slope) = (take trial.corrections, take trial.slope)
   }
 
   none
+}
+
+// Adds the least that should close the loops, which is one round of Newton's method.
+fn Search.close_once(edit self, take start: List<F64>) -> Trial? {
+  proved require start.size == @survey.extent.equations
+
+  claim identical(@survey, old @survey)
+  claim if result is some(trial) { trial.fits(@survey) }
+  claim @layouts_left + (if result is none { 0 } else { 1 }) <= old @layouts_left
+
+  var corrections = take start
+  @survey.shorten_turns(edit corrections)
+  layout = try @lay_out(corrections)
+  closing = layout.elimination.unexplained(plus(layout.gaps, corrections, -1.0))
+  spare = layout.elimination.explained(corrections)
+  slope = @survey.in_sigmas(spare)
+  progress = @progress(layout, closing, spare, length(slope))
+  share = allowed_share(@survey.largest_change(closing).turn)
+  Trial { layout, corrections: plus(corrections, closing, share), slope, progress }
+}
+
+// Judges a round by the `closing` that the loops still called for, and by the `spare` corrections
+// that they didn't. `steepness` is the length of the slope.
+fn Search.progress(self, layout: Layout, closing: [F64], spare: [F64], steepness: F64) -> Progress {
+  proved require layout.fits(@survey)
+  proved require closing.size == layout.gaps.size and spare.size == layout.gaps.size
+
+  noise = @noise(layout)
+  needed = @survey.largest_change(closing)
+  if needed.shift <= noise.shift and needed.turn <= noise.turn {
+    // A position that's barely known has a slope that's mostly rounding. The last step is exact for
+    // it anyway, since only turns make the equations nonlinear.
+    Sizes { shift, turn } = @survey.largest_change(spare)
+    has_no_slope = turn <= noise.turn and (shift <= noise.shift or steepness <= settled_sigmas)
+    return if has_no_slope { :settled } else { :closed }
+  }
+
+  is_small = length(@survey.in_sigmas(closing)) <= closed_share * steepness
+  if is_small and allowed_share(needed.turn) == 1.0 { :closed } else { :open }
+}
+
+// A wary search only trusts a slope that the last round of closing barely changed.
+fn Search.trusts(self, slope: [F64], last_slope: [F64]) -> Bool {
+  proved require last_slope.size == slope.size
+
+  not @is_wary or length(plus(slope, last_slope, -1.0)) <= steady_share * length(slope)
 }
 
 // A search that strays until it overflows says nothing about the size of the answer.
@@ -220,13 +267,11 @@ fn Search.free_step(self, trial: Trial, sigmas: [F64]) -> List<F64> {
   claim result.size == sigmas.size
 
   step = trial.layout.elimination.explained(@survey.from_sigmas(sigmas))
-  times(step, @allowed_share(step))
+  times(step, allowed_share(@survey.largest_change(step).turn))
 }
 
-fn Search.allowed_share(self, step: [F64]) -> F64 {
-  proved require step.size == @survey.extent.equations
-
-  turn = @survey.largest_change(step).turn
+// How much of a step may be taken, if the whole of it would turn some move this far.
+fn allowed_share(turn: F64) -> F64 {
   if turn > max_turn { max_turn / turn } else { 1.0 }
 }
 
