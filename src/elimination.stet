@@ -5,7 +5,7 @@
 // no unknowns and say how far the equations disagree. All of their errors are independent.
 
 import ./fronts {
-  Column, Extent, Front, Levers, Mix, Row, Sizes, add_multiples, columns_fit, from_exact_share,
+  Column, Extent, Front, Levers, Magnitudes, Mix, Row, add_multiples, columns_fit, from_exact_share,
   mixes_fit, rows_fit,
 }
 import ./fusion { exact_allowance, rounding_share }
@@ -127,24 +127,26 @@ internal fn Elimination.is_contradicted(self, gaps: [F64]) -> Bool {
   @residuals.any(row => is_exact(row) and sigmas_of(row, mixed[row.id]) != 0.0)
 }
 
-// The sources of error in six quantities. `effects` has what each unknown adds to them, and `sizes`
-// has the numbers that each quantity's effects were worked out from.
+// The sources of error in six quantities. `effects` has what each unknown adds to them, and
+// `magnitudes` has the numbers that each quantity's effects were worked out from.
 internal fn Elimination.sources(
   self,
   take effects: List<[F64; 6]>,
-  sizes: [Sizes; 6],
+  magnitudes: [Magnitudes; 6],
 ) -> List<[F64; 6]> {
   proved require effects.size >= @extent.unknowns
 
-  var left = take effects, left_sizes = sizes, sources = List<[F64; 6]>()
+  var left = take effects, left_magnitudes = magnitudes, sources = List<[F64; 6]>()
   for Pivot { row, columns, at } in @pivots {
     var amounts = [0.0; 6]
     for i, effect in left[columns[at]] {
-      if not left_sizes[i].is_noise(effect, columns[at]) { amounts[i] = effect / row.values[at] }
+      if not left_magnitudes[i].is_noise(effect, columns[at]) {
+        amounts[i] = effect / row.values[at]
+      }
     }
 
     if amounts == [0.0; 6] { continue }
-    for i in 0..6 { left_sizes[i].include(row.sizes, amounts[i]) }
+    for i in 0..6 { left_magnitudes[i].include(row.magnitudes, amounts[i]) }
     for k, column in columns {
       for i in 0..6 { left[column][i] -= amounts[i] * row.values[k] }
     }
@@ -152,7 +154,7 @@ internal fn Elimination.sources(
     // An error that only came from exact equations' deviations is given as none.
     var source = scaled(amounts, row.deviation)
     for i in 0..6 {
-      if source[i].abs() <= from_exact_share * left_sizes[i].turn { source[i] = 0.0 }
+      if source[i].abs() <= from_exact_share * left_magnitudes[i].turn { source[i] = 0.0 }
     }
 
     sources.push(source)
@@ -221,9 +223,13 @@ fn Elimination.pass_on(edit self, take front: Front, start: Column, edit waiting
 }
 
 // As in fusion, an error that can't be told from rounding counts as none.
-fn is_exact(row: Row) -> Bool { row.deviation <= rounding_share * row.sizes.turn }
+fn is_exact(row: Row) -> Bool { row.deviation <= rounding_share * row.magnitudes.turn }
 
 fn sigmas_of(row: Row, gap: F64) -> F64 {
   if not is_exact(row) { return gap / row.deviation }
-  if gap.abs() <= exact_allowance * rounding_share * row.sizes.turn { 0.0 } else { F64.infinity() }
+  if gap.abs() <= exact_allowance * rounding_share * row.magnitudes.turn {
+    0.0
+  } else {
+    F64.infinity()
+  }
 }

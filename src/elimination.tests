@@ -2,7 +2,7 @@ import random
 import ./helpers { inverse, product, transposed }
 
 const levers = Levers { shortest: 1.0, longest: 1.0 }
-const unit = Sizes { shift: 1.0, turn: 1.0 }
+const unit = Magnitudes { shift: 1.0, turn: 1.0 }
 
 // Says that the frame `to` is some way beyond `from`, along one line.
 data Step { from: Size, to: Size, deviation: F64 }
@@ -19,7 +19,7 @@ fn eliminated(frames: Size, steps: [Step]) -> Elimination {
       values.push(sign)
     }
 
-    row = Row { id, values, deviation: max(step.deviation, exact_share), sizes: unit }
+    row = Row { id, values, deviation: max(step.deviation, exact_share), magnitudes: unit }
     equations.push(Front(extent, columns, [row]))
   }
 

@@ -7,10 +7,9 @@
 
 import random { Rng }
 import ./curvature { Curvature, dot, length, plus, times }
-import ./fronts { Sizes }
 import ./fusion { rounding_share }
 import ./start { first_start, loosest_turn, other_start, random_sigmas }
-import ./survey { Layout, Survey, gap_size }
+import ./survey { Layout, Motion, Survey, gap_magnitude }
 
 // An honest network needs about 10 to 100 layouts, and one with a gross blunder up to a few
 // hundred.
@@ -232,7 +231,7 @@ fn Search.progress(self, layout: Layout, closing: [F64], spare: [F64], steepness
   if needed.shift <= noise.shift and needed.turn <= noise.turn {
     // A position that's barely known has a slope that's mostly rounding. The last step is exact for
     // it anyway, since only turns make the equations nonlinear.
-    Sizes { shift, turn } = @survey.largest_change(spare)
+    Motion { shift, turn } = @survey.largest_change(spare)
     has_no_slope = turn <= noise.turn and (shift <= noise.shift or steepness <= settled_sigmas)
     return if has_no_slope { :settled } else { :closed }
   }
@@ -283,17 +282,17 @@ fn Search.sigmas(self, trial: Trial) -> F64 {
 }
 
 // How far the rounding in the loops' gaps could move the fit. No search can settle any closer.
-fn Search.noise(self, layout: Layout) -> Sizes {
+fn Search.noise(self, layout: Layout) -> Motion {
   proved require layout.fits(@survey)
 
   // Each layout draws afresh, since one draw can all but cancel.
   var rng = random.new(@layouts_left), gaps = @survey.no_corrections()
   for index, move in @survey.moves {
     for k, component in move.components {
-      gaps[6 * index + k] = rounding_share * gap_size(component, layout.reach) * rng.normal()
+      gaps[6 * index + k] = rounding_share * gap_magnitude(component, layout.reach) * rng.normal()
     }
   }
 
-  Sizes { shift, turn } = @survey.largest_change(layout.elimination.unexplained(gaps))
-  Sizes { shift: shift + rounding_share * layout.reach, turn: turn + rounding_share }
+  Motion { shift, turn } = @survey.largest_change(layout.elimination.unexplained(gaps))
+  Motion { shift: shift + rounding_share * layout.reach, turn: turn + rounding_share }
 }

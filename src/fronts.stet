@@ -19,15 +19,15 @@ const least_quality = 0.01
 // An unknown, numbered 6 * place + quantity. Each frame has three shifts and then three turns.
 internal type Column = Int
 
-// A figure for shifts, and one for turns.
-internal data Sizes { shift: F64, turn: F64 }
+// The largest numbers that an equation's coefficients were worked out from, for shifts and for
+// turns. That of the turns serves for its gap too.
+internal data Magnitudes { shift: F64, turn: F64 }
 
 // The shortest and the longest lever by which a network's turns move its frames.
 internal data Levers { shortest: F64, longest: F64 }
 
-// One equation's coefficients. Its gap is kept elsewhere, at `id`. `sizes` has the largest numbers
-// that the coefficients were worked out from, and that of the turns serves for the gap too.
-internal data Row { id: Size, values: List<F64>, deviation: F64, sizes: Sizes }
+// One equation's coefficients. Its gap is kept elsewhere, at `id`.
+internal data Row { id: Size, values: List<F64>, deviation: F64, magnitudes: Magnitudes }
 
 // A `multiple` of the pivot's equation was taken from the other, and then a `share` of what was
 // left was added to the pivot's, which made their errors independent again. A trace is a multiple
@@ -59,17 +59,17 @@ internal spec fn mixes_fit(mixes: [Mix], equations: Int) -> Bool {
   every mix in mixes { mix.pivot < equations and mix.other < equations }
 }
 
-internal fn Sizes.is_noise(self, value: F64, column: Column) -> Bool {
+internal fn Magnitudes.is_noise(self, value: F64, column: Column) -> Bool {
   value.abs() <= noise_share * if is_turn(column) { @turn } else { @shift }
 }
 
 fn Row.is_noise(self, value: F64, column: Column) -> Bool {
-  margin = if @deviation <= from_exact_share * @sizes.turn { exact_margin } else { 1.0 }
-  @sizes.is_noise(value / margin, column)
+  margin = if @deviation <= from_exact_share * @magnitudes.turn { exact_margin } else { 1.0 }
+  @magnitudes.is_noise(value / margin, column)
 }
 
 // Allows for the rounding that comes with adding a multiple of another equation.
-internal fn Sizes.include(edit self, other: Sizes, multiple: F64) {
+internal fn Magnitudes.include(edit self, other: Magnitudes, multiple: F64) {
   @shift = max(@shift, other.shift * multiple.abs())
   @turn = max(@turn, other.turn * multiple.abs())
 }
@@ -274,10 +274,14 @@ fn clear(edit pivot: Row, edit other: Row, at: Size, column: Column) -> Mix? {
 
   // The pivot's own rounding shrinks with its error. Otherwise it would grow, in sigmas, with each
   // mix along a chain of loops, until real measurements were taken for rounding.
-  other_sizes = other.sizes
-  other.sizes.include(pivot.sizes, multiple)
-  pivot.sizes = Sizes { shift: pivot.sizes.shift / secant, turn: pivot.sizes.turn / secant }
-  pivot.sizes.include(other_sizes, share)
+  other_magnitudes = other.magnitudes
+  other.magnitudes.include(pivot.magnitudes, multiple)
+  pivot.magnitudes = Magnitudes {
+    shift: pivot.magnitudes.shift / secant,
+    turn: pivot.magnitudes.turn / secant,
+  }
+
+  pivot.magnitudes.include(other_magnitudes, share)
   Mix { pivot: pivot.id, other: other.id, multiple, share }
 }
 

@@ -3,7 +3,7 @@ const levers = Levers { shortest: 1.0, longest: 1.0 }
 const extent = Extent { equations: 2, unknowns: 12 }
 
 fn row(id: Size, take values: List<F64>, deviation: F64) -> Row {
-  Row { id, values, deviation, sizes: Sizes { shift: 1.0, turn: 1.0 } }
+  Row { id, values, deviation, magnitudes: Magnitudes { shift: 1.0, turn: 1.0 } }
 }
 
 test "two readings of one unknown become their weighted mean and their difference" {
@@ -46,5 +46,6 @@ test "the surest pivot goes first, so its rounding isn't mixed into a weaker equ
   rows: List<Row> = [row(0, [1.0, 0.0], 1.0), row(1, [0.5e-6, 1.0], 1e-6)]
   var front = Front(extent, [0, 1], rows), mixes = List<Mix>()
   expect front.take_pivot(6, levers, edit mixes) is some((pivot, 1)) and pivot.id == 1
-  expect front.take_pivot(6, levers, edit mixes) is some((pivot, 0)) and pivot.sizes.shift == 1.0
+  expect front.take_pivot(6, levers, edit mixes) is some((pivot, 0))
+    and pivot.magnitudes.shift == 1.0
 }

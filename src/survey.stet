@@ -6,7 +6,7 @@
 import math { pi }
 import vectors { Vec3, vec3 }
 import ./elimination { Elimination, exact_share }
-import ./fronts { Column, Extent, Front, Levers, Row, Sizes, rows_fit }
+import ./fronts { Column, Extent, Front, Levers, Magnitudes, Row, rows_fit }
 import ./fusion { Component, rounding_share }
 import ./measurements { Amounts, Measurement, Placement }
 import ./ordering { elimination_places }
@@ -46,6 +46,9 @@ internal data Layout {
   elimination: Elimination,
 }
 
+// How far a move is shifted, and how far it's turned.
+internal data Motion { shift: F64, turn: F64 }
+
 internal spec fn Layout.fits(self, survey: Survey) -> Bool {
   @moves.size == survey.moves.size
     and @frames.size >= survey.graph.frames.size
@@ -65,7 +68,7 @@ internal fn Survey.new(take moves: List<Measurement>) -> Survey {
     lever = move.placement.position.max_abs_component()
     if lever > rounding_share * longest { shortest = min(shortest, lever) }
     for k, component in move.components {
-      least = exact_share * gap_size(component, longest)
+      least = exact_share * gap_magnitude(component, longest)
       deviations[6 * index + k] = max(component.deviation, least)
     }
   }
@@ -160,14 +163,15 @@ internal fn Survey.lay_out(self, corrections: [F64]) -> Layout? fails Problem {
 }
 
 // The furthest that a change in the corrections shifts one of the tree's moves, and turns one.
-internal fn Survey.largest_change(self, change: [F64]) -> Sizes {
+internal fn Survey.largest_change(self, change: [F64]) -> Motion {
   proved require change.size == @extent.equations
 
-  var largest = Sizes { shift: 0.0, turn: 0.0 }
+  var largest = Motion { shift: 0.0, turn: 0.0 }
   for index, move in @moves {
     if not @tree.is_member[index] { continue }
     (shift, turn) = split(move.effect(amounts_at(change, index)))
-    largest.include(Sizes { shift: shift.max_abs_component(), turn: turn.max_abs_component() }, 1.0)
+    largest.shift = max(largest.shift, shift.max_abs_component())
+    largest.turn = max(largest.turn, turn.max_abs_component())
   }
 
   largest
@@ -208,7 +212,8 @@ internal fn Survey.sources(self, layout: Layout, link: Link) -> List<[F64; 6]> {
 
   var effects = List.filled(6 * @places.size, [0.0; 6])
   for (column, slope) in @slopes(link, layout.frames) { effects[column] = slope }
-  (shift, turn) = (Sizes { shift: 1.0, turn: layout.reach }, Sizes { shift: 0.0, turn: 1.0 })
+  (shift, turn) =
+    (Magnitudes { shift: 1.0, turn: layout.reach }, Magnitudes { shift: 0.0, turn: 1.0 })
   layout.elimination.sources(effects, [shift, shift, shift, turn, turn, turn])
 }
 
@@ -233,7 +238,12 @@ fn Survey.equations(self, index: Size, frames: [Placement], reach: F64) -> Front
 
     id = 6 * index + k
     values = slopes.map(((_, slope)) => component.amount(slope))
-    rows.push(Row { id, values, deviation: @deviations[id], sizes: @sizes_of(component, reach) })
+    rows.push(Row {
+      id,
+      values,
+      deviation: @deviations[id],
+      magnitudes: @magnitudes_of(component, reach),
+    })
   }
 
   Front(@extent, slopes.map(((column, _)) => column), rows)
@@ -275,16 +285,16 @@ fn amounts_at(values: [F64], move: Size) -> Amounts {
 
 // A lever has the rounding of the coordinates that it's the difference of, as a gap does. And it
 // can turn the rounding in an angle's coefficients into some in the shifts'.
-fn Survey.sizes_of(self, component: Component<6>, reach: F64) -> Sizes {
+fn Survey.magnitudes_of(self, component: Component<6>, reach: F64) -> Magnitudes {
   (shift, turn) = split(component.weights)
-  Sizes {
+  Magnitudes {
     shift: max(shift.max_abs_component(), turn.max_abs_component() / @middle_lever),
-    turn: gap_size(component, reach),
+    turn: gap_magnitude(component, reach),
   }
 }
 
 // The size of the numbers that a component's gap is worked out from.
-internal fn gap_size(component: Component<6>, reach: F64) -> F64 {
+internal fn gap_magnitude(component: Component<6>, reach: F64) -> F64 {
   (shift, turn) = split(component.weights)
   max(shift.max_abs_component() * reach, turn.max_abs_component())
 }
