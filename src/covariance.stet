@@ -1,14 +1,12 @@
 // A table of how n errors vary together.
 
 import ./problem { Problem }
+import ./rounding { spent_variance_share }
 import ./sources { condensed }
 
 // How far a caller's table may be from a valid one, as a correlation. It's enough for the rounding
 // in a filter that works in F32, and far too little for a mistyped entry.
 const input_tolerance = 1e-6
-
-// Once less than this share of a variance is unexplained, the rest is the table's own rounding.
-const rounding_share = 1e-14
 
 // `rows` is the table. `sources` is its square root: each source is what one independent cause of
 // error adds to the n quantities, at one standard deviation. All calculations use the sources,
@@ -140,7 +138,7 @@ fn square_root<n>(rows: [[F64; n]; n], widening: F64) -> [[F64; n]; n]? {
       if unexplained[i][i] > unexplained[pivot][pivot] { pivot = i }
     }
 
-    if unexplained[pivot][pivot] <= rounding_share { break }
+    if unexplained[pivot][pivot] <= spent_variance_share { break }
     root = unexplained[pivot][pivot].sqrt()
     for i in 0..n { source[i] = unexplained[i][pivot] / root }
     for i in 0..n {

@@ -5,15 +5,10 @@
 // no unknowns and say how far the equations disagree. All of their errors are independent.
 
 import ./fronts {
-  Column, Extent, Front, Levers, Magnitudes, Mix, Row, add_multiples, columns_fit, from_exact_share,
-  mixes_fit, rows_fit,
+  Column, Extent, Front, Levers, Mix, Row, add_multiples, columns_fit, is_turn, mixes_fit, rows_fit,
 }
-import ./fusion { exact_allowance, rounding_share }
+import ./rounding { Magnitudes }
 import ./sources { scaled }
-
-// An exact equation is given this share of its size as a deviation, which is far below rounding.
-// Then it needs no arithmetic of its own, and exact equations that disagree meet halfway.
-internal const exact_share = 1e-40
 
 // The equation that gives the unknown at `columns[at]`.
 type Pivot { row: Row, columns: List<Column>, at: Size }
@@ -140,7 +135,7 @@ internal fn Elimination.sources(
   for Pivot { row, columns, at } in @pivots {
     var amounts = [0.0; 6]
     for i, effect in left[columns[at]] {
-      if not left_magnitudes[i].is_noise(effect, columns[at]) {
+      if not left_magnitudes[i].is_noise(effect, is_turn(columns[at])) {
         amounts[i] = effect / row.values[at]
       }
     }
@@ -151,10 +146,10 @@ internal fn Elimination.sources(
       for i in 0..6 { left[column][i] -= amounts[i] * row.values[k] }
     }
 
-    // An error that only came from exact equations' deviations is given as none.
+    // An error that only came from exact equations' stand-ins is given as none.
     var source = scaled(amounts, row.deviation)
     for i in 0..6 {
-      if source[i].abs() <= from_exact_share * left_magnitudes[i].turn { source[i] = 0.0 }
+      if left_magnitudes[i].is_stand_in(source[i].abs()) { source[i] = 0.0 }
     }
 
     sources.push(source)
@@ -222,14 +217,9 @@ fn Elimination.pass_on(edit self, take front: Front, start: Column, edit waiting
   }
 }
 
-// As in fusion, an error that can't be told from rounding counts as none.
-fn is_exact(row: Row) -> Bool { row.deviation <= rounding_share * row.magnitudes.turn }
+fn is_exact(row: Row) -> Bool { row.magnitudes.is_exact(row.deviation) }
 
 fn sigmas_of(row: Row, gap: F64) -> F64 {
   if not is_exact(row) { return gap / row.deviation }
-  if gap.abs() <= exact_allowance * rounding_share * row.magnitudes.turn {
-    0.0
-  } else {
-    F64.infinity()
-  }
+  if row.magnitudes.allows_exact_gap(gap) { 0.0 } else { F64.infinity() }
 }

@@ -1,5 +1,6 @@
 import random
 import ./helpers { inverse, product, transposed }
+import ./rounding { stand_in_share }
 
 const levers = Levers { shortest: 1.0, longest: 1.0 }
 const unit = Magnitudes { shift: 1.0, turn: 1.0 }
@@ -19,7 +20,7 @@ fn eliminated(frames: Size, steps: [Step]) -> Elimination {
       values.push(sign)
     }
 
-    row = Row { id, values, deviation: max(step.deviation, exact_share), magnitudes: unit }
+    row = Row { id, values, deviation: max(step.deviation, stand_in_share), magnitudes: unit }
     equations.push(Front(extent, columns, [row]))
   }
 

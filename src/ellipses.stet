@@ -5,15 +5,13 @@ import vectors { Vec2, Vec3 }
 import ./covariance { Covariance }
 import ./parts { to_vec3 }
 import ./problem { Problem }
+import ./rounding { rounding_correlation }
 import ./sigmas { check_sigmas }
 import ./sources { rotate }
 
 // Most ellipses need only a few sweeps. But each takes no more than about 16 digits of a long axis
 // out of a short one, and two deviations can differ by over 300.
 const max_sweeps = 40
-
-// Errors whose correlation is less than this are independent, but for rounding.
-const rounding_correlation = 1e-15
 
 pub data Ellipse {
   center: Vec2<F64>,

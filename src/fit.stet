@@ -7,7 +7,7 @@
 
 import random { Rng }
 import ./curvature { Curvature, dot, length, plus, times }
-import ./fusion { rounding_share }
+import ./rounding { rounding_share }
 import ./start { first_start, loosest_turn, other_start, random_sigmas }
 import ./survey { Layout, Motion, Survey, gap_magnitude }
 

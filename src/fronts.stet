@@ -3,14 +3,7 @@
 // Two equations are mixed by a Givens rotation that's written in terms of their deviations, and not
 // their weights. So one may be all but exact and the other all but useless, as in fusion.
 
-// A coefficient that's less than this share of those that it was worked out from is only rounding.
-// Left in an exact equation, it would overrule a real measurement.
-const noise_share = 1e-12
-
-// An exact equation overrules all others, so its coefficients have to be this much clearer of
-// rounding. It's one whose deviation is below the second share of its size.
-const exact_margin = 100.0
-internal const from_exact_share = 1e-30
+import ./rounding { Magnitudes, stand_in_noise_multiple }
 
 // A pivot of this quality is good enough. One that's below the least waits for a later front.
 const good_quality = 0.5
@@ -18,10 +11,6 @@ const least_quality = 0.01
 
 // An unknown, numbered 6 * place + quantity. Each frame has three shifts and then three turns.
 internal type Column = Int
-
-// The largest numbers that an equation's coefficients were worked out from, for shifts and for
-// turns. That of the turns serves for its gap too.
-internal data Magnitudes { shift: F64, turn: F64 }
 
 // The shortest and the longest lever by which a network's turns move its frames.
 internal data Levers { shortest: F64, longest: F64 }
@@ -59,19 +48,9 @@ internal spec fn mixes_fit(mixes: [Mix], equations: Int) -> Bool {
   every mix in mixes { mix.pivot < equations and mix.other < equations }
 }
 
-internal fn Magnitudes.is_noise(self, value: F64, column: Column) -> Bool {
-  value.abs() <= noise_share * if is_turn(column) { @turn } else { @shift }
-}
-
 fn Row.is_noise(self, value: F64, column: Column) -> Bool {
-  margin = if @deviation <= from_exact_share * @magnitudes.turn { exact_margin } else { 1.0 }
-  @magnitudes.is_noise(value / margin, column)
-}
-
-// Allows for the rounding that comes with adding a multiple of another equation.
-internal fn Magnitudes.include(edit self, other: Magnitudes, multiple: F64) {
-  @shift = max(@shift, other.shift * multiple.abs())
-  @turn = max(@turn, other.turn * multiple.abs())
+  multiple = if @magnitudes.is_stand_in(@deviation) { stand_in_noise_multiple } else { 1.0 }
+  @magnitudes.is_noise(value / multiple, is_turn(column))
 }
 
 internal fn Front.new(extent: Extent, take columns: List<Column>, take rows: List<Row>) -> Front {
@@ -295,4 +274,4 @@ internal fn add_multiples(edit pivot: [F64], edit other: [F64], multiple: F64, s
   }
 }
 
-fn is_turn(column: Column) -> Bool { column % 6 >= 3 }
+internal fn is_turn(column: Column) -> Bool { column % 6 >= 3 }

@@ -7,15 +7,9 @@
 
 import ./covariance { Covariance }
 import ./problem { Problem }
+import ./rounding { exact_gap_multiple, rounding_share }
 import ./sigmas { check_sigmas }
 import ./sources { extract }
-
-// An error that's less than this share of the numbers around it can't be told from their rounding.
-// It's about 450 units in the last place, which leaves room for a long chain.
-internal const rounding_share = 1e-13
-
-// Estimates that are both exact may differ by this many times their rounding.
-internal const exact_allowance = 10.0
 
 // One source of error, as its effect on the n gaps and then on the first estimate's n quantities.
 type Joint<n> = [F64; 2 * n]
@@ -52,7 +46,7 @@ internal fn Fusion.new<n>(
     finding: Finding<n> = if spread > resolution {
       :source(reveal_gap<n>(edit unrevealed, index))
     } else {
-      :both_exact(exact_allowance * resolution)
+      :both_exact(exact_gap_multiple * resolution)
     }
 
     clues.push(Clue { index, finding })

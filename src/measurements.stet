@@ -5,10 +5,10 @@ import vectors { Vec3 }
 import ./fusion { Component }
 import ./parts { joined, split }
 import ./rotation { Rotation }
+import ./rounding { rounding_angle }
 
 // A twist settles in two or three rounds, unless it's mixed with a tilt of over a radian.
 const max_twist_rounds = 64
-const settled_angle = 1e-15
 
 // A move with no frames and no uncertainty.
 internal data Placement { position: Vec3<F64>, rotation: Rotation }
@@ -119,7 +119,7 @@ fn Measurement.turn_to(self, rotation: Rotation) -> Vec3<F64> {
   for _ in 0..max_twist_rounds {
     twist = @twist(turn)
     next = twist + @placement.rotation.turned(twist).turn_to(rotation)
-    if (next - turn).length() <= settled_angle * (1.0 + turn.length()) { return next }
+    if (next - turn).length() <= rounding_angle * (1.0 + turn.length()) { return next }
     turn = next
   }
 

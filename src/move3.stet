@@ -4,7 +4,7 @@ import vectors { Vec3, vec3 }
 import ./covariance { Covariance }
 import ./ellipses { Ellipsoid }
 import ./frames { check_frame }
-import ./fusion { Fusion, check_agreement, independent_components, is_within, rounding_share }
+import ./fusion { Fusion, check_agreement, independent_components, is_within }
 import ./headings { to_heading }
 import ./measurements { Estimate, Measurement, Placement }
 import ./move2 { Move2 }
@@ -12,6 +12,7 @@ import ./parts { from_vec3, joined, split, to_vec3 }
 import ./points { Point3 }
 import ./problem { Problem }
 import ./rotation { Rotation, change_to_error, error_to_change }
+import ./rounding { rounding_angle, rounding_share }
 import ./sources { extract }
 import ./swings { check_swing, max_known_variance }
 
@@ -39,9 +40,6 @@ const unknown_share = 0.9
 
 // Each round shrinks the error in an unknown axis by the ratio of the other variances to its own.
 const axis_rounds = 3
-
-// The angle that rounding alone leaves between two rotations.
-const rounding_angle = 1e-15
 
 // An x axis that's within this angle of straight up or down has no heading.
 const vertical_angle = 1e-9

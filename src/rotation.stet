@@ -2,9 +2,7 @@
 
 import vectors { Vec3, Vec4, vec3, vec4 }
 import ./problem { Problem }
-
-// Unit vectors that are no further apart than this differ only by rounding.
-const rounding_distance = 1e-13
+import ./rounding { rounding_share }
 
 // A unit quaternion, in Hamilton's convention. Negating all four parts gives the same rotation.
 pub type Rotation {
@@ -90,8 +88,8 @@ internal fn Rotation.closest_twists(
   half = (side * p.dot(u + v)).atan2(side * (w + both))
 
   // If both are the same axis of the thing that's turned, the wave in mean is flat, with no peak.
-  is_flat = (@inverse().apply(u) - other.inverse().apply(v)).length() <= rounding_distance
-  mean = if is_flat { 0.0 } else { (side * p.dot(u - v)).atan2(side * (w - both)) }
+  is_same_axis = (@inverse().apply(u) - other.inverse().apply(v)).length() <= rounding_share
+  mean = if is_same_axis { 0.0 } else { (side * p.dot(u - v)).atan2(side * (w - both)) }
   (first, second) = (u * (mean + half), v * (mean - half))
 
   // Either turn may be over a half turn. It goes the other way if that makes the two more alike.

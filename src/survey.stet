@@ -5,14 +5,15 @@
 
 import math { pi }
 import vectors { Vec3, vec3 }
-import ./elimination { Elimination, exact_share }
-import ./fronts { Column, Extent, Front, Levers, Magnitudes, Row, rows_fit }
-import ./fusion { Component, rounding_share }
+import ./elimination { Elimination }
+import ./fronts { Column, Extent, Front, Levers, Row, rows_fit }
+import ./fusion { Component }
 import ./measurements { Amounts, Measurement, Placement }
 import ./ordering { elimination_places }
 import ./parts { joined, split }
 import ./graph { Graph, Link }
 import ./problem { Problem }
+import ./rounding { Magnitudes, rounding_share, stand_in_share }
 import ./tree { Tree }
 
 // Keeps an exact equation's deviation above zero where every frame is at the origin.
@@ -68,7 +69,7 @@ internal fn Survey.new(take moves: List<Measurement>) -> Survey {
     lever = move.placement.position.max_abs_component()
     if lever > rounding_share * longest { shortest = min(shortest, lever) }
     for k, component in move.components {
-      least = exact_share * gap_magnitude(component, longest)
+      least = stand_in_share * gap_magnitude(component, longest)
       deviations[6 * index + k] = max(component.deviation, least)
     }
   }

@@ -1,8 +1,8 @@
 // An unknown angle swings a step around a circle, which no covariance describes. The swing is the
 // furthest that a position moves, to first order, for one radian of error in the unknown angles.
 
-import ./fusion { rounding_share }
 import ./problem { Problem }
+import ./rounding { rounding_share }
 
 // An angle is unknown if its variance is over a square radian. The rest is for rounding, so that a
 // deviation of exactly 1 is still known at the end of a long chain.
