@@ -10,8 +10,8 @@ import ./parts { from_vec2, to_vec2 }
 import ./points { Point2 }
 import ./problem { Problem }
 import ./rotation { Rotation }
-import ./sources { extract, scaled }
-import ./swings { check_swing, max_known_variance }
+import ./sources { scaled }
+import ./swings { check_swing_in_plane, has_unknown_heading }
 
 // Where the frame `to` is and which way it faces, as seen from the frame `from`. The heading is in
 // radians, counterclockwise from the x axis. The covariance is of (x, y, heading), with x and y
@@ -88,8 +88,8 @@ pub fn Move2.then(self, next: Move2) -> Move2 fails Problem {
   reach = max(@reach, next.reach)
   heading = turned(@heading, next.heading)
   answer = computed(@from, next.to, @position + lever, reach, heading, own + added)
-  if @has_unknown_angle() and next.position != Vec2.zero() {
-    @check_lever(lever, answer.end_point())
+  if has_unknown_heading(@covariance) and next.position != Vec2.zero() {
+    check_swing_in_plane(@covariance, lever, answer.end_point())
   }
 
   answer
@@ -109,7 +109,10 @@ pub fn Move2.inverse(self) -> Move2 fails Problem {
   })
 
   answer = computed(@to, @from, -@position.rotate(facing), @reach, heading, sources)
-  if @has_unknown_angle() { @check_lever(-@position, answer.end_point()) }
+  if has_unknown_heading(@covariance) {
+    check_swing_in_plane(@covariance, -@position, answer.end_point())
+  }
+
   answer
 }
 
@@ -136,7 +139,10 @@ pub fn Move2.transform(self, point: Point2) -> Point2 fails Problem {
 
   added = point.covariance.sources.map(source => from_vec2(to_vec2(source).rotate(facing)))
   answer = Point2.computed(@from, @position + lever, max(@reach, point.reach), own + added)
-  if @has_unknown_angle() and point.position != Vec2.zero() { @check_lever(lever, answer) }
+  if has_unknown_heading(@covariance) and point.position != Vec2.zero() {
+    check_swing_in_plane(@covariance, lever, answer)
+  }
+
   answer
 }
 
@@ -247,7 +253,7 @@ internal fn Move2.measurement(self) -> Measurement {
     placement: Placement { position: Vec3.of(@position, 0.0), rotation },
     reach: @reach,
     components,
-    has_unknown_angle: @has_unknown_angle(),
+    has_unknown_angle: has_unknown_heading(@covariance),
     tilt: 0.0,
     loose_axes: [Vec3.zero(); 3],  // Turns about one axis commute, so a twist changes nothing.
   }
@@ -262,7 +268,10 @@ internal fn Move2.from_estimate(from: Str, to: Str, estimate: Estimate) -> Move2
   heading = to_heading(rotation.vector().z) else fail :overflow
   sources = estimate.sources.map(source => [source[0], source[1], source[5]])
   answer = computed(from, to, position.xy(), estimate.reach, heading, sources)
-  if answer.has_unknown_angle() { answer.check_lever(Vec2.zero(), answer.end_point()) }
+  if has_unknown_heading(answer.covariance) {
+    check_swing_in_plane(answer.covariance, Vec2.zero(), answer.end_point())
+  }
+
   answer
 }
 
@@ -279,20 +288,6 @@ fn Move2.gaps(self, other: Move2) -> [F64; 3] {
   claim (result[2].abs() - apart(@heading, other.heading)).abs() <= 1e-14
 
   joined(other.position - @position, turn_between(@heading, other.heading))
-}
-
-fn Move2.has_unknown_angle(self) -> Bool { @covariance.rows[2][2] > max_known_variance }
-
-// Refuses `answer` if this move's unknown heading swings the far end of `lever` too far for it. The
-// lever starts where this move ends, and is along the axes of `from`.
-fn Move2.check_lever(self, lever: Vec2<F64>, answer: Point2) fails Problem {
-  claim if fails { fails :unknown_angle or fails :overflow }
-
-  // The shift that comes with a turn is how the earlier steps swing.
-  var sources = @covariance.sources
-  (shift, turn) = split(extract(edit sources, 2))
-  swing = shift / turn + lever.perpendicular()
-  check_swing(swing.x.hypot(swing.y), answer.ellipse(1.0).minor_radius, answer.reach)
 }
 
 // Builds the answer to a calculation, unless that overflowed.

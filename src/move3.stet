@@ -2,7 +2,6 @@
 
 import vectors { Vec3, vec3 }
 import ./covariance { Covariance }
-import ./ellipses { Ellipsoid }
 import ./frames { check_frame }
 import ./fusion { Fusion, check_agreement, independent_components, is_within }
 import ./headings { to_heading }
@@ -13,8 +12,8 @@ import ./points { Point3 }
 import ./problem { Problem }
 import ./rotation { Rotation, change_to_error, error_to_change }
 import ./rounding { rounding_angle, rounding_share }
-import ./sources { extract }
-import ./swings { check_swing, max_known_variance }
+import ./spreads { rotation_spread, rotation_variance }
+import ./swings { check_swing_in_space, has_unknown_angle, turn_variances }
 
 // Each round of fusion about squares the angle that's left, so even a half turn needs only a few.
 const max_fusion_rounds = 16
@@ -118,8 +117,8 @@ pub fn Move3.then(self, next: Move3) -> Move3 fails Problem {
   reach = max(@reach, next.reach)
   rotation = @rotation.then(next.rotation)
   answer = computed(@from, next.to, @position + lever, reach, rotation, own + added)
-  if @has_unknown_angle() and next.position != Vec3.zero() {
-    @check_lever(lever, answer.end_point())
+  if has_unknown_angle(@covariance) and next.position != Vec3.zero() {
+    check_swing_in_space(@covariance, lever, answer.end_point())
   }
 
   answer
@@ -138,7 +137,10 @@ pub fn Move3.inverse(self) -> Move3 fails Problem {
   })
 
   answer = computed(@to, @from, -rotation.apply(@position), @reach, rotation, sources)
-  if @has_unknown_angle() { @check_lever(-@position, answer.end_point()) }
+  if has_unknown_angle(@covariance) {
+    check_swing_in_space(@covariance, -@position, answer.end_point())
+  }
+
   answer
 }
 
@@ -164,7 +166,10 @@ pub fn Move3.transform(self, point: Point3) -> Point3 fails Problem {
 
   added = point.covariance.sources.map(source => from_vec3(@rotation.apply(to_vec3(source))))
   answer = Point3.computed(@from, @position + lever, max(@reach, point.reach), own + added)
-  if @has_unknown_angle() and point.position != Vec3.zero() { @check_lever(lever, answer) }
+  if has_unknown_angle(@covariance) and point.position != Vec3.zero() {
+    check_swing_in_space(@covariance, lever, answer)
+  }
+
   answer
 }
 
@@ -276,7 +281,7 @@ internal fn Move3.measurement(self) -> Measurement fails Problem {
   claim if succeeds { result.from == @from and result.to == @to } else { fails :overflow }
   claim if succeeds and result.has_unknown_angle { turn_variances(@covariance) > 1.0 }
 
-  spread = spread_of(@covariance.sources.map(source => from_vec3(split(source).1)))
+  spread = rotation_spread(@covariance)
   var loose_axes = [Vec3<F64>.zero(); 3]
   for i, radius in spread.radii {
     if radius > 0.0 { loose_axes[i] = spread.axes[i] * (radius / spread.radii[0]) }
@@ -288,7 +293,7 @@ internal fn Move3.measurement(self) -> Measurement fails Problem {
     placement: Placement { position: @position, rotation: @rotation },
     reach: @reach,
     components: independent_components(@covariance, magnitudes(@reach)),
-    has_unknown_angle: @has_unknown_angle(),
+    has_unknown_angle: has_unknown_angle(@covariance),
     tilt: spread.radii[1],
     loose_axes,
   }
@@ -302,7 +307,10 @@ internal fn Move3.from_estimate(from: Str, to: Str, take estimate: Estimate) -> 
 
   Placement { position, rotation } = estimate.placement
   answer = computed(from, to, position, estimate.reach, rotation, estimate.sources)
-  if answer.has_unknown_angle() { answer.check_lever(Vec3.zero(), answer.end_point()) }
+  if has_unknown_angle(answer.covariance) {
+    check_swing_in_space(answer.covariance, Vec3.zero(), answer.end_point())
+  }
+
   answer
 }
 
@@ -324,7 +332,7 @@ fn Move3.gaps(self, other: Move3, fusion: Fusion<6>) -> [F64; 6] {
 
   shift = other.position - @position
   direct = @rotation.turn_to(other.rotation)
-  deviation = (@turn_variance() + other.turn_variance()).sqrt()
+  deviation = (rotation_variance(@covariance) + rotation_variance(other.covariance)).sqrt()
   if direct.length() > hopeless_deviations * deviation { return joined(shift, direct) }
 
   start = @closest_gap(other) else direct
@@ -368,16 +376,12 @@ fn Move3.gap_by_twists(self, other: Move3, first: Vec3<F64>, second: Vec3<F64>) 
 
 // The axis of this estimate's unknown angle, if it has just one.
 fn Move3.unknown_axis(self) -> Vec3<F64>? {
-  variance = @turn_variance()
+  variance = rotation_variance(@covariance)
   if variance <= unknown_variance { return none }
   errors = @covariance.sources.map(source => split(source).1)
   var axis = direction(try errors.max_by(error => error.max_abs_component()))
   for _ in 0..axis_rounds { axis = direction(@twist(axis)) }
   if errors.sum(error => error.dot(axis).powi(2)) > unknown_share * variance { axis } else { none }
-}
-
-fn Move3.turn_variance(self) -> F64 {
-  @covariance.rows[3][3] + @covariance.rows[4][4] + @covariance.rows[5][5]
 }
 
 // The part of a turn that's about the axis this estimate is unsure of, such as an unknown heading.
@@ -430,64 +434,6 @@ fn Move3.meet(
   }
 
   (position, first.turned(turn_left / 2.0))
-}
-
-// What a rotation's variances add up to. The claims use this, so that they owe nothing to the code.
-internal spec fn turn_variances(covariance: Covariance<6>) -> F64 {
-  covariance.rows[3][3] + covariance.rows[4][4] + covariance.rows[5][5]
-}
-
-// Whether the rotation's variance about any axis is over the limit. It isn't if the limit less the
-// rotation's table is positive definite, which is far quicker to test than the axes are to find.
-fn Move3.has_unknown_angle(self) -> Bool {
-  claim if result { turn_variances(@covariance) > 1.0 }
-
-  if @turn_variance() <= max_known_variance { return false }
-  var room = [[0.0; 3]; 3]
-  for i in 0..3 {
-    room[i][i] = max_known_variance
-    for j in 0..3 { room[i][j] -= @covariance.rows[3 + i][3 + j] }
-  }
-
-  for k in 0..3 {
-    if room[k][k] <= 0.0 { return true }
-    for i in k + 1..3 {
-      for j in k + 1..3 { room[i][j] -= room[i][k] * room[k][j] / room[k][k] }
-    }
-  }
-
-  false
-}
-
-// Refuses `answer` if this move's unknown angles swing the far end of `lever` too far for it. The
-// lever starts where this move ends, and is along the axes of `from`.
-fn Move3.check_lever(self, lever: Vec3<F64>, answer: Point3) fails Problem {
-  claim if fails { fails :unknown_angle or fails :overflow }
-
-  axes = spread_of(@covariance.sources.map(source => from_vec3(split(source).1))).axes
-  var sources = @covariance.sources.map(source => {
-    (shift, turn) = split(source)
-    joined(shift, vec3(turn.dot(axes[0]), turn.dot(axes[1]), turn.dot(axes[2])))
-  })
-
-  // The shift that comes with a turn is how the earlier steps swing. The widest angle is taken out
-  // first, so the trace that its rounding leaves about the other axes goes with it.
-  var swings = List<[F64; 3]>()
-  for i, axis in axes {
-    source = extract(edit sources, 3 + i)
-    deviation = source[3 + i]
-    if deviation * deviation <= max_known_variance { break }
-    swings.push(from_vec3(split(source).0 / deviation + axis.cross(lever)))
-  }
-
-  check_swing(spread_of(swings).radii[0], answer.ellipsoid(1.0).radii[2], answer.reach)
-}
-
-// The principal axes of these sources together, and the deviation along each.
-fn spread_of(take sources: List<[F64; 3]>) -> Ellipsoid fails Problem {
-  claim if fails { fails :overflow }
-
-  Ellipsoid.around(Vec3.zero(), Covariance.from_sources(sources), 1.0)
 }
 
 // A unit vector, or zero if there's none. Scaling first keeps a huge variance from overflowing.

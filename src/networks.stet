@@ -3,9 +3,10 @@
 import ./adjustment { Adjustment }
 import ./checks { is_worst_first, passes }
 import ./move2 { Move2 }
-import ./move3 { Move3, turn_variances }
+import ./move3 { Move3 }
 import ./problem { Problem }
 import ./sigmas { check_sigmas }
+import ./swings { turn_variances }
 
 // Frames in the plane, placed where they best fit the moves that were measured between them.
 pub type Network2 { adjustment: Adjustment }
