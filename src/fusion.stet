@@ -12,13 +12,13 @@ import ./sigmas { check_sigmas }
 import ./sources { extract }
 
 // One source of error, as its effect on the n gaps and then on the first estimate's n quantities.
-type Joint<n> = [F64; 2 * n]
+internal type Joint<n> = [F64; 2 * n]
 
 // What the gap in one quantity reveals, once the clues before it have been used.
-type Clue<n> { index: Int, finding: Finding<n> } where 0 <= index < n
-type Finding<n> = source(Joint<n>) | both_exact(allowed_gap: F64)
+internal data Clue<n> { index: Int, finding: Finding<n> } where 0 <= index < n
+internal type Finding<n> = source(Joint<n>) | both_exact(allowed_gap: F64)
 
-internal type Fusion<n> { clues: List<Clue<n>>, unrevealed: List<Joint<n>> }
+internal type Fusion<n> { internal readonly clues: List<Clue<n>>, unrevealed: List<Joint<n>> }
 
 internal data Weighing<n> {
   sigmas: F64,           // The Mahalanobis distance between the estimates.
@@ -87,57 +87,6 @@ internal fn Fusion.sources<n>(self) -> List<[F64; n]> {
     for i in 0..n { effect[i] = source[n + i] }
     effect
   })
-}
-
-// One of the n independent parts of an error. Its amount is the error's quantities times `weights`,
-// and each unit of it adds `effect` to them. An exact direction has a deviation of zero.
-internal data Component<n> { weights: [F64; n], effect: [F64; n], deviation: F64 }
-
-internal fn Component.amount<n>(self, error: [F64; n]) -> F64 {
-  var amount = 0.0
-  for i in 0..n { amount += @weights[i] * error[i] }
-  amount
-}
-
-// Takes an estimate's error apart, as comparing it with an exact estimate would. So an error that
-// can't be told from rounding counts as none.
-internal fn independent_components<n>(
-  covariance: Covariance<n>,
-  magnitudes: [F64; n],
-) -> List<Component<n>> {
-  claim result.size == n
-
-  // The weights that give what's left of each quantity, once the components so far are taken out.
-  var unexplained = [[0.0; n]; n]
-  for i in 0..n { unexplained[i][i] = 1.0 }
-  var components = List<Component<n>>()
-  for Clue { index, finding } in Fusion(Covariance.exact(), covariance, magnitudes).clues {
-    var component = Component { weights: unexplained[index], effect: [0.0; n], deviation: 0.0 }
-    component.effect[index] = 1.0
-
-    // The quantity's own weight is 1. A trace of another would tie an exact angle to a position.
-    // A trace has to be lost in rounding too, since a small unit makes real weights small.
-    for i in 0..n {
-      weight = component.weights[i].abs()
-      is_lost = weight * magnitudes[i] <= rounding_share * magnitudes[index]
-      if is_lost and weight <= rounding_share { component.weights[i] = 0.0 }
-    }
-
-    if finding is :source(source) {
-      component.deviation = source[index].abs()
-      for i in 0..n { component.effect[i] = source[i] / source[index] }
-    }
-
-    for i in 0..n {
-      for j in 0..n {
-        unexplained[i][j] -= component.effect[i] * component.weights[j]
-      }
-    }
-
-    components.push(component)
-  }
-
-  components
 }
 
 internal fn is_within(sigmas: F64, max_sigmas: F64) -> Bool fails Problem {

@@ -2,7 +2,7 @@
 // no height or tilt, so one adjustment serves both.
 
 import vectors { Vec3 }
-import ./fusion { Component }
+import ./components { Component }
 import ./parts { joined, split }
 import ./rotation { Rotation }
 import ./rounding { rounding_angle }

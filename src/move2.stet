@@ -1,15 +1,13 @@
 // Moves in the plane.
 
-import vectors { Vec2, Vec3, vec2, vec3 }
+import vectors { Vec2, vec2 }
 import ./covariance { Covariance }
 import ./frames { check_frame }
-import ./fusion { Component, Fusion, check_agreement, independent_components, is_within }
+import ./fusion { Fusion, check_agreement, is_within }
 import ./headings { Heading, apart, heading_between, to_heading, turn_between, turned }
-import ./measurements { Estimate, Measurement, Placement }
 import ./parts { from_vec2, to_vec2 }
 import ./points { Point2 }
 import ./problem { Problem }
-import ./rotation { Rotation }
 import ./sources { scaled }
 import ./swings { check_swing_in_plane, has_unknown_heading }
 
@@ -22,7 +20,7 @@ pub type Move2 {
   pub readonly position: Vec2<F64>,
   pub readonly heading: Heading,
   pub readonly covariance: Covariance<3>,
-  reach: F64,  // The largest coordinate that the position was worked out from.
+  internal readonly reach: F64,  // The largest coordinate that the position was worked out from.
 }
   claim @position.is_finite()
 
@@ -236,45 +234,6 @@ pub fn Move2.fuse(self, other: Move2, max_sigmas: F64) -> Move2 fails Problem {
   computed(@from, @to, @position + shift, max(@reach, other.reach), heading, fusion.sources())
 }
 
-internal fn Move2.measurement(self) -> Measurement {
-  claim result.from == @from and result.to == @to
-  claim if result.has_unknown_angle { @covariance.rows[2][2] > 1.0 }
-
-  rotation = Rotation.identity().turned(vec3(0.0, 0.0, @heading))
-  components = independent_components(@covariance, magnitudes(@reach)).map(component => Component {
-    weights: in_space(component.weights),
-    effect: in_space(component.effect),
-    deviation: component.deviation,
-  })
-
-  Measurement {
-    from: @from,
-    to: @to,
-    placement: Placement { position: Vec3.of(@position, 0.0), rotation },
-    reach: @reach,
-    components,
-    has_unknown_angle: has_unknown_heading(@covariance),
-    tilt: 0.0,
-    loose_axes: [Vec3.zero(); 3],  // Turns about one axis commute, so a twist changes nothing.
-  }
-}
-
-// A move that's read from a network. It's refused if an unknown heading already swings it too far.
-internal fn Move2.from_estimate(from: Str, to: Str, estimate: Estimate) -> Move2 fails Problem {
-  claim if succeeds { result.from == from and result.to == to }
-  claim if fails { fails :unknown_angle or fails :overflow }
-
-  Placement { position, rotation } = estimate.placement
-  heading = to_heading(rotation.vector().z) else fail :overflow
-  sources = estimate.sources.map(source => [source[0], source[1], source[5]])
-  answer = computed(from, to, position.xy(), estimate.reach, heading, sources)
-  if has_unknown_heading(answer.covariance) {
-    check_swing_in_plane(answer.covariance, Vec2.zero(), answer.end_point())
-  }
-
-  answer
-}
-
 fn Move2.fusion(self, other: Move2) -> Fusion<3> fails Problem {
   check_frame(@from, other.from)
   check_frame(@to, other.to)
@@ -282,7 +241,7 @@ fn Move2.fusion(self, other: Move2) -> Fusion<3> fails Problem {
 }
 
 // The size of the numbers that each of a move's quantities is worked out from.
-fn magnitudes(reach: F64) -> [F64; 3] { [reach, reach, 1.0] }
+internal fn magnitudes(reach: F64) -> [F64; 3] { [reach, reach, 1.0] }
 
 fn Move2.gaps(self, other: Move2) -> [F64; 3] {
   claim (result[2].abs() - apart(@heading, other.heading)).abs() <= 1e-14
@@ -314,5 +273,3 @@ fn direction(heading: F64) -> Vec2<F64> { vec2(heading.cos(), heading.sin()) }
 fn split(error: [F64; 3]) -> (Vec2<F64>, F64) { (vec2(error[0], error[1]), error[2]) }
 
 fn joined(shift: Vec2<F64>, turn: F64) -> [F64; 3] { [shift.x, shift.y, turn] }
-
-fn in_space(error: [F64; 3]) -> [F64; 6] { [error[0], error[1], 0.0, 0.0, 0.0, error[2]] }

@@ -3,16 +3,15 @@
 import vectors { Vec3, vec3 }
 import ./covariance { Covariance }
 import ./frames { check_frame }
-import ./fusion { Fusion, check_agreement, independent_components, is_within }
+import ./fusion { Fusion, check_agreement, is_within }
 import ./headings { to_heading }
-import ./measurements { Estimate, Measurement, Placement }
 import ./move2 { Move2 }
 import ./parts { from_vec3, joined, split, to_vec3 }
 import ./points { Point3 }
 import ./problem { Problem }
 import ./rotation { Rotation, change_to_error, error_to_change }
 import ./rounding { rounding_angle, rounding_share }
-import ./spreads { rotation_spread, rotation_variance }
+import ./spreads { rotation_variance }
 import ./swings { check_swing_in_space, has_unknown_angle, turn_variances }
 
 // Each round of fusion about squares the angle that's left, so even a half turn needs only a few.
@@ -51,7 +50,7 @@ pub type Move3 {
   pub readonly position: Vec3<F64>,
   pub readonly rotation: Rotation,
   pub readonly covariance: Covariance<6>,
-  reach: F64,  // The largest coordinate that the position was worked out from.
+  internal readonly reach: F64,  // The largest coordinate that the position was worked out from.
 }
   claim @position.is_finite()
 
@@ -277,43 +276,6 @@ pub fn Move3.fuse(self, other: Move3, max_sigmas: F64) -> Move3 fails Problem {
   computed(@from, @to, position, max(@reach, other.reach), rotation, fusion.sources())
 }
 
-internal fn Move3.measurement(self) -> Measurement fails Problem {
-  claim if succeeds { result.from == @from and result.to == @to } else { fails :overflow }
-  claim if succeeds and result.has_unknown_angle { turn_variances(@covariance) > 1.0 }
-
-  spread = rotation_spread(@covariance)
-  var loose_axes = [Vec3<F64>.zero(); 3]
-  for i, radius in spread.radii {
-    if radius > 0.0 { loose_axes[i] = spread.axes[i] * (radius / spread.radii[0]) }
-  }
-
-  Measurement {
-    from: @from,
-    to: @to,
-    placement: Placement { position: @position, rotation: @rotation },
-    reach: @reach,
-    components: independent_components(@covariance, magnitudes(@reach)),
-    has_unknown_angle: has_unknown_angle(@covariance),
-    tilt: spread.radii[1],
-    loose_axes,
-  }
-}
-
-// A move that's read from a network. It's refused if an unknown angle already swings it too far.
-internal fn Move3.from_estimate(from: Str, to: Str, take estimate: Estimate) -> Move3
-    fails Problem {
-  claim if succeeds { result.from == from and result.to == to }
-  claim if fails { fails :unknown_angle or fails :overflow }
-
-  Placement { position, rotation } = estimate.placement
-  answer = computed(from, to, position, estimate.reach, rotation, estimate.sources)
-  if has_unknown_angle(answer.covariance) {
-    check_swing_in_space(answer.covariance, Vec3.zero(), answer.end_point())
-  }
-
-  answer
-}
-
 fn Move3.fusion(self, other: Move3) -> Fusion<6> fails Problem {
   check_frame(@from, other.from)
   check_frame(@to, other.to)
@@ -321,7 +283,7 @@ fn Move3.fusion(self, other: Move3) -> Fusion<6> fails Problem {
 }
 
 // The size of the numbers that each of a move's quantities is worked out from.
-fn magnitudes(reach: F64) -> [F64; 6] { [reach, reach, reach, 1.0, 1.0, 1.0] }
+internal fn magnitudes(reach: F64) -> [F64; 6] { [reach, reach, reach, 1.0, 1.0, 1.0] }
 
 // The difference between the two estimates' errors. The direct turn from one to the other is only
 // that to first order: across a half turn of heading, it swings their tilts around and stretches
@@ -459,7 +421,7 @@ fn felt_partway(error: [F64; 6], path_turn: Vec3<F64>, fraction: F64) -> [F64; 6
 }
 
 // Builds the answer to a calculation, unless that overflowed.
-fn computed(
+internal fn computed(
   from: Str,
   to: Str,
   position: Vec3<F64>,

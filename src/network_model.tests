@@ -1,6 +1,7 @@
 // A plain model of networks in the plane. It takes nothing from the package but the moves' numbers.
 import random { Rng }
 import vectors { vec2 }
+import ./conversions { measurement_in_plane }
 import ./covariance { Covariance }
 import ./helpers { inverse, variance_along }
 import ./measurements { Measurement }
@@ -62,7 +63,7 @@ pub fn misfit(moves: [Move2], stops: [Pose]) -> F64 {
 // A leg of 10, for tests that only care which frames it joins and how sure its heading is.
 pub fn plain_leg(from: Str, to: Str, turn_deviation: F64 = 0.01) -> Measurement {
   covariance = Covariance.from_deviations([0.05, 0.02, turn_deviation])
-  Move2(from, to, vec2(10.0, 0.0), 0.0, covariance).measurement()
+  measurement_in_plane(Move2(from, to, vec2(10.0, 0.0), 0.0, covariance))
 }
 
 pub fn is_joined(moves: [Measurement], from: Str, to: Str) -> Bool {

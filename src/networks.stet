@@ -2,6 +2,7 @@
 
 import ./adjustment { Adjustment }
 import ./checks { is_worst_first, passes }
+import ./conversions { measurement_in_plane, measurement_in_space, move_in_plane, move_in_space }
 import ./move2 { Move2 }
 import ./move3 { Move3 }
 import ./problem { Problem }
@@ -37,7 +38,7 @@ pub fn Network2.new(moves: [Move2], max_sigmas: F64) -> Network2 fails Problem {
   }
 
   check_sigmas(max_sigmas)
-  Network2 { adjustment: Adjustment(moves.map(move => move.measurement()), max_sigmas) }
+  Network2 { adjustment: Adjustment(moves.map(measurement_in_plane), max_sigmas) }
 }
 
 // Adjusts moves whose errors are independent, unless some move's check is over `max_sigmas`.
@@ -63,7 +64,7 @@ pub fn Network3.new(moves: [Move3], max_sigmas: F64) -> Network3 fails Problem {
   }
 
   check_sigmas(max_sigmas)
-  Network3 { adjustment: Adjustment(moves.map(move => move.measurement()), max_sigmas) }
+  Network3 { adjustment: Adjustment(moves.map(measurement_in_space), max_sigmas) }
 }
 
 // For each move, in the list's order, how many sigmas it lies from what all the others say of it.
@@ -89,7 +90,7 @@ pub fn Network2.between(self, from: Str, to: Str) -> Move2 fails Problem {
     fails :wrong_frame(..) or fails :unknown_angle or fails :overflow
   }
 
-  Move2.from_estimate(from, to, @adjustment.between(from, to))
+  move_in_plane(from, to, @adjustment.between(from, to))
 }
 
 // The adjusted move from one frame to another, as for a Network2.
@@ -100,5 +101,5 @@ pub fn Network3.between(self, from: Str, to: Str) -> Move3 fails Problem {
     fails :wrong_frame(..) or fails :unknown_angle or fails :overflow
   }
 
-  Move3.from_estimate(from, to, @adjustment.between(from, to))
+  move_in_space(from, to, @adjustment.between(from, to))
 }

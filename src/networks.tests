@@ -3,6 +3,7 @@
 import math { pi }
 import random { Rng }
 import vectors { Vec3, vec2, vec3 }
+import ./conversions { measurement_in_space }
 import ./covariance { Covariance }
 import ./helpers { all_near, sum, table_of }
 import ./model3 { error, pose, random_rotation, random_vector }
@@ -64,7 +65,9 @@ fn lifted(move: Move2) -> Move3 {
 
 // The reading of `move` that has this error, so that it takes the opposite correction.
 fn shifted(move: Move3, error: [F64; 6]) -> Move3 {
-  still = Move3(move.from, move.to, Vec3.zero(), Rotation.identity(), move.covariance).measurement()
+  still = measurement_in_space(
+    Move3(move.from, move.to, Vec3.zero(), Rotation.identity(), move.covariance)
+  )
   correction = still.corrected(still.amounts(scaled(error, -1.0)))
   rotation = correction.rotation.inverse().then(move.rotation)
   Move3(move.from, move.to, move.position - correction.position, rotation, move.covariance)

@@ -5,9 +5,9 @@
 
 import math { pi }
 import vectors { Vec3, vec3 }
+import ./components { Component }
 import ./elimination { Elimination }
 import ./fronts { Column, Extent, Front, Levers, Row, rows_fit }
-import ./fusion { Component }
 import ./measurements { Amounts, Measurement, Placement }
 import ./ordering { elimination_places }
 import ./parts { joined, split }
