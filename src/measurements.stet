@@ -60,7 +60,7 @@ internal data Measurement {
 // that it's unsure of first, so that a tilt's errors don't turn with an unknown heading.
 internal fn Measurement.corrected(self, correction: Amounts) -> Placement {
   (shift, turn) = split(@effect(correction))
-  twist = @twist(turn)
+  twist = @linear_twist(turn)
   Placement {
     position: @placement.position + shift,
     rotation: @placement.rotation.turned(twist).turned(turn - twist),
@@ -117,7 +117,7 @@ fn Measurement.turn_to(self, rotation: Rotation) -> Vec3<F64> {
   direct = @placement.rotation.turn_to(rotation)
   var turn = direct
   for _ in 0..max_twist_rounds {
-    twist = @twist(turn)
+    twist = @linear_twist(turn)
     next = twist + @placement.rotation.turned(twist).turn_to(rotation)
     if (next - turn).length() <= rounding_angle * (1.0 + turn.length()) { return next }
     turn = next
@@ -126,9 +126,9 @@ fn Measurement.turn_to(self, rotation: Rotation) -> Vec3<F64> {
   direct
 }
 
-// The part of a turn that's about the loosest axes. Unlike fusion's, it's linear in the turn, so
-// that a search for the best fit meets no sudden changes.
-fn Measurement.twist(self, turn: Vec3<F64>) -> Vec3<F64> {
+// The part of a turn that's about the loosest axes. Unlike `Move3.twist`, it's linear in the turn,
+// so that a search for the best fit meets no sudden changes.
+fn Measurement.linear_twist(self, turn: Vec3<F64>) -> Vec3<F64> {
   var twist = Vec3<F64>.zero()
   for axis in @loose_axes { twist += axis * axis.dot(turn) }
   twist

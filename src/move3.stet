@@ -1,5 +1,7 @@
 // Moves in space.
 
+part twists
+
 import vectors { Vec3, vec3 }
 import ./covariance { Covariance }
 import ./frames { check_frame }
@@ -13,31 +15,6 @@ import ./rotation { Rotation, change_to_error, error_to_change }
 import ./rounding { rounding_angle, rounding_share }
 import ./spreads { rotation_variance }
 import ./swings { check_swing_in_space, has_unknown_angle, turn_variances }
-
-// Each round of fusion about squares the angle that's left, so even a half turn needs only a few.
-const max_fusion_rounds = 16
-
-// Most gaps settle in two or three rounds, but one can take dozens if both headings are loose and
-// their errors vary with the tilts'.
-const max_settling_rounds = 64
-
-// A gap is settled once another round would change it by less than this many standard deviations,
-// and less than this angle. If each estimate knows what the other doesn't, no change is many
-// deviations wide, and yet their fusion is precise.
-const settled_sigmas = 1e-4
-const settled_angle = 1e-7
-
-// Rotations that are this many times their combined deviation apart disagree by at least half as
-// many sigmas however they twist, so no time is spent on settling their gap.
-const hopeless_deviations = 40.0
-
-// An estimate is compared as having just one unknown angle if its rotation's variance is over a
-// square radian, and this share of it is about one axis.
-const unknown_variance = 1.0
-const unknown_share = 0.9
-
-// Each round shrinks the error in an unknown axis by the ratio of the other variances to its own.
-const axis_rounds = 3
 
 // An x axis that's within this angle of straight up or down has no heading.
 const vertical_angle = 1e-9
@@ -284,125 +261,6 @@ fn Move3.fusion(self, other: Move3) -> Fusion<6> fails Problem {
 
 // The size of the numbers that each of a move's quantities is worked out from.
 internal fn magnitudes(reach: F64) -> [F64; 6] { [reach, reach, reach, 1.0, 1.0, 1.0] }
-
-// The difference between the two estimates' errors. The direct turn from one to the other is only
-// that to first order: across a half turn of heading, it swings their tilts around and stretches
-// them by half. So each estimate makes the twist that its share of the gap calls for, and the rest
-// is measured from there. That changes the shares, so it's repeated until they settle.
-fn Move3.gaps(self, other: Move3, fusion: Fusion<6>) -> [F64; 6] {
-  claim succeeds
-
-  shift = other.position - @position
-  direct = @rotation.turn_to(other.rotation)
-  deviation = (rotation_variance(@covariance) + rotation_variance(other.covariance)).sqrt()
-  if direct.length() > hopeless_deviations * deviation { return joined(shift, direct) }
-
-  start = @closest_gap(other) else direct
-
-  // Twists that never settle don't bring the two together, so they may not excuse their gap. Some
-  // even grow until they overflow.
-  settled = @settle(other, fusion, start) catch :overflow { none }
-  joined(shift, settled else start)
-}
-
-fn Move3.settle(self, other: Move3, fusion: Fusion<6>, start: Vec3<F64>) -> Vec3<F64>?
-    fails Problem {
-  claim if fails { fails :overflow }
-
-  var gap = start
-  for _ in 0..max_settling_rounds {
-    (_, turn) = split(fusion.weigh(joined(other.position - @position, gap)).correction)
-    next = @gap_by_twists(other, @twist(turn), other.twist(turn - gap))
-    is_settled = (next - gap).length() <= settled_angle
-      and fusion.weigh(joined(Vec3.zero(), next - gap)).sigmas <= settled_sigmas
-    if is_settled { return gap }
-    gap = next
-  }
-
-  none
-}
-
-// If each estimate has one unknown angle, this is their gap by way of the twists that bring them
-// closest. The direct turn won't do for those: to first order, opposite twists about two nearly
-// equal axes add up to a tilt of any size, but real ones come back around.
-fn Move3.closest_gap(self, other: Move3) -> Vec3<F64>? {
-  (own_axis, other_axis) = (try @unknown_axis(), try other.unknown_axis())
-  (first, second) = @rotation.closest_twists(own_axis, other.rotation, other_axis)
-  @gap_by_twists(other, first, second)
-}
-
-// The gap that's made of a twist of each estimate, and the direct turn that's left between them.
-fn Move3.gap_by_twists(self, other: Move3, first: Vec3<F64>, second: Vec3<F64>) -> Vec3<F64> {
-  first - second + @rotation.turned(first).turn_to(other.rotation.turned(second))
-}
-
-// The axis of this estimate's unknown angle, if it has just one.
-fn Move3.unknown_axis(self) -> Vec3<F64>? {
-  variance = rotation_variance(@covariance)
-  if variance <= unknown_variance { return none }
-  errors = @covariance.sources.map(source => split(source).1)
-  var axis = direction(try errors.max_by(error => error.max_abs_component()))
-  for _ in 0..axis_rounds { axis = direction(@twist(axis)) }
-  if errors.sum(error => error.dot(axis).powi(2)) > unknown_share * variance { axis } else { none }
-}
-
-// The part of a turn that's about the axis this estimate is unsure of, such as an unknown heading.
-// That axis is the turn times the covariance, so if all axes are alike, it's the whole turn.
-fn Move3.twist(self, turn: Vec3<F64>) -> Vec3<F64> {
-  along = direction(turn)
-  var pull = Vec3<F64>.zero()
-  for source in @covariance.sources {
-    (_, error) = split(source)
-    pull += error * error.dot(along)
-  }
-
-  axis = direction(pull)
-  axis * axis.dot(turn)
-}
-
-// This estimate's rotation with an error taken out: the twist first, and then the rest.
-fn Move3.corrected(self, turn: Vec3<F64>) -> Rotation {
-  twist = @twist(turn)
-  @rotation.turned(twist).turned(turn - twist)
-}
-
-// Moves each estimate toward the other by its share of the gap. Turns don't commute, so the
-// rotations miss each other slightly, and what's left is shared out in the same way until it stops
-// shrinking. So each only ever turns as its own covariance allows: a good tilt survives a useless
-// heading.
-fn Move3.meet(
-  self,
-  other: Move3,
-  fusion: Fusion<6>,
-  gaps: [F64; 6],
-  correction: [F64; 6],
-) -> (Vec3<F64>, Rotation) fails Problem {
-  claim if fails { fails :overflow }
-
-  (_, gap) = split(gaps)
-  (own_shift, own_turn) = split(correction)
-  var position = @position + own_shift
-  var first = @corrected(own_turn), second = other.corrected(own_turn - gap)
-  var turn_left = first.turn_to(second)
-  for _ in 0..max_fusion_rounds {
-    if turn_left.length() <= rounding_angle { break }
-    (shift, turn) = split(fusion.weigh(joined(Vec3.zero(), turn_left)).correction)
-    position += shift
-    first = first.turned(turn)
-    second = second.turned(turn - turn_left)
-    angle_before = turn_left.length()
-    turn_left = first.turn_to(second)
-    if turn_left.length() >= angle_before { break }
-  }
-
-  (position, first.turned(turn_left / 2.0))
-}
-
-// A unit vector, or zero if there's none. Scaling first keeps a huge variance from overflowing.
-fn direction(vector: Vec3<F64>) -> Vec3<F64> {
-  largest = vector.max_abs_component()
-  if largest == 0.0 { Vec3.zero() } else { (vector / largest).normalize_or_zero() }
-}
 
 // How far a small turn swings the heading of the unit vector `forward`, which isn't vertical. If it
 // slopes, a tilt about the level line beneath it swings it too, by the tangent of that slope.
