@@ -43,6 +43,14 @@ spec fn Branch.fits(self, frames: Int, moves: Int) -> Bool {
 // variances of the turns add up to, all the way from frame 0.
 type Candidate { rank: (F64, Bool, F64, F64, Size), drift: F64, branch: Branch }
 
+spec fn Branch.grows_from(self, is_reached: [Bool], moves: Int) -> Bool {
+  @fits(is_reached.size, moves) and is_reached[@parent]
+}
+
+spec fn all_grow_from(candidates: Heap<Candidate>, is_reached: [Bool], moves: Int) -> Bool {
+  every next in candidates.items() { next.branch.grows_from(is_reached, moves) }
+}
+
 // It only reaches the frames that are joined to frame 0, so call `check_joined` first.
 internal fn Tree.new(graph: Graph, moves: [Measurement], preference: Preference) -> Tree {
   proved require moves.size == graph.links.size
@@ -55,8 +63,17 @@ internal fn Tree.new(graph: Graph, moves: [Measurement], preference: Preference)
   var arrivals = List<Size>.filled(frames, 0), is_reached = List.filled(frames, false)
   var newest: Size = 0, drift = 0.0
   for arrival in 0..frames {
+    invariant branches.size == arrival
+      and if frames > 0 { newest < frames and not is_reached[newest] }
+    invariant every earlier in arrivals { earlier <= arrival }
+    invariant every branch in branches { branch.grows_from(is_reached, moves.size) }
+    invariant every i in 0..branches.size { arrivals[branches[i].parent] <= i }
+    invariant all_grow_from(candidates, is_reached, moves.size)
+
     (arrivals[newest], is_reached[newest]) = (arrival, true)
     for branch in leaving[newest] {
+      invariant all_grow_from(candidates, is_reached, moves.size)
+
       move = moves[branch.leg.move]
       (shift, turn) = move.variances()
       cost = if turn == 0.0 { 0.0 } else { turn + drift_share * drift }
@@ -136,10 +153,22 @@ internal fn Leg.along(self, moves: [Placement]) -> Placement {
   if @is_reversed { moves[@move].inverse() } else { moves[@move] }
 }
 
+spec fn are_listed_by_parent(leaving: [List<Branch>], graph: Graph) -> Bool {
+  leaving.size == graph.frames.size and every frame in 0..leaving.size {
+    every branch in leaving[frame] {
+      branch.parent == frame and branch.fits(graph.frames.size, graph.links.size)
+    }
+  }
+}
+
 // For each frame, the branches that could grow from it.
 fn branches_from_each(graph: Graph) -> List<List<Branch>> {
+  claim are_listed_by_parent(result, graph)
+
   var leaving = List.filled(graph.frames.size, List<Branch>())
   for move, Link { from, to } in graph.links {
+    invariant are_listed_by_parent(leaving, graph)
+
     leaving[from].push(Branch { parent: from, frame: to, leg: Leg { move, is_reversed: false } })
     leaving[to].push(Branch { parent: to, frame: from, leg: Leg { move, is_reversed: true } })
   }
@@ -148,7 +177,11 @@ fn branches_from_each(graph: Graph) -> List<List<Branch>> {
 }
 
 fn best_unreached(edit candidates: Heap<Candidate>, is_reached: [Bool]) -> Candidate? {
+  proved require every next in candidates.items() { next.branch.frame < is_reached.size }
+
   while candidates.pop(comes_first) is some(best) {
+    invariant every next in candidates.items() { next.branch.frame < is_reached.size }
+
     if not is_reached[best.branch.frame] { return best }
   }
 
