@@ -2,8 +2,9 @@ import random
 import vectors { vec2, vec3 }
 import ./conversions { measurement_in_plane, measurement_in_space }
 import ./covariance { Covariance }
+import ./draws { random_rotation, random_vector }
 import ./helpers { all_near, random_table, sum, table_of, tables_match }
-import ./model3 { random_move, random_rotation, random_vector }
+import ./model3 { random_move }
 import ./move2 { Move2 }
 import ./move3 { Move3 }
 

@@ -2,6 +2,7 @@
 import random { Rng }
 import vectors { Vec3, vec3 }
 import ./covariance { Covariance }
+import ./draws { random_rotation, random_vector }
 import ./helpers { product, random_table, sum, transposed }
 import ./move3 { Move3 }
 import ./rotation { Rotation }
@@ -86,12 +87,6 @@ pub fn interpolated(a: Pose, b: Pose, fraction: F64) -> Pose {
 // The x, y and heading from above. A matrix's first column is where the x axis points.
 pub fn seen_from_above(a: Pose) -> [F64; 3] {
   [a.position.x, a.position.y, a.rotation[1][0].atan2(a.rotation[0][0])]
-}
-
-pub fn random_vector(edit rng: Rng) -> Vec3<F64> { vec3(rng.normal(), rng.normal(), rng.normal()) }
-
-pub fn random_rotation(edit rng: Rng) -> Rotation {
-  Rotation.from_quaternion(rng.normal(), rng.normal(), rng.normal(), rng.normal())
 }
 
 pub fn random_move(edit rng: Rng, from: Str, to: Str) -> Move3 {

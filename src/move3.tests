@@ -1,13 +1,13 @@
 import math { pi }
 import random { Rng }
+import ./draws { random_rotation, random_vector }
 import ./helpers {
   all_near, inverse, product, propagated, random_table, sum, swings_too_far, table_of, tables_match,
   variance_along,
 }
 import ./model2
 import ./model3 {
-  Pose, composed, error, interpolated, inverted, nudged, parts, pose, random_move, random_rotation,
-  random_vector, seen_from_above,
+  Pose, composed, error, interpolated, inverted, nudged, parts, pose, random_move, seen_from_above,
 }
 
 fn move(from: Str, to: Str, at: [F64; 3], yaw: F64, deviations: [F64; 6]) -> Move3 {

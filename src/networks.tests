@@ -5,8 +5,9 @@ import random { Rng }
 import vectors { Vec3, vec2, vec3 }
 import ./conversions { measurement_in_space }
 import ./covariance { Covariance }
+import ./draws { random_rotation, random_vector }
 import ./helpers { all_near, sum, table_of }
-import ./model3 { error, pose, random_rotation, random_vector }
+import ./model3 { error, pose }
 import ./network_model { measured, number, traverse, walk }
 import ./parts { joined, split }
 import ./rotation { Rotation }
@@ -16,7 +17,7 @@ const frames = 6
 
 // The seeds are fixed. Now and then a square network has exact or unknown directions that are
 // nearly the same, so that first order says little about it, as README.md warns.
-const draws = 10
+const seeds = 10
 
 data Style {
   is_flat: Bool,
@@ -169,7 +170,7 @@ fn each_style() -> Style {
 }
 
 test "the uncertainty between two frames is what the errors cause" {
-  seed = each(0..draws)
+  seed = each(0..seeds)
   style = Style { ..each_style(), noise: 0.0 }
   moves = draw_moves(seed, style)
   told = adjusted(style, moves).between("1", "5")
@@ -188,7 +189,7 @@ test "the uncertainty between two frames is what the errors cause" {
 }
 
 test "a check is a move's disagreement with the network of all the others" {
-  seed = each(0..draws)
+  seed = each(0..seeds)
 
   // The two are worked out around different fits, so the errors are small, and so is what's huge.
   style = Style { ..each_style(), huge_chance: each(0.0, 0.2), huge: 10.0, noise: 1e-4 }
@@ -208,7 +209,7 @@ test "a check is a move's disagreement with the network of all the others" {
 }
 
 test "adjusted moves close every loop, and keep each exact direction" {
-  seed = each(0..draws)
+  seed = each(0..seeds)
   style = Style { ..each_style(), huge_chance: each(0.0, 0.2), offset: each(0.0, 5e6) }
   moves = draw_moves(seed, style)
   network = adjusted(style, moves)
@@ -232,7 +233,7 @@ test "adjusted moves close every loop, and keep each exact direction" {
 }
 
 test "neither the list's order nor the frames' names change the answer" {
-  seed = each(0..draws)
+  seed = each(0..seeds)
   style = Style { ..each_style(), huge_chance: each(0.0, 0.2) }
   moves = draw_moves(seed, style)
   network = adjusted(style, moves)
@@ -255,7 +256,7 @@ test "neither the list's order nor the frames' names change the answer" {
 }
 
 test "a huge variance spoils nothing, however huge it is" {
-  seed = each(0..draws)
+  seed = each(0..seeds)
   style = Style { ..each_style(), huge_chance: 0.2, huge: 1e8 }
   network = adjusted(style, draw_moves(seed, style))
   other = adjusted(style, draw_moves(seed, Style { ..style, huge: each(1e12, 1e19, 1e150) }))
@@ -275,7 +276,7 @@ test "a huge variance spoils nothing, however huge it is" {
 }
 
 test "with no loops, a move is what composing gives" {
-  seed = each(0..draws)
+  seed = each(0..seeds)
   style = Style { ..each_style(), huge_chance: each(0.0, 0.2), offset: each(0.0, 5e6) }
   moves = draw_moves(seed, style, 0)
   network = adjusted(style, moves)
@@ -293,7 +294,7 @@ test "with no loops, a move is what composing gives" {
 }
 
 test "two moves between the same frames give what fusing gives" {
-  seed = each(0..draws)
+  seed = each(0..seeds)
   style = Style { ..each_style(), huge_chance: each(0.0, 0.2) }
   var rng = random.new(seed), pair = List<Move3>()
   truth = draw_moves(seed, Style { ..style, offset: each(0.0, 5e6) }, 0)[0]
@@ -344,7 +345,7 @@ test "shuffling the list changes not one bit" (seed: Int) {
   style = Style { is_flat: each(true, false), huge_chance: 0.2 }
   var rng = random.new(seed), order = List.filled_by(frames + 3, index => index)
   rng.shuffle(edit order)
-  moves = draw_moves(rng.below(draws), style)
+  moves = draw_moves(rng.below(seeds), style)
   (network, other) =
     (adjusted(style, moves), adjusted(style, order.map(index => copy moves[index])))
   expect other.between("1", "5") == network.between("1", "5")

@@ -1,6 +1,7 @@
 import math { pi }
 import random
 import vectors { vec2, vec3 }
+import ./draws { random_vector }
 import ./helpers { all_near, propagated, random_table, sum, tables_match }
 import ./model2
 import ./model3
@@ -58,7 +59,7 @@ test "transforming in the plane agrees with the model" (seed: Int) {
 test "transforming in space agrees with the model" (seed: Int) {
   var rng = random.new(seed)
   move = model3.random_move(edit rng, "map", "scanner")
-  at = model3.random_vector(edit rng) * 5.0
+  at = random_vector(edit rng) * 5.0
   rows = random_table<3>(edit rng, 0.05, 3)
   found = move.transform(Point3("scanner", at, Covariance(rows)))
   expect found.frame == "map" and move.end_point().position == move.position

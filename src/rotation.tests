@@ -1,7 +1,8 @@
 import math { pi }
 import random
+import ./draws { random_rotation, random_vector }
 import ./helpers { all_near, product, transposed }
-import ./model3 { Matrix, matrix, matrix_about, parts, random_rotation, random_vector, times }
+import ./model3 { Matrix, matrix, matrix_about, parts, times }
 
 fn is_rotation(found: Rotation, expected: Matrix) -> Bool {
   every i in 0..3 { all_near(matrix(found)[i], expected[i], 1e-12) }

@@ -3,6 +3,7 @@
 import poses { Covariance, Move3, Network3, Rotation }
 import random { Rng }
 import vectors { vec3 }
+import /src/draws { random_vector }
 import ./sites {
   View, draw_size, draw_stops, each_view, evenly, exact, expect_same, fixed, measured, yaw,
 }
@@ -216,8 +217,8 @@ test "a thin loop of long, stiff legs passes its checks, and its names don't cho
 test "a composed move that's partly exact is checked as it's compared, in every view" {
   var rng = random.new(each(0..20))
   unsure = Covariance.from_deviations([0.0, 0.0, 0.1, 1e-5, 1e-5, 1e-5])
-  lever = vec3(rng.normal(), rng.normal(), rng.normal()) * 20.0
-  turn = vec3(rng.normal(), rng.normal(), rng.normal()) * 1e-5
+  lever = random_vector(edit rng) * 20.0
+  turn = random_vector(edit rng) * 1e-5
   end = lever + turn.cross(lever) + vec3(0.0, 0.0, 0.1 * rng.normal())
   truth = Move3("grid", "1", end, Rotation.about(turn, turn.length()), Covariance.exact())
 

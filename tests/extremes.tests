@@ -2,6 +2,7 @@
 import poses { Covariance, Move2, Move3, Rotation }
 import random { Rng }
 import vectors { vec2, vec3, vec4 }
+import /src/draws { odd_number, one_of }
 
 test "a long straight drive drifts sideways as the cube of its length" {
   steps = 10_000
@@ -18,21 +19,22 @@ test "a long straight drive drifts sideways as the cube of its length" {
   expect solid.covariance.rows[1][1].is_near(expected, 1e-11 * expected)
 }
 
-fn odd_size(edit rng: Rng) -> F64 {
-  sizes = [0.0, 0.0, 5e-324, 1e-160, 1e-14, 0.01, 1.0, 1.0, 3.0, 1e14, 1e100, 1e153]
-  sizes[rng.below(sizes.size)]
-}
-
-fn odd_number(edit rng: Rng) -> F64 {
-  (if rng.chance(0.02) { 1e308 } else { odd_size(edit rng) }) * (2.0 * rng.float() - 1.0)
-}
+// The last two tests pin their seeds, so a change here would lose the chains that they were for.
+const chain_sizes = [0.0, 0.0, 5e-324, 1e-160, 1e-14, 0.01, 1.0, 1.0, 3.0, 1e14, 1e100, 1e153]
 
 fn odd_move(edit rng: Rng) -> Move3 {
   var deviations = [0.0; 6]
-  for edit deviation in deviations { deviation = odd_size(edit rng) }
-  position = vec3(odd_number(edit rng), odd_number(edit rng), odd_number(edit rng))
-  rotation =
-    Rotation.from_yaw_pitch_roll(odd_number(edit rng), odd_number(edit rng), odd_number(edit rng))
+  for edit deviation in deviations { deviation = one_of(edit rng, chain_sizes) }
+  position = vec3(
+    odd_number(edit rng, chain_sizes),
+    odd_number(edit rng, chain_sizes),
+    odd_number(edit rng, chain_sizes),
+  )
+  rotation = Rotation.from_yaw_pitch_roll(
+    odd_number(edit rng, chain_sizes),
+    odd_number(edit rng, chain_sizes),
+    odd_number(edit rng, chain_sizes),
+  )
   Move3("a", "a", position, rotation, Covariance.from_deviations(deviations))
 }
 

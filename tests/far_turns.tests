@@ -3,6 +3,7 @@ import math { tau }
 import poses { Covariance, Move3, Rotation }
 import random { Rng }
 import vectors { Vec3, vec3 }
+import /src/draws { random_rotation }
 
 const unknown = 1e6
 const half_degree = (0.5).to_radians()
@@ -25,10 +26,6 @@ fn estimate(rotation: Rotation, turns: [F64; 3], shift: F64 = 1.0) -> Move3 {
 // The same estimate, from a frame in which the site's axes are turned by `axes`.
 fn seen_askew(move: Move3, axes: Rotation) -> Move3 {
   Move3("map", "site", Vec3.zero(), axes, Covariance.exact()).then(move)
-}
-
-fn random_rotation(edit rng: Rng) -> Rotation {
-  Rotation.from_quaternion(rng.normal(), rng.normal(), rng.normal(), rng.normal())
 }
 
 // An honest reading of `truth`, with errors of these sizes. Its unknown angle may be anything.

@@ -3,6 +3,7 @@ import math { pi }
 import poses { Covariance, Move2, Move3, Point2, Point3, Rotation }
 import random { Rng }
 import vectors { vec2, vec3 }
+import /src/draws { random_vector }
 
 test "a cart that runs out along a rail and back is where it started" {
   along_rail = Covariance.from_deviations([0.05, 0.0, 0.0])
@@ -39,7 +40,7 @@ test "in space, a closed loop agrees with staying put, whatever is made of it" (
   size = each(1e-3, 10.0, 9e6)
   (x, y) = (shift_error(edit rng, size), shift_error(edit rng, size))
   covariance = Covariance.from_deviations([x, y, 0.0, 0.0, 0.0, 0.0])
-  position = vec3(rng.normal(), rng.normal(), rng.normal()) * size
+  position = random_vector(edit rng) * size
   rotation = Rotation.from_yaw_pitch_roll(rng.normal(), rng.normal(), rng.normal())
   out = Move3("home", "away", position, rotation, covariance)
   (trip, still) = (out.then(out.inverse()), Move3.identity("home"))

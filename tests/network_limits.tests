@@ -2,8 +2,9 @@
 // and numbers from the far ends of a float's range.
 import math { pi, tau }
 import poses { Covariance, Move2, Move3, Network2, Network3, Problem, Rotation }
-import random { Rng }
+import random
 import vectors { Vec3, vec2, vec3 }
+import /src/draws { odd_number, one_of, random_rotation }
 
 const exact = [0.0; 3]
 const odometry = [0.05, 0.02, 0.01]
@@ -103,7 +104,7 @@ test "in space, a move with unknown angles counts as it does in fusion, however 
   seed: Int,
 ) {
   var rng = random.new(seed)
-  truth = Rotation.from_quaternion(rng.normal(), rng.normal(), rng.normal(), rng.normal())
+  truth = random_rotation(edit rng)
   tracked = scan(
     turn(0.003 * rng.normal(), 0.005 * rng.normal(), 0.02 * rng.normal()).then(truth),
     [0.003, 0.005, 0.02],
@@ -143,20 +144,16 @@ test "in space, an angle that has grown unknown is read only if it swings nothin
   expect network.between("C", "A") fails :unknown_angle
 }
 
-fn odd_size(edit rng: Rng) -> F64 {
-  sizes = [0.0, 0.0, 5e-324, 1e-160, 1e-14, 0.01, 0.01, 0.01, 1.0, 1.0, 1e14, 1e100, 1e153]
-  sizes[rng.below(sizes.size)]
-}
-
-fn odd_number(edit rng: Rng) -> F64 {
-  (if rng.chance(0.02) { 1e308 } else { odd_size(edit rng) }) * (2.0 * rng.float() - 1.0)
-}
-
 test "extreme networks give a sound answer, or else are refused" (seed: Int) {
   var rng = random.new(seed), moves = List<Move2>()
+  sizes = [0.0, 0.0, 5e-324, 1e-160, 1e-14, 0.01, 0.01, 0.01, 1.0, 1.0, 1e14, 1e100, 1e153]
   for index in 0..4 {
-    values = [odd_number(edit rng), odd_number(edit rng), odd_number(edit rng)]
-    deviations = [odd_size(edit rng), odd_size(edit rng), min(odd_size(edit rng), 0.1)]
+    values = [odd_number(edit rng, sizes), odd_number(edit rng, sizes), odd_number(edit rng, sizes)]
+    deviations = [
+      one_of(edit rng, sizes),
+      one_of(edit rng, sizes),
+      min(one_of(edit rng, sizes), 0.1),
+    ]
     from = if index < 2 { index + 1 } else { rng.below(3) }
     moves.push(move("{from}", "{rng.below(min(index + 1, 3))}", values, deviations))
   }

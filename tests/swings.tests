@@ -3,6 +3,7 @@ import math { pi }
 import poses { Covariance, Move2, Move3, Point2, Point3, Problem, Rotation }
 import random { Rng }
 import vectors { Vec3, vec2, vec3 }
+import /src/draws { random_rotation, random_vector }
 
 // A GNSS fix, which has no heading unless it's given one.
 fn fix(deviations: [F64; 3] = [0.02, 0.02, 1e6]) -> Move2 {
@@ -144,12 +145,6 @@ test "in the plane, no walk is swung further than the error that it's told" (see
     truth = truth.then(next)
     expect (truth.position - told.position).length() <= told.end_point().ellipse(1.0).minor_radius
   }
-}
-
-fn random_vector(edit rng: Rng) -> Vec3<F64> { vec3(rng.normal(), rng.normal(), rng.normal()) }
-
-fn random_rotation(edit rng: Rng) -> Rotation {
-  Rotation.from_quaternion(rng.normal(), rng.normal(), rng.normal(), rng.normal())
 }
 
 fn turn(rotation: Rotation, deviations: [F64; 6] = [0.0; 6]) -> Move3 {

@@ -3,6 +3,7 @@ import math { pi }
 import poses { Covariance, Move2, Move3, Point2, Point3, Rotation }
 import random { Rng }
 import vectors { Vec2, Vec3, vec2, vec3 }
+import /src/draws { random_vector }
 
 test "a distance from a wall keeps its error after a quarter turn" {
   robot = Move2("map", "robot", Vec2.zero(), pi / 2.0, Covariance.exact())
@@ -32,7 +33,7 @@ fn partly_known(edit rng: Rng, huge: F64) -> Point3 {
     deviation = (1.0 + rng.float()) * if rng.chance(0.4) { huge } else { 0.003 }
   }
 
-  position = vec3(rng.normal(), rng.normal(), rng.normal()) * 0.005
+  position = random_vector(edit rng) * 0.005
   Point3("robot", position, Covariance.from_deviations(deviations))
 }
 
