@@ -11,7 +11,7 @@ const deviations = [0.05, 0.02, 0.02, 0.004, 0.004, 0.01]
 type Loops = short | from_the_start | tangled
 type Failure = too_slow | too_far_from_truth
 
-fn turn(edit rng: Rng, sizes: [F64; 3]) -> Rotation {
+fn random_turn(edit rng: Rng, sizes: [F64; 3]) -> Rotation {
   axis = vec3(sizes[0] * rng.normal(), sizes[1] * rng.normal(), sizes[2] * rng.normal())
   Rotation.about(axis, axis.length())
 }
@@ -20,7 +20,7 @@ fn turn(edit rng: Rng, sizes: [F64; 3]) -> Rotation {
 fn survey(shape: Loops, lift: F64) -> (List<Move3>, List<Move3>) {
   var rng = random.new(1), stops: List<Move3> = [Move3.identity("0")], pairs = List<(Int, Int)>()
   for stop in 1..frames {
-    rotation = turn(edit rng, [0.3 * lift, 0.3 * lift, 0.3])
+    rotation = random_turn(edit rng, [0.3 * lift, 0.3 * lift, 0.3])
     leg = Move3("{stop - 1}", "{stop}", vec3(10.0, 0.0, 0.0), rotation, Covariance.exact())
     stops.push(stops[stop - 1].then(leg))
     pairs.push((stop - 1, stop))
@@ -39,7 +39,7 @@ fn survey(shape: Loops, lift: F64) -> (List<Move3>, List<Move3>) {
   for (from, to) in pairs {
     truth = stops[from].inverse().then(stops[to])
     position = truth.position + vec3(x * rng.normal(), y * rng.normal(), lift * z * rng.normal())
-    rotation = turn(edit rng, [lift * roll, lift * pitch, yaw]).then(truth.rotation)
+    rotation = random_turn(edit rng, [lift * roll, lift * pitch, yaw]).then(truth.rotation)
     moves.push(
       Move3(truth.from, truth.to, position, rotation, Covariance.from_deviations(deviations))
     )

@@ -5,8 +5,7 @@ import ./covariance { Covariance }
 import ./move2 { Move2 }
 import ./network_model { measured, misfit, placed, traverse, walk }
 import ./networks { Network2 }
-
-const odometry = [0.05, 0.02, 0.01]
+import ./samples { move, odometry }
 
 // Checks that no small change to one frame makes the fit better.
 fn expect_least_nearby(moves: [Move2], network: Network2) {
@@ -44,24 +43,19 @@ test "a loop with a gross blunder still has a best fit, so its checks are given"
   expect_least_nearby(moves, Network2(moves, 1e9))
 }
 
-fn leg(from: Int, to: Int, values: [F64; 3], deviations: [F64; 3]) -> Move2 {
-  covariance = Covariance.from_deviations(deviations)
-  Move2("{from}", "{to}", vec2(values[0], values[1]), values[2], covariance)
-}
-
 test "a heading that's guessed exactly backward is still found" {
   moves = [
-    leg(0, 1, [0.0, 0.0, pi], [0.02, 0.02, each(0.05, 0.9)]),
-    leg(1, 2, [100.0, 0.0, 0.0], [0.02, 0.02, 0.001]),
-    leg(0, 2, [100.0, 0.0, 0.0], [0.02, 0.02, 1e6]),
+    move("0", "1", [0.0, 0.0, pi], [0.02, 0.02, each(0.05, 0.9)]),
+    move("1", "2", [100.0, 0.0, 0.0], [0.02, 0.02, 0.001]),
+    move("0", "2", [100.0, 0.0, 0.0], [0.02, 0.02, 1e6]),
   ]
 
   expect Network2(moves, 100.0).between("0", "1").heading.abs() < 1e-3
 }
 
 test "a straight chain that's too long for its ends bows, since that fits better" {
-  var moves = List.filled_by(100, stop => leg(stop, stop + 1, [10.0, 0.0, 0.0], odometry))
-  moves.push(leg(0, 100, [998.0, 0.0, 0.0], odometry))
+  var moves = List.filled_by(100, stop => move("{stop}", "{stop + 1}", [10.0, 0.0, 0.0], odometry))
+  moves.push(move("0", "100", [998.0, 0.0, 0.0], odometry))
   network = Network2(moves, 5.0)
   expect misfit(moves, placed(network)) < 0.9 * (2.0 / 0.05).powi(2) / 101.0
   expect network.between("0", "50").position.y.abs() > 10.0
@@ -84,7 +78,7 @@ test "repeats that are spread around the circle are averaged the best way" {
   first = each(0..3)
   moves = List.filled_by(
     3,
-    i => leg(0, 1, [0.0, 0.0, headings[i]], [0.1, 0.1, if i == first { 0.99 } else { 1.0 }]),
+    i => move("0", "1", [0.0, 0.0, headings[i]], [0.1, 0.1, if i == first { 0.99 } else { 1.0 }]),
   )
   least = List.filled_by(6283, i => misfit(moves, [[0.0; 3], [0.0, 0.0, F64(i) / 1000.0]])).min()
   expect least is some(best) and misfit(moves, placed(Network2(moves, 1e9))) <= best

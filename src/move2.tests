@@ -5,10 +5,7 @@ import ./helpers {
   variance_along,
 }
 import ./model2 { Pose, composed, error, interpolated, inverted, nudged, pose, random_move }
-
-fn move(from: Str, to: Str, at: [F64; 3], deviations: [F64; 3]) -> Move2 {
-  Move2(from, to, vec2(at[0], at[1]), at[2], Covariance.from_deviations(deviations))
-}
+import ./samples { move, odometry }
 
 test "a small heading error becomes a large sideways one" {
   turn = move("dock", "door", [0.0, 0.0, pi / 2.0], [0.0, 0.0, 0.01])
@@ -80,7 +77,6 @@ test "part of a move has that part of its error" {
 }
 
 test "a place halfway along a leg has the stop's error, and half of the leg's" {
-  odometry = [0.05, 0.02, 0.01]
   stop = move("map", "A", [10.0, 0.0, (90.0).to_radians()], odometry)
   step = move("A", "B", [20.0, 0.0, (40.0).to_radians()], odometry)
   half = stop.then(step.partway(0.5, "half"))

@@ -10,15 +10,15 @@ import ./model3 {
   Pose, composed, error, interpolated, inverted, nudged, parts, pose, random_move, seen_from_above,
 }
 
-fn move(from: Str, to: Str, at: [F64; 3], yaw: F64, deviations: [F64; 6]) -> Move3 {
+fn yawed(from: Str, to: Str, at: [F64; 3], yaw: F64, deviations: [F64; 6]) -> Move3 {
   rotation = Rotation.from_yaw_pitch_roll(yaw, 0.0, 0.0)
   Move3(from, to, vec3(at[0], at[1], at[2]), rotation, Covariance.from_deviations(deviations))
 }
 
 test "a small tilt becomes a large error in height" {
   // The tripod faces along y, so a turn about the site's x axis tips its line of sight.
-  tripod = move("site", "tripod", [0.0; 3], pi / 2.0, [0.0, 0.0, 0.0, 0.01, 0.0, 0.0])
-  sight = move("tripod", "prism", [100.0, 0.0, 0.0], 0.0, [0.1, 0.0, 0.0, 0.0, 0.0, 0.0])
+  tripod = yawed("site", "tripod", [0.0; 3], pi / 2.0, [0.0, 0.0, 0.0, 0.01, 0.0, 0.0])
+  sight = yawed("tripod", "prism", [100.0, 0.0, 0.0], 0.0, [0.1, 0.0, 0.0, 0.0, 0.0, 0.0])
   prism = tripod.then(sight)
   expect prism.from == "site" and prism.to == "prism"
   expect all_near(parts(prism.position), [0.0, 100.0, 0.0], 1e-12)
@@ -26,16 +26,16 @@ test "a small tilt becomes a large error in height" {
 }
 
 test "moves whose frames don't meet are refused" {
-  out = move("dock", "door", [1.0, 0.0, 0.0], 0.0, [0.1; 6])
+  out = yawed("dock", "door", [1.0, 0.0, 0.0], 0.0, [0.1; 6])
   expect out.then(out) fails :wrong_frame("door", "dock")
   expect pose(Move3.identity("dock").then(out)) == pose(out)
 }
 
 test "a number that isn't finite is refused, and never returned" {
-  expect move("a", "b", [0.0, 0.0, F64.nan()], 0.0, [0.0; 6]) fails :not_finite
-  far = move("a", "a", [1e308, 0.0, 0.0], 0.0, [0.0; 6])
+  expect yawed("a", "b", [0.0, 0.0, F64.nan()], 0.0, [0.0; 6]) fails :not_finite
+  far = yawed("a", "a", [1e308, 0.0, 0.0], 0.0, [0.0; 6])
   expect far.then(far) fails :overflow
-  expect move("a", "b", [1e200, 0.0, 0.0], 0.0, [1.0; 6]).inverse() fails :overflow
+  expect yawed("a", "b", [1e200, 0.0, 0.0], 0.0, [1.0; 6]).inverse() fails :overflow
 }
 
 test "composition agrees with the model" (seed: Int) {
@@ -100,8 +100,8 @@ test "with no pitch or no tilt errors, a top view has just its part of the table
 }
 
 test "interpolation turns the short way" {
-  a = move("map", "a", [0.0; 3], (170.0).to_radians(), [0.0; 6])
-  b = move("map", "b", [8.0, 4.0, 0.0], (-170.0).to_radians(), [0.0; 6])
+  a = yawed("map", "a", [0.0; 3], (170.0).to_radians(), [0.0; 6])
+  b = yawed("map", "b", [8.0, 4.0, 0.0], (-170.0).to_radians(), [0.0; 6])
   between = a.interpolate(b, 0.75, "between")
   expect between.from == "map" and between.to == "between"
   expect all_near(parts(between.position), [6.0, 3.0, 0.0], 1e-12)
@@ -110,13 +110,13 @@ test "interpolation turns the short way" {
 
 test "part of a move that barely turns has that part of its error" {
   yaw = each(0.0, 5e-324, 1e-160, 1e-9)
-  part = move("a", "b", [8.0, 4.0, 0.0], yaw, [0.4; 6]).partway(0.25, "soon")
+  part = yawed("a", "b", [8.0, 4.0, 0.0], yaw, [0.4; 6]).partway(0.25, "soon")
   expect parts(part.position) == [2.0, 1.0, 0.0]
   expect all_near(part.covariance.deviations(), [0.1; 6], 1e-12)
 }
 
 test "a half turn can be interpolated" {
-  part = move("a", "b", [0.0; 3], pi, [0.4; 6]).partway(0.5, "soon")
+  part = yawed("a", "b", [0.0; 3], pi, [0.4; 6]).partway(0.5, "soon")
   expect all_near(parts(part.rotation.vector()), [0.0, 0.0, pi / 2.0], 1e-12)
   across = 0.4 / (2.0).sqrt()
   expect all_near(part.covariance.deviations(), [0.2, 0.2, 0.2, across, across, 0.2], 1e-12)
@@ -155,7 +155,7 @@ fn is_at(found: Move3, expected: Move3, tolerance: F64) -> Bool {
 }
 
 test "a robot on a flat floor is fused as it would be in the plane, the short way around" {
-  a = move("map", "robot", [0.0; 3], (179.0).to_radians(), [
+  a = yawed("map", "robot", [0.0; 3], (179.0).to_radians(), [
     3.0,
     1.0,
     0.0,
@@ -163,7 +163,7 @@ test "a robot on a flat floor is fused as it would be in the plane, the short wa
     0.0,
     (3.0).to_radians(),
   ])
-  b = move("map", "robot", [10.0, 0.0, 0.0], (-179.0).to_radians(), [
+  b = yawed("map", "robot", [10.0, 0.0, 0.0], (-179.0).to_radians(), [
     4.0,
     1.0,
     0.0,
@@ -175,12 +175,16 @@ test "a robot on a flat floor is fused as it would be in the plane, the short wa
   expect a.agrees_with(b, 2.1) and not a.agrees_with(b, 2.09)
   expect a.fuse(b, 2.09) fails :disagreement(..)
   fused = a.fuse(b, 2.1)
-  expect is_at(fused, move("map", "robot", [3.6, 0.0, 0.0], (-179.2).to_radians(), [0.0; 6]), 1e-12)
+  expect is_at(
+    fused,
+    yawed("map", "robot", [3.6, 0.0, 0.0], (-179.2).to_radians(), [0.0; 6]),
+    1e-12,
+  )
   expect fused.covariance.deviations()[2..5] == [0.0; 3]
 }
 
 test "fusion needs estimates of the same move, and a real threshold" {
-  a = move("map", "robot", [0.0; 3], 0.0, [1.0; 6])
+  a = yawed("map", "robot", [0.0; 3], 0.0, [1.0; 6])
   expect a.fuse(a.inverse(), 3.0) fails :wrong_frame("map", "robot")
   expect a.disagreement(Move3.identity("map")) fails :wrong_frame("robot", "map")
   expect a.fuse(a, each(-1.0, F64.nan(), F64.infinity())) fails :bad_sigmas
@@ -317,7 +321,7 @@ test "a position that's tied to a heading stays tied, however far fusion turns i
   (first, second) = each((a, b), (b, a))
   fused = first.fuse(second, 1e6)
   heading = fused.rotation.vector().z
-  expect is_at(fused, move("map", "robot", [2.0 * heading, 0.0, 0.0], heading, [0.0; 6]), 1e-9)
+  expect is_at(fused, yawed("map", "robot", [2.0 * heading, 0.0, 0.0], heading, [0.0; 6]), 1e-9)
 }
 
 // A move at the origin, whose turns about nearly one axis are far less sure than the others.

@@ -8,6 +8,7 @@ import ./measurements { Measurement }
 import ./model2 { Pose, composed, error, inverted, pose }
 import ./move2 { Move2 }
 import ./networks { Network2 }
+import ./samples { move }
 
 // A walk in legs of 10, each of which turns by about `wander`. Its frames are named by number.
 pub fn walk(edit rng: Rng, frames: Size, wander: F64) -> List<Pose> {
@@ -62,8 +63,7 @@ pub fn misfit(moves: [Move2], stops: [Pose]) -> F64 {
 
 // A leg of 10, for tests that only care which frames it joins and how sure its heading is.
 pub fn plain_leg(from: Str, to: Str, turn_deviation: F64 = 0.01) -> Measurement {
-  covariance = Covariance.from_deviations([0.05, 0.02, turn_deviation])
-  measurement_in_plane(Move2(from, to, vec2(10.0, 0.0), 0.0, covariance))
+  measurement_in_plane(move(from, to, [10.0, 0.0, 0.0], [0.05, 0.02, turn_deviation]))
 }
 
 pub fn is_joined(moves: [Measurement], from: Str, to: Str) -> Bool {

@@ -4,16 +4,12 @@ import poses { Covariance, Move3, Rotation }
 import random { Rng }
 import vectors { Vec3, vec3 }
 import /src/draws { random_rotation }
+import /src/samples { turn }
 
 const unknown = 1e6
 const half_degree = (0.5).to_radians()
 
-fn turn(x: F64, y: F64, z: F64) -> Rotation {
-  axis = vec3(x, y, z)
-  if axis.length() == 0.0 { Rotation.identity() } else { Rotation.about(axis, axis.length()) }
-}
-
-fn yaw(degrees: F64) -> Rotation { turn(0.0, 0.0, degrees.to_radians()) }
+fn yaw_degrees(degrees: F64) -> Rotation { turn(0.0, 0.0, degrees.to_radians()) }
 
 fn angle_between(a: Rotation, b: Rotation) -> F64 { a.then(b.inverse()).vector().length() }
 
@@ -57,7 +53,7 @@ fn expect_honest(compared: Int, known: Int, pair: fn(edit Rng) -> (Move3, Move3,
 
 test "a 99% threshold refuses 1% of honest tilt readings, at any true heading" {
   var rng = random.new(1), refused = 0
-  truth = yaw(each(0.0, 90.0, 175.0, 180.0))
+  truth = yaw_degrees(each(0.0, 90.0, 175.0, 180.0))
   turns = [half_degree, half_degree, 4.0 * half_degree]
   threshold = poses.sigmas_for(0.99, 2)
   for _ in 0..2000 {
@@ -72,7 +68,7 @@ test "a 99% threshold refuses 1% of honest tilt readings, at any true heading" {
 }
 
 test "a gap in tilt counts the same at any heading, and is shared out the same" {
-  facing = yaw(each(0.0, 10.0, -90.0, 175.0, 180.0))
+  facing = yaw_degrees(each(0.0, 10.0, -90.0, 175.0, 180.0))
   axes = each(Rotation.identity(), turn(0.3, -1.0, 2.0))
   no_heading = each(1e4, unknown, 1e12)
 
@@ -91,8 +87,9 @@ test "an unknown heading never excuses a wrong tilt" (seed: Int) {
   var rng = random.new(seed)
   (wrong_by, toward) = (each(0.05, 3.1 * rng.float() + 0.04), tau * rng.float())
   tilted = turn(wrong_by * toward.cos(), wrong_by * toward.sin(), 0.0)
-  tracked = estimate(tilted.then(yaw(360.0 * rng.float())), [0.003, 0.003, each(0.02, unknown)])
-  level = estimate(yaw(360.0 * rng.float()), [0.004, 0.004, each(unknown, 1e150)])
+  tracked =
+    estimate(tilted.then(yaw_degrees(360.0 * rng.float())), [0.003, 0.003, each(0.02, unknown)])
+  level = estimate(yaw_degrees(360.0 * rng.float()), [0.004, 0.004, each(unknown, 1e150)])
   expect tracked.disagreement(level) >= 0.999 * wrong_by / 0.005
 }
 
@@ -165,7 +162,7 @@ test "estimates are twisted together up to 40 times their combined deviation apa
 }
 
 test "a compass and a level together give the whole rotation" {
-  (tilt, facing) = (turn(0.2, 0.0, 0.0), yaw(120.0))
+  (tilt, facing) = (turn(0.2, 0.0, 0.0), yaw_degrees(120.0))
   compass = estimate(facing, [unknown, unknown, 0.001])
   level = estimate(facing.inverse().then(tilt).then(facing), [0.001, 0.001, unknown])
   expect angle_between(compass.fuse(level, 3.0).rotation, tilt.then(facing)) < 1e-6
@@ -206,7 +203,7 @@ test "two levels whose verticals differ by a hair can't agree on tilts 30 degree
 }
 
 test "readings of down and north agree when each one's unknown angle is a half turn off" {
-  down = estimate(yaw(180.0), [0.004, 0.004, unknown])
+  down = estimate(yaw_degrees(180.0), [0.004, 0.004, unknown])
   north = estimate(turn(tau / 2.0, 0.0, 0.0), [unknown, 0.004, 0.004])
   expect angle_between(down.fuse(north, 3.0).rotation, Rotation.identity()) < 1e-6
 }

@@ -5,13 +5,9 @@ import poses { Covariance, Move2, Move3, Network2, Network3, Problem, Rotation }
 import random
 import vectors { Vec3, vec2, vec3 }
 import /src/draws { odd_number, one_of, random_rotation }
+import /src/samples { move, odometry, turn }
 
 const exact = [0.0; 3]
-const odometry = [0.05, 0.02, 0.01]
-
-fn move(from: Str, to: Str, values: [F64; 3], deviations: [F64; 3]) -> Move2 {
-  Move2(from, to, vec2(values[0], values[1]), values[2], Covariance.from_deviations(deviations))
-}
 
 // The places of the moves whose checks are infinite.
 fn contradicted(moves: [Move2]) -> List<Int> {
@@ -88,11 +84,6 @@ test "a contradiction is named even if the rest has no best fit" {
   moves = hinge(21.0, 0.3)
     + [move("A", "E", [1.0, 0.0, 0.0], exact), move("A", "E", [2.0, 0.0, 0.0], exact)]
   expect contradicted(moves) == [4, 5]
-}
-
-fn turn(x: F64, y: F64, z: F64) -> Rotation {
-  axis = vec3(x, y, z)
-  if axis.length() == 0.0 { Rotation.identity() } else { Rotation.about(axis, axis.length()) }
 }
 
 fn scan(rotation: Rotation, turns: [F64; 3]) -> Move3 {

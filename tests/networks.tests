@@ -1,17 +1,17 @@
 // Small networks whose answers were worked out elsewhere. A move is (x, y, heading in degrees).
 import poses { Covariance, Move2, Move3, Network2, Network3, Point2, Rotation, Suspect }
 import vectors { vec2, vec3 }
+import /src/samples { move_degrees, odometry }
 
 const threshold = 3.37
-const odometry = [0.05, 0.02, 0.01]
 const exact = [0.0; 3]
 
-fn move(from: Str, to: Str, values: [F64; 3], deviations: [F64; 3]) -> Move2 {
-  [x, y, degrees] = values
-  Move2(from, to, vec2(x, y), degrees.to_radians(), Covariance.from_deviations(deviations))
-}
-
-fn expect_at(found: Move2, values: [F64; 3], tolerance: F64 = 1e-4, degrees_tolerance: F64 = 1e-4) {
+fn expect_at_degrees(
+  found: Move2,
+  values: [F64; 3],
+  tolerance: F64 = 1e-4,
+  degrees_tolerance: F64 = 1e-4,
+) {
   expect found.position.x.is_near(values[0], tolerance)
   expect found.position.y.is_near(values[1], tolerance)
   turn = found.heading - values[2].to_radians()
@@ -37,39 +37,40 @@ fn suspects_in(moves: [Move2]) -> List<Suspect> {
 }
 
 test "stops of one chain share their errors" {
-  legs = List.filled_by(100, stop => move("{stop}", "{stop + 1}", [10.0, 0.0, 0.0], odometry))
+  legs =
+    List.filled_by(100, stop => move_degrees("{stop}", "{stop + 1}", [10.0, 0.0, 0.0], odometry))
   chain = Network2(legs, threshold)
-  expect_at(chain.between("99", "100"), [10.0, 0.0, 0.0])
+  expect_at_degrees(chain.between("99", "100"), [10.0, 0.0, 0.0])
   expect_deviations(chain.between("99", "100"), odometry)
-  expect_at(chain.between("100", "99"), [-10.0, 0.0, 0.0])
+  expect_at_degrees(chain.between("100", "99"), [-10.0, 0.0, 0.0])
   expect_deviations(chain.between("100", "99"), [0.05, 0.102, 0.01])
-  expect_at(chain.between("0", "100"), [1000.0, 0.0, 0.0])
+  expect_at_degrees(chain.between("0", "100"), [1000.0, 0.0, 0.0])
   expect_deviations(chain.between("0", "100"), [0.5, 57.302, 0.1], [1e-3; 3])
   expect chain.checks() == List<F64?>.filled(100, none)
 }
 
 test "closing a loop corrects every stop" {
   legs = [
-    move("A", "B", [40.0, 0.0, 90.0], odometry),
-    move("B", "C", [25.0, 0.0, 90.0], odometry),
-    move("C", "D", [40.0, 0.0, 90.0], odometry),
-    move("D", "A", [25.3, 0.2, 91.0], odometry),
+    move_degrees("A", "B", [40.0, 0.0, 90.0], odometry),
+    move_degrees("B", "C", [25.0, 0.0, 90.0], odometry),
+    move_degrees("C", "D", [40.0, 0.0, 90.0], odometry),
+    move_degrees("D", "A", [25.3, 0.2, 91.0], odometry),
   ]
 
   network = Network2(each(legs.list(), legs.reversed()), threshold)
   expect network.frames() == ["A", "B", "C", "D"]
-  expect_at(network.between("A", "C"), [40.1048, 24.9989, 179.567], 1e-4, 1e-3)
+  expect_at_degrees(network.between("A", "C"), [40.1048, 24.9989, 179.567], 1e-4, 1e-3)
   expect_deviations(network.between("A", "C"), [0.1334, 0.0534, 0.0019])
-  expect_at(network.between("B", "C"), [24.9993, -0.0001, 89.805], 1e-4, 1e-3)
+  expect_at_degrees(network.between("B", "C"), [24.9993, -0.0001, 89.805], 1e-4, 1e-3)
   expect_deviations(network.between("B", "C"), [0.0496, 0.0199, 0.0053])
   expect_checks(network.checks(), [0.88; 4], 0.01)
 }
 
 fn there_and_back() -> Network2 {
   moves = [
-    move("A", "B", [10.0, 0.0, 90.0], odometry),
-    move("B", "A", [0.0, 10.1, -90.0], odometry),
-    move("B", "C", [5.0, 0.0, 0.0], odometry),
+    move_degrees("A", "B", [10.0, 0.0, 90.0], odometry),
+    move_degrees("B", "A", [0.0, 10.1, -90.0], odometry),
+    move_degrees("B", "C", [5.0, 0.0, 0.0], odometry),
   ]
 
   Network2(moves, threshold)
@@ -79,7 +80,7 @@ test "a spur is unchecked, but gains from the loop that it hangs on" {
   network = there_and_back()
   expect_checks(network.checks()[..2], [1.857; 2], 1e-3)
   expect network.checks()[2] is none
-  expect_at(network.between("A", "C"), [10.0862, 5.0, 90.0])
+  expect_at_degrees(network.between("A", "C"), [10.0862, 5.0, 90.0])
   expect_deviations(network.between("A", "C"), [0.0346, 0.0537, 0.0109])
 }
 
@@ -101,12 +102,12 @@ test "README.md's thresholds share a 1% chance among a network's moves" {
 fn braced_square() -> List<Move2> {
   deviations = [0.02, 0.02, 0.001]
   [
-    move("A", "B", [40.0, 0.0, 90.0], deviations),
-    move("B", "C", [25.15, 0.0, 90.0], deviations),
-    move("C", "D", [40.0, 0.0, 90.0], deviations),
-    move("D", "A", [25.0, 0.0, 90.0], deviations),
-    move("A", "C", [40.0, 25.0, 180.0], deviations),
-    move("B", "D", [25.0, 40.0, 180.0], deviations),
+    move_degrees("A", "B", [40.0, 0.0, 90.0], deviations),
+    move_degrees("B", "C", [25.15, 0.0, 90.0], deviations),
+    move_degrees("C", "D", [40.0, 0.0, 90.0], deviations),
+    move_degrees("D", "A", [25.0, 0.0, 90.0], deviations),
+    move_degrees("A", "C", [40.0, 25.0, 180.0], deviations),
+    move_degrees("B", "D", [25.0, 40.0, 180.0], deviations),
   ]
 }
 
@@ -123,12 +124,15 @@ test "without its blunder, a network says what that move should have been" {
   moves.remove(1)
   network = Network2(moves, threshold)
   expect_checks(network.checks(), [0.0; 5], 1e-9)
-  expect_at(network.between("B", "C"), [25.0, 0.0, 90.0])
+  expect_at_degrees(network.between("B", "C"), [25.0, 0.0, 90.0])
   expect_deviations(network.between("B", "C"), [0.0242, 0.0211, 0.0007])
 }
 
 test "a check may be at the threshold, and a refusal says which moves are over it" {
-  moves = [move("A", "B", [0.0; 3], [1.0; 3]), move("B", "B", [3.0, 0.0, 0.0], [0.5; 3])]
+  moves = [
+    move_degrees("A", "B", [0.0; 3], [1.0; 3]),
+    move_degrees("B", "B", [3.0, 0.0, 0.0], [0.5; 3]),
+  ]
   expect Network2(moves, 6.0).checks() == [none, 6.0]
   _ = Network2(moves, 5.5) catch problem {
     expect "{problem}"
@@ -140,54 +144,55 @@ test "a check may be at the threshold, and a refusal says which moves are over i
 }
 
 test "a repeat is averaged the short way around" {
-  first = move("A", "B", [10.0, 0.0, 179.0], [0.1, 0.1, 0.02])
-  second = move("A", "B", [10.2, 0.0, -179.0], [0.1, 0.1, 0.02])
+  first = move_degrees("A", "B", [10.0, 0.0, 179.0], [0.1, 0.1, 0.02])
+  second = move_degrees("A", "B", [10.2, 0.0, -179.0], [0.1, 0.1, 0.02])
   network = Network2([first, second], threshold)
-  expect_at(network.between("A", "B"), [10.1, 0.0, 180.0])
+  expect_at_degrees(network.between("A", "B"), [10.1, 0.0, 180.0])
   expect_deviations(network.between("A", "B"), [0.0707, 0.0707, 0.0141])
   expect_checks(network.checks(), [1.877; 2], 0.001)
 }
 
 fn controlled_traverse() -> List<Move2> {
   [
-    move("grid", "P", [500000.0, 5000000.0, 0.0], exact),
-    move("grid", "R", [500200.0, 5000000.0, 0.0], exact),
-    move("P", "Q", [100.004, 0.0, 0.0], [0.003, 0.003, 0.00002]),
-    move("Q", "R", [100.002, 0.0, 0.0], [0.003, 0.003, 0.00002]),
+    move_degrees("grid", "P", [500000.0, 5000000.0, 0.0], exact),
+    move_degrees("grid", "R", [500200.0, 5000000.0, 0.0], exact),
+    move_degrees("P", "Q", [100.004, 0.0, 0.0], [0.003, 0.003, 0.00002]),
+    move_degrees("Q", "R", [100.002, 0.0, 0.0], [0.003, 0.003, 0.00002]),
   ]
 }
 
 test "control stations stay where they are" {
   network = Network2(controlled_traverse(), threshold)
-  expect_at(network.between("grid", "Q"), [500100.001, 5000000.0, 0.0])
+  expect_at_degrees(network.between("grid", "Q"), [500100.001, 5000000.0, 0.0])
   expect_deviations(network.between("grid", "Q"), [0.00212, 0.00222, 0.000013], [1e-5, 1e-5, 1e-6])
-  expect_at(network.between("P", "R"), [200.0, 0.0, 0.0], 1e-9, 1e-12)
+  expect_at_degrees(network.between("P", "R"), [200.0, 0.0, 0.0], 1e-9, 1e-12)
   expect network.between("P", "R").covariance.deviations() == exact
   expect_checks(network.checks(), [1.41; 4], 0.01)
 }
 
 test "exact moves that contradict each other have infinite checks" {
-  suspects = suspects_in(controlled_traverse() + [move("P", "R", [200.001, 0.0, 0.0], exact)])
+  suspects =
+    suspects_in(controlled_traverse() + [move_degrees("P", "R", [200.001, 0.0, 0.0], exact)])
   expect suspects.map(suspect => suspect.index).sorted() == [0, 1, 4]
   expect suspects.all(suspect => suspect.sigmas == F64.infinity())
 }
 
 fn two_fixes(guess: F64, deviation: F64) -> List<Move2> {
   [
-    move("map", "A", [0.0, 0.0, guess], [0.02, 0.02, deviation]),
-    move("A", "B", [100.0, 0.0, 0.0], [0.02, 0.02, 0.001]),
-    move("map", "B", [0.0, 100.0, 0.0], [0.02, 0.02, 1e6]),
+    move_degrees("map", "A", [0.0, 0.0, guess], [0.02, 0.02, deviation]),
+    move_degrees("A", "B", [100.0, 0.0, 0.0], [0.02, 0.02, 0.001]),
+    move_degrees("map", "B", [0.0, 100.0, 0.0], [0.02, 0.02, 1e6]),
   ]
 }
 
 test "two fixes find a heading that was only guessed, but not one that's unknown" {
   found = Network2(two_fixes(50.0, 0.9), threshold).between("map", "A")
-  expect_at(found, [0.0, 0.0, 90.0], 1e-3, 1e-3)
+  expect_at_degrees(found, [0.0, 0.0, 90.0], 1e-3, 1e-3)
   expect_deviations(found, [0.02, 0.0163, 0.00035], [1e-4, 1e-4, 1e-5])
   expect Network2(two_fixes(50.0, 1e6), threshold) fails :unknown_angle
 }
 
-fn flight(from: Str, to: Str, position: [F64; 3], degrees: F64) -> Move3 {
+fn flight_degrees(from: Str, to: Str, position: [F64; 3], degrees: F64) -> Move3 {
   rotation = Rotation.from_yaw_pitch_roll(degrees.to_radians(), 0.0, 0.0)
   covariance = Covariance.from_deviations([0.02, 0.02, 0.02, 0.001, 0.001, 0.001])
   Move3(from, to, vec3(position[0], position[1], position[2]), rotation, covariance)
@@ -195,9 +200,9 @@ fn flight(from: Str, to: Str, position: [F64; 3], degrees: F64) -> Move3 {
 
 test "a loop in space shares out its gap in height" {
   legs = [
-    flight("A", "B", [10.0, 0.0, 1.0], 90.0),
-    flight("B", "C", [10.0, 0.0, 1.0], 90.0),
-    flight("A", "C", [10.0, 10.0, 2.06], 180.0),
+    flight_degrees("A", "B", [10.0, 0.0, 1.0], 90.0),
+    flight_degrees("B", "C", [10.0, 0.0, 1.0], 90.0),
+    flight_degrees("A", "C", [10.0, 10.0, 2.06], 180.0),
   ]
 
   network = Network3(legs, threshold)
@@ -211,11 +216,13 @@ test "a loop in space shares out its gap in height" {
   expect_checks(network.checks(), [1.69; 3], 0.01)
 }
 
-fn loose_leg(from: Str, to: Str) -> Move2 { move(from, to, [10.0, 0.0, 0.0], [0.05, 0.02, 0.8]) }
+fn loose_leg(from: Str, to: Str) -> Move2 {
+  move_degrees(from, to, [10.0, 0.0, 0.0], [0.05, 0.02, 0.8])
+}
 
 test "a move isn't read if an angle that has grown unknown swings it, or if a name is wrong" {
   network = Network2([loose_leg("A", "B"), loose_leg("B", "C"), loose_leg("C", "D")], threshold)
-  expect_at(network.between("B", "C"), [10.0, 0.0, 0.0], 1e-14, 1e-14)
+  expect_at_degrees(network.between("B", "C"), [10.0, 0.0, 0.0], 1e-14, 1e-14)
   expect_deviations(network.between("B", "C"), [0.05, 0.02, 0.8], [1e-14; 3])
   expect network.between("A", "D") fails :unknown_angle
   expect network.between("A", "a") fails :wrong_frame(_, "a")
@@ -230,9 +237,9 @@ test "frames that aren't joined are refused, after a bad threshold" {
 
 test "the first frames that aren't joined are named, in any order of the list" {
   var moves = [
-    move("Y", "Z", [1.0, 0.0, 0.0], odometry),
-    move("C", "D", [2.0, 0.0, 0.0], odometry),
-    move("A", "B", [3.0, 0.0, 0.0], odometry),
+    move_degrees("Y", "Z", [1.0, 0.0, 0.0], odometry),
+    move_degrees("C", "D", [2.0, 0.0, 0.0], odometry),
+    move_degrees("A", "B", [3.0, 0.0, 0.0], odometry),
   ]
 
   moves.swap(0, each(0..3))
@@ -241,7 +248,7 @@ test "the first frames that aren't joined are named, in any order of the list" {
 }
 
 test "frames are listed in the order of their names' bytes" {
-  moves = ["a", "2", "B", "10"].map(to => move("b", to, [1.0, 0.0, 0.0], odometry))
+  moves = ["a", "2", "B", "10"].map(to => move_degrees("b", to, [1.0, 0.0, 0.0], odometry))
   expect Network2(moves, threshold).frames() == ["10", "2", "B", "a", "b"]
 }
 
@@ -260,14 +267,14 @@ test "an empty list gives a network with no frames" {
 test "a compass that knows no position and fixes that know no heading make a survey together" {
   (fix, huge) = ([0.02, 0.02, 1e6], each(1e9, 1e150))
   moves = [
-    move("grid", "P", [0.0, 0.0, 91.0], [huge, huge, 0.01]),
-    move("grid", "P", [500000.0, 5000000.0, -70.0], fix),
-    move("P", "Q", [100.0, 0.0, 0.0], [0.02, 0.02, 0.001]),
-    move("grid", "Q", [500000.0, 5000100.0, 0.0], fix),
+    move_degrees("grid", "P", [0.0, 0.0, 91.0], [huge, huge, 0.01]),
+    move_degrees("grid", "P", [500000.0, 5000000.0, -70.0], fix),
+    move_degrees("P", "Q", [100.0, 0.0, 0.0], [0.02, 0.02, 0.001]),
+    move_degrees("grid", "Q", [500000.0, 5000100.0, 0.0], fix),
   ]
 
   network = Network2(moves, threshold)
-  expect_at(network.between("grid", "P"), [500000.0, 5000000.0, 90.0], 1e-3, 2e-3)
+  expect_at_degrees(network.between("grid", "P"), [500000.0, 5000000.0, 90.0], 1e-3, 2e-3)
   expect_deviations(network.between("grid", "P"), [0.02, 0.0163, 0.00035], [1e-4, 1e-4, 1e-5])
   expect_checks(network.checks(), [1.744; 4], 1e-3)
 }
@@ -288,10 +295,10 @@ fn suspects_in_space(moves: [Move3]) -> List<Suspect> {
 fn station_listed_twice(degrees: F64, second_x: F64 = 500000.0) -> List<Move2> {
   grid = each("Grid", "grid")
   [
-    move(grid, "P", [500000.0, 5000000.0, 180.0], exact),
-    move(grid, "R", [500030.0, 5000130.0, 90.0], exact),
-    move("P", "R", [-30.0, -130.0, degrees], [0.05, 0.05, 0.0001]),
-    move(grid, "P", [second_x, 5000000.0, 180.0], exact),
+    move_degrees(grid, "P", [500000.0, 5000000.0, 180.0], exact),
+    move_degrees(grid, "R", [500030.0, 5000130.0, 90.0], exact),
+    move_degrees("P", "R", [-30.0, -130.0, degrees], [0.05, 0.05, 0.0001]),
+    move_degrees(grid, "P", [second_x, 5000000.0, 180.0], exact),
   ]
 }
 
@@ -318,34 +325,46 @@ test "two listings of a station that are a millimeter apart contradict each othe
 test "a network passes in millimeters, as it does in meters and kilometers" {
   mm = each(1.0, 1e-3, 1e-6)
   moves = [
-    move("A", "B", [300000.0 * mm, -300000.0 * mm, 0.0], [20.0 * mm, 20.0 * mm, 0.00002]),
-    move("B", "C", [-1000200.0 * mm, 1000200.0 * mm, -90.0], [100.0 * mm, 100.0 * mm, 0.01]),
-    move("A", "B", [300000.0 * mm, -299700.0 * mm, 0.0], [100.0 * mm, 100.0 * mm, 0.001]),
-    move("C", "A", [700000.0 * mm, 700000.0 * mm, 0.0], [3.0 * mm, 3.0 * mm, 1e6]),
+    move_degrees("A", "B", [300000.0 * mm, -300000.0 * mm, 0.0], [20.0 * mm, 20.0 * mm, 0.00002]),
+    move_degrees(
+      "B",
+      "C",
+      [-1000200.0 * mm, 1000200.0 * mm, -90.0],
+      [100.0 * mm, 100.0 * mm, 0.01],
+    ),
+    move_degrees("A", "B", [300000.0 * mm, -299700.0 * mm, 0.0], [100.0 * mm, 100.0 * mm, 0.001]),
+    move_degrees("C", "A", [700000.0 * mm, 700000.0 * mm, 0.0], [3.0 * mm, 3.0 * mm, 1e6]),
   ]
 
   network = Network2(moves, threshold)
   expect_checks(network.checks(), [2.13, 2.85, 3.02, 2.85], 0.01)
-  expect_at(network.between("A", "C"), [-699994.4 * mm, 700005.9 * mm, -90.0], 0.1 * mm, 1e-3)
+  expect_at_degrees(
+    network.between("A", "C"),
+    [-699994.4 * mm, 700005.9 * mm, -90.0],
+    0.1 * mm,
+    1e-3,
+  )
 }
 
 test "a long traverse of overlapping legs passes at a survey's coordinates" {
   set_time_limit(120s)
   var moves: List<Move2> = [
-    move("grid", "0", [500000.0, 5000000.0, 0.0], exact),
-    move("grid", "400", [504000.0, 5000000.0, 0.0], exact),
+    move_degrees("grid", "0", [500000.0, 5000000.0, 0.0], exact),
+    move_degrees("grid", "400", [504000.0, 5000000.0, 0.0], exact),
   ]
 
   for i in 0..400 {
     for k in 1..=min(3, 400 - i) {
       degrees = (0.01 * F64((3 * i + k).pow(2)).sin_full_range()).to_degrees()
-      moves.push(move("{i}", "{i + k}", [10.0 * F64(k), 0.0, degrees], [0.002, 0.002, 0.01]))
+      moves.push(
+        move_degrees("{i}", "{i + k}", [10.0 * F64(k), 0.0, degrees], [0.002, 0.002, 0.01])
+      )
     }
   }
 
   network = Network2(moves, threshold)
   expect worst_of(network.checks()).is_near(1.76, 0.01)
-  expect_at(network.between("grid", "200"), [502000.0, 4999999.749, -0.008], 1e-3, 1e-3)
+  expect_at_degrees(network.between("grid", "200"), [502000.0, 4999999.749, -0.008], 1e-3, 1e-3)
   expect_deviations(network.between("grid", "200"), [0.0054, 1.276, 0.0009], [1e-4, 1e-3, 1e-4])
 }
 
@@ -361,21 +380,23 @@ test "scans that are each matched with the next two have a best fit, however the
   for i in 0..last {
     for k in 1..=min(2, last - i) {
       values = [10.0 * F64(k), 0.0, if i % 2 == 0 { 0.5 } else { -0.5 }]
-      moves.push(lifted(move(i.zero_pad(digits), (i + k).zero_pad(digits), values, [0.01; 3])))
+      moves.push(
+        lifted(move_degrees(i.zero_pad(digits), (i + k).zero_pad(digits), values, [0.01; 3]))
+      )
     }
   }
 
   network = Network3(moves, threshold)
   expect worst_of(network.checks()).is_near(1.23, 0.01)
   whole = network.between((0).zero_pad(digits), last.zero_pad(digits))
-  expect_at(whole.top_view(), [x, y, 0.026], 1e-3, 1e-3)
+  expect_at_degrees(whole.top_view(), [x, y, 0.026], 1e-3, 1e-3)
   expect whole.position.z.abs() <= 1e-3
 }
 
 const floor_fix = [0.05, 0.05, 0.05, 0.01, 0.01, 0.01]
 const floor_leg = [0.02, 0.02, 0.0, 0.0, 0.0, 0.03]
 
-fn level(
+fn floor_move_degrees(
   from: Str,
   to: Str,
   values: [F64; 3],
@@ -389,15 +410,18 @@ fn level(
 
 fn floor_triangle(second_length: F64) -> List<Move3> {
   [
-    level("A", "B", [10.0, 0.0, 90.0], floor_leg),
-    level("B", "C", [second_length, 0.0, 90.0], floor_leg),
-    level("C", "A", [10.0, 10.0, 180.0], floor_leg),
+    floor_move_degrees("A", "B", [10.0, 0.0, 90.0], floor_leg),
+    floor_move_degrees("B", "C", [second_length, 0.0, 90.0], floor_leg),
+    floor_move_degrees("C", "A", [10.0, 10.0, 180.0], floor_leg),
   ]
 }
 
 test "a wrong fix on a flat floor fails its check" {
   map = each("map", "Atlas")
-  fixes = [level(map, "A", [0.0; 3], floor_fix), level(map, "B", [13.0, 0.0, 90.0], floor_fix)]
+  fixes = [
+    floor_move_degrees(map, "A", [0.0; 3], floor_fix),
+    floor_move_degrees(map, "B", [13.0, 0.0, 90.0], floor_fix),
+  ]
   [first, second, third] =
     suspects_in_space(fixes.list() + floor_triangle(10.0)) else panic("there should be three")
   expect [first.index, second.index].sorted() == [0, 1] and third.index == 2
@@ -406,9 +430,9 @@ test "a wrong fix on a flat floor fails its check" {
 
 test "an honest flat floor passes" {
   fixes = [
-    level("map", "A", [0.0; 3], floor_fix),
-    level("map", "B", [10.0, 0.0, 91.1], floor_fix, pitch_degrees: 1.0),
-    level("map", "C", [10.0, 10.0, 180.0], floor_fix),
+    floor_move_degrees("map", "A", [0.0; 3], floor_fix),
+    floor_move_degrees("map", "B", [10.0, 0.0, 91.1], floor_fix, pitch_degrees: 1.0),
+    floor_move_degrees("map", "C", [10.0, 10.0, 180.0], floor_fix),
   ]
 
   network = Network3(fixes.list() + floor_triangle(9.99), threshold)
@@ -420,13 +444,13 @@ test "an honest flat floor passes" {
 fn dock_and_gnss(second_fix_x: F64) -> List<Move3> {
   (leg, fix) = ([0.02, 0.02, 0.0, 0.0, 0.0, 0.01], [0.05, 0.05, 0.0, 1e6, 1e6, 1e6])
   [
-    level("map", "A", [0.0; 3], [0.05, 0.05, 0.0, 0.0, 0.0, 0.1]),
-    level("A", "B", [10.0, 0.0, 0.0], leg),
-    level("B", "C", [0.0, 10.0, 0.0], leg),
-    level("C", "D", [-10.0, 0.0, 0.0], leg),
-    level("map", "B", [10.0, 0.0, 0.0], fix),
-    level("map", "C", [second_fix_x, 10.0, 0.0], fix),
-    level("map", "D", [0.0, 10.0, 0.0], fix),
+    floor_move_degrees("map", "A", [0.0; 3], [0.05, 0.05, 0.0, 0.0, 0.0, 0.1]),
+    floor_move_degrees("A", "B", [10.0, 0.0, 0.0], leg),
+    floor_move_degrees("B", "C", [0.0, 10.0, 0.0], leg),
+    floor_move_degrees("C", "D", [-10.0, 0.0, 0.0], leg),
+    floor_move_degrees("map", "B", [10.0, 0.0, 0.0], fix),
+    floor_move_degrees("map", "C", [second_fix_x, 10.0, 0.0], fix),
+    floor_move_degrees("map", "D", [0.0, 10.0, 0.0], fix),
   ]
 }
 
@@ -438,7 +462,7 @@ test "a level dock holds a floor whose fixes have exact heights and no tilts" {
   network = Network3(dock_and_gnss(10.1), threshold)
   expect_checks(network.checks(), [0.33, 0.33, 0.52, 1.26, 0.24, 1.46, 1.26], 0.01)
   expect_on_floor(network.between("map", "C"))
-  expect_at(network.between("map", "C").top_view(), [10.047, 9.994, -0.077], 1e-3, 1e-3)
+  expect_at_degrees(network.between("map", "C").top_view(), [10.047, 9.994, -0.077], 1e-3, 1e-3)
 }
 
 test "with a level dock, a wrong fix that has no tilt heads the suspects" {
@@ -449,14 +473,14 @@ test "with a level dock, a wrong fix that has no tilt heads the suspects" {
 }
 
 test "a level leg with no heading is refused alone, and counts beside one that has a heading" {
-  leg = level("A", "B", [10.0, 0.0, 0.0], [0.02, 0.02, 0.0, 0.0, 0.0, 1e6])
+  leg = floor_move_degrees("A", "B", [10.0, 0.0, 0.0], [0.02, 0.02, 0.0, 0.0, 0.0, 1e6])
   expect Network3([leg], threshold) fails :unknown_angle
 
-  network = Network3([leg, level("A", "B", [10.1, 0.0, 30.0], floor_fix)], threshold)
+  network = Network3([leg, floor_move_degrees("A", "B", [10.1, 0.0, 30.0], floor_fix)], threshold)
   expect_checks(network.checks(), [1.857; 2], 1e-3)
   found = network.between("A", "B")
   expect_on_floor(found)
-  expect_at(found.top_view(), [10.0138, 0.0, 30.0])
+  expect_at_degrees(found.top_view(), [10.0138, 0.0, 30.0])
   for i, expected in [0.0186, 0.0186, 0.0, 0.0, 0.0, 0.01] {
     expect found.covariance.deviations()[i].is_near(expected, 1e-4)
   }

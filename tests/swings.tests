@@ -147,7 +147,7 @@ test "in the plane, no walk is swung further than the error that it's told" (see
   }
 }
 
-fn turn(rotation: Rotation, deviations: [F64; 6] = [0.0; 6]) -> Move3 {
+fn on_the_spot(rotation: Rotation, deviations: [F64; 6] = [0.0; 6]) -> Move3 {
   Move3("a", "a", Vec3.zero(), rotation, Covariance.from_deviations(deviations))
 }
 
@@ -159,9 +159,9 @@ test "in space, no walk is swung further than the error that it's told" (seed: I
     (deviations[3 + axis], wrong[axis]) = ([1.5, 1e6, 1e9][rng.below(3)], rng.normal())
   }
 
-  askew = turn(random_rotation(edit rng))
-  var told = askew.then(turn(Rotation.identity(), deviations))
-  var truth = askew.then(turn(Rotation.about(vec3(wrong[0], wrong[1], wrong[2]), 1.0)))
+  askew = on_the_spot(random_rotation(edit rng))
+  var told = askew.then(on_the_spot(Rotation.identity(), deviations))
+  var truth = askew.then(on_the_spot(Rotation.about(vec3(wrong[0], wrong[1], wrong[2]), 1.0)))
   forward = random_vector(edit rng).normalize_or_zero()
   for _ in 0..100 {
     ahead = (forward * rng.float() + random_vector(edit rng) * 0.2) * stride
@@ -179,7 +179,7 @@ fn offset(position: Vec3<F64>) -> Move3 {
 // A fix that's good to 2 cm, with these deviations about x, y and z.
 fn masthead(turns: [F64; 3]) -> Move3 {
   deviations = [0.02, 0.02, 0.02, turns[0], turns[1], turns[2]]
-  offset(vec3(0.0, 1.0, 2.0)).then(turn(Rotation.identity(), deviations))
+  offset(vec3(0.0, 1.0, 2.0)).then(on_the_spot(Rotation.identity(), deviations))
 }
 
 test "an unknown heading doesn't swing a step down the mast" {
@@ -202,8 +202,8 @@ test "three unknown angles swing every step" {
 }
 
 test "a step along a slanted unknown axis has no swing but its rounding" {
-  slanted = turn(Rotation.from_yaw_pitch_roll(0.3, 0.4, 0.5))
-  top = slanted.then(turn(Rotation.identity(), [0.0, 0.0, 0.0, 0.0, 0.0, 1e6]))
+  slanted = on_the_spot(Rotation.from_yaw_pitch_roll(0.3, 0.4, 0.5))
+  top = slanted.then(on_the_spot(Rotation.identity(), [0.0, 0.0, 0.0, 0.0, 0.0, 1e6]))
   down = vec3(0.0, 0.0, -2.0)
   expect top.then(offset(down)).position == slanted.rotation.apply(down)
   expect top.then(offset(vec3(0.001, 0.0, -2.0))) fails :unknown_angle
@@ -214,7 +214,8 @@ test "steps along an unknown axis are never refused, whatever else is unsure" (s
   for i in 0..3 { deviations[i] = [0.0, 0.02, 1e6][rng.below(3)] }
   for i in 3..5 { deviations[i] = [0.0, 0.01, 0.9][rng.below(3)] }
   deviations[5] = each(1.01, 1e6, 1e9)
-  var walk = turn(random_rotation(edit rng)).then(turn(Rotation.identity(), deviations))
+  var walk =
+    on_the_spot(random_rotation(edit rng)).then(on_the_spot(Rotation.identity(), deviations))
   for _ in 0..10 { walk = walk.then(offset(vec3(0.0, 0.0, rng.normal()))) }
   expect (walk.inverse().position.xy()).length() < 1e-12
 }
@@ -222,7 +223,7 @@ test "steps along an unknown axis are never refused, whatever else is unsure" (s
 test "an unknown angle is found beside one that's far wider, in any frame" (seed: Int) {
   var rng = random.new(seed)
   deviations = [3.0, 3.0, 3.0, each(1.01, 1e3), 0.01, each(1e6, 1e12)]
-  top = turn(random_rotation(edit rng)).then(turn(Rotation.identity(), deviations))
+  top = on_the_spot(random_rotation(edit rng)).then(on_the_spot(Rotation.identity(), deviations))
 
   // The first step is swung by the wider angle, and the second, which is longer, by the other.
   bent = top.then(offset(vec3(0.1, 0.0, 0.0)))
@@ -231,7 +232,7 @@ test "an unknown angle is found beside one that's far wider, in any frame" (seed
 }
 
 test "in space, a move that's swung too far can still turn on the spot, and has an end point" {
-  lost = turn(Rotation.identity(), [0.0, 0.0, 0.0, 0.0, 0.0, 0.1])
+  lost = on_the_spot(Rotation.identity(), [0.0, 0.0, 0.0, 0.0, 0.0, 0.1])
   swung = masthead([0.0, 0.0, 1.0]).then(offset(vec3(-1.0, 0.0, 0.0))).then(lost)
   expect swung.then(lost.inverse()).position == swung.position
   expect swung.end_point().position == swung.position
@@ -241,7 +242,7 @@ test "in space, a move that's swung too far can still turn on the spot, and has 
 test "angles of up to a radian are never refused, whatever they add up to" {
   var rng = random.new(1)
   [x, y, z] = each([1.0, 0.0, 0.0], [1.0, 1.0, 0.01], [1.0; 3], [0.9; 3])
-  var walk = turn(Rotation.identity(), [0.0, 0.0, 0.0, x, y, z])
+  var walk = on_the_spot(Rotation.identity(), [0.0, 0.0, 0.0, x, y, z])
   for _ in 0..2000 {
     next = Move3("a", "a", random_vector(edit rng), random_rotation(edit rng), Covariance.exact())
     walk = walk.then(next).inverse()
