@@ -55,10 +55,10 @@ fn flattened(move: Move3) -> Move2 {
 }
 
 // How far the furthest coordinate is from the truth, in its own deviations.
-fn worst_miss(shape: Loops, is_flat: Bool) -> F64 {
-  (stops, moves) = survey(shape, if is_flat { 0.0 } else { 1.0 })
+fn worst_miss(shape: Loops, is_in_plane: Bool) -> F64 {
+  (stops, moves) = survey(shape, if is_in_plane { 0.0 } else { 1.0 })
   var misses = List<F64>()
-  if is_flat {
+  if is_in_plane {
     network = Network2(moves.map(flattened), 6.0)
     for stop in stops[1..] {
       found = network.between("0", stop.to)
@@ -77,11 +77,13 @@ fn worst_miss(shape: Loops, is_flat: Bool) -> F64 {
 
 fn main() {
   for shape in Loops.all {
-    for is_flat in [true, false] {
+    for is_in_plane in [true, false] {
       start = Clock.monotonic()
-      miss = worst_miss(shape, is_flat)
+      miss = worst_miss(shape, is_in_plane)
       took = Clock.monotonic() - start
-      Console.print("{shape.name}, flat: {is_flat}, in {took}, within {miss.to_fixed(1)} sigmas")
+      Console.print(
+        "{shape.name}, in the plane: {is_in_plane}, in {took}, within {miss.to_fixed(1)} sigmas"
+      )
       if took >= 10s { fail Failure.too_slow }
       if not (miss <= 5.0) { fail Failure.too_far_from_truth }
     }

@@ -1,11 +1,12 @@
 // Drawn networks, with exact, slanted and unknown directions, against what their answers have to
-// mean. A network in the plane is drawn as a flat one in space, so that each test serves both.
+// mean. A network in the plane is drawn on a flat floor in space, so that each test serves both.
 import math { pi }
 import random { Rng }
 import vectors { Vec3, vec2, vec3 }
 import ./conversions { measurement_in_space }
 import ./covariance { Covariance }
 import ./draws { random_rotation, random_vector }
+import ./either_network { Network, Setting, on_flat_floor }
 import ./helpers { all_near, sum, table_of }
 import ./model3 { error, pose }
 import ./network_model { measured, number, traverse, walk }
@@ -20,7 +21,7 @@ const frames = 6
 const seeds = 10
 
 data Style {
-  is_flat: Bool,
+  setting: Setting,
   exact_chance: F64 = 0.0,
   huge_chance: F64 = 0.0,
   huge: F64 = 1e6,
@@ -29,39 +30,14 @@ data Style {
   is_square: Bool = false,  // Whether the frames are on a grid, where many directions are the same.
 }
 
-type Network = flat(Network2) | solid(Network3)
+fn Style.is_in_plane(self) -> Bool { @setting is :in_plane }
 
-fn adjusted(style: Style, moves: [Move3]) -> Network {
-  if style.is_flat {
-    :flat(Network2(moves.map(flattened), 1e9))
-  } else {
-    :solid(Network3(moves, 1e9))
-  }
-}
+fn adjusted(style: Style, moves: [Move3]) -> Network { Network(style.setting, moves, flattened) }
 
-fn Network.checks(self) -> List<F64?> {
-  match self {
-    :flat(network) => network.checks()
-    :solid(network) => network.checks()
-  }
-}
-
-fn Network.between(self, from: Str, to: Str) -> Move3 {
-  match self {
-    :flat(network) => lifted(network.between(from, to))
-    :solid(network) => network.between(from, to)
-  }
-}
-
+// The inverse of `on_flat_floor`.
 fn flattened(move: Move3) -> Move2 {
   covariance = Covariance.from_sources(move.covariance.sources.map(s => [s[0], s[1], s[5]]))
   Move2(move.from, move.to, move.position.xy(), move.rotation.vector().z, covariance)
-}
-
-fn lifted(move: Move2) -> Move3 {
-  sources = move.covariance.sources.map(s => [s[0], s[1], 0.0, 0.0, 0.0, s[2]])
-  rotation = Rotation.from_yaw_pitch_roll(move.heading, 0.0, 0.0)
-  Move3(move.from, move.to, Vec3.of(move.position, 0.0), rotation, Covariance.from_sources(sources))
 }
 
 // The reading of `move` that has this error, so that it takes the opposite correction.
@@ -75,9 +51,9 @@ fn shifted(move: Move3, error: [F64; 6]) -> Move3 {
 }
 
 fn draw_rotation(edit rng: Rng, style: Style) -> Rotation {
-  if not (style.is_flat or style.is_square) { return random_rotation(edit rng) }
+  if not (style.is_in_plane() or style.is_square) { return random_rotation(edit rng) }
   var angles = [0.0; 3]
-  for edit angle in angles[..if style.is_flat { 1 } else { 3 }] {
+  for edit angle in angles[..if style.is_in_plane() { 1 } else { 3 }] {
     angle = pi / 2.0 * if style.is_square { F64(rng.below(4)) } else { 4.0 * rng.float() }
   }
 
@@ -90,13 +66,13 @@ fn draw_rotation(edit rng: Rng, style: Style) -> Rotation {
 fn draw_errors(edit rng: Rng, style: Style, is_extra: Bool) -> (Covariance<6>, [F64; 6]) {
   axes = if rng.chance(0.5) { draw_rotation(edit rng, style) } else { Rotation.identity() }
   is_exact = rng.chance(style.exact_chance / 2.0)
-  is_level = style.is_flat or (not style.is_square and rng.chance(style.exact_chance))
+  is_level = style.is_in_plane() or (not style.is_square and rng.chance(style.exact_chance))
   var sources = List<[F64; 6]>(), drawn = [0.0; 6]
   for i in 0..6 {
     is_huge = rng.chance(style.huge_chance) and (i < 3 or (is_extra and i == 5))
-    may_be_exact = style.is_flat or (i < 3 and not style.is_square)
+    may_be_exact = style.is_in_plane() or (i < 3 and not style.is_square)
     if is_exact or (may_be_exact and rng.chance(style.exact_chance)) { continue }
-    if (is_level and i is 3 | 4) or (style.is_flat and i == 2) { continue }
+    if (is_level and i is 3 | 4) or (style.is_in_plane() and i == 2) { continue }
 
     var effect = [0.0; 6]
     effect[i] = 1.0
@@ -123,7 +99,7 @@ fn draw_moves(seed: Int, style: Style, extras: Size = 4) -> List<Move3> {
     }
 
     if frame == 0 { position += vec3(0.1, 1.0, 0.0) * style.offset }
-    if style.is_flat { position.z = 0.0 }
+    if style.is_in_plane() { position.z = 0.0 }
     rotation = draw_rotation(edit rng, style)
     stops.push(Move3("world", "{frame}", position, rotation, Covariance.exact()))
   }
@@ -166,7 +142,7 @@ fn expect_near(found: Move3, expected: Move3, allowed: F64) {
 }
 
 fn each_style() -> Style {
-  Style { is_flat: each(true, false), exact_chance: each(0.0, 0.3), is_square: each(false, true) }
+  Style { setting: each(Setting.all), exact_chance: each(0.0, 0.3), is_square: each(false, true) }
 }
 
 test "the uncertainty between two frames is what the errors cause" {
@@ -307,7 +283,7 @@ test "two moves between the same frames give what fusing gives" {
   (found, expected) = (network.between("a", "b"), pair[0].fuse(pair[1], 1e9))
 
   // In space, they may differ by the square of the corrections.
-  allowed = if style.is_flat { 1e-8 } else { 1e-4 }
+  allowed = if style.is_in_plane() { 1e-8 } else { 1e-4 }
   expect_near(found, expected, allowed)
   expect is_near_table(found.covariance.rows, expected.covariance.rows, 1e-6, 1e-3)
   for check in network.checks() {
@@ -325,9 +301,10 @@ test "a flat network that's tilted in space, and exact across its plane, gives t
 
   // Every frame's axes are tilted the same way, so no direction is exactly along one of them.
   tilt = random_rotation(edit rng)
-  network = Network3(moves.map(move => tilted(lifted(move), tilt)), 6.0)
+  network = Network3(moves.map(move => tilted(on_flat_floor(move), tilt)), 6.0)
   flat = Network2(moves, 6.0)
-  (found, expected) = (network.between("7", "40"), tilted(lifted(flat.between("7", "40")), tilt))
+  (found, expected) =
+    (network.between("7", "40"), tilted(on_flat_floor(flat.between("7", "40")), tilt))
   expect_near(found, expected, 1e-9)
   expect is_near_table(found.covariance.rows, expected.covariance.rows, 1e-9, 0.0)
   for index, check in network.checks() {
@@ -342,7 +319,7 @@ fn tilted(move: Move3, tilt: Rotation) -> Move3 {
 }
 
 test "shuffling the list changes not one bit" (seed: Int) {
-  style = Style { is_flat: each(true, false), huge_chance: 0.2 }
+  style = Style { setting: each(Setting.all), huge_chance: 0.2 }
   var rng = random.new(seed), order = List.filled_by(frames + 3, index => index)
   rng.shuffle(edit order)
   moves = draw_moves(rng.below(seeds), style)

@@ -4,8 +4,10 @@ import poses { Covariance, Move3, Network3, Rotation }
 import random { Rng }
 import vectors { vec3 }
 import /src/draws { random_vector }
+import /src/either_network { Setting }
+import /src/samples { yaw }
 import ./sites {
-  View, draw_size, draw_stops, each_view, evenly, exact, expect_same, fixed, measured, yaw,
+  View, draw_size, draw_stops, each_view, evenly, exact, expect_same, fixed, measured,
 }
 
 test "a step from a station disagrees with its true end by just its errors, in every view" {
@@ -43,13 +45,13 @@ test "repeating an exact move changes no check but its own, in every view" {
     moves.push(measured(edit rng, stops[i - 1], stops[i], draw_deviations(edit rng)))
   }
 
-  (view, is_flat, repeated) = (each_view(), each(true, false), rng.below(2))
-  var expected = View {}.adjust(moves, is_flat)
+  (view, setting, repeated) = (each_view(), each(Setting.all), rng.below(2))
+  var expected = View {}.adjust(moves, setting)
   expected.checks[repeated] = 0.0
   expected.checks.push(0.0)
   written = moves.map(move => view.of(move))
   again = written[repeated]
-  expect_same(view.answer(written + [again], is_flat), expected)
+  expect_same(view.answer(written + [again], setting), expected)
 }
 
 test "a loop that's closed with no heading has the same answer in every view" {
@@ -61,8 +63,8 @@ test "a loop that's closed with no heading has the same answer in every view" {
   }
 
   moves.push(measured(edit rng, stops[2], stops[0], [0.003, 0.003, 0.003, 0.01, 0.01, 1e6]))
-  is_flat = each(true, false)
-  expect_same(each_view().adjust(moves, is_flat), View {}.adjust(moves, is_flat))
+  setting = each(Setting.all)
+  expect_same(each_view().adjust(moves, setting), View {}.adjust(moves, setting))
 }
 
 // Stops that are 10 apart, and turn by about `wander` each.
@@ -89,7 +91,7 @@ test "a long traverse of overlapping legs has the same answer on a distant grid"
     }
   }
 
-  expect_same(View { north: 5e6 }.adjust(moves, true), View {}.adjust(moves, true))
+  expect_same(View { north: 5e6 }.adjust(moves, :in_plane), View {}.adjust(moves, :in_plane))
 }
 
 const rough_fix = evenly(0.05, 0.01)
@@ -139,7 +141,7 @@ test "a chain in space fits as it does in the plane, though its strands drift ap
 
   found = View {}.adjust(moves)
   expect found.checks.all(check => check < 3.0)
-  expect_same(found, View {}.adjust(moves, true))
+  expect_same(found, View {}.adjust(moves, :in_plane))
 }
 
 const floor_leg = [0.02, 0.02, 0.0, 0.0, 0.0, 0.03]
@@ -209,9 +211,9 @@ test "a thin loop of long, stiff legs passes its checks, and its names don't cho
   stops = draw_walk(edit rng, 3, 0.03)
   moves =
     List.filled_by(4, i => measured(edit rng, stops[i], stops[(i + 1) % 4], evenly(0.0002, 0.025)))
-  answer = View {}.adjust(moves, true)
+  answer = View {}.adjust(moves, :in_plane)
   expect answer.checks.all(check => check < 5.0)
-  expect_same(View { unit: 1e3, is_renamed: true }.adjust(moves, true), answer)
+  expect_same(View { unit: 1e3, is_renamed: true }.adjust(moves, :in_plane), answer)
 }
 
 test "a composed move that's partly exact is checked as it's compared, in every view" {

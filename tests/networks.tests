@@ -280,7 +280,7 @@ test "a compass that knows no position and fixes that know no heading make a sur
 }
 
 // The same move in space. Its height is as good as its x, and its tilts as its heading.
-fn lifted(flat: Move2) -> Move3 {
+fn with_even_errors(flat: Move2) -> Move3 {
   [x, y, heading] = flat.covariance.deviations()
   covariance = Covariance.from_deviations([x, y, x, heading, heading, heading])
   rotation = Rotation.from_yaw_pitch_roll(flat.heading, 0.0, 0.0)
@@ -304,7 +304,7 @@ fn station_listed_twice(degrees: F64, second_x: F64 = 500000.0) -> List<Move2> {
 
 test "listing a station twice doesn't hide a blunder" {
   moves = station_listed_twice(-80.0)
-  suspects = each(suspects_in(moves), suspects_in_space(moves.map(lifted)))
+  suspects = each(suspects_in(moves), suspects_in_space(moves.map(with_even_errors)))
   expect suspects.map(suspect => suspect.index).sorted() == [1, 2]
   expect suspects.all(suspect => suspect.sigmas.is_near(1745.3, 0.1))
 }
@@ -312,12 +312,16 @@ test "listing a station twice doesn't hide a blunder" {
 test "a station that's listed twice checks itself, and leaves the other checks alone" {
   moves = station_listed_twice(-89.99)
   expect_checks(Network2(moves, threshold).checks(), [0.0, 1.745, 1.745, 0.0], 1e-3)
-  expect_checks(Network3(moves.map(lifted), threshold).checks(), [0.0, 1.745, 1.745, 0.0], 1e-3)
+  expect_checks(
+    Network3(moves.map(with_even_errors), threshold).checks(),
+    [0.0, 1.745, 1.745, 0.0],
+    1e-3,
+  )
 }
 
 test "two listings of a station that are a millimeter apart contradict each other" {
   moves = station_listed_twice(-89.99, 500000.001)
-  suspects = each(suspects_in(moves), suspects_in_space(moves.map(lifted)))
+  suspects = each(suspects_in(moves), suspects_in_space(moves.map(with_even_errors)))
   expect suspects.map(suspect => suspect.index).sorted() == [0, 3]
   expect suspects.all(suspect => suspect.sigmas == F64.infinity())
 }
@@ -381,7 +385,9 @@ test "scans that are each matched with the next two have a best fit, however the
     for k in 1..=min(2, last - i) {
       values = [10.0 * F64(k), 0.0, if i % 2 == 0 { 0.5 } else { -0.5 }]
       moves.push(
-        lifted(move_degrees(i.zero_pad(digits), (i + k).zero_pad(digits), values, [0.01; 3]))
+        with_even_errors(
+          move_degrees(i.zero_pad(digits), (i + k).zero_pad(digits), values, [0.01; 3])
+        )
       )
     }
   }

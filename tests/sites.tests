@@ -1,8 +1,10 @@
 // Sites that are drawn from a known truth, and the ways in which a user might write one down.
 import math { tau }
-import poses { Covariance, Move3, Network2, Network3, Rotation }
+import poses { Covariance, Move3, Rotation }
 import random { Rng }
 import vectors { Vec3, vec3 }
+import /src/either_network { Network, Setting }
+import /src/samples { yaw }
 
 pub const exact = [0.0; 6]
 
@@ -31,8 +33,6 @@ pub fn View.of(self, move: Move3) -> Move3 {
   covariance = Covariance.from_deviations(deviations)
   Move3(@name(move.from), @name(move.to), position * @unit, move.rotation, covariance)
 }
-
-pub fn yaw(angle: F64) -> Rotation { Rotation.from_yaw_pitch_roll(angle, 0.0, 0.0) }
 
 // A size that's as likely to be of any one order as of another.
 pub fn draw_size(edit rng: Rng, least: F64, most: F64) -> F64 {
@@ -72,20 +72,14 @@ pub fn evenly(shift: F64, turn: F64) -> [F64; 6] { [shift, shift, shift, turn, t
 pub data Answer { checks: List<F64>, position: Vec3<F64> }
 
 // Adjusts moves that are already written in this view, in space or as seen from above.
-pub fn View.answer(self, moves: [Move3], is_flat: Bool) -> Answer {
-  (checks, position) = if is_flat {
-    network = Network2(moves.map(move => move.top_view()), 1e9)
-    (network.checks(), Vec3.of(network.between(@name("0"), @name("1")).position, 0.0))
-  } else {
-    network = Network3(moves, 1e9)
-    (network.checks(), network.between(@name("0"), @name("1")).position)
-  }
-
-  Answer { checks: checks.map(check => check else -1.0), position: position / @unit }
+pub fn View.answer(self, moves: [Move3], setting: Setting) -> Answer {
+  network = Network(setting, moves, move => move.top_view())
+  position = network.between(@name("0"), @name("1")).position
+  Answer { checks: network.checks().map(check => check else -1.0), position: position / @unit }
 }
 
-pub fn View.adjust(self, moves: [Move3], is_flat: Bool = false) -> Answer {
-  @answer(moves.map(move => @of(move)), is_flat)
+pub fn View.adjust(self, moves: [Move3], setting: Setting = :in_space) -> Answer {
+  @answer(moves.map(move => @of(move)), setting)
 }
 
 // A position is judged as if it were good to a centimeter.
