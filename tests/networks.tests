@@ -1,28 +1,8 @@
-// Small networks whose answers were worked out elsewhere. A move is (x, y, heading in degrees).
+// Small networks whose answers were worked out elsewhere.
 import poses { Covariance, Move2, Move3, Network2, Network3, Point2, Rotation, Suspect }
 import vectors { vec2, vec3 }
 import /src/samples { move_degrees, odometry }
-
-const threshold = 3.37
-const exact = [0.0; 3]
-
-fn expect_at_degrees(
-  found: Move2,
-  values: [F64; 3],
-  tolerance: F64 = 1e-4,
-  degrees_tolerance: F64 = 1e-4,
-) {
-  expect found.position.x.is_near(values[0], tolerance)
-  expect found.position.y.is_near(values[1], tolerance)
-  turn = found.heading - values[2].to_radians()
-  expect turn.sin().atan2(turn.cos()).abs() <= degrees_tolerance.to_radians()
-}
-
-fn expect_deviations(found: Move2, expected: [F64; 3], tolerances: [F64; 3] = [1e-4; 3]) {
-  for i, deviation in found.covariance.deviations() {
-    expect deviation.is_near(expected[i], tolerances[i])
-  }
-}
+import ./worked_cases { exact, expect_at_degrees, expect_deviations, threshold, with_even_errors }
 
 fn expect_checks(found: [F64?], expected: [F64], tolerance: F64) {
   expect found.size == expected.size
@@ -34,19 +14,6 @@ fn expect_checks(found: [F64?], expected: [F64], tolerance: F64) {
 fn suspects_in(moves: [Move2]) -> List<Suspect> {
   _ = Network2(moves, threshold) catch :failed_checks(suspects, _) { return suspects }
   []
-}
-
-test "stops of one chain share their errors" {
-  legs =
-    List.filled_by(100, stop => move_degrees("{stop}", "{stop + 1}", [10.0, 0.0, 0.0], odometry))
-  chain = Network2(legs, threshold)
-  expect_at_degrees(chain.between("99", "100"), [10.0, 0.0, 0.0])
-  expect_deviations(chain.between("99", "100"), odometry)
-  expect_at_degrees(chain.between("100", "99"), [-10.0, 0.0, 0.0])
-  expect_deviations(chain.between("100", "99"), [0.05, 0.102, 0.01])
-  expect_at_degrees(chain.between("0", "100"), [1000.0, 0.0, 0.0])
-  expect_deviations(chain.between("0", "100"), [0.5, 57.302, 0.1], [1e-3; 3])
-  expect chain.checks() == List<F64?>.filled(100, none)
 }
 
 test "closing a loop corrects every stop" {
@@ -279,14 +246,6 @@ test "a compass that knows no position and fixes that know no heading make a sur
   expect_checks(network.checks(), [1.744; 4], 1e-3)
 }
 
-// The same move in space. Its height is as good as its x, and its tilts as its heading.
-fn with_even_errors(flat: Move2) -> Move3 {
-  [x, y, heading] = flat.covariance.deviations()
-  covariance = Covariance.from_deviations([x, y, x, heading, heading, heading])
-  rotation = Rotation.from_yaw_pitch_roll(flat.heading, 0.0, 0.0)
-  Move3(flat.from, flat.to, vec3(flat.position.x, flat.position.y, 0.0), rotation, covariance)
-}
-
 fn suspects_in_space(moves: [Move3]) -> List<Suspect> {
   _ = Network3(moves, threshold) catch :failed_checks(suspects, _) { return suspects }
   []
@@ -348,55 +307,6 @@ test "a network passes in millimeters, as it does in meters and kilometers" {
     0.1 * mm,
     1e-3,
   )
-}
-
-test "a long traverse of overlapping legs passes at a survey's coordinates" {
-  set_time_limit(120s)
-  var moves: List<Move2> = [
-    move_degrees("grid", "0", [500000.0, 5000000.0, 0.0], exact),
-    move_degrees("grid", "400", [504000.0, 5000000.0, 0.0], exact),
-  ]
-
-  for i in 0..400 {
-    for k in 1..=min(3, 400 - i) {
-      degrees = (0.01 * F64((3 * i + k).pow(2)).sin_full_range()).to_degrees()
-      moves.push(
-        move_degrees("{i}", "{i + k}", [10.0 * F64(k), 0.0, degrees], [0.002, 0.002, 0.01])
-      )
-    }
-  }
-
-  network = Network2(moves, threshold)
-  expect worst_of(network.checks()).is_near(1.76, 0.01)
-  expect_at_degrees(network.between("grid", "200"), [502000.0, 4999999.749, -0.008], 1e-3, 1e-3)
-  expect_deviations(network.between("grid", "200"), [0.0054, 1.276, 0.0009], [1e-4, 1e-3, 1e-4])
-}
-
-fn worst_of(checks: [F64?]) -> F64 {
-  checks.filter_map(check => check).max() else panic("no move is checked")
-}
-
-test "scans that are each matched with the next two have a best fit, however they're named" {
-  set_time_limit(300s)
-  (last, x, y) = each((400, 4000.0, 1.685), (1000, 9999.999, 4.223))
-  digits = each(1, 4)
-  var moves = List<Move3>()
-  for i in 0..last {
-    for k in 1..=min(2, last - i) {
-      values = [10.0 * F64(k), 0.0, if i % 2 == 0 { 0.5 } else { -0.5 }]
-      moves.push(
-        with_even_errors(
-          move_degrees(i.zero_pad(digits), (i + k).zero_pad(digits), values, [0.01; 3])
-        )
-      )
-    }
-  }
-
-  network = Network3(moves, threshold)
-  expect worst_of(network.checks()).is_near(1.23, 0.01)
-  whole = network.between((0).zero_pad(digits), last.zero_pad(digits))
-  expect_at_degrees(whole.top_view(), [x, y, 0.026], 1e-3, 1e-3)
-  expect whole.position.z.abs() <= 1e-3
 }
 
 const floor_fix = [0.05, 0.05, 0.05, 0.01, 0.01, 0.01]

@@ -104,7 +104,7 @@ test "a heading that grew along a chain is as unknown as one that was given" {
   expect drive.then(leg) fails :unknown_angle
 }
 
-// NOTES.md asks about this.
+// A move keeps no history, so it can't tell the two turns apart.
 test "a heading that's made of two unknown turns swings the steps between them by its share" {
   lost = Move2("robot", "robot", vec2(0.0, 0.0), 0.0, Covariance.from_deviations([0.0, 0.0, 1e6]))
   turret = fix([3.0, 3.0, 1e6]).then(step(-2.9)).then(lost)
