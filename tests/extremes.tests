@@ -117,4 +117,5 @@ test "a top view ends at its end point's top view, however extreme the move" (se
 
 test "a gap that's too wide for a float is an overflow" { expect_sound_chain(-7172526) }
 
-test "twists that grow without limit aren't an overflow" { expect_sound_chain(9581) }
+// Only the second chain's twists overflow now. A change to fusion can call for a new seed.
+test "twists that grow without limit aren't an overflow" { expect_sound_chain(each(9581, 3205)) }
