@@ -1,8 +1,11 @@
 # poses
 
-Positions and headings, in two or three dimensions, that carry their covariance through composition, inversion, interpolation and fusion, with a test of whether two estimates can describe the same thing. A whole network of moves can be adjusted at once.
+A robot, a scanner or a survey crew chains many imprecise moves, and a small heading error becomes a large sideways one. This package tells you where such a chain ends and how sure you can be of that, in the plane or in space. It can also test whether two estimates agree, fuse them, and adjust a whole network of moves to its best fit.
 
-Add it to your project with `stet add PATH_TO_THIS_FOLDER local/poses`. demo/main.stet is a longer example than this one.
+A **frame** is a named place with its own axes, such as "dock". A **move** says where one frame is, as seen from another. It carries a **covariance**, which is a table of how its errors vary together.
+
+## Getting started
+Add the package to your project with `stet add PATH_TO_THIS_FOLDER local/poses`. Save this as src/main.stet, and run it with `stet run`. Each example's comments show what it prints, and demo/main.stet is a longer one.
 
 ```stet
 import local/poses { Covariance, Move2, Point2 }
@@ -31,7 +34,15 @@ fn main() {
 }
 ```
 
-## The calls
+Read [Limits](#limits) before you rely on exact or unknown directions, or on a large network.
+
+### What the numbers mean
+- **Angles are in radians,** counterclockwise. Lengths are in any one unit.
+- **A move's errors are in its starting frame.** A Move2's covariance is of (x, y, heading). A Move3's is of (x, y, z) and then small turns about those three fixed axes.
+- **A deviation may be zero for what's exact, or huge, such as 1e6, for what's unknown.** If a Move3 has one unknown angle, such as its heading, its other angles are compared and fused correctly however far off that one is.
+- **Thresholds and ellipses are in sigmas,** which are a Mahalanobis distance and not its square. A chi-square gate of 11.34 is 3.37 sigmas. An ellipse of 2 sigmas holds only 86% of errors, so use `sigmas_for`.
+
+### The calls
 `Move2` and `Move3` have the same methods, and so do `Network2` and `Network3`, and `Point2` and `Point3`, apart from their ellipses and top views. A call that's refused fails with a `Problem`.
 
 | Call | What it gives |
@@ -41,88 +52,23 @@ fn main() {
 | `Move3(from, to, position, rotation, covariance)` | The same in space. |
 | `Rotation.about(axis, angle)`, `.from_yaw_pitch_roll(…)`, `.from_quaternion(w, x, y, z)` | A rotation. Read it with `w`, `x`, `y` and `z`, `vector()` or `apply(v)`. |
 | `Move2.identity(frame)` | No move at all, to start a chain with. |
-| `a.then(b)` | One move and then the other. `a.to` has to be `b.from`. See also "Unknown angles", below. |
+| `a.then(b)` | One move and then the other. `a.to` has to be `b.from`. |
 | `move.inverse()` | The move back. |
-| `a.interpolate(b, fraction, to)` | A move that ends between the ends of two others, in a straight line. |
+| `a.interpolate(b, fraction, to)` | A move that ends between the ends of two others, in a straight line with a steady turn. |
 | `move.partway(fraction, to)` | The first part of one move, with that fraction of its error. |
 | `Point2(frame, position, covariance)` | A position with no heading. |
 | `move.transform(point)`, `move.end_point()` | A point in `move.to`, or that frame's origin, as seen from `move.from`. |
-| `move3.top_view()` | The move as a Move2, seen down its starting frame's z axis. See "A move from above", below. |
+| `move3.top_view()` | The move as a Move2, seen down its starting frame's z axis. |
 | `a.disagreement(b)`, `a.agrees_with(b, max_sigmas)` | How many sigmas apart two estimates of a move or a point are, and whether that's close enough. |
 | `a.fuse(b, max_sigmas)` | The two combined. It fails with `:disagreement` if they're further apart than that. |
 | `point2.ellipse(sigmas)`, `point3.ellipsoid(sigmas)` | The region where the point probably is. `point3.top_view()` gives a Point2. |
-| `Network2(moves, max_sigmas)` | Measured moves, adjusted to their best fit. See "Adjusting a network", below. |
+| `Network2(moves, max_sigmas)` | Measured moves, adjusted to their best fit. |
 | `network.between(from, to)` | The adjusted move from any frame to any other. |
 | `network.checks()`, `network.frames()` | Each move's check, in the list's order, and the frames' names, sorted. |
 | `sigmas_for(probability, dimensions)` | The sigmas that hold an error with that probability. |
 
-## What the numbers mean
-- **Angles are in radians,** counterclockwise. Lengths are in any one unit.
-- **A move's errors are in its starting frame.** A Move2's covariance is of (x, y, heading). A Move3's is of (x, y, z) and then small turns about those three fixed axes. A variance may be zero, for what's exact, or huge, for what's unknown. Keep a huge deviation within 1e12 times the smallest one that matters, since a chain that adds or cancels two huge errors leaves their rounding in the rest.
-- **Sigmas are a Mahalanobis distance,** and not its square. An ellipse of 2 sigmas holds only 86% of errors, so use `sigmas_for`.
-- **The two sides of a call have to have independent errors,** and the package can't tell if they don't. Fusing an estimate with one that it helped to make gives false confidence. To find a place between two stops of one chain, write `stop.then(step.partway(0.5, "halfway"))`, and don't `interpolate` between the stops.
-- **Uncertainty is carried to first order.** As a heading's error grows to several degrees, the true region bends into a banana, and the ellipse holds less of it than it says. An estimate that's exact in some direction can be contradicted by such a bend, so give it a small error there. Beyond a radian, the angle is unknown, and the rule below applies.
-- **A Move3 may have an unknown heading,** or an unknown angle about any other one axis. Give that a huge variance, and its tilt is compared and fused correctly however far off its heading is. Its tilt errors stay about the starting frame's axes, so give both the same deviation.
-- **A compass may have an unknown roll and pitch,** as long as the tilt that it gives is within about 90° of the truth. Far beyond that, its comparison and fusion can be wrong.
-- **Two Move3s that are both unsure by tens of degrees are harder.** If their unsure axes are within a degree or so, but not the same, don't trust the fused angle about that axis: it can claim more than is known, and depend on order. That includes the inverses of two tilt readings, so fuse those before you invert them. And `disagreement` can be too high or too low if a gap in tilt could swing both headings, as for about one pair in 700 whose tilt and heading errors are strongly tied.
-
-## Unknown angles
-A step after an unknown angle could end anywhere on a circle, which no covariance describes. So `then`, `transform` and `inverse` fail with `:unknown_angle` by this rule:
-- Look at the move that the call is made on. A Move2's heading is **unknown** if its deviation is over 1 radian. A Move3 has an unknown angle about each principal axis of its rotation's covariance whose deviation is over 1 radian. That may have been given, or have grown along a chain.
-- The **swing** is the furthest that the answer's position moves, to first order, for one radian of error in the unknown angles. It counts the steps that were already added, so short steps don't escape it. A swing that's only rounding counts as none.
-- The call is refused if the swing is more than the smallest deviation, in any direction, of the answer's position.
-- A step or a point at its frame's origin is never refused for this, and neither is `end_point`. An unknown angle in the second move of `then` swings nothing.
-- `:wrong_frame` comes first.
-
-If a chain has several uncertain turns about one axis, they make one angle, and each step counts by the share of that angle's variance that came before it. A move keeps no history, so a second unknown turn can hide the swing of the steps before it.
-
-Find the angle first, by fusing. With an off-center GNSS antenna, carry your estimate out to the antenna, fuse it with the fix there, and then step back:
-
-```stet
-import local/poses { Covariance, Move2 }
-import math { pi }
-import vectors { vec2 }
-
-fn main() {
-  robot = Move2("map", "robot", vec2(0.0, 0.0), pi / 2.0, Covariance.from_deviations([1.0, 1.0, 0.01]))
-  back = Move2("antenna", "robot", vec2(-1.0, 0.0), 0.0, Covariance.exact())
-
-  // The fix has no heading, so fix.then(back) would fail with :unknown_angle.
-  fix = Move2("map", "antenna", vec2(0.0, 1.0), 0.0, Covariance.from_deviations([0.02, 0.02, 1e6]))
-  found = robot.then(back.inverse()).fuse(fix, 3.37).then(back)
-
-  [x, y, heading] = found.covariance.deviations()
-  Console.print("{found.position.length().to_fixed(4)} from the origin")  // 0.0000 from the origin
-  Console.print("{x.to_fixed(4)} {y.to_fixed(4)} {heading.to_fixed(4)}")  // 0.0224 0.0200 0.0100
-}
-```
-
-## A move from above
-`move3.top_view()` gives a Move2 with the same frames, x and y. Its heading is where the ending frame's x axis points, seen from above, which is the yaw if the pitch is less than 90° either way. If that axis is within 1e-9 radians of straight up or down, the call fails with `:no_heading`. Its only other failure is `:overflow`, and an unknown heading stays unknown.
-
-**Compose in space first,** since top views compose as their moves do only if the frame between them is level. Even then, they'd miss how that frame's tilt errors swing a change in height.
-
-```stet
-import local/poses { Covariance, Move2, Move3, Rotation }
-import vectors { vec2, vec3 }
-
-fn main() {
-  tracking = Covariance.from_deviations([0.05, 0.02, 0.1, 0.003, 0.004, 0.01])
-  first = Move3("map", "door", vec3(10.0, 0.0, 1.0), Rotation.identity(), tracking)
-  second = Move3("door", "scanner", vec3(100.0, 0.0, 2.0), Rotation.identity(), tracking)
-  view = first.then(second).top_view()
-
-  fix = Move2("map", "scanner", vec2(110.0, 0.8), 0.0, Covariance.from_deviations([0.2, 0.2, 0.05]))
-  Console.print(view.fuse(fix, 3.37).position.y.to_fixed(2))  // 0.77
-}
-```
-
-- **The covariance is the table's part for x, y and the turn about z,** with their correlations. If the move has no pitch, or no tilt errors, then height, roll and pitch are all left out.
-- **A pitched move's tilt errors count toward its heading,** since a tilt swings a sloping x axis sideways, by the tangent of the pitch. At 60°, with 0.02 radians of error in each tilt and 0.01 about z, the heading is good to 0.036. So the heading may be unknown if the axis is nearly vertical, or if it slopes and the tilts are unknown.
-- **That's to first order.** If a tilt error could bring the x axis near the vertical, the heading can be further off than it says, even for a level move. The heading's rounding grows near the vertical too, so within 0.1° of it, give an exact heading a small error.
-
 ## Adjusting a network
-Give a list of measured moves with independent errors. They may form chains, branches, loops, and repeats in either direction. The frames are placed where the squares of the moves' disagreements add up to least, and exact directions are kept, so control stations can be exact moves from a grid.
+Your moves may form chains, branches, loops, and repeats in either direction. The frames are placed where the squares of the moves' disagreements add up to least. Exact directions are kept, so control stations can be exact moves from a grid.
 
 ```stet
 import local/poses { Covariance, Move2, Network2 }
@@ -155,7 +101,7 @@ fn main() {
 }
 ```
 
-`between` counts shared errors once, so two stops of one chain are as well known as the legs between them. The moves that it gives share errors with each other, so read the one that you need, and don't compose or fuse them. It fails with `:wrong_frame` for a name that isn't in the network. It fails with `:unknown_angle` if the move has an unknown angle, and the swing already in its position is over its smallest deviation.
+`between` counts shared errors once, so two stops of one chain are as well known as the legs between them. It fails with `:wrong_frame` for a name that isn't in the network.
 
 A move's **check** is how many sigmas it lies from what all the other moves say of it. It's `none` for a move on no loop, which is **unchecked**: a blunder there goes unseen. A move from a frame to itself is checked against staying put. Moves that lie on just the same loops have the same check, so a single loop shows that something is wrong, but not where.
 
@@ -180,51 +126,85 @@ Nothing is dropped for you. One blunder raises its neighbors' checks too, so tak
 | 100 | 4.59 | 5.28 |
 | 1,000 | 5.09 | 5.75 |
 
-### Its limits
-- **Time.** Adjusting a chain of 1,000 frames with 100 more moves that close loops, and reading every frame, takes up to about 0.5 seconds in the plane and 2 in space, in an optimized build. Loops that cross each other cost the most: in space, 200 between random frames took 11 seconds, and a mesh of 1,000 took 34. A fix at each of 1,000 stops took 4. A read takes time in proportion to the frames. A search that doesn't settle can take 50 times as long as one that does.
-- **The search starts from what was measured,** and can settle on a fit that isn't the best if a loop's angles are unsure by a radian or so in all, or if long legs with very sure lengths lie nearly along one line. The checks are then usually too high. A network of up to 400 moves with loose angles or a poor fit is searched from other starts as well, which makes that rare.
-- **Checks and covariances are to first order.** After a gross blunder, the fit bends, and the worst check may not be the blunder's. A long straight traverse whose heading drifts by tens of degrees can get checks that are too high.
-- **Exact directions are safe if they're whole moves, or if they stay the same as the frames turn,** like the height and tilt of a flat floor. Others can be contradicted by a second-order bend, as in fusion, and give infinite checks or `:no_best_fit`. The checks may also be finite but far too high: an honest network with exact headings and loose tilts gave 750. Give a small error to exact lengths along a straight line, to exact directions that are nearly but not quite the same, and in space to an exact angle between two loose ones. A fix's height is one of those if its tilt isn't exact too: four such fixes on a flat floor can give a wrong fit, and checks that are too low.
-- **Rounding goes by the largest coordinate in the whole network.** Keep a huge deviation within 1e12 times the smallest one that matters, or unknown directions that are nearly the same can raise a check. A deviation that's close to the rounding, as 1e-6 is at 5,000,000, can leave checks off by a hundredth or so.
-- **An angle's rounding is 1e-13 radians, wherever the move ends.** At a survey's coordinates, 39 of 89 headings that a network found from exact positions contradicted the true one, given exactly. Give such a heading a small error.
-- **Measure from a distant grid, and not to it.** A move's errors are at its end, and across thousands of kilometers a small error in angle is far beyond first order.
+## Unknown angles
+A step after an unknown angle could end anywhere on a circle, which no covariance describes. So `then`, `transform` and `inverse` follow the **swing rule**, once they've checked their frames:
+- An angle of the move that the call is made on is **unknown** if its deviation is over 1 radian, whether that was given or grew along a chain. A Move3's angles are about the principal axes of its rotation's covariance. An unknown angle in the second move of `then` swings nothing.
+- The **swing** is the furthest that the answer's position moves, to first order, for one radian of error in the unknown angles. It counts the steps that were already added.
+- The call fails with `:unknown_angle` if the swing is more than the smallest deviation, in any direction, of the answer's position. So does `between`, for the swing that's already in the move that it reads.
+- A step or a point at its frame's origin is never refused for this, and neither is `end_point`.
+
+Find the angle first, by fusing. A GNSS fix has no heading, so with an off-center antenna, carry your estimate out to the antenna, fuse it there, and then step back: `robot.then(mount).fuse(fix, 3.37).then(mount.inverse())`, where `mount` is exact.
+
+## A move from above
+`move3.top_view()` gives a Move2 with the same frames, x and y. Its heading is where the ending frame's x axis points, seen from above, which is the yaw if the pitch is less than 90° either way. If that axis is within 1e-9 radians of straight up or down, the call fails with `:no_heading`. Its only other failure is `:overflow`, and an unknown heading stays unknown.
+
+Its covariance is the table's part for x, y and the turn about z. A pitched move's tilt errors count toward its heading too, by the tangent of the pitch. So the heading may be unknown if the x axis is nearly vertical, or if it slopes and the tilts are unknown.
 
 ## What's proved
-The proofs cover frames, refusals and the form of an answer. Its numbers are only tested, except where a line below says otherwise, and REVIEWS.md has cases in which they're wrong. The proofs also let any calculation fail with `:overflow`, so it's only tested that ordinary numbers don't.
+The proofs cover frames, refusals and the form of an answer. Its numbers are only tested, except where a line below says otherwise, and [Limits](#limits) has cases in which they're wrong. The proofs also let any calculation fail with `:overflow`, so it's only tested that ordinary numbers don't.
 
-- **Frames.** `then` and `transform` fail with `:wrong_frame` just when the move doesn't end in the frame of what follows it. Interpolation needs one starting frame, and `disagreement`, `agrees_with` and `fuse` need all frames to match. Every move or point that's returned names the right frames.
-- **Unknown angles.** `then`, `transform` and `inverse` fail with `:unknown_angle` only if the move's rotation has variances that add up to more than 1, and adjusting a network only if some move's has. `end_point` never fails that way, and nor does a step or a point at its frame's origin. That a swing which is too large does get refused is only tested.
-- **New moves and points** keep the position and covariance that they're given, and a Move3 keeps its rotation. That a Move2 keeps its heading is only tested.
-- **Covariances** are exactly symmetric, bit for bit, and have no negative variance. A table of 2, 3 or 6 rows that's accepted reads back as it was given, on and below its diagonal. But calculations use a square root of the table, and it's only tested that the two match, and that valid tables are accepted.
-- **Fusion.** Two estimates are fused only if their `disagreement` is within the threshold, and are refused for disagreeing only if it isn't. `agrees_with` draws the same line. With matching frames and a valid threshold, neither call is refused for any other reason. That `disagreement` is the right distance is only tested.
-- **Headings in the plane go the short way.** An interpolated heading is its fraction of the way along the shorter arc, to within 1e-13 radians, and fusion measures the gap between two headings as the size of that arc. What fusion does with that gap is only tested, and so is the short way in space.
-- **A move's top view** keeps its x and y. It's refused, with `:no_heading`, just when the ending frame's x axis is within 1e-9 of the vertical. Working out where that axis points is only tested, like the view's heading and covariance.
-- **An ellipse or an ellipsoid** is centered on its point, and has its longest radius first. Its size and direction are only tested.
-- **`sigmas_for`** gives a valid threshold for every probability above 0 and below 1, and refuses all others. That it's the right one is only tested.
-- **Adjusting a network** fails with `:bad_sigmas` just when the threshold isn't valid. An accepted network has an entry in `checks()` for each move, and none is over the threshold. That doesn't prove that a blunder is caught, since which moves get a check, and how large it is, are only tested.
-- **A refusal for checks** lists at least one move, worst first. Each has a check over the threshold, and the frames of the move at its `index`. That it leaves no such move out is only tested, and so are a network's other refusals and their order.
-- **`between`** fails with `:wrong_frame` just when a name isn't among the network's frames. That those are the frames of its moves is only tested.
-- **No call panics,** as long as covariances have 2, 3 or 6 rows, and the `dimensions` that `sigmas_for` is given are from 1 to 6, as their type requires.
+- **Frames have to match.** `then` and `transform` fail with `:wrong_frame` just when the move doesn't end in the frame of what follows it. Interpolation needs one starting frame, and comparing or fusing needs all frames to match. Every move or point that's returned names the right frames.
+- **Covariances are exactly symmetric,** and have no negative variance. An accepted table of 2, 3 or 6 rows reads back as it was given, on and below its diagonal. It's only tested that calculations use the same errors, and that valid tables are accepted.
+- **Estimates are fused only if their `disagreement` is within the threshold,** and `agrees_with` draws the same line. With matching frames and a valid threshold, they aren't refused for any other reason. That `disagreement` is the right distance is only tested.
+- **Headings in the plane go the short way,** to within 1e-13 radians, when they're interpolated and when fusion measures their gap. What fusion does with that gap is only tested, and so is the short way in space.
+- **`then`, `transform` and `inverse` fail with `:unknown_angle` only if their move's angle variances add up to more than 1,** and adjusting only if some move's do. `end_point` never fails that way, and nor does a step or a point at its frame's origin. That too large a swing does get refused is only tested.
+- **An accepted network has an entry in `checks()` for each move, and none is over the threshold.** That doesn't prove that a blunder is caught, since which moves get a check, and how large it is, are only tested.
+- **A refusal for checks lists moves that are over the threshold,** at least one and worst first, each with the frames of the move at its `index`. That it leaves none out is only tested.
+- **Adjusting fails with `:bad_sigmas` just when the threshold isn't valid,** and `between` with `:wrong_frame` just when a name isn't among the network's frames. That those are its moves' frames is only tested, like the other refusals and their order.
+- **New moves and points keep their position and covariance,** and a Move3 keeps its rotation.
+- **A move's top view keeps its x and y,** and fails with `:no_heading` just when the x axis is within 1e-9 of the vertical. Working out where that axis points is only tested.
+- **An ellipse or an ellipsoid is centered on its point,** with its longest radius first.
+- **`sigmas_for` gives a valid threshold** for every probability above 0 and below 1, and refuses all others.
+- **No call panics,** as long as covariances have 2, 3 or 6 rows, and `sigmas_for` is given from 1 to 6 dimensions.
 
 ## What's checked on every call
 No position or covariance holds a NaN or an infinity. One that's passed in is refused, and an answer that's too large fails with `:overflow`. A table that isn't symmetric and positive semidefinite, to within the tolerance in NOTES.md, is refused.
 
 ## What's only tested
-The rest of the arithmetic is only tested:
-- Composition, inversion, interpolation, transformed points and a move's top view are compared with plain models, whose derivatives are measured numerically.
-- A move's top view ends at the top view of its end point, with the same position errors, and keeps its move's rounding. Over thousands of noisy, steep moves, its 90% threshold is right about 90% of the time.
-- Calls are refused for an unknown angle just when those models' swing is over their smallest deviation. Walks that start with unknown angles, in exact steps of any length, are never swung further than the error that they're told. A Move3 whose angles are each within a radian isn't refused, whatever they add up to.
-- Fusion is compared with the textbook's formulas. It loses no certainty and doesn't depend on order, even with exact or unknown directions.
-- Over thousands of noisy trips, 90% ellipses and thresholds are right about 90% of the time. So are thresholds and fusion for Move3s that are turned far apart, with one or both headings unknown, and an unknown heading never excuses a wrong tilt.
-- Readings of any two directions disagree by the error in the angle between them, and faultless readings are fused into the truth, whichever angles each one lacks.
-- Partly known points are compared, fused and drawn the same in every frame.
-- A closed loop agrees with staying put, even where it's exact.
-- At a survey's coordinates, millimeters count for every kind of move and point, and fractions of an arcsecond for moves.
-- The figures in NOTES.md, for a table's tolerance and for what fusion and a swing take as rounding, are tried from both sides.
-- Any finite heading is accepted, and has its whole turns taken off.
-- Chains of 10,000 moves, and numbers at the ends of a float's range, give sound answers.
-- A network's covariances are compared with the effect of nudging each error and adjusting again, and its checks with leaving each move out. Drawn networks, with exact, slanted and unknown directions, close their loops and keep exact positions. They give what composing and fusing give, and shuffling their lists changes no bit.
-- Drawn sites have the same fits, checks and disagreements when their frames are renamed, at a survey's coordinates, and in units from kilometers to nanometers. Repeating an exact move changes no check but its own.
-- On drawn flat floors and ramps, checks are compared with leaving each move out, and with tiny errors in place of the exact ones. Long chains whose loops overlap fit in space as they do in the plane.
-- In the plane, a network's fit is compared with a plain sum of squares, for long traverses, gross blunders and loose angles. Over thousands of noisy surveys, its 90% thresholds are right about 90% of the time.
+- Composition, inversion, interpolation, points, top views and the swing rule are compared with plain models. Fusion is compared with the textbook's formulas, loses no certainty and doesn't depend on order.
+- Over thousands of noisy trips and surveys, 90% ellipses and thresholds are right about 90% of the time.
+- A network's covariances are compared with nudging each error and adjusting again, its checks with leaving each move out, and its fit in the plane with a plain sum of squares. Drawn networks close their loops, keep exact positions, and give what composing and fusing give.
+- Drawn sites, including flat floors and ramps, have the same answers under other names, at a survey's coordinates, and in units from kilometers to nanometers. Shuffling a network's moves changes no bit.
+- The tests include exact and unknown directions, Move3s that are turned far apart, chains of 10,000 moves, and the ends of a float's range. The figures in NOTES.md for a table's tolerance, and for rounding in fusion and swings, are tried from both sides.
 - test/large_networks.sh times 1,000 frames with 100 loops against a limit of 10 seconds.
+
+## Limits
+Each of these says what can go wrong, and then what to do.
+
+### In any call
+- **Errors have to be independent,** and the package can't tell if they aren't. Don't fuse an estimate with one that it helped to make. Between two stops of one chain, write `stop.then(step.partway(0.5, "halfway"))` and don't `interpolate`. A network's adjusted moves share errors too, so read the one that you need, and don't compose or fuse them with each other.
+- **Uncertainty is carried to first order.** Once a heading's error is several degrees, the true region bends into a banana, and the ellipse holds less than it says. Fuse in a heading before then. Such a bend can also contradict an exact direction, so give that a small error.
+- **Huge errors leave their rounding in small ones,** which can also raise a network's checks. Keep a huge deviation within 1e12 times the smallest one that matters.
+- **A slanted table can't hold that ratio.** With 1e6 along a wall and 0.02 across it, the small error can become exact, also when `rows` are saved and loaded. Keep such a table's deviations within a ratio of 1e6, or give them along the wall's own axes and turn them by an exact move.
+- **A table's exact row has no tolerance for rounding,** so a table that you turned in your own floats may be refused. Set that row and its column to zero.
+- **An angle's rounding is 1e-13 radians, wherever the move ends.** At a survey's coordinates, 39 of 89 headings that a network found from exact positions contradicted the true one, given exactly. Give the true one a small error, such as 1e-9.
+
+### With loose or unknown angles
+- **Ten fused headings of deviation π count as known.** Give an unknown heading a deviation such as 1e6.
+- **An unknown heading doesn't turn a long error.** A point at the origin that's unsure along x stays so, though its error could lie any way. Give it its larger deviation in every direction.
+- **`partway` has no rule for an unknown heading,** so its answer can be far off. Find the heading first.
+- **A step just within the swing rule can mislead a later fusion,** which may move it the wrong way or refuse the truth. Fuse in the heading before you take the step.
+- **A second unknown turn can hide the swing of the steps before it.** Turns about one axis make one angle, and each step counts by the share of that angle's variance that came before it. Find each angle before you add the next.
+- **Tilt errors don't turn with an unknown heading.** They stay about the starting frame's axes when fusion finds it, so give both tilts the larger deviation.
+- **A tilted compass's heading isn't the yaw, and its top view loses the heading.** With an unknown roll and pitch, it only knows the turn about the starting frame's z axis. Give it the best tilt that you have, and fuse it with a tilt reading before you take a top view. If its tilt is far beyond 90° from the truth, even its comparison and fusion can be wrong.
+- **Two Move3s that are both unsure by tens of degrees are hard to fuse.** If their unsure axes are within a degree or so, but not the same, the fused angle about that axis can claim too much, and depend on order. So fuse two tilt readings before you invert them. `disagreement` can also be wrong if a gap in tilt could swing both headings, as for about one pair in 700 whose tilt and heading errors are strongly tied. Find one heading first.
+
+### In top views
+- **Top views compose as their moves do only if the frame between them is level.** Even then, they miss how its tilt errors swing a change in height. Compose in space first.
+- **Near the vertical, a heading can be further off than it says,** even for a level move whose tilt errors could take it there. Keep such a move in space. Rounding grows there too, so within 0.1° of the vertical, give an exact heading a small error.
+
+### In networks
+- **On a flat floor, fixes with an exact height and a loose tilt can let a blunder pass, or make an honest network fail.** Give one fix an exact tilt, after which none that we tried went wrong, or give the heights a small error.
+- **Exact directions are only safe if they're whole moves, or stay the same as the frames turn,** like the height and tilt of a flat floor's legs. Others can give `:no_best_fit`, or checks that are far too high or infinite. Give a small error to exact lengths along a straight line, to exact directions that are nearly the same, and in space to an exact angle between two loose ones.
+- **An honest straight traverse between exact stations can fail once its heading drifts by 6°.** Give one station an error along the line, or add a fix every few legs.
+- **Two GNSS fixes need a rough heading.** With just a leg between them, they fail with `:unknown_angle`. Give one a guessed heading, with a deviation of under a radian.
+- **Checks are to first order,** so after a gross blunder the worst check may not be the blunder's. If the worst move proves sound, try the next.
+- **The search can settle on a fit that isn't the best,** and its checks are then usually too high. That can happen if a loop's angles are unsure by a radian or so in all, or if long legs with very sure lengths lie nearly along one line. It's rare in networks of up to 400 moves, which are searched from other starts too. Brace such a loop with more moves.
+- **A move to a distant grid is far beyond first order,** since its errors are at its end. Measure from the grid instead.
+- **Rounding goes by the largest coordinate in the whole network.** A deviation of 1e-6 at 5,000,000 can leave checks off by a hundredth or so. Use a nearer origin if that matters.
+
+### In time
+In an optimized build, adjusting a chain of 1,000 frames with 100 loops, and reading every frame, takes up to about 0.5 seconds in the plane and 2 in space. Each read takes time in proportion to the frames. The times below are in space.
+- **Time grows about as the square for repeats, and for chains of short loops.** 10,000 repeats of one move took 2 minutes, and 5,000 frames that were each matched with the next three took 4. Fuse repeats first, and adjust a long chain in sections.
+- **Loops that cross each other are costly.** 200 between random frames took 11 seconds, and a mesh of 1,000 frames took 34. A fix at each of 1,000 stops took 4. Leave out the loops that you don't need.
+- **A search that doesn't settle can take 50 times as long.** To find the cause, adjust a part of the network at a time.
