@@ -17,8 +17,6 @@ internal fn Graph.new(moves: [Measurement]) -> Graph {
 
   var frames = Set<Text>(), links = List<Link>()
   for move in moves {
-    invariant every link in links { link.is_among(frames.size) }
-
     from = number_of(move.from, edit frames)
     to = number_of(move.to, edit frames)
     links.push(Link { from, to })

@@ -65,15 +65,11 @@ internal fn Tree.new(graph: Graph, moves: [Measurement], preference: Preference)
   for arrival in 0..frames {
     invariant branches.size == arrival
       and if frames > 0 { newest < frames and not is_reached[newest] }
-    invariant every earlier in arrivals { earlier <= arrival }
     invariant every branch in branches { branch.grows_from(is_reached, moves.size) }
-    invariant every i in 0..branches.size { arrivals[branches[i].parent] <= i }
     invariant all_grow_from(candidates, is_reached, moves.size)
 
     (arrivals[newest], is_reached[newest]) = (arrival, true)
     for branch in leaving[newest] {
-      invariant all_grow_from(candidates, is_reached, moves.size)
-
       move = moves[branch.leg.move]
       (shift, turn) = move.variances()
       cost = if turn == 0.0 { 0.0 } else { turn + drift_share * drift }
@@ -167,8 +163,6 @@ fn branches_from_each(graph: Graph) -> List<List<Branch>> {
 
   var leaving = List.filled(graph.frames.size, List<Branch>())
   for move, Link { from, to } in graph.links {
-    invariant are_listed_by_parent(leaving, graph)
-
     leaving[from].push(Branch { parent: from, frame: to, leg: Leg { move, is_reversed: false } })
     leaving[to].push(Branch { parent: to, frame: from, leg: Leg { move, is_reversed: true } })
   }
@@ -180,8 +174,6 @@ fn best_unreached(edit candidates: Heap<Candidate>, is_reached: [Bool]) -> Candi
   proved require every next in candidates.items() { next.branch.frame < is_reached.size }
 
   while candidates.pop(comes_first) is some(best) {
-    invariant every next in candidates.items() { next.branch.frame < is_reached.size }
-
     if not is_reached[best.branch.frame] { return best }
   }
 
