@@ -34,7 +34,7 @@ internal fn Adjustment.new(moves: [Measurement], max_sigmas: F64) -> Adjustment 
   check_joined(moves)
   order =
     List<Size>.filled_by(moves.size, index => index).sorted_by(index => sort_key(moves[index]))
-  survey = Survey(order.map(index => copy moves[index]))
+  survey = Survey(order.map(index => copy moves[index])) else fail :no_best_fit
   fit = best_fit(survey)
   has_fit = fit is not none
 

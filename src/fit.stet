@@ -76,7 +76,7 @@ internal fn best_fit(survey: Survey) -> Layout? {
   claim if result is some(layout) { layout.fits(survey) }
 
   var rng = random.new(0)
-  var best = descend(survey, first_start(survey), edit rng)
+  var best = descend(survey, try first_start(survey), edit rng)
   loosest = loosest_turn(survey)
   poor = honest_sigmas(survey) + poor_sigmas
   for _ in 0..min(max_restarts, restarted_moves / max(survey.moves.size, 1)) {

@@ -23,10 +23,10 @@ const restart_turn = 1.5
 // A tree's branches can run side by side and drift apart, as the odd and even scans of a chain do.
 // Once the gap between them passes a half turn, the search would close it the wrong way around. So
 // such frames are blended instead.
-internal fn first_start(survey: Survey) -> List<F64> {
-  claim result.size == survey.extent.equations
+internal fn first_start(survey: Survey) -> List<F64>? {
+  claim if result is some(start) { start.size == survey.extent.equations }
 
-  surest = Tree(survey.graph, survey.moves, :surest)
+  surest = try Tree(survey.graph, survey.moves, :surest)
   measured = surest.place(survey.moves.map(move => move.placement))
   blended = blend(surest, survey.graph, survey.moves)
   if turn_gaps(survey, blended) < blended_share * turn_gaps(survey, measured) {

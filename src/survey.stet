@@ -57,11 +57,12 @@ internal spec fn Layout.fits(self, survey: Survey) -> Bool {
     and @elimination.extent == survey.extent
 }
 
-internal fn Survey.new(take moves: List<Measurement>) -> Survey {
-  claim result.moves.size == moves.size
+// It's none if the moves don't join all of the frames.
+internal fn Survey.new(take moves: List<Measurement>) -> Survey? {
+  claim if result is some(survey) { survey.moves.size == moves.size }
 
   graph = Graph(moves)
-  tree = Tree(graph, moves, :level)
+  tree = try Tree(graph, moves, :level)
   var longest = least_reach
   for move in moves { longest = max(longest, move.reach) }
   var shortest = longest, deviations = List.filled(6 * moves.size, 1.0)

@@ -27,9 +27,11 @@ internal type Tree {
   internal readonly arrivals: List<Size>,    // For each frame, how many were reached before it.
   internal readonly is_member: List<Bool>,   // For each move.
 }
+  claim @branches.size == max(@arrivals.size - 1, 0)
   claim every branch in @branches { branch.fits(@arrivals.size, @is_member.size) }
   claim every arrival in @arrivals { arrival <= @branches.size }
   claim every i in 0..@branches.size { @arrivals[@branches[i].parent] <= i }
+  claim every i in 0..@branches.size { @arrivals[@branches[i].frame] == i + 1 }
 
 internal spec fn Tree.fits(self, graph: Graph) -> Bool {
   @arrivals.size == graph.frames.size and @is_member.size == graph.links.size
@@ -51,24 +53,26 @@ spec fn all_grow_from(candidates: Heap<Candidate>, is_reached: [Bool], moves: In
   every next in candidates.items() { next.branch.grows_from(is_reached, moves) }
 }
 
-// It only reaches the frames that are joined to frame 0, so call `check_joined` first.
-internal fn Tree.new(graph: Graph, moves: [Measurement], preference: Preference) -> Tree {
+// It's none if the moves don't join all of the frames.
+internal fn Tree.new(graph: Graph, moves: [Measurement], preference: Preference) -> Tree? {
   proved require moves.size == graph.links.size
 
-  claim result.fits(graph)
+  claim if result is some(tree) { tree.fits(graph) }
 
   frames = graph.frames.size
   leaving = branches_from_each(graph)
   var branches = List<Branch>(), candidates = Heap<Candidate>()
-  var arrivals = List<Size>.filled(frames, 0), is_reached = List.filled(frames, false)
+  var arrivals = List<Size>.filled(frames, 0), is_reached = List.filled_by(frames, at => at == 0)
   var newest: Size = 0, drift = 0.0
   for arrival in 0..frames {
-    invariant branches.size == arrival
-      and if frames > 0 { newest < frames and not is_reached[newest] }
+    invariant branches.size == arrival and if frames > 0 { newest < frames and is_reached[newest] }
+    invariant every earlier in arrivals { earlier <= arrival }
     invariant every branch in branches { branch.grows_from(is_reached, moves.size) }
+    invariant every branch in branches { is_reached[branch.frame] }
+    invariant every i in 0..branches.size { arrivals[branches[i].parent] <= i }
+    invariant every i in 0..branches.size { arrivals[branches[i].frame] == i + 1 }
     invariant all_grow_from(candidates, is_reached, moves.size)
 
-    (arrivals[newest], is_reached[newest]) = (arrival, true)
     for branch in leaving[newest] {
       move = moves[branch.leg.move]
       (shift, turn) = move.variances()
@@ -81,8 +85,10 @@ internal fn Tree.new(graph: Graph, moves: [Measurement], preference: Preference)
     best = best_unreached(edit candidates, is_reached) else break
     branches.push(best.branch)
     (newest, drift) = (best.branch.frame, best.drift)
+    (arrivals[newest], is_reached[newest]) = (branches.size, true)
   }
 
+  if branches.size != max(frames - 1, 0) { return none }
   var is_member = List.filled(moves.size, false)
   for branch in branches { is_member[branch.leg.move] = true }
   Tree { branches, arrivals, is_member }

@@ -1,7 +1,9 @@
 import random
 import ./network_model { is_joined, plain_leg }
 
-fn surest_tree(moves: [Measurement]) -> Tree { Tree(Graph(moves), moves, :surest) }
+fn surest_tree(moves: [Measurement]) -> Tree {
+  Tree(Graph(moves), moves, :surest) else panic("the moves are joined")
+}
 
 test "the tree leaves out the move that's least sure of its angle" {
   tree =
@@ -12,6 +14,11 @@ test "the tree leaves out the move that's least sure of its angle" {
 test "the tree leaves out a move from a frame to itself" {
   expect surest_tree([plain_leg("A", "B", 1.0), plain_leg("B", "B", 1e6)]).is_member
     == [true, false]
+}
+
+test "frames that aren't joined have no tree" {
+  moves = [plain_leg("A", "B"), plain_leg("C", "D")]
+  expect Tree(Graph(moves), moves, each(Preference.all)) is none
 }
 
 test "a frame is placed by following moves either way" {
