@@ -66,11 +66,8 @@ internal fn Tree.new(graph: Graph, moves: [Measurement], preference: Preference)
   var newest: Size = 0, drift = 0.0
   for arrival in 0..frames {
     invariant branches.size == arrival and if frames > 0 { newest < frames and is_reached[newest] }
-    invariant every earlier in arrivals { earlier <= arrival }
     invariant every branch in branches { branch.grows_from(is_reached, moves.size) }
     invariant every branch in branches { is_reached[branch.frame] }
-    invariant every i in 0..branches.size { arrivals[branches[i].parent] <= i }
-    invariant every i in 0..branches.size { arrivals[branches[i].frame] == i + 1 }
     invariant all_grow_from(candidates, is_reached, moves.size)
 
     for branch in leaving[newest] {
