@@ -34,6 +34,8 @@ internal fn Adjustment.new(moves: [Measurement], max_sigmas: F64) -> Adjustment 
   check_joined(moves)
   order =
     List<Size>.filled_by(moves.size, index => index).sorted_by(index => sort_key(moves[index]))
+
+  // The moves are joined, so they have a survey, though that isn't proved.
   survey = Survey(order.map(index => copy moves[index])) else fail :no_best_fit
   fit = best_fit(survey)
   has_fit = fit is not none

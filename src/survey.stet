@@ -8,10 +8,10 @@ import vectors { Vec3, vec3 }
 import ./components { Component }
 import ./elimination { Elimination }
 import ./fronts { Column, Extent, Front, Levers, Row, rows_fit }
+import ./graph { Graph, Link }
 import ./measurements { Amounts, Measurement, Placement }
 import ./ordering { elimination_places }
 import ./parts { joined, split }
-import ./graph { Graph, Link }
 import ./problem { Problem }
 import ./rounding { Magnitudes, rounding_share, stand_in_share }
 import ./tree { Tree }
